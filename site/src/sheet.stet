@@ -1,0 +1,64 @@
+// The sheet of paper, and how a point is pinned to it.
+//
+// If three points were in line, a route could be left touching itself with no way to untangle it.
+// So each point has a tag of its own, which picks its place inside its pixel: the point with tag t
+// is t units across and t² units down, wrapping round at the pixel's edge. A pixel is a prime
+// number of units wide, and then, as Paul Erdős noticed, no three such points are ever in line.
+import ./geometry { Point, turn }
+
+part proofs/sheet
+
+// These are in pixels.
+pub const width = 960
+pub const height = 720
+
+pub const units_per_pixel = 16_381
+
+pub type Across = Int where 0 <= it < width
+pub type Down = Int where 0 <= it < height
+pub type Tag = Int where 0 <= it < units_per_pixel
+
+// One pixel of the sheet.
+pub data Spot { x: Across, y: Down }
+
+// The pixel nearest to a position, which may be off the sheet, that's `margin` from every edge.
+pub fn Spot.nearest(x: F64, y: F64, margin: Down = 0) -> Spot {
+  require margin < height / 2
+
+  Spot {
+    x: x.round().to_int_clamped(margin, width - 1 - margin),
+    y: y.round().to_int_clamped(margin, height - 1 - margin),
+  }
+}
+
+pub fn Spot.squared_distance(self, other: Spot) -> Size {
+  (across, down) = ((@x - other.x).abs(), (@y - other.y).abs())
+  across * across + down * down
+}
+
+pub fn pin(spot: Spot, tag: Tag) -> Point {
+  claim is_pinned(result) and tag_of(result) == tag
+  claim result.x / units_per_pixel == spot.x and result.y / units_per_pixel == spot.y
+
+  Point {
+    x: spot.x * units_per_pixel + tag,
+    y: spot.y * units_per_pixel + tag * tag % units_per_pixel,
+  }
+}
+
+pub fn tag_of(point: Point) -> Tag { point.x % units_per_pixel }
+
+pub spec fn is_pinned(point: Point) -> Bool {
+  point.y % units_per_pixel == tag_of(point) * tag_of(point) % units_per_pixel
+}
+
+pub proof fn never_in_line(a: Point, b: Point, c: Point) {
+  require is_pinned(a) and is_pinned(b) and is_pinned(c)
+  require tag_of(a) != tag_of(b) and tag_of(a) != tag_of(c) and tag_of(b) != tag_of(c)
+  claim turn(a, b, c) != 0
+
+  (first, second, third) = (tag_of(b) - tag_of(a), tag_of(c) - tag_of(a), tag_of(c) - tag_of(b))
+  turn_has_remainder_of_tags(a, b, c)
+  product_has_remainder(first, second)
+  product_has_remainder(third, first * second)
+}
