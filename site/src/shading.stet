@@ -1,0 +1,113 @@
+// How dark the picture is, kept for each of the small square cells that the sheet is ruled into.
+import ./brush { Brush, Darkness, Tip }
+import ./sheet { Spot }
+
+pub const cell_size = 4
+pub const columns = sheet.width / cell_size
+pub const rows = sheet.height / cell_size
+pub const cell_count = columns * rows
+
+pub type Cell = Int where 0 <= it < cell_count
+
+// The cells go row by row, from the top left.
+pub type Shading { pub readonly cells: List<Darkness> } where cells.size == cell_count
+
+pub fn Shading.blank() -> Shading {
+  claim every spot: Spot { result.at(spot) == 0 }
+
+  Shading { cells: List.filled(cell_count, 0) }
+}
+
+pub fn Shading.of(take cells: List<Darkness>) -> Shading? {
+  if cells.size == cell_count { Shading { cells } } else { none }
+}
+
+// Asks how dark to make the middle of each cell.
+pub fn Shading.painted_by(darkness_at: fn(Spot) -> Darkness) -> Shading {
+  Shading { cells: List.filled_by(cell_count, cell => darkness_at(middle_of(Cell(cell)))) }
+}
+
+pub fn Shading.at(self, spot: Spot) -> Darkness { @cells[cell_of(spot)] }
+
+pub fn Shading.is_blank(self) -> Bool { @cells.all(darkness => darkness == 0) }
+
+pub fn cell_of(spot: Spot) -> Cell { spot.y / cell_size * columns + spot.x / cell_size }
+
+fn corner_of(cell: Cell) -> Spot {
+  Spot { x: cell % columns * cell_size, y: cell / columns * cell_size }
+}
+
+fn middle_of(cell: Cell) -> Spot {
+  corner = corner_of(cell)
+  Spot { x: corner.x + cell_size / 2, y: corner.y + cell_size / 2 }
+}
+
+// How far a position is from the nearest pixel of the cell that begins at `start`, in one
+// direction.
+fn gap(position: brush.Reach, start: sheet.Across) -> Size {
+  max(0, max(start - position, position - (start + cell_size - 1)))
+}
+
+fn squared_distance(tip: Tip, cell: Cell) -> Size {
+  corner = corner_of(cell)
+  (across, down) = (gap(tip.x, corner.x), gap(tip.y, corner.y))
+  across * across + down * down
+}
+
+pub spec fn is_under(spot: Spot, tip: Tip, radius: Int) -> Bool {
+  (spot.x - tip.x) * (spot.x - tip.x) + (spot.y - tip.y) * (spot.y - tip.y) <= radius * radius
+}
+
+pub fn Shading.dab(edit self, with_brush: Brush, tip: Tip) {
+  // Shading never lightens anything, and the other brushes never darken anything.
+  claim every spot: Spot {
+    if with_brush.effect == :shade {
+      @at(spot) >= (old self).at(spot)
+    } else {
+      @at(spot) <= (old self).at(spot)
+    }
+  }
+
+  // The eraser leaves nothing inside its ring.
+  claim every spot: Spot {
+    if with_brush.effect == :erase and is_under(spot, tip, with_brush.radius) { @at(spot) == 0 }
+  }
+
+  first = ((tip.y - with_brush.radius) / cell_size).clamp(0, rows) * columns
+  end = ((tip.y + with_brush.radius) / cell_size + 1).clamp(0, rows) * columns
+  for cell in first..end {
+    invariant @cells.size == cell_count
+    invariant every other in 0..cell_count {
+      before = (old @cells)[other]
+      after = with_brush.applied(before, squared_distance(tip, other))
+      @cells[other] == if first <= other < cell { after } else { before }
+    }
+
+    @cells[cell] = with_brush.applied(@cells[cell], squared_distance(tip, Cell(cell)))
+  }
+
+  prove every spot: Spot {
+    if is_under(spot, tip, with_brush.radius) {
+      first <= cell_of(spot) < end
+        and squared_distance(tip, cell_of(spot)) <= with_brush.radius * with_brush.radius
+    }
+  } by {
+    cell_is_no_further(spot, tip, with_brush.radius)
+  }
+}
+
+proof fn cell_is_no_further(spot: Spot, tip: Tip, radius: brush.Radius) {
+  require is_under(spot, tip, radius)
+  claim squared_distance(tip, cell_of(spot)) <= radius * radius
+  claim (spot.y - tip.y).abs() <= radius
+
+  corner = corner_of(cell_of(spot))
+  prove corner.x <= spot.x < corner.x + cell_size and corner.y <= spot.y < corner.y + cell_size
+  squares_keep_order(gap(tip.x, corner.x), spot.x - tip.x)
+  squares_keep_order(gap(tip.y, corner.y), spot.y - tip.y)
+}
+
+proof fn squares_keep_order(small: Int, large: Int) {
+  require 0 <= small <= large.abs()
+  claim small * small <= large * large
+}
