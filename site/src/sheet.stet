@@ -38,11 +38,18 @@ pub fn Spot.squared_distance(self, other: Spot) -> Size {
 
 pub fn pin(spot: Spot, tag: Tag) -> Point {
   claim is_pinned(result) and tag_of(result) == tag
-  claim result.x / units_per_pixel == spot.x and result.y / units_per_pixel == spot.y
+  claim spot_of(result) == spot
 
   Point {
     x: spot.x * units_per_pixel + tag,
     y: spot.y * units_per_pixel + tag * tag % units_per_pixel,
+  }
+}
+
+pub fn spot_of(point: Point) -> Spot {
+  Spot {
+    x: min(point.x / units_per_pixel, width - 1),
+    y: min(point.y / units_per_pixel, height - 1),
   }
 }
 

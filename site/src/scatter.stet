@@ -1,0 +1,78 @@
+// Scatters points according to the darkness. Each site has a darkness at which its point appears,
+// so the points depend only on the shading, and a stroke never disturbs those outside it.
+import ./brush { Darkness, black }
+import ./geometry { Point }
+import ./shading { Shading }
+import ./sheet { Spot, is_pinned, pin, spot_of, tag_of }
+import ./sites { Sites }
+
+// The mouth and the exit have the tags before this one.
+pub const first_tag = 2
+
+type SiteCount = Int where 0 < it <= sites.count
+
+// How many points a black sheet gets, and how wide a tube fits between them, in pixels.
+pub table Detail | label: Str | most_points: SiteCount | tube_width: F64 {
+  coarse         | "Plump"    | 4_000                  | 8.0
+  medium         | "Medium"   | 9_000                  | 5.3
+  fine           | "Fine"     | 16_000                 | 4.0
+}
+
+// A line that joins four times as many points is only twice as long, and so twice as dark. That's
+// why the darkness is squared.
+fn has_point(rank: Size, darkness: Darkness, detail: Detail) -> Bool {
+  rank < detail.most_points and rank * black * black < detail.most_points * darkness * darkness
+}
+
+fn site_point(places: Sites, rank: Size) -> Point {
+  require rank < sites.count
+
+  pin(places.ranked[rank], sheet.Tag(first_tag + rank))
+}
+
+pub fn scatter(picture: Shading, detail: Detail, places: Sites) -> List<Point> {
+  claim result.all_distinct(tag_of)
+  claim every point in result { is_pinned(point) and tag_of(point) >= first_tag }
+
+  // Where the paper is blank or has been erased, there are no points.
+  claim every point in result { picture.at(spot_of(point)) > 0 }
+
+  // The points are those of the sites that are dark enough, and no others.
+  claim every rank in 0..detail.most_points {
+    if has_point(rank, picture.at(places.ranked[rank]), detail) {
+      result.has(site_point(places, rank))
+    }
+  }
+
+  claim every point in result {
+    rank = tag_of(point) - first_tag
+    point == site_point(places, rank) and has_point(rank, picture.at(spot_of(point)), detail)
+  }
+
+  var points = List<Point>()
+  for rank in 0..detail.most_points {
+    invariant every point in points { tag_of(point) < first_tag + rank }
+
+    if has_point(rank, picture.at(places.ranked[rank]), detail) {
+      points.push(site_point(places, rank))
+    }
+  }
+
+  points
+}
+
+// Wherever one picture is at least as dark as another, it has every point that the other has.
+pub proof fn darker_has_more(
+  light: Shading,
+  dark: Shading,
+  detail: Detail,
+  places: Sites,
+  point: Point,
+) {
+  require scatter(light, detail, places).has(point)
+  require dark.at(spot_of(point)) >= light.at(spot_of(point))
+  claim scatter(dark, detail, places).has(point)
+
+  mul_monotonic(light.at(spot_of(point)), dark.at(spot_of(point)), light.at(spot_of(point)))
+  mul_monotonic(light.at(spot_of(point)), dark.at(spot_of(point)), dark.at(spot_of(point)))
+}
