@@ -1,0 +1,67 @@
+// The route: the order in which the tube visits the points.
+import ./crossings { Clash, find_clashes, is_simple, legs_clash }
+import ./geometry { Point }
+
+pub type Route { pub readonly stops: List<Point> }
+  claim @stops.size >= 2
+  claim is_simple(@stops)
+
+// Whether a line starts at the mouth, ends at the exit, and on the way visits each of the points
+// exactly once, and nothing else.
+pub spec fn joins(line: [Point], mouth: Point, points: [Point], exit: Point) -> Bool {
+  line.size >= 2
+    and line[0] == mouth
+    and line[line.size - 1] == exit
+    and is_permutation(line, [mouth] + points + [exit])
+}
+
+// `suggested_place` says how early each point should come. It's only advice: a poor suggestion
+// makes for an ugly route, but can't break a rule.
+pub fn Route.through(
+  mouth: Point,
+  points: [Point],
+  exit: Point,
+  suggested_place: fn(Point) -> Int,
+) -> Route {
+  claim joins(result.stops, mouth, points, exit)
+
+  var stops: List<Point> = [mouth]
+  stops.extend(points.sorted_by(point => suggested_place(point)))
+  stops.push(exit)
+  untangle(edit stops)
+  Route { stops }
+}
+
+fn untangle(edit stops: List<Point>) {
+  require stops.size >= 2
+  claim is_simple(stops) and is_reordering(stops, old stops)
+
+  loop {
+    invariant is_reordering(stops, old stops)
+
+    clashes = find_clashes(stops)
+    if clashes.is_empty() { return }
+    for clash in clashes {
+      invariant is_reordering(stops, old stops)
+
+      // An earlier uncrossing may have moved these legs.
+      if legs_clash(stops, clash.earlier, clash.later) { uncross(edit stops, clash) }
+    }
+  }
+}
+
+// Where two legs cross, walking the loop between them the other way round removes the crossing.
+fn uncross(edit stops: List<Point>, clash: Clash) {
+  require clash.earlier < clash.later < stops.size - 1
+  claim is_reordering(stops, old stops)
+
+  stops[clash.earlier + 1..clash.later + 1].reverse()
+}
+
+// Whether two lines have the same points and the same two ends.
+spec fn is_reordering(line: [Point], other: [Point]) -> Bool {
+  line.size == other.size >= 2
+    and line[0] == other[0]
+    and line[line.size - 1] == other[other.size - 1]
+    and is_permutation(line, other)
+}

@@ -1,0 +1,36 @@
+import ./sheet { Spot, pin, tag_of }
+
+fn pinned(spots: [Spot]) -> List<Point> {
+  List.filled_by(spots.size, i => pin(spots[i], sheet.Tag(i + 2)))
+}
+
+fn expect_sound_route(mouth: Spot, spots: [Spot], exit: Spot) {
+  (first, points, last) = (pin(mouth, 0), pinned(spots), pin(exit, 1))
+  stops = Route.through(first, points, last, point => tag_of(point)).stops
+  expect stops.first() == first and stops.last() == last
+  expect stops[1..stops.size - 1].sorted_by(point => tag_of(point)) == points
+  for later in 0..stops.size - 1 {
+    for earlier in 0..later { expect not legs_clash(stops, earlier, later) }
+  }
+}
+
+test "a bow tie is untied" {
+  points = pinned([Spot { x: 90, y: 90 }, Spot { x: 90, y: 10 }])
+  (mouth, exit) = (pin(Spot { x: 10, y: 10 }, 0), pin(Spot { x: 10, y: 90 }, 1))
+  route = Route.through(mouth, points, exit, point => tag_of(point))
+  expect route.stops.map(point => tag_of(point)) == [0, 3, 2, 1]
+}
+
+test "any points in any order are untangled" (mouth: Spot, spots: List<Spot>, exit: Spot) {
+  expect_sound_route(mouth, spots, exit)
+}
+
+test "points all in one row, with the ends in the middle of it, are untangled" {
+  row = List.filled_by(60, i => Spot { x: i * 37 % 60 * 10, y: 300 })
+  expect_sound_route(Spot { x: 300, y: 300 }, row, Spot { x: 310, y: 300 })
+}
+
+test "points and ends all in one pixel are untangled" {
+  spot = Spot { x: 5, y: 5 }
+  expect_sound_route(spot, List.filled(200, spot), spot)
+}
