@@ -53,6 +53,8 @@ pub fn spot_of(point: Point) -> Spot {
   }
 }
 
+pub fn in_pixels(units: Int) -> F64 { F64(units) / F64(units_per_pixel) }
+
 pub fn tag_of(point: Point) -> Tag { point.x % units_per_pixel }
 
 pub spec fn is_pinned(point: Point) -> Bool {
