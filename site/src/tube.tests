@@ -1,0 +1,38 @@
+import ./bends { suggest_bends }
+import ./crossings { legs_clash }
+import ./sheet { Spot, pin, spot_of, tag_of }
+
+fn route_through(spots: [Spot]) -> Route {
+  points = List.filled_by(spots.size, i => pin(spots[i], sheet.Tag(i + 2)))
+  (mouth, exit) = (pin(Spot { x: 100, y: 100 }, 0), pin(Spot { x: 100, y: 200 }, 1))
+  Route.through(mouth, points, exit, point => tag_of(point))
+}
+
+const horseshoe = [Spot { x: 200, y: 100 }, Spot { x: 200, y: 200 }]
+
+test "the far side of a horseshoe bows outward" {
+  way = route_through(horseshoe)
+  tube = Tube.along(way, suggest_bends(way.stops))
+  expect tube.line.map(point => spot_of(point).x).max() == 219
+}
+
+test "only the bends that would cross are pulled straight" {
+  way = route_through(horseshoe)
+  (across_the_last_leg, harmless) =
+    (pin(Spot { x: 150, y: 250 }, 9), pin(Spot { x: 250, y: 150 }, 9))
+  tube = Tube.along(way, [[across_the_last_leg], [harmless], []])
+  expect tube.line == way.stops[..2] + [harmless] + way.stops[2..]
+}
+
+test "whatever bends are suggested, the tube passes each stop once and doesn't cross itself" (
+  spots: List<Spot>,
+  wild_bends: List<List<Point>>,
+  is_wild: Bool,
+) {
+  way = route_through(spots.first_items(12))
+  line = Tube.along(way, if is_wild { wild_bends } else { suggest_bends(way.stops) }).line
+  expect line.filter(point => way.stops.has(point)) == way.stops
+  for later in 0..line.size - 1 {
+    for earlier in 0..later { expect not legs_clash(line, earlier, later) }
+  }
+}
