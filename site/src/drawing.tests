@@ -1,0 +1,66 @@
+import ./brush { Brush, Tip }
+import ./crossings { legs_clash }
+import ./doodle { End }
+import ./scatter { Detail }
+import ./shading { Shading }
+import ./sheet { Spot, tag_of }
+
+type Step = dab(Brush, Spot) | move(End, Spot) | detail(Detail) | wipe
+
+fn edit_for(step: Step) -> Edit {
+  match step {
+    :dab(with_brush, spot) => :dabs(with_brush, [Tip { x: spot.x, y: spot.y }])
+    :move(end, spot) => :move_end(end, spot)
+    :detail(detail) => :set_detail(detail)
+    :wipe => :replace_picture(Shading.blank())
+  }
+}
+
+fn blob() -> Drawing {
+  middle = Spot { x: 400, y: 300 }
+  picture = Shading.painted_by(spot => if spot.squared_distance(middle) < 4900 { 255 } else { 0 })
+  Drawing(Doodle { picture })
+}
+
+test "a blank sheet has a tube straight from the mouth to the exit" {
+  drawing = Drawing(Doodle { picture: Shading.blank() })
+  expect drawing.point_count() == 0
+  expect drawing.route.stops.map(spot_of) == [Spot { x: 76, y: 72 }, Spot { x: 884, y: 656 }]
+}
+
+test "erasing a blob takes its points away" {
+  var drawing = blob()
+  expect drawing.point_count() > 150
+  drawing.apply(
+    edit_for(:dab(Brush { effect: :erase, radius: 76, strength: 0 }, Spot { x: 400, y: 300 }))
+  )
+  expect drawing.point_count() == 0
+}
+
+test "a snapshot brings back the very same tube" {
+  var drawing = blob()
+  (before, earlier) = (drawing.tube.line.list(), drawing.snapshot())
+  drawing.apply(:move_end(:exit, Spot { x: 400, y: 300 }))
+  drawing.apply(:set_detail(:coarse))
+  drawing.restore(earlier)
+  expect drawing.tube.line == before
+}
+
+const session_length = 6
+
+test "the rules hold through any edits" (steps: [Step; session_length]) {
+  var drawing = blob(), mouth = Spot { x: 76, y: 72 }, exit = Spot { x: 884, y: 656 }
+  for step in steps {
+    drawing.apply(edit_for(step))
+    if step is :move(:mouth, spot) { mouth = spot }
+    if step is :move(:exit, spot) { exit = spot }
+  }
+
+  (line, stops) = (drawing.tube.line, drawing.route.stops)
+  expect line.first().map(spot_of) == mouth and line.last().map(spot_of) == exit
+  points = scatter(drawing.doodle.picture, drawing.doodle.detail, drawing.places.value)
+  expect stops[1..stops.size - 1].sorted_by(point => tag_of(point)) == points
+  for later in 0..line.size - 1 {
+    for earlier in 0..later { expect not legs_clash(line, earlier, later) }
+  }
+}
