@@ -15,7 +15,9 @@ pub fn Vector.to_point(self) -> Point {
   }
 }
 
-pub fn Vector.length(self) -> F64 { (@x * @x + @y * @y).sqrt() }
+pub fn Vector.dot(self, other: Vector) -> F64 { @x * other.x + @y * other.y }
+
+pub fn Vector.length(self) -> F64 { @dot(self).sqrt() }
 
 // The same direction with a length of 1. A vector with no length stays as it is.
 pub fn Vector.unit(self) -> Vector {
