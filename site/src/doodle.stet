@@ -13,7 +13,7 @@ pub data Doodle {
   picture: Shading,
   mouth: Spot = Spot { x: 76, y: 72 },
   exit: Spot = Spot { x: 884, y: 656 },
-  detail: Detail = :medium,
+  detail: Detail = :fine,
 }
 
 pub type Edit =

@@ -45,7 +45,9 @@ pub fn Drawing.apply(edit self, change: Edit) {
 
   var sketch = @doodle
   sketch.apply(change)
-  self = wind(sketch, @places, @route.stops)
+
+  // A new picture is better off without the old one's route.
+  self = wind(sketch, @places, if change is :replace_picture(_) { [] } else { @route.stops[..] })
 }
 
 pub fn Drawing.snapshot(self) -> Snapshot { Snapshot { doodle: @doodle, stops: @route.stops } }

@@ -8,7 +8,7 @@ type Chain { before: List<Stop?>, after: List<Stop?> }
 // The route has to have both of its ends. The new stops are added to `index` too.
 pub fn weave_in(route: [Stop], newcomers: [Stop], edit index: StopIndex) -> List<Stop> {
   var chain = Chain.of(route)
-  for stop in newcomers {
+  for stop in in_creeping_order(newcomers) {
     (from, to) = chain.cheapest_leg(stop, index.around(stop))
     chain.link(from, stop)
     chain.link(stop, to)
@@ -17,6 +17,28 @@ pub fn weave_in(route: [Stop], newcomers: [Stop], edit index: StopIndex) -> List
 
   chain.list_from(route[0])
 }
+
+// Creeps from each stop to its neighbors. The route then grows along a thin shape, such as a tail,
+// and doesn't leap over blank paper to the far end of it.
+fn in_creeping_order(newcomers: [Stop]) -> List<Stop> {
+  index = StopIndex.of(newcomers)
+  var order = List<Stop>()
+  var frontier = Heap<Stop>()
+  var is_reached = List.filled(sheet.units_per_pixel, false)
+  for seed in newcomers {
+    if not replace(edit is_reached[seed.tag], true) { frontier.push(seed, comes_first) }
+    while frontier.pop(comes_first) is some(stop) {
+      order.push(stop)
+      for neighbor in index.around(stop) {
+        if not replace(edit is_reached[neighbor.tag], true) { frontier.push(neighbor, comes_first) }
+      }
+    }
+  }
+
+  order
+}
+
+fn comes_first(a: Stop, b: Stop) -> Bool { a.tag < b.tag }
 
 fn Chain.of(route: [Stop]) -> Chain {
   unlinked: List<Stop?> = List.filled(sheet.units_per_pixel, none)

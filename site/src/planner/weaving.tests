@@ -12,3 +12,12 @@ test "a stop beyond an end still goes between the ends" {
   var index = StopIndex.of(route)
   expect weave_in(route, [stop(2, 900.0, 700.0)], edit index).map(it => it.tag) == [0, 2, 1]
 }
+
+test "stops along a thin shape are taken from one end to the other, whatever their tags" {
+  row = List.filled_by(40, i => stop(sheet.Tag(2 + i * 17 % 40), 15.0 * F64(i), 100.0))
+  order = in_creeping_order(row.sorted_by(it => it.tag))
+  expect order.size == 40
+  for i in 1..40 {
+    expect order[..i].any(earlier => stops.distance(earlier, order[i]) <= 60.0)
+  }
+}
