@@ -3,13 +3,74 @@
 @palette { color: #b3304f; gray: warm }
 
 :root {
-  --paper: #fffaf0;
+  --font-heading: "Iowan Old Style", "Palatino Linotype", Palatino, Georgia, serif;
+  --radius: 10px;
+  --tablecloth: light-dark(#f7e9d2, #21171a);
+  --paper: #fffdf7;
   --wall: #5c1130;
   --inside: #f0708a;
 }
 
-.sheet { position: relative; aspect-ratio: 4 / 3; max-width: 960px; background: var(--paper) }
+body { background: var(--tablecloth) }
+
+/* The layout. The sheet is as large as it can be with the bars above and below it in view. */
+
+.studio {
+  display: grid;
+  grid-template:
+    "masthead stage" auto
+    "panel stage" 1fr / 18rem minmax(0, max(34rem, (100dvh - 10.5rem) * 4 / 3));
+  gap: 1rem 2rem;
+  justify-content: center;
+  padding: 1rem 1.5rem;
+}
+
+.masthead { grid-area: masthead; display: grid; gap: 0.5rem }
+.masthead h1 { font-size: 1.5rem; line-height: 1.1; letter-spacing: -0.01em }
+.masthead em { display: block; font-size: 2rem; color: var(--primary-text) }
+.stage { grid-area: stage; display: grid; gap: 0.75rem; align-content: start }
+
+@media (width < 56rem) {
+  .studio { grid-template: "masthead" "stage" "panel" / minmax(0, 1fr); padding: 0.75rem }
+  .masthead em { display: inline; font-size: inherit }
+}
+
+/* The panel. */
+
+.panel { grid-area: panel; display: grid; gap: 0.75rem; align-content: start }
+
+.panel section {
+  display: grid;
+  gap: 0.6rem;
+  padding: 0.8rem;
+  border-radius: calc(var(--radius) * 1.4);
+  background: var(--card);
+}
+
+.panel h2 { font: 600 0.8rem var(--font-sans); color: var(--muted-foreground) }
+.panel .segmented { display: grid; grid: auto / auto-flow 1fr }
+.tools, .pictures { display: grid; grid-template-columns: repeat(6, 1fr); gap: 0.4rem }
+.tools > *, .pictures > * { grid-column: span 2; padding-inline: 0.25rem }
+.pictures > .whole-row { grid-column: span 6 }
+.tools button { flex-direction: column; gap: 0.2rem; height: auto; padding-block: 0.55rem }
+.tools [aria-pressed="true"] { background: var(--primary); color: var(--primary-foreground) }
+.slider { grid-template-columns: 4.25rem 1fr; align-items: center }
+
+/* The sheet is paper, so it stays light in dark mode. */
+
+.sheet {
+  position: relative;
+  aspect-ratio: 4 / 3;
+  overflow: hidden;
+  border-radius: 6px;
+  background: var(--paper);
+  box-shadow: 0 1px 2px #4a231a33, 0 8px 28px #4a231a22;
+}
+
 .layer { position: absolute; inset: 0; width: 100%; height: 100%; will-change: transform }
+.surface { cursor: crosshair; touch-action: none; user-select: none }
 .line { fill: none; stroke-linecap: round; stroke-linejoin: round }
 .wall { stroke: var(--wall) }
 .inside { stroke: var(--inside) }
+.ring { fill: none; stroke: #2b2024; stroke-width: 1.5; pointer-events: none }
+.ring .halo { stroke: white; stroke-width: 4.5 }

@@ -1,13 +1,19 @@
-import ./examples { Example }
 import ./studio
-import ./views/tube_layer { TubeLayer }
+import ./views/easel { Easel }
+import ./views/panel { Panel }
 
 view Page() {
-  <main>
-    <h1>"The Sandwich’s Long Way Down"</h1>
-    <div class="sheet"><TubeLayer/></div>
-    for example in Example.all {
-      <button on.click={studio.open_example(example)}>{example.label}</button>
-    }
+  <main class="studio">
+    <header class="masthead">
+      <h1>"The Sandwich’s " <em>"Long Way Down"</em></h1>
+      <p>
+        "Shade the sheet. One unbroken tube winds from the mouth to the exit, and packs tightly wherever it’s dark."
+      </p>
+    </header>
+    <div class="stage">
+      <Easel/>
+      <p id="point-count">{studio.current.point_count().with_noun("point")}</p>
+    </div>
+    <Panel/>
   </main>
 }

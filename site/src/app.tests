@@ -1,14 +1,87 @@
-import test_tabs { css, open_tab, wait }
+import test_tabs { css, open_tab }
+import ./crossings { find_clashes }
+import ./helpers { drag_through, drawn_line, open_blank_sheet, point_at, point_count, tube_near }
 
 with test_tabs
 
-test "the page opens with a tube, and each example has a different one" {
+test "the page opens with a picture, and no example's tube crosses itself" {
   tab = open_tab("/")
-  var seen = Set<Text>()
+  var counts = Set.of([point_count(tab)])
   for label in ["Whale", "Planet", "Cat"] {
     tab.click(label)
-    seen.add(tab.attribute(css("#tube"), "d") else "")
+    counts.add(point_count(tab))
+    expect point_count(tab) > 1000 and find_clashes(drawn_line(tab)).is_empty()
   }
 
-  expect seen.size == 3
+  expect counts.size == 3
+}
+
+test "the tube packs in under the brush while it's still moving" {
+  tab = open_blank_sheet()
+  expect point_count(tab) == 0
+  point_at(tab, 200, 550)
+  tab.pointer_down()
+  point_at(tab, 400, 550)
+  expect tube_near(tab, 300, 550, 20) > 40 and tube_near(tab, 700, 150, 60) == 0
+  expect find_clashes(drawn_line(tab)).is_empty()
+  tab.pointer_up()
+
+  count = point_count(tab)
+  point_at(tab, 700, 150)
+  expect point_count(tab) == count
+}
+
+test "a stronger stroke gets more tube than a weaker one, and a wider one reaches farther" {
+  tab = open_blank_sheet()
+  tab.type("Strength", "25")
+  drag_through(tab, [(200, 200), (700, 200)])
+  tab.type("Strength", "100")
+  tab.type("Size", "100")
+  drag_through(tab, [(200, 500), (700, 500)])
+  expect tube_near(tab, 450, 500, 25) > 2 * tube_near(tab, 450, 200, 25) > 0
+  expect tube_near(tab, 450, 550, 12) > 0 and tube_near(tab, 450, 140, 12) == 0
+}
+
+test "lightening thins the points, and erasing removes them all" {
+  tab = open_blank_sheet()
+  drag_through(tab, [(200, 550), (400, 550)])
+  dark = point_count(tab)
+  tab.click("Lighten")
+  tab.type("Strength", "30")
+  drag_through(tab, [(200, 550), (400, 550)])
+  expect 0 < point_count(tab) < dark
+  tab.click("Erase")
+  tab.type("Size", "44")
+  drag_through(tab, [(200, 550), (400, 550)])
+  expect point_count(tab) == 0
+}
+
+test "a finer tube has more points" {
+  tab = open_tab("/")
+  counts = ["Plump", "Medium", "Fine"].map(label => {
+    tab.click(label)
+    point_count(tab)
+  })
+
+  expect counts[0] < counts[1] < counts[2]
+}
+
+test "the right button doesn't shade" {
+  tab = open_blank_sheet()
+  tab.right_click(css("#sheet"))
+  expect point_count(tab) == 0
+}
+
+test "a second finger does nothing, and a touch that's interrupted ends its stroke" {
+  tab = open_blank_sheet()
+  tab.finger_down(css("#sheet"), 200.0, 550.0)
+  tab.finger_down(css("#sheet"), 700.0, 150.0, finger: 2)
+  tab.finger_move(css("#sheet"), 800.0, 150.0, finger: 2)
+  tab.finger_up(finger: 2)
+  tab.finger_move(css("#sheet"), 400.0, 550.0)
+  expect tube_near(tab, 300, 550, 20) > 40 and tube_near(tab, 750, 150, 80) == 0
+
+  tab.cancel_touch()
+  drag_through(tab, [(700, 150), (800, 150)])
+  expect tube_near(tab, 750, 150, 20) > 40
 }

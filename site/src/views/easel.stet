@@ -1,0 +1,42 @@
+// The sheet, with everything that's drawn on it, and the pointer's handlers.
+import ../brush { Tip }
+import ../sheet
+import ../studio
+import ../toolbox
+import ./tube_layer { TubeLayer }
+
+// The event gives pixels of the screen, and the sheet may be shown at any size.
+fn tip_of(event: PointerEvent) -> Tip {
+  scale = F64(sheet.width) / event.width
+  Tip.nearest(event.x * scale, event.y * scale)
+}
+
+pub view Easel() {
+  var ring: Tip? = none
+
+  <div class="sheet">
+    <TubeLayer/>
+    <svg
+      id="sheet"
+      class="layer surface"
+      viewBox="0 0 {sheet.width} {sheet.height}"
+      on.pointerdown={if event.button == 0 { studio.press(event.id, tip_of(event)) }}
+      on.pointermove={
+        @ring = tip_of(event)
+        studio.move(event.id, tip_of(event))
+      }
+      on.pointerup={studio.lift(event.id)}
+      on.pointercancel={studio.lift(event.id)}
+      on.pointerleave={@ring = none}
+    >
+      if @ring is some(tip) { <BrushRing tip={tip}/> }
+    </svg>
+  </div>
+}
+
+view BrushRing(tip: Tip) {
+  <g class="ring" transform="translate({tip.x} {tip.y})">
+    <circle class="halo" r={toolbox.radius}/>
+    <circle r={toolbox.radius}/>
+  </g>
+}

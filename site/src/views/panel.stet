@@ -1,0 +1,88 @@
+// The controls beside the sheet.
+import icons { Icon }
+import ../examples { Example }
+import ../scatter { Detail }
+import ../shading { Shading }
+import ../studio
+import ../toolbox { Tool }
+
+pub view Panel() {
+  <div class="panel">
+    <Tools/>
+    <Thickness/>
+    <Pictures/>
+  </div>
+}
+
+view Tools() {
+  <section aria-label="Tools">
+    <div class="tools">
+      for tool in Tool.all {
+        <button aria-pressed={toolbox.tool == tool} on.click={toolbox.choose(tool)}>
+          <ToolIcon tool={tool}/>
+          {tool.label}
+        </button>
+      }
+    </div>
+    <label class="slider">
+      "Size"
+      <input
+        type="range"
+        min="8"
+        max="120"
+        value={Int(toolbox.radius)}
+        on.input={toolbox.set_radius(value)}
+      />
+    </label>
+    <label class="slider">
+      "Strength"
+      <input
+        type="range"
+        min="10"
+        max="100"
+        disabled={toolbox.tool == :erase}
+        value={Int(toolbox.strength)}
+        on.input={toolbox.set_strength(value)}
+      />
+    </label>
+  </section>
+}
+
+view ToolIcon(tool: Tool) {
+  match tool {
+    :shade => <Icon name={icons.brush}/>
+    :lighten => <Icon name={icons.sun}/>
+    :erase => <Icon name={icons.eraser}/>
+  }
+}
+
+view Thickness() {
+  <section>
+    <h2>"Tube"</h2>
+    <div class="segmented">
+      for detail in Detail.all {
+        <button
+          aria-pressed={studio.current.doodle.detail == detail}
+          on.click={studio.make(:set_detail(detail))}
+        >
+          {detail.label}
+        </button>
+      }
+    </div>
+  </section>
+}
+
+view Pictures() {
+  <section>
+    <h2>"Start again from"</h2>
+    <div class="pictures">
+      <button class="whole-row" on.click={studio.make(:replace_picture(Shading.blank()))}>
+        <Icon name={icons.file}/>
+        "Blank sheet"
+      </button>
+      for example in Example.all {
+        <button on.click={studio.make(:replace_picture(example.picture()))}>{example.label}</button>
+      }
+    </div>
+  </section>
+}
