@@ -11,7 +11,7 @@
   --inside: #f0708a;
 }
 
-body { background: var(--tablecloth) }
+:root, body { background: var(--tablecloth) }
 
 /* The layout. The sheet is as large as it can be with the bars above and below it in view. */
 
@@ -25,6 +25,7 @@ body { background: var(--tablecloth) }
   padding: 1rem 1.5rem;
 }
 
+:is(.masthead, .panel section) > * { margin: 0 }
 .masthead { grid-area: masthead; display: grid; gap: 0.5rem }
 .masthead h1 { font-size: 1.5rem; line-height: 1.1; letter-spacing: -0.01em }
 .masthead em { display: block; font-size: 2rem; color: var(--primary-text) }
@@ -49,12 +50,13 @@ body { background: var(--tablecloth) }
 
 .panel h2 { font: 600 0.8rem var(--font-sans); color: var(--muted-foreground) }
 .panel .segmented { display: grid; grid: auto / auto-flow 1fr }
-.tools, .pictures { display: grid; grid-template-columns: repeat(6, 1fr); gap: 0.4rem }
-.tools > *, .pictures > * { grid-column: span 2; padding-inline: 0.25rem }
+.tools { display: grid; grid-template-columns: repeat(5, minmax(0, 1fr)); gap: 0.25rem }
+.pictures { display: grid; grid-template-columns: repeat(6, 1fr); gap: 0.4rem }
+.pictures > * { grid-column: span 2; padding-inline: 0.25rem }
 .pictures > .whole-row { grid-column: span 6 }
-.tools button { flex-direction: column; gap: 0.2rem; height: auto; padding-block: 0.55rem }
+.tools button { flex-direction: column; gap: 0.2rem; height: auto; padding: 0.55rem 0; font-size: 0.75rem }
 .tools [aria-pressed="true"] { background: var(--primary); color: var(--primary-foreground) }
-.slider { grid-template-columns: 4.25rem 1fr; align-items: center }
+.panel .slider { display: grid; grid-template-columns: 4.25rem 1fr; align-items: center }
 
 /* The sheet is paper, so it stays light in dark mode. */
 

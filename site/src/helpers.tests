@@ -49,3 +49,12 @@ pub fn point_count(tab: BrowserTab) -> Int {
   (number, _) = tab.texts(css("#point-count"))[0].cut(' ')
   number.replace(",", "").to_int() else panic("the count starts with a number")
 }
+
+// Where the drawn tube begins and ends. The markers have to be drawn there too.
+pub fn drawn_ends(tab: BrowserTab) -> [(Int, Int); 2] {
+  spots = drawn_spots(tab)
+  (first, last) = (spots[0], spots[spots.size - 1])
+  expect tab.attribute(css(".marker-mouth"), "transform") == "translate({first.x} {first.y})"
+  expect tab.attribute(css(".marker-exit"), "transform") == "translate({last.x} {last.y})"
+  [(first.x, first.y), (last.x, last.y)]
+}

@@ -1,29 +1,69 @@
 // The drawing that's on the sheet, and the gesture that's changing it.
 import ./brush { Stroke, Tip }
-import ./doodle { Doodle, Edit }
+import ./doodle { Doodle, Edit, End }
 import ./drawing { Drawing }
 import ./examples { Example }
+import ./sheet { Spot }
 import ./toolbox
 
+// How near to an end a press has to be to pick it up, in pixels of the sheet.
+const grab_radius = 32
+const end_margin = 10
+
+// An end that's carried keeps its distance from the pointer, so it doesn't jump when it's picked
+// up.
+type Work = brushing(Stroke) | carrying(end: End, across: Int, down: Int)
+
 // Only the pointer that began a gesture can carry it on, so a second finger does nothing.
-data Gesture { pointer: Int, stroke: Stroke }
+data Gesture { pointer: Int, work: Work }
 
 pub var current = Drawing(Doodle { picture: Example.cat.picture() })
 var gesture: Gesture? = none
 
+pub live is_brushing = @gesture?.work is some(:brushing(_))
+
+// The end that a press here would pick up.
+pub fn end_under(tip: Tip) -> End? {
+  here = Spot.nearest(F64(tip.x), F64(tip.y))
+  nearest = try End.all.min_by(end => @current.doodle.spot_of(end).squared_distance(here))
+  is_in_reach = @current.doodle.spot_of(nearest).squared_distance(here) <= grab_radius * grab_radius
+  if is_in_reach { nearest } else { none }
+}
+
 pub fn press(pointer: Int, tip: Tip) {
   if @gesture is not none { return }
-  @gesture = Gesture { pointer, stroke: Stroke(toolbox.held_brush, tip) }
+  if toolbox.tool.end is some(end) {
+    @gesture = Gesture { pointer, work: :carrying(end, 0, 0) }
+    move(pointer, tip)
+  } else if end_under(tip) is some(end) {
+    spot = @current.doodle.spot_of(end)
+    @gesture = Gesture { pointer, work: :carrying(end, spot.x - tip.x, spot.y - tip.y) }
+  } else if toolbox.held_brush is some(held) {
+    @gesture = Gesture { pointer, work: :brushing(Stroke(held, tip)) }
 
-  // A stroke's dabs overlap, so it takes two for a click to look as dark.
-  @current.apply(:dabs(toolbox.held_brush, [tip, tip]))
+    // A stroke's dabs overlap, so it takes two for a click to look as dark.
+    @current.apply(:dabs(held, [tip, tip]))
+  }
 }
 
 pub fn move(pointer: Int, tip: Tip) {
   if edit @gesture is some(held) and held.pointer == pointer {
-    tips = held.stroke.move_to(tip)
-    if not tips.is_empty() { @current.apply(:dabs(held.stroke.brush, tips)) }
+    if held.work.follow(tip) is some(change) { @current.apply(change) }
   }
+}
+
+fn Work.follow(edit self, tip: Tip) -> Edit? {
+  match edit self {
+    :carrying(end, across, down) => placing(end, tip.x + across, tip.y + down)
+    :brushing(stroke) => {
+      tips = stroke.move_to(tip)
+      if tips.is_empty() { none } else { Edit.dabs(stroke.brush, tips) }
+    }
+  }
+}
+
+fn placing(end: End, x: Int, y: Int) -> Edit {
+  :move_end(end, Spot.nearest(F64(x), F64(y), margin: end_margin))
 }
 
 pub fn lift(pointer: Int) {
@@ -34,4 +74,9 @@ pub fn lift(pointer: Int) {
 pub fn make(change: Edit) {
   @gesture = none
   @current.apply(change)
+}
+
+pub fn nudge(end: End, across: Int, down: Int) {
+  spot = @current.doodle.spot_of(end)
+  make(placing(end, spot.x + across, spot.y + down))
 }

@@ -1,23 +1,22 @@
 // The tool that's in the doodler's hand, and its settings.
 import ./brush { Brush, Effect, Percent, Radius }
+import ./doodle { End }
 
-pub table Tool | label: Str {
-  shade        | "Shade"
-  lighten      | "Lighten"
-  erase        | "Erase"
+// A tool is either a brush with an effect, or a way to mark one of the ends.
+pub table Tool | label: Str | effect: Effect? | end: End? {
+  shade        | "Shade"    | :shade          | none
+  lighten      | "Lighten"  | :lighten        | none
+  erase        | "Erase"    | :erase          | none
+  mouth        | "Mouth"    | none            | :mouth
+  exit         | "Exit"     | none            | :exit
 }
 
 pub var tool = Tool.shade
 pub var radius: Radius = 36
 pub var strength: Percent = 70
 
-pub live held_brush = Brush { effect: effect_of(@tool), radius: @radius, strength: @strength }
-
-table effect_of(chosen: Tool) -> Effect {
-  :shade   => :shade
-  :lighten => :lighten
-  :erase   => :erase
-}
+pub live held_brush =
+  @tool.effect.map(effect => Brush { effect, radius: @radius, strength: @strength })
 
 pub fn choose(chosen: Tool) { @tool = chosen }
 

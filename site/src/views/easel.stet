@@ -1,8 +1,10 @@
 // The sheet, with everything that's drawn on it, and the pointer's handlers.
 import ../brush { Tip }
+import ../doodle { End }
 import ../sheet
 import ../studio
 import ../toolbox
+import ./ends { EndMarker }
 import ./tube_layer { TubeLayer }
 
 // The event gives pixels of the screen, and the sheet may be shown at any size.
@@ -29,12 +31,17 @@ pub view Easel() {
       on.pointercancel={studio.lift(event.id)}
       on.pointerleave={@ring = none}
     >
+      for end in End.all { <EndMarker end={end}/> }
       if @ring is some(tip) { <BrushRing tip={tip}/> }
     </svg>
   </div>
 }
 
 view BrushRing(tip: Tip) {
+  would_brush = toolbox.held_brush is not none and studio.end_under(tip) is none
+
+  if not (would_brush or studio.is_brushing) { return }
+
   <g class="ring" transform="translate({tip.x} {tip.y})">
     <circle class="halo" r={toolbox.radius}/>
     <circle r={toolbox.radius}/>

@@ -30,6 +30,7 @@ view Tools() {
         type="range"
         min="8"
         max="120"
+        disabled={toolbox.held_brush is none}
         value={Int(toolbox.radius)}
         on.input={toolbox.set_radius(value)}
       />
@@ -40,7 +41,7 @@ view Tools() {
         type="range"
         min="10"
         max="100"
-        disabled={toolbox.tool == :erase}
+        disabled={toolbox.tool is not :shade | :lighten}
         value={Int(toolbox.strength)}
         on.input={toolbox.set_strength(value)}
       />
@@ -53,6 +54,8 @@ view ToolIcon(tool: Tool) {
     :shade => <Icon name={icons.brush}/>
     :lighten => <Icon name={icons.sun}/>
     :erase => <Icon name={icons.eraser}/>
+    :mouth => <Icon name={icons.laugh}/>
+    :exit => <Icon name={icons.door_open}/>
   }
 }
 
