@@ -36,6 +36,9 @@
   .masthead em { display: inline; font-size: inherit }
 }
 
+.toolbar { display: flex; flex-wrap: wrap; gap: 0.4rem; align-items: center }
+.help { display: grid; gap: 0.75rem; max-width: 30rem }
+
 /* The panel. */
 
 .panel { grid-area: panel; display: grid; gap: 0.75rem; align-content: start }
@@ -71,6 +74,7 @@
 
 .layer { position: absolute; inset: 0; width: 100%; height: 100%; will-change: transform }
 .surface { cursor: crosshair; touch-action: none; user-select: none }
+.surface:focus-visible { outline-offset: -3px }
 .line { fill: none; stroke-linecap: round; stroke-linejoin: round }
 .wall { stroke: var(--wall) }
 .inside { stroke: var(--inside) }

@@ -1,9 +1,18 @@
+import widgets/shortcuts
+import widgets/tooltips
+import ./commands
 import ./studio
 import ./views/easel { Easel }
 import ./views/panel { Panel }
+import ./views/toolbar { Toolbar }
 
 view Page() {
-  <main class="studio">
+  var listener = shortcuts.Listener()
+
+  <main
+    class="studio"
+    on.keydown={if @listener.press(event, commands.all) is some(id) { commands.run(id) }}
+  >
     <header class="masthead">
       <h1>"The Sandwich’s " <em>"Long Way Down"</em></h1>
       <p>
@@ -11,9 +20,11 @@ view Page() {
       </p>
     </header>
     <div class="stage">
+      <Toolbar/>
       <Easel/>
       <p id="point-count">{studio.current.point_count().with_noun("point")}</p>
     </div>
     <Panel/>
+    <tooltips.Tooltips/>
   </main>
 }

@@ -1,7 +1,8 @@
-// The drawing that's on the sheet, and the gesture that's changing it.
+// The drawing that's on the sheet, the gesture that's changing it, and its history.
+import extra/undo { History }
 import ./brush { Stroke, Tip }
 import ./doodle { Doodle, Edit, End }
-import ./drawing { Drawing }
+import ./drawing { Drawing, Snapshot }
 import ./examples { Example }
 import ./sheet { Spot }
 import ./toolbox
@@ -15,11 +16,14 @@ const end_margin = 10
 type Work = brushing(Stroke) | carrying(end: End, across: Int, down: Int)
 
 // Only the pointer that began a gesture can carry it on, so a second finger does nothing.
-data Gesture { pointer: Int, work: Work }
+data Gesture { pointer: Int, work: Work, before: Snapshot }
 
 pub var current = Drawing(Doodle { picture: Example.cat.picture() })
 var gesture: Gesture? = none
+var history = History<Snapshot>.new(max_steps: 60)
 
+pub live can_undo = @history.can_undo()
+pub live can_redo = @history.can_redo()
 pub live is_brushing = @gesture?.work is some(:brushing(_))
 
 // The end that a press here would pick up.
@@ -31,19 +35,25 @@ pub fn end_under(tip: Tip) -> End? {
 }
 
 pub fn press(pointer: Int, tip: Tip) {
+  // If this pointer's last gesture is still going, its release was never heard.
+  lift(pointer)
   if @gesture is not none { return }
   if toolbox.tool.end is some(end) {
-    @gesture = Gesture { pointer, work: :carrying(end, 0, 0) }
+    begin(pointer, :carrying(end, 0, 0))
     move(pointer, tip)
   } else if end_under(tip) is some(end) {
     spot = @current.doodle.spot_of(end)
-    @gesture = Gesture { pointer, work: :carrying(end, spot.x - tip.x, spot.y - tip.y) }
+    begin(pointer, :carrying(end, spot.x - tip.x, spot.y - tip.y))
   } else if toolbox.held_brush is some(held) {
-    @gesture = Gesture { pointer, work: :brushing(Stroke(held, tip)) }
+    begin(pointer, :brushing(Stroke(held, tip)))
 
     // A stroke's dabs overlap, so it takes two for a click to look as dark.
     @current.apply(:dabs(held, [tip, tip]))
   }
+}
+
+fn begin(pointer: Int, take work: Work) {
+  @gesture = Gesture { pointer, work, before: @current.snapshot() }
 }
 
 pub fn move(pointer: Int, tip: Tip) {
@@ -67,16 +77,52 @@ fn placing(end: End, x: Int, y: Int) -> Edit {
 }
 
 pub fn lift(pointer: Int) {
-  if @gesture?.pointer == pointer { @gesture = none }
+  if @gesture?.pointer == pointer { finish_gesture() }
+}
+
+fn finish_gesture() {
+  if @gesture.take() is some(held) { record(held.before) }
+}
+
+// Takes back all that the gesture has done so far.
+pub fn cancel_gesture() {
+  if @gesture.take() is some(held) { @current.restore(held.before) }
+}
+
+// A button that's let go in another window is never reported.
+task finish_on_blur {
+  loop {
+    await Window.wait_for(["blur"])
+    finish_gesture()
+  }
 }
 
 // Makes a change that isn't part of a gesture.
 pub fn make(change: Edit) {
-  @gesture = none
+  finish_gesture()
+  before = @current.snapshot()
   @current.apply(change)
+  record(before)
 }
 
 pub fn nudge(end: End, across: Int, down: Int) {
   spot = @current.doodle.spot_of(end)
   make(placing(end, spot.x + across, spot.y + down))
+}
+
+// A step that came to nothing, such as erasing blank paper, isn't worth undoing.
+fn record(take before: Snapshot) {
+  if before.doodle != @current.doodle { @history.record(before) }
+}
+
+pub fn undo() {
+  finish_gesture()
+  var shown = @current.snapshot()
+  if @history.undo(edit shown) { @current.restore(shown) }
+}
+
+pub fn redo() {
+  finish_gesture()
+  var shown = @current.snapshot()
+  if @history.redo(edit shown) { @current.restore(shown) }
 }

@@ -3,12 +3,12 @@ import ./brush { Brush, Effect, Percent, Radius }
 import ./doodle { End }
 
 // A tool is either a brush with an effect, or a way to mark one of the ends.
-pub table Tool | label: Str | effect: Effect? | end: End? {
-  shade        | "Shade"    | :shade          | none
-  lighten      | "Lighten"  | :lighten        | none
-  erase        | "Erase"    | :erase          | none
-  mouth        | "Mouth"    | none            | :mouth
-  exit         | "Exit"     | none            | :exit
+pub table Tool | label: Str | key: Str | hint: Str              | effect: Effect? | end: End? {
+  shade        | "Shade"    | "s"      | "Pack the tube in"     | :shade          | none
+  lighten      | "Lighten"  | "l"      | "Loosen the tube"      | :lighten        | none
+  erase        | "Erase"    | "e"      | "Rub out the points"   | :erase          | none
+  mouth        | "Mouth"    | "m"      | "Mark where it starts" | none            | :mouth
+  exit         | "Exit"     | "x"      | "Mark where it ends"   | none            | :exit
 }
 
 pub var tool = Tool.shade

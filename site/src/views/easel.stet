@@ -4,8 +4,12 @@ import ../doodle { End }
 import ../sheet
 import ../studio
 import ../toolbox
-import ./ends { EndMarker }
+import ./ends { EndMarker, arrow_step }
 import ./tube_layer { TubeLayer }
+
+// The keyboard counts as one more pointer, whose button is the space bar.
+const keyboard = -1
+const middle = Tip { x: sheet.width / 2, y: sheet.height / 2 }
 
 // The event gives pixels of the screen, and the sheet may be shown at any size.
 fn tip_of(event: PointerEvent) -> Tip {
@@ -16,12 +20,34 @@ fn tip_of(event: PointerEvent) -> Tip {
 pub view Easel() {
   var ring: Tip? = none
 
+  fn steer(event: KeyEvent) {
+    from = @ring else middle
+    if event.key == " " {
+      @ring = from
+      if not event.repeat { studio.press(keyboard, from) }
+    } else {
+      (across, down) = arrow_step(event, 12) else return
+      spot = sheet.Spot.nearest(F64(from.x + across), F64(from.y + down))
+      tip = Tip { x: spot.x, y: spot.y }
+      @ring = tip
+      studio.move(keyboard, tip)
+    }
+
+    event.prevent_default()
+  }
+
   <div class="sheet">
     <TubeLayer/>
     <svg
       id="sheet"
       class="layer surface"
       viewBox="0 0 {sheet.width} {sheet.height}"
+      tabindex="0"
+      role="application"
+      aria-label="The sheet. The arrow keys move the brush, and the space bar presses it down."
+      on.keydown={steer(event)}
+      on.keyup={if event.key == " " { studio.lift(keyboard) }}
+      on.focusout={studio.lift(keyboard)}
       on.pointerdown={if event.button == 0 { studio.press(event.id, tip_of(event)) }}
       on.pointermove={
         @ring = tip_of(event)
@@ -29,6 +55,7 @@ pub view Easel() {
       }
       on.pointerup={studio.lift(event.id)}
       on.pointercancel={studio.lift(event.id)}
+      on.lostpointercapture={studio.lift(event.id)}
       on.pointerleave={@ring = none}
     >
       for end in End.all { <EndMarker end={end}/> }

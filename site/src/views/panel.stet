@@ -18,7 +18,12 @@ view Tools() {
   <section aria-label="Tools">
     <div class="tools">
       for tool in Tool.all {
-        <button aria-pressed={toolbox.tool == tool} on.click={toolbox.choose(tool)}>
+        <button
+          aria-pressed={toolbox.tool == tool}
+          data-tip={tool.hint}
+          data-tip-keys={tool.key.upper_ascii()}
+          on.click={toolbox.choose(tool)}
+        >
           <ToolIcon tool={tool}/>
           {tool.label}
         </button>

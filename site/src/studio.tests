@@ -1,0 +1,73 @@
+import test_tabs { css, open_tab, role }
+import ./helpers {
+  drag_through, drawn_ends, drawn_line, open_blank_sheet, point_at, point_count, tube_near,
+}
+
+with test_tabs
+
+test "a whole stroke is one step, and undo and redo bring back the very same tubes" {
+  tab = open_tab("/")
+  expect tab.is_disabled("Undo") and tab.is_disabled("Redo")
+  before = drawn_line(tab)
+  drag_through(tab, [(100, 300), (400, 400), (800, 300)])
+  after = drawn_line(tab)
+  expect after != before
+  tab.click("Undo")
+  expect drawn_line(tab) == before and tab.is_disabled("Undo")
+  tab.click("Redo")
+  expect drawn_line(tab) == after and tab.is_disabled("Redo")
+}
+
+test "undoing a new picture leaves the ends alone, and undoing a move puts the end back" {
+  tab = open_tab("/")
+  cat_count = point_count(tab)
+  drag_through(tab, [(76, 72), (100, 300)])
+  tab.click("Blank sheet")
+  tab.press("ctrl+z")
+  expect point_count(tab) == cat_count and drawn_ends(tab)[0] == (100, 300)
+  tab.press("ctrl+z")
+  expect drawn_ends(tab)[0] == (76, 72)
+}
+
+test "a step that changes nothing isn't kept" {
+  tab = open_tab("/")
+  tab.click("Fine")
+  tab.click("Cat")
+  tab.click("Erase")
+  drag_through(tab, [(60, 300)])
+  expect tab.is_disabled("Undo")
+}
+
+test "Escape or Undo in the middle of a stroke takes it back, and the rest of it draws nothing" {
+  tab = open_blank_sheet()
+  point_at(tab, 200, 550)
+  tab.pointer_down()
+  point_at(tab, 300, 550)
+  tab.press(each("escape", "ctrl+z"))
+  point_at(tab, 400, 550)
+  tab.pointer_up()
+  expect point_count(tab) == 0
+}
+
+test "the keyboard alone can shade" {
+  tab = open_blank_sheet()
+  tab.focus(css("#sheet"))
+  for _ in 0..15 { tab.press("down") }
+  expect point_count(tab) == 0
+  tab.key_down("space")
+  for _ in 0..10 { tab.press("left") }
+  tab.key_up("space")
+  for _ in 0..20 { tab.press("left") }
+  expect tube_near(tab, 420, 540, 20) > 40 and tube_near(tab, 150, 540, 60) == 0
+}
+
+test "the keys that the help lists choose tools and size the brush" {
+  tab = open_tab("/")
+  tab.click("Keys")
+  expect tab.has_text(role(:dialog), "Larger brush")
+  tab.press("escape")
+  expect tab.count(role(:dialog)) == 0
+  tab.press("e")
+  tab.press("]")
+  expect tab.texts(css(".tools [aria-pressed=true]")) == ["Erase"] and tab.value("Size") == "44"
+}

@@ -1,0 +1,51 @@
+// The bar above the sheet.
+import icons { Icon }
+import widgets/dialog
+import widgets/shortcuts
+import ../commands
+import ../studio
+
+pub view Toolbar() {
+  <div class="toolbar">
+    <button
+      class="ghost icon"
+      aria-label="Undo"
+      data-tip="Undo"
+      disabled={not studio.can_undo}
+      on.click={studio.undo()}
+    >
+      <Icon name={icons.undo_2}/>
+    </button>
+    <button
+      class="ghost icon"
+      aria-label="Redo"
+      data-tip="Redo"
+      disabled={not studio.can_redo}
+      on.click={studio.redo()}
+    >
+      <Icon name={icons.redo_2}/>
+    </button>
+    <KeyboardHelp/>
+  </div>
+}
+
+view KeyboardHelp() {
+  var is_open = false
+
+  <button class="ghost icon wide-only" aria-label="Keys" data-tip="Keys" on.click={@is_open = true}>
+    <Icon name={icons.keyboard}/>
+  </button>
+  if @is_open {
+    <dialog.Dialog aria-label="Keys" on.close={@is_open = false}>
+      <div class="help">
+        <h2>"Keys"</h2>
+        <p>
+          "To draw without a pointer, tab to the sheet. The arrow keys move the brush, and the "
+          "space bar presses it down. Tab again to move the mouth or the exit."
+        </p>
+        <shortcuts.Sheet commands={commands.all}/>
+        <button on.click={@is_open = false}>"Close"</button>
+      </div>
+    </dialog.Dialog>
+  }
+}
