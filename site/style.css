@@ -65,6 +65,7 @@
 
 .sheet {
   position: relative;
+  container-type: inline-size;
   aspect-ratio: 4 / 3;
   overflow: hidden;
   border-radius: 6px;
@@ -78,5 +79,13 @@
 .line { fill: none; stroke-linecap: round; stroke-linejoin: round }
 .wall { stroke: var(--wall) }
 .inside { stroke: var(--inside) }
+.pen { stroke: #2b2024 }
+.look-points .pen { stroke: #c9b8bb }
+.look-shading .tube-layer { opacity: 0.2 }
+.tube-layer { transition: filter 400ms }
+.squinting .tube-layer { filter: blur(0.65cqw) contrast(1.25) }
+.shading-layer { opacity: 0; filter: blur(0.35cqw); transition: opacity 700ms }
+.brushing .shading-layer { opacity: 0.25; transition-duration: 100ms }
+.look-shading .shading-layer { opacity: 1; transition-duration: 100ms }
 .ring { fill: none; stroke: #2b2024; stroke-width: 1.5; pointer-events: none }
 .ring .halo { stroke: white; stroke-width: 4.5 }

@@ -1,4 +1,4 @@
-// The tool that's in the doodler's hand, and its settings.
+// The tool that's in the doodler's hand, its settings, and how the sheet is shown.
 import ./brush { Brush, Effect, Percent, Radius }
 import ./doodle { End }
 
@@ -11,6 +11,15 @@ pub table Tool | label: Str | key: Str | hint: Str              | effect: Effect
   exit         | "Exit"     | "x"      | "Mark where it ends"   | none            | :exit
 }
 
+pub table Look | label: Str {
+  tube         | "Tube"
+  line         | "Line"
+  points       | "Points"
+  shading      | "Shading"
+}
+
+pub var look = Look.tube
+pub var is_squinting = false
 pub var tool = Tool.shade
 pub var radius: Radius = 36
 pub var strength: Percent = 70
@@ -23,3 +32,7 @@ pub fn choose(chosen: Tool) { @tool = chosen }
 pub fn set_radius(pixels: Int) { @radius = pixels.clamp(8, 120) }
 
 pub fn set_strength(percent: Int) { @strength = percent.clamp(10, 100) }
+
+pub fn set_look(chosen: Look) { @look = chosen }
+
+pub fn toggle_squint() { @is_squinting = not @is_squinting }

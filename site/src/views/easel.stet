@@ -5,7 +5,7 @@ import ../sheet
 import ../studio
 import ../toolbox
 import ./ends { EndMarker, arrow_step }
-import ./tube_layer { TubeLayer }
+import ./layers { ShadingLayer, TubeLayer }
 
 // The keyboard counts as one more pointer, whose button is the space bar.
 const keyboard = -1
@@ -36,7 +36,12 @@ pub view Easel() {
     event.prevent_default()
   }
 
-  <div class="sheet">
+  <div
+    class="sheet look-{toolbox.look.name}"
+    class.squinting={toolbox.is_squinting}
+    class.brushing={studio.is_brushing}
+  >
+    <ShadingLayer/>
     <TubeLayer/>
     <svg
       id="sheet"

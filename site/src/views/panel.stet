@@ -66,7 +66,7 @@ view ToolIcon(tool: Tool) {
 
 view Thickness() {
   <section>
-    <h2>"Tube"</h2>
+    <h2>"Thickness"</h2>
     <div class="segmented">
       for detail in Detail.all {
         <button

@@ -4,11 +4,13 @@ import widgets/dialog
 import widgets/shortcuts
 import ../commands
 import ../studio
+import ../toolbox { Look }
 
 pub view Toolbar() {
   <div class="toolbar">
+    <Looks/>
     <button
-      class="ghost icon"
+      class="ghost icon end"
       aria-label="Undo"
       data-tip="Undo"
       disabled={not studio.can_undo}
@@ -27,6 +29,25 @@ pub view Toolbar() {
     </button>
     <KeyboardHelp/>
   </div>
+}
+
+view Looks() {
+  <div class="segmented" role="group" aria-label="Show">
+    for look in Look.all {
+      <button aria-pressed={toolbox.look == look} on.click={toolbox.set_look(look)}>
+        {look.label}
+      </button>
+    }
+  </div>
+  <button
+    class="ghost"
+    aria-pressed={toolbox.is_squinting}
+    data-tip="See it as if from across the room"
+    on.click={toolbox.toggle_squint()}
+  >
+    <Icon name={icons.eye}/>
+    "Squint"
+  </button>
 }
 
 view KeyboardHelp() {

@@ -1,0 +1,52 @@
+// The shading and the tube each have an <svg> of their own, so that the browser needn't paint them
+// again when something moves over them.
+import ../path_data { in_units }
+import ../shading { columns, rows }
+import ../sheet
+import ../studio
+import ../toolbox
+
+const tone_count = 16
+
+pub view TubeLayer() {
+  live line = path_data.of_line(studio.current.tube.line)
+  live width = studio.current.doodle.detail.tube_width
+
+  <svg class="layer tube-layer" viewBox="0 0 {sheet.width} {sheet.height}" aria-hidden="true">
+    <defs><path id="tube" d={@line}/></defs>
+    <g class="line" transform="scale({path_data.scale})">
+      if toolbox.look == :tube {
+        <use href="#tube" class="wall" stroke-width={in_units(@width)}/>
+        <use href="#tube" class="inside" stroke-width={in_units(@width * 0.45)}/>
+      } else {
+        <use href="#tube" class="pen" stroke-width={in_units(@width * 0.4)}/>
+      }
+      if toolbox.look == :points { <Dots width={@width * 0.9}/> }
+    </g>
+  </svg>
+}
+
+view Dots(width: F64) {
+  stops = studio.current.route.stops
+
+  <path
+    id="dots"
+    class="wall"
+    d={path_data.of_dots(stops[1..stops.size - 1])}
+    stroke-width={in_units(width)}
+  />
+}
+
+// The shading is drawn in flat tones, each darker one over the last, and the style sheet blurs
+// them.
+pub view ShadingLayer() {
+  <svg class="layer shading-layer" viewBox="0 0 {columns} {rows}" aria-hidden="true">
+    for tone in 1..=tone_count {
+      <path
+        d={path_data.of_cells(studio.current.doodle.picture, (2 * tone - 1) * 128 / tone_count)}
+        stroke="hsl(345 30% {98 - tone * 80 / tone_count}%)"
+        shape-rendering="crispEdges"
+      />
+    }
+  </svg>
+}

@@ -1,0 +1,41 @@
+import test_tabs { css, open_tab }
+import ../helpers { drag_through, drawn_line, open_blank_sheet, point_count, read_path }
+
+with test_tabs
+
+test "there are as many dots as the page says, and the tube goes through each exactly once" {
+  tab = open_tab("/")
+  tab.click("Points")
+  drag_through(tab, [(100, 300), (400, 400)])
+  dots = (tab.attribute(css("#dots"), "d") else "").replace("h0", "")
+    .split('M')
+    .list()[1..]
+    .map(dot => read_path(dot)[0])
+  expect dots.size == point_count(tab) > 1000
+
+  var visits = Map<(Int, Int), Int>()
+  for point in drawn_line(tab) { visits.get_or_insert((point.x, point.y), 0) += 1 }
+  for dot in dots { expect visits.get((dot.x, dot.y)) == 1 }
+}
+
+test "the shading that's shown is where the brush went" {
+  tab = open_blank_sheet()
+  tab.click("Shading")
+  lightest = css(".shading-layer path:first-child")
+  expect tab.attribute(lightest, "d") == ""
+  tab.type("Size", "8")
+  drag_through(tab, [(402, 202)])
+
+  // Cells that are 7 pixels or more from the click are too faint to show.
+  expect tab.attribute(lightest, "d") == "M99 49.5H103M99 50.5H103M99 51.5H103M99 52.5H102"
+}
+
+test "looking at it another way doesn't change the drawing" {
+  tab = open_tab("/")
+  before = drawn_line(tab)
+  tab.click("Line")
+  expect tab.count(css("use.pen")) == 1 and tab.count(css("use.wall")) == 0
+  tab.click("Squint")
+  expect tab.count(css(".squinting")) == 1
+  expect drawn_line(tab) == before and tab.is_disabled("Undo")
+}
