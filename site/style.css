@@ -9,6 +9,7 @@
   --paper: #fffdf7;
   --wall: #5c1130;
   --inside: #f0708a;
+  --mustard: #ffc21f;
 }
 
 :root, body { background: var(--tablecloth) }

@@ -1,8 +1,8 @@
 import widgets/shortcuts
 import widgets/tooltips
 import ./commands
-import ./studio
 import ./views/easel { Easel }
+import ./views/journey { Journey }
 import ./views/panel { Panel }
 import ./views/toolbar { Toolbar }
 
@@ -22,7 +22,7 @@ view Page() {
     <div class="stage">
       <Toolbar/>
       <Easel/>
-      <p id="point-count">{studio.current.point_count().with_noun("point")}</p>
+      <Journey/>
     </div>
     <Panel/>
     <tooltips.Tooltips/>

@@ -1,11 +1,13 @@
 // The sheet, with everything that's drawn on it, and the pointer's handlers.
 import ../brush { Tip }
 import ../doodle { End }
+import ../sandwich
 import ../sheet
 import ../studio
 import ../toolbox
 import ./ends { EndMarker, arrow_step }
 import ./layers { ShadingLayer, TubeLayer }
+import ./meal { Bulge, Outside, TrailLayer }
 
 // The keyboard counts as one more pointer, whose button is the space bar.
 const keyboard = -1
@@ -43,6 +45,7 @@ pub view Easel() {
   >
     <ShadingLayer/>
     <TubeLayer/>
+    if sandwich.is_inside or sandwich.stage == :out { <TrailLayer/> }
     <svg
       id="sheet"
       class="layer surface"
@@ -63,7 +66,9 @@ pub view Easel() {
       on.lostpointercapture={studio.lift(event.id)}
       on.pointerleave={@ring = none}
     >
+      if sandwich.is_inside { <Bulge/> }
       for end in End.all { <EndMarker end={end}/> }
+      <Outside/>
       if @ring is some(tip) { <BrushRing tip={tip}/> }
     </svg>
   </div>

@@ -1,0 +1,96 @@
+import test_tabs { BrowserTab, becomes_true, css, open_tab, wait }
+import ./geometry
+import ./helpers { drag_through, drawn_line, open_blank_sheet, read_path }
+
+with test_tabs
+
+fn bulge_place(tab: BrowserTab) -> Vector {
+  transform = tab.attribute(css("#swallowed"), "transform") else ""
+  numbers = transform
+    .replace("translate(", "")
+    .replace(")", "")
+    .words()
+    .list()
+    .map(word => word.to_float() else panic("a translation has two numbers"))
+  Vector { x: numbers[0], y: numbers[1] }
+}
+
+fn gauge(tab: BrowserTab) -> Text { tab.texts(css("#length"))[0] }
+
+// The tube on a blank sheet goes 808 pixels across and 584 down, so it's 997 long, or 249 mm.
+test "the sandwich goes from the mouth to the exit at its pace" {
+  tab = open_blank_sheet()
+  expect gauge(tab) == "0.25 m of tube" and tab.count(css(".bulge")) == 0
+  tab.click("Amble")
+  tab.click("Swallow a sandwich")
+  wait(900ms + 5s)
+  expect (bulge_place(tab) - Vector { x: 481.0, y: 365.0 }).length() < 6.0
+  expect gauge(tab) == "0.12 m of 0.25 m"
+  wait(4800ms)
+  expect tab.count(css(".bulge")) == 1
+  wait(400ms)
+  expect gauge(tab) == "Out, after 0.25 m!" and tab.count(css(".bulge")) == 0
+
+  tab.click("Swallow another")
+  wait(1s)
+  expect (bulge_place(tab) - Vector { x: 76.0, y: 72.0 }).length() < 12.0
+}
+
+test "its trail is the tube so far, and in the end the whole tube" {
+  tab = open_tab("/")
+  tab.set_frame_rate(10)
+  tab.click("Plump")
+  tab.click("Bolt")
+  tab.click("Swallow a sandwich")
+  wait(3s)
+  (line, so_far) = (drawn_line(tab), trail(tab))
+  expect 200 < so_far.size < line.size and line.starts_with(so_far)
+  expect (Vector.of(so_far[so_far.size - 1]) - bulge_place(tab)).length() < 10.0
+  expect becomes_true(10s, () => tab.is_visible("Swallow another"))
+  expect trail(tab) == line
+}
+
+fn trail(tab: BrowserTab) -> List<geometry.Point> {
+  var points = List
+    .filled_by(tab.count(css(".trail path")), i => {
+      read_path(tab.attribute(css(".trail path:nth-child({i + 1})"), "d") else "")
+    })
+    .flatten()
+  points.dedup()
+  points
+}
+
+test "pressing twice gives one sandwich, which can be paused and taken away" {
+  tab = open_blank_sheet()
+  tab.click("Swallow a sandwich")
+  tab.click("Gulp…")
+  wait(1500ms)
+  tab.click("Pause")
+  paused_at = bulge_place(tab)
+  wait(5s)
+  expect bulge_place(tab) == paused_at
+  tab.click("Carry on")
+  wait(500ms)
+  expect bulge_place(tab).x > paused_at.x + 150.0
+  tab.click("Take the sandwich away")
+  wait(5s)
+  expect gauge(tab) == "0.25 m of tube" and tab.count(css(".bulge, .trail")) == 0
+}
+
+test "the sandwich keeps its place when the tube behind it grows, and survives a blank sheet" {
+  tab = open_tab("/")
+  tab.set_frame_rate(10)
+  tab.click("Swallow a sandwich")
+  wait(4s)
+  tab.click("Pause")
+  (paused_at, reading) = (bulge_place(tab), gauge(tab))
+  drag_through(tab, [(70, 130), (70, 250)])
+  expect (bulge_place(tab) - paused_at).length() < 4.0 and gauge(tab) != reading
+
+  tab.click("Blank sheet")
+  tab.click("Carry on")
+  wait(3s)
+  expect gauge(tab) == "Out, after 0.25 m!"
+  tab.click("Undo")
+  expect tab.is_visible("Swallow a sandwich")
+}
