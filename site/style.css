@@ -38,6 +38,7 @@
 }
 
 .toolbar { display: flex; flex-wrap: wrap; gap: 0.4rem; align-items: center }
+.print { display: grid; padding-block: 0.2rem; text-align: start }
 .help { display: grid; gap: 0.75rem; max-width: 30rem }
 
 /* The panel. */

@@ -1,8 +1,10 @@
 // The bar above the sheet.
 import icons { Icon }
 import widgets/dialog
+import widgets/menus
 import widgets/shortcuts
 import ../commands
+import ../printing { Print }
 import ../studio
 import ../toolbox { Look }
 
@@ -28,6 +30,7 @@ pub view Toolbar() {
       <Icon name={icons.redo_2}/>
     </button>
     <KeyboardHelp/>
+    <SaveMenu/>
   </div>
 }
 
@@ -48,6 +51,24 @@ view Looks() {
     <Icon name={icons.eye}/>
     "Squint"
   </button>
+}
+
+fn download(print: Print) {
+  Files.download(Files.from_bytes(print.file_name, "image/svg+xml", print.svg(studio.current)))
+}
+
+view SaveMenu() {
+  <menus.Menu>
+    view label() {
+      <Icon name={icons.download}/>
+      "Save"
+    }
+    for print in Print.all {
+      <menus.MenuItem on.click={download(print)}>
+        <span class="print">"{print.label} " <small class="muted">{print.detail}</small></span>
+      </menus.MenuItem>
+    }
+  </menus.Menu>
 }
 
 view KeyboardHelp() {
