@@ -1,5 +1,6 @@
 // Scatters points according to the darkness. Each site has a darkness at which its point appears,
 // so the points depend only on the shading, and a stroke never disturbs those outside it.
+import json { Json }
 import ./brush { Darkness, black }
 import ./geometry { Point }
 import ./shading { Shading }
@@ -17,6 +18,8 @@ pub table Detail | label: Str | most_points: SiteCount | tube_width: F64 {
   medium         | "Medium"   | 9_000                  | 5.3
   fine           | "Fine"     | 16_000                 | 4.0
 }
+
+pub Detail is Json
 
 // A line that joins four times as many points is only twice as long, and so twice as dark. That's
 // why the darkness is squared.

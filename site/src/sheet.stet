@@ -4,6 +4,7 @@
 // So each point has a tag of its own, which picks its place inside its pixel: the point with tag t
 // is t units across and t² units down, wrapping round at the pixel's edge. A pixel is a prime
 // number of units wide, and then, as Paul Erdős noticed, no three such points are ever in line.
+import json { Json }
 import ./geometry { Point, turn }
 
 part proofs/sheet
@@ -22,6 +23,7 @@ pub type Tag = Int where 0 <= it < units_per_pixel
 
 // One pixel of the sheet.
 pub data Spot { x: Across, y: Down }
+pub Spot is Json
 
 // The pixel nearest to a position, which may be off the sheet, that's `margin` from every edge.
 pub fn Spot.nearest(x: F64, y: F64, margin: Down = 0) -> Spot {

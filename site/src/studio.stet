@@ -1,9 +1,11 @@
 // The drawing that's on the sheet, the gesture that's changing it, and its history.
 import extra/undo { History }
+import storage
 import ./brush { Stroke, Tip }
 import ./doodle { Doodle, Edit, End }
 import ./drawing { Drawing, Snapshot }
 import ./examples { Example }
+import ./keeping { Kept }
 import ./sheet { Spot }
 import ./toolbox
 
@@ -18,13 +20,26 @@ type Work = brushing(Stroke) | carrying(end: End, across: Int, down: Int)
 // Only the pointer that began a gesture can carry it on, so a second finger does nothing.
 data Gesture { pointer: Int, work: Work, before: Snapshot }
 
-pub var current = Drawing(Doodle { picture: Example.cat.picture() })
+live kept = storage.slot<Kept?>("doodle", none, on.outside_change: take_up_kept())
+
+pub var current = Drawing(kept_doodle())
 var gesture: Gesture? = none
 var history = History<Snapshot>.new(max_steps: 60)
 
 pub live can_undo = @history.can_undo()
 pub live can_redo = @history.can_redo()
 pub live is_brushing = @gesture?.work is some(:brushing(_))
+
+fn kept_doodle() -> Doodle { @kept.value?.doodle() else Doodle { picture: Example.cat.picture() } }
+
+fn keep() { @kept.set(Kept.of(@current.doodle)) }
+
+// Another tab has drawn. The history has to go, or Undo here would wipe out that tab's work.
+fn take_up_kept() {
+  @gesture = none
+  @history.clear()
+  @current = Drawing(kept_doodle())
+}
 
 // The end that a press here would pick up.
 pub fn end_under(tip: Tip) -> End? {
@@ -112,17 +127,24 @@ pub fn nudge(end: End, across: Int, down: Int) {
 
 // A step that came to nothing, such as erasing blank paper, isn't worth undoing.
 fn record(take before: Snapshot) {
-  if before.doodle != @current.doodle { @history.record(before) }
+  if before.doodle == @current.doodle { return }
+  @history.record(before)
+  keep()
 }
 
 pub fn undo() {
   finish_gesture()
   var shown = @current.snapshot()
-  if @history.undo(edit shown) { @current.restore(shown) }
+  if @history.undo(edit shown) { go_back_to(shown) }
 }
 
 pub fn redo() {
   finish_gesture()
   var shown = @current.snapshot()
-  if @history.redo(edit shown) { @current.restore(shown) }
+  if @history.redo(edit shown) { go_back_to(shown) }
+}
+
+fn go_back_to(snapshot: Snapshot) {
+  @current.restore(snapshot)
+  keep()
 }

@@ -1,0 +1,26 @@
+// A doodle as it's kept in the browser between visits. Its route isn't kept, and is wound afresh.
+import codec
+import json { Json }
+import ./doodle { Doodle }
+import ./scatter { Detail }
+import ./shading { Shading }
+import ./sheet { Spot }
+
+// `cells` has a byte for each cell of the shading, in base 64.
+pub type Kept { cells: Text, mouth: Spot, exit: Spot, detail: Detail }
+pub Kept is Json
+
+pub fn Kept.of(sketch: Doodle) -> Kept {
+  Kept {
+    cells: codec.base64(sketch.picture.cells),
+    mouth: sketch.mouth,
+    exit: sketch.exit,
+    detail: sketch.detail,
+  }
+}
+
+// This is none if the cells have been damaged.
+pub fn Kept.doodle(self) -> Doodle? {
+  picture = try Shading.of(try codec.from_base64(@cells))
+  Doodle { picture, mouth: @mouth, exit: @exit, detail: @detail }
+}
