@@ -58,7 +58,7 @@
 .tools { display: grid; grid-template-columns: repeat(5, minmax(0, 1fr)); gap: 0.25rem }
 .pictures { display: grid; grid-template-columns: repeat(6, 1fr); gap: 0.4rem }
 .pictures > * { grid-column: span 2; padding-inline: 0.25rem }
-.pictures > .whole-row { grid-column: span 6 }
+.pictures > .wider { grid-column: span 3 }
 .tools button { flex-direction: column; gap: 0.2rem; height: auto; padding: 0.55rem 0; font-size: 0.75rem }
 .tools [aria-pressed="true"] { background: var(--primary); color: var(--primary-foreground) }
 .panel .slider { display: grid; grid-template-columns: 4.25rem 1fr; align-items: center }

@@ -1,6 +1,9 @@
+import uploads
 import widgets/shortcuts
+import widgets/toasts
 import widgets/tooltips
 import ./commands
+import ./photo_files
 import ./views/easel { Easel }
 import ./views/journey { Journey }
 import ./views/panel { Panel }
@@ -21,10 +24,11 @@ view Page() {
     </header>
     <div class="stage">
       <Toolbar/>
-      <Easel/>
+      <uploads.DropZone on.files={photo_files.open_first(value)}><Easel/></uploads.DropZone>
       <Journey/>
     </div>
     <Panel/>
     <tooltips.Tooltips/>
+    <toasts.ToastList/>
   </main>
 }

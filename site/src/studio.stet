@@ -1,6 +1,6 @@
 // The drawing that's on the sheet, the gesture that's changing it, and its history.
-import extra/undo { History }
 import storage
+import extra/undo { History }
 import ./brush { Stroke, Tip }
 import ./doodle { Doodle, Edit, End }
 import ./drawing { Drawing, Snapshot }
@@ -30,7 +30,9 @@ pub live can_undo = @history.can_undo()
 pub live can_redo = @history.can_redo()
 pub live is_brushing = @gesture?.work is some(:brushing(_))
 
-fn kept_doodle() -> Doodle { @kept.value?.doodle() else Doodle { picture: Example.cat.picture() } }
+fn kept_doodle() -> Doodle {
+  @kept.value?.doodle() else Doodle { picture: Example.cat.picture() }
+}
 
 fn keep() { @kept.set(Kept.of(@current.doodle)) }
 

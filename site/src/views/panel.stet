@@ -1,6 +1,8 @@
 // The controls beside the sheet.
 import icons { Icon }
+import uploads
 import ../examples { Example }
+import ../photo_files
 import ../scatter { Detail }
 import ../shading { Shading }
 import ../studio
@@ -84,10 +86,19 @@ view Pictures() {
   <section>
     <h2>"Start again from"</h2>
     <div class="pictures">
-      <button class="whole-row" on.click={studio.make(:replace_picture(Shading.blank()))}>
+      <button class="wider" on.click={studio.make(:replace_picture(Shading.blank()))}>
         <Icon name={icons.file}/>
         "Blank sheet"
       </button>
+      <uploads.FileButton
+        class="wider"
+        accept="image/*"
+        multiple={false}
+        on.files={photo_files.open_first(value)}
+      >
+        <Icon name={icons.image}/>
+        "Your photo"
+      </uploads.FileButton>
       for example in Example.all {
         <button on.click={studio.make(:replace_picture(example.picture()))}>{example.label}</button>
       }

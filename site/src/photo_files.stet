@@ -1,0 +1,33 @@
+// Opens a photo that was chosen, dropped or pasted. It never leaves the browser.
+import browser
+import widgets/toasts
+import ./photo
+import ./shading { columns, rows }
+import ./studio
+
+pub action open_first(files: List<File>) {
+  restart if running
+
+  file = files.first() else return
+  if await read_pixels(file) is some(bytes) {
+    studio.make(:replace_picture(photo.shading_of(bytes)))
+  } else {
+    toasts.show(
+      "{Files.name(file)} couldn’t be read as a photo. Try a JPEG or a PNG.",
+      kind: :error,
+    )
+  }
+}
+
+// Shrinks the photo to a pixel for each cell, with all of it in view and clear margins round it.
+fn read_pixels(file: File) -> List<u8>? {
+  bytes = try await Files.read_bytes(file)
+  bitmap = await window.create_image_bitmap(Blob([Uint8Array(bytes)])) catch _ { return none }
+  pen = try OffscreenCanvas(columns, rows).get_context("2d")
+  scale = min(F64(columns) / F64(bitmap.width), F64(rows) / F64(bitmap.height))
+  (across, down) = (F64(bitmap.width) * scale, F64(bitmap.height) * scale)
+  pen.image_smoothing_quality = :high
+  pen.draw_image(bitmap, (F64(columns) - across) / 2.0, (F64(rows) - down) / 2.0, across, down)
+  bitmap.close()
+  pen.get_image_data(0, 0, columns, rows).data.list()
+}

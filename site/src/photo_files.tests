@@ -1,0 +1,49 @@
+import test_tabs { becomes_true, css, open_tab }
+import ./helpers { drawn_ends, open_blank_sheet, point_count, tube_near }
+
+with test_tabs
+
+// A square BMP file, which is black in its top left quarter and white elsewhere.
+fn quartered_bitmap() -> List<u8> {
+  side = 64
+  var bytes = concat(["BM"])
+  for word in [54 + side * side * 3, 0, 54, 40, side, side, 0x18_0001, 0, 0, 0, 0, 0, 0] {
+    bytes.put_le32(u32(word))
+  }
+
+  // The rows go from the bottom up.
+  for y in reverse 0..side {
+    for x in 0..side {
+      bytes.grow_by(3, if x < side / 2 and y < side / 2 { 0 } else { 255 })
+    }
+  }
+
+  bytes
+}
+
+test "a photo is fitted in the middle of the sheet, the right way up, and can be undone" {
+  tab = open_blank_sheet()
+  tab.add_file("quarter.bmp", "image/bmp", quartered_bitmap())
+  if each(true, false) {
+    tab.drop_files(css("#sheet"), ["quarter.bmp"])
+  } else {
+    tab.type(css("input[type=file]"), "quarter.bmp")
+  }
+
+  // The black quarter is 360 by 350 of the 940 by 700 pixels that hold 16,000 points.
+  expect becomes_true(5s, () => 2950 < point_count(tab) < 3200)
+  expect tube_near(tab, 150, 300, 20) > 40 and tube_near(tab, 450, 40, 20) > 40
+  expect tube_near(tab, 60, 300, 40) == 0 and tube_near(tab, 200, 550, 100) == 0
+  expect drawn_ends(tab) == [(76, 72), (884, 656)]
+  tab.click("Undo")
+  expect point_count(tab) == 0
+}
+
+test "a file that isn't a photo is refused, and the drawing is left alone" {
+  tab = open_tab("/")
+  before = point_count(tab)
+  tab.add_file("lunch.png", "image/png", "ham and cheese")
+  tab.drop_files(css("#sheet"), ["lunch.png"])
+  expect becomes_true(5s, () => tab.has_text(css("body"), "lunch.png couldn’t be read as a photo"))
+  expect point_count(tab) == before and tab.is_disabled("Undo")
+}
