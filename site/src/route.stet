@@ -1,6 +1,9 @@
 // The route: the order in which the tube visits the points.
 import ./crossings { Clash, find_clashes, is_simple, legs_clash }
-import ./geometry { Point }
+import ./geometry { Point, turn }
+import ./sheet { is_pinned, never_in_line, tag_of }
+
+part proofs/route
 
 pub type Route { pub readonly stops: List<Point> }
   claim @stops.size >= 2
@@ -15,6 +18,11 @@ pub spec fn joins(line: [Point], mouth: Point, points: [Point], exit: Point) -> 
     and is_permutation(line, [mouth] + points + [exit])
 }
 
+// No three such points are in line, so legs through them can only meet by crossing cleanly.
+pub spec fn are_pinned_apart(points: [Point]) -> Bool {
+  points.all(is_pinned) and points.all_distinct(tag_of)
+}
+
 // `suggested_place` says how early each point should come. It's only advice: a poor suggestion
 // makes for an ugly route, but can't break a rule.
 pub fn Route.through(
@@ -23,26 +31,33 @@ pub fn Route.through(
   exit: Point,
   suggested_place: fn(Point) -> Int,
 ) -> Route {
+  proved require are_pinned_apart([mouth] + points + [exit])
   claim joins(result.stops, mouth, points, exit)
 
   var stops: List<Point> = [mouth]
   stops.extend(points.sorted_by(point => suggested_place(point)))
   stops.push(exit)
+  proof stays_pinned_apart(stops, [mouth] + points + [exit])
   untangle(edit stops)
   Route { stops }
 }
 
 fn untangle(edit stops: List<Point>) {
   require stops.size >= 2
+  proved require are_pinned_apart(stops)
   claim is_simple(stops) and is_reordering(stops, old stops)
+  claim terminates
 
   loop {
-    invariant is_reordering(stops, old stops)
+    invariant is_reordering(stops, old stops) and are_pinned_apart(stops)
+    decreases length(stops)
 
     clashes = find_clashes(stops)
     if clashes.is_empty() { return }
-    for clash in clashes {
-      invariant is_reordering(stops, old stops)
+    spec tangled = stops
+    for done, clash in clashes {
+      invariant is_reordering(stops, old stops) and are_pinned_apart(stops)
+      invariant if done == 0 { stops == tangled } else { length(stops) < length(tangled) }
 
       // An earlier uncrossing may have moved these legs.
       if legs_clash(stops, clash.earlier, clash.later) { uncross(edit stops, clash) }
@@ -53,9 +68,13 @@ fn untangle(edit stops: List<Point>) {
 // Where two legs cross, walking the loop between them the other way round removes the crossing.
 fn uncross(edit stops: List<Point>, clash: Clash) {
   require clash.earlier < clash.later < stops.size - 1
-  claim is_reordering(stops, old stops)
+  proved require are_pinned_apart(stops) and legs_clash(stops, clash.earlier, clash.later)
+  claim is_reordering(stops, old stops) and are_pinned_apart(stops)
+  claim length(stops) < length(old stops)
 
   stops[clash.earlier + 1..clash.later + 1].reverse()
+  proof stays_pinned_apart(stops, old stops)
+  proof uncrossing_shortens(old stops, stops, clash.earlier, clash.later)
 }
 
 // Whether two lines have the same points and the same two ends.
