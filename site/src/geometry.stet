@@ -50,6 +50,7 @@ pub proof fn shared_point_is_noticed(
   require part_way(a.y, b.y, first, whole) == part_way(c.y, d.y, second, whole)
   claim legs_meet(a, b, c, d)
 
+  // The shared point is within the spans of both legs, across and down.
   stays_in_span(a.x, b.x, first, whole)
   stays_in_span(c.x, d.x, second, whole)
   stays_in_span(a.y, b.y, first, whole)
@@ -83,13 +84,6 @@ proof fn leg_reaches_line(
     part_way(c.y, d.y, second, whole),
     b.x - a.x,
   )
-  prove part_way(turn(a, b, c), turn(a, b, d), second, whole) == 0
-  zero_is_between(turn(a, b, c), turn(a, b, d), second, whole)
-}
-
-proof fn zero_is_between(from: Int, to: Int, part: Int, whole: Int) {
-  require whole > 0 and 0 <= part <= whole and part_way(from, to, part, whole) == 0
-  claim not (from > 0 and to > 0) and not (from < 0 and to < 0)
 }
 
 proof fn stays_in_span(from: Int, to: Int, part: Int, whole: Int) {

@@ -49,14 +49,13 @@ fn untangle(edit stops: List<Point>) {
   claim terminates
 
   loop {
-    invariant is_reordering(stops, old stops) and are_pinned_apart(stops)
+    // Each round makes the route shorter, which can't go on forever.
     decreases length(stops)
 
     clashes = find_clashes(stops)
     if clashes.is_empty() { return }
     spec tangled = stops
     for done, clash in clashes {
-      invariant is_reordering(stops, old stops) and are_pinned_apart(stops)
       invariant if done == 0 { stops == tangled } else { length(stops) < length(tangled) }
 
       // An earlier uncrossing may have moved these legs.

@@ -75,7 +75,4 @@ pub proof fn darker_has_more(
   require scatter(light, detail, places).has(point)
   require dark.at(spot_of(point)) >= light.at(spot_of(point))
   claim scatter(dark, detail, places).has(point)
-
-  mul_monotonic(light.at(spot_of(point)), dark.at(spot_of(point)), light.at(spot_of(point)))
-  mul_monotonic(light.at(spot_of(point)), dark.at(spot_of(point)), dark.at(spot_of(point)))
 }

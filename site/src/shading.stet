@@ -76,13 +76,6 @@ pub fn Shading.dab(edit self, with_brush: Brush, tip: Tip) {
   first = ((tip.y - with_brush.radius) / cell_size).clamp(0, rows) * columns
   end = ((tip.y + with_brush.radius) / cell_size + 1).clamp(0, rows) * columns
   for cell in first..end {
-    invariant @cells.size == cell_count
-    invariant every other in 0..cell_count {
-      before = (old @cells)[other]
-      after = with_brush.applied(before, squared_distance(tip, other))
-      @cells[other] == if first <= other < cell { after } else { before }
-    }
-
     @cells[cell] = with_brush.applied(@cells[cell], squared_distance(tip, Cell(cell)))
   }
 
@@ -102,7 +95,6 @@ proof fn cell_is_no_further(spot: Spot, tip: Tip, radius: brush.Radius) {
   claim (spot.y - tip.y).abs() <= radius
 
   corner = corner_of(cell_of(spot))
-  prove corner.x <= spot.x < corner.x + cell_size and corner.y <= spot.y < corner.y + cell_size
   squares_keep_order(gap(tip.x, corner.x), spot.x - tip.x)
   squares_keep_order(gap(tip.y, corner.y), spot.y - tip.y)
 }

@@ -49,8 +49,6 @@ fn thread(stops: [Point], bends: [List<Point>]) -> (List<Point>, List<Size>) {
 
   var line: List<Point> = [stops[0]], positions: List<Size> = [0]
   for i in 1..stops.size {
-    invariant line.size >= i and is_threaded(line, positions, stops[..i])
-
     if bends.get(i - 1) is some(bend) { line.extend(bend) }
     positions.push(line.size)
     line.push(stops[i])

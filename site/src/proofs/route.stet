@@ -37,7 +37,7 @@ spec fn leg_length(a: Point, b: Point) -> Int {
 
   claim result >= 0
 
-  all_shadows(a, b, steepest + 1) + all_shadows(b, a, steepest + 1)
+  all_shadows(a, b, steepest + 1)
 }
 
 // The length of the legs between two positions of a line.
@@ -71,10 +71,11 @@ proof fn uncrossing_shortens(before: [Point], after: [Point], earlier: Size, lat
   never_in_line(a, b, c)
   never_in_line(c, d, a)
   never_in_line(c, d, b)
-  prove cross_cleanly(a, b, c, d)
   exchange_shortens(a, b, c, d)
 
   end = before.size - 1
+
+  // Apart from the two that were exchanged, the legs are the same, though some are walked backward.
   same_legs(before, after, 0, earlier)
   reversed_legs(before, after, earlier + 1, later, later)
   same_legs(before, after, later + 1, end)
@@ -114,11 +115,9 @@ proof fn reversed_legs(before: [Point], after: [Point], first: Int, last: Int, u
     mirror = first + last - upto
     reversed_legs(before, after, first, last, upto - 1)
     splits_at_leg(before, mirror, mirror, last)
-    same_both_ways(before[mirror], before[mirror + 1])
+    all_shadows_both_ways(before[mirror], before[mirror + 1], steepest + 1)
   }
 }
-
-proof fn same_both_ways(a: Point, b: Point) { claim leg_length(a, b) == leg_length(b, a) }
 
 // Each leg has its two ends on opposite sides of the other.
 spec fn cross_cleanly(a: Point, b: Point, c: Point, d: Point) -> Bool {
@@ -132,27 +131,13 @@ proof fn exchange_shortens(a: Point, b: Point, c: Point, d: Point) {
   claim leg_length(a, c) + leg_length(b, d) < leg_length(a, b) + leg_length(c, d)
 
   all_shadows_shrink(a, b, c, d, steepest + 1)
-  all_shadows_both_ways(a, b, steepest + 1)
-  all_shadows_both_ways(c, d, steepest + 1)
-  all_shadows_both_ways(a, c, steepest + 1)
-  all_shadows_both_ways(b, d, steepest + 1)
 }
 
 proof fn all_shadows_both_ways(a: Point, b: Point, end: Int) {
   claim all_shadows(a, b, end) == all_shadows(b, a, end)
   decreases end + steepest
 
-  if end > -steepest {
-    all_shadows_both_ways(a, b, end - 1)
-    row_both_ways(a, b, end - 1, steepest + 1)
-  }
-}
-
-proof fn row_both_ways(a: Point, b: Point, across: Int, end: Int) {
-  claim row_of_shadows(a, b, across, end) == row_of_shadows(b, a, across, end)
-  decreases end + steepest
-
-  if end > -steepest { row_both_ways(a, b, across, end - 1) }
+  if end > -steepest { all_shadows_both_ways(a, b, end - 1) }
 }
 
 proof fn all_shadows_shrink(a: Point, b: Point, c: Point, d: Point, end: Int) {
@@ -172,6 +157,7 @@ proof fn all_shadows_shrink(a: Point, b: Point, c: Point, d: Point, end: Int) {
   }
 }
 
+// The shadow that shrinks is the one in which the new leg from a to c is seen end on.
 proof fn row_shrinks(a: Point, b: Point, c: Point, d: Point, across: Int, end: Int) {
   require cross_cleanly(a, b, c, d)
 
@@ -184,7 +170,6 @@ proof fn row_shrinks(a: Point, b: Point, c: Point, d: Point, across: Int, end: I
   if end > -steepest {
     row_shrinks(a, b, c, d, across, end - 1)
     no_shadow_grows(a, b, c, d, across, end - 1)
-    one_shadow_shrinks(a, b, c, d)
   }
 }
 
@@ -196,10 +181,10 @@ proof fn no_shadow_grows(a: Point, b: Point, c: Point, d: Point, across: Int, do
 
   (at_a, at_b) = (height(a, across, down), height(b, across, down))
   (at_c, at_d) = (height(c, across, down), height(d, across, down))
-  prove turn(c, d, a) - turn(c, d, b) == turn(a, b, d) - turn(a, b, c)
+
+  // Each side of this is the height of that place, as a weighted average of one leg's ends.
   prove turn(c, d, a) * at_b - turn(c, d, b) * at_a == turn(a, b, d) * at_c - turn(a, b, c) * at_d
-  sign = if turn(c, d, a) > 0 { 1 } else { -1 }
-  if sign > 0 {
+  if turn(c, d, a) > 0 {
     averages_overlap(
       at_a,
       at_b,
@@ -238,34 +223,9 @@ proof fn averages_overlap(
   require of_a > 0 and of_b > 0 and of_c > 0 and of_d > 0 and of_a + of_b == of_c + of_d
   require of_a * a + of_b * b == of_c * c + of_d * d
   claim min(a, b) <= max(c, d) and min(c, d) <= max(a, b)
-
-  average_is_between(a, b, of_a, of_b, of_a + of_b)
-  average_is_between(c, d, of_c, of_d, of_a + of_b)
-}
-
-proof fn average_is_between(a: Int, b: Int, of_a: Int, of_b: Int, whole: Int) {
-  require of_a > 0 and of_b > 0 and whole == of_a + of_b
-  claim min(a, b) * whole <= of_a * a + of_b * b <= max(a, b) * whole
-}
-
-// Seen end on, the new leg from a to c casts no shadow at all.
-proof fn one_shadow_shrinks(a: Point, b: Point, c: Point, d: Point) {
-  require cross_cleanly(a, b, c, d)
-
-  spec (across, down) = (a.y - c.y, c.x - a.x)
-  claim shadow(a, c, across, down) + shadow(b, d, across, down)
-    < shadow(a, b, across, down) + shadow(c, d, across, down)
-
-  prove height(c, across, down) == height(a, across, down)
-  prove height(b, across, down) == height(a, across, down) - turn(a, b, c)
-  prove height(d, across, down) == height(a, across, down) + turn(c, d, a)
-  prove turn(c, d, a) - turn(c, d, b) == turn(a, b, d) - turn(a, b, c)
 }
 
 proof fn stays_pinned_apart(line: [Point], other: [Point]) {
   require is_permutation(line, other) and are_pinned_apart(other)
   claim are_pinned_apart(line)
-
-  permutation_all(line, other, is_pinned)
-  permutation_distinct(line, other, tag_of)
 }

@@ -53,7 +53,4 @@ proof fn turn_has_remainder_of_tags(a: Point, b: Point, c: Point) {
 proof fn same_remainders(a: Int, like_a: Int, b: Int, like_b: Int) {
   require (a - like_a) % units_per_pixel == 0 and (b - like_b) % units_per_pixel == 0
   claim (a * b - like_a * like_b) % units_per_pixel == 0
-
-  multiple_stays_multiple(a - like_a, b)
-  multiple_stays_multiple(b - like_b, like_a)
 }
