@@ -68,6 +68,6 @@ fn wind(take sketch: Doodle, places: Frozen<Sites>, earlier: [Point]) -> Drawing
   points = scatter(sketch.picture, sketch.detail, places.value)
   plan = Plan(earlier, mouth, points, exit)
   way = Route.through(mouth, points, exit, point => plan.place_of(point))
-  curved = Tube.along(way, suggest_bends(way.stops))
+  curved = Tube.along(way, suggest_bends(way.stops, sketch.detail.tube_width))
   Drawing { places, doodle: sketch, route: way, tube: curved }
 }

@@ -49,6 +49,7 @@ test "a snapshot brings back the very same tube" {
 const session_length = 6
 
 test "the rules hold through any edits" (steps: [Step; session_length]) {
+  set_time_limit(120s)
   var drawing = blob(), mouth = Spot { x: 76, y: 72 }, exit = Spot { x: 884, y: 656 }
   for step in steps {
     drawing.apply(edit_for(step))

@@ -12,7 +12,7 @@ const horseshoe = [Spot { x: 200, y: 100 }, Spot { x: 200, y: 200 }]
 
 test "the far side of a horseshoe bows outward" {
   way = route_through(horseshoe)
-  tube = Tube.along(way, suggest_bends(way.stops))
+  tube = Tube.along(way, suggest_bends(way.stops, 4.0))
   expect tube.line.map(point => spot_of(point).x).max() == 219
 }
 
@@ -30,7 +30,7 @@ test "whatever bends are suggested, the tube passes each stop once and doesn't c
   is_wild: Bool,
 ) {
   way = route_through(spots.first_items(12))
-  line = Tube.along(way, if is_wild { wild_bends } else { suggest_bends(way.stops) }).line
+  line = Tube.along(way, if is_wild { wild_bends } else { suggest_bends(way.stops, 4.0) }).line
   expect line.filter(point => way.stops.has(point)) == way.stops
   for later in 0..line.size - 1 {
     for earlier in 0..later { expect not legs_clash(line, earlier, later) }
