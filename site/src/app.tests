@@ -33,7 +33,7 @@ test "the tube packs in under the brush while it's still moving" {
 
 test "a stronger stroke gets more tube than a weaker one, and a wider one reaches farther" {
   tab = open_blank_sheet()
-  tab.type("Strength", "25")
+  tab.type("Strength", "15")
   drag_through(tab, [(200, 200), (700, 200)])
   tab.type("Strength", "100")
   tab.type("Size", "100")

@@ -2,6 +2,9 @@
 
 pub const black = 255
 
+// How much darkness a dab at full strength adds in its middle.
+const strongest_dab = 150
+
 pub type Darkness = u8
 pub type Radius = Int where 4 <= it <= 120
 pub type Percent = Int where 0 <= it <= 100
@@ -29,7 +32,7 @@ pub fn Brush.applied(self, darkness: Darkness, squared_distance: Size) -> Darkne
 
   // The brush is soft: its effect fades smoothly from the middle to nothing at the rim.
   nearness = (100 * (squared_radius - squared_distance) / squared_radius).clamp(0, 100)
-  change = nearness * nearness * @strength / 10_000
+  change = strongest_dab * @strength * nearness * nearness / 1_000_000
   match @effect {
     :shade => Darkness(min(Int(darkness) + change, black))
     :lighten => Darkness(max(Int(darkness) - change, 0))

@@ -24,6 +24,8 @@ pub Detail is Json
 // A line that joins four times as many points is only twice as long, and so twice as dark. That's
 // why the darkness is squared.
 fn has_point(rank: Size, darkness: Darkness, detail: Detail) -> Bool {
+  claim if darkness == black { result == (rank < detail.most_points) }
+
   rank < detail.most_points and rank * black * black < detail.most_points * darkness * darkness
 }
 

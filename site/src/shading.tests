@@ -14,9 +14,9 @@ fn stroked(with_brush: Brush, path: [Tip]) -> Shading {
 test "a dab is darkest in the middle, fades toward its rim and leaves the rest alone" {
   var shading = Shading.blank()
   shading.dab(soft, Tip { x: 100, y: 100 })
-  expect shading.at(Spot { x: 100, y: 100 }) == 100
-  expect shading.at(Spot { x: 120, y: 100 }) == 56
-  expect shading.at(Spot { x: 100, y: 120 }) == 56
+  expect shading.at(Spot { x: 100, y: 100 }) == 150
+  expect shading.at(Spot { x: 120, y: 100 }) == 84
+  expect shading.at(Spot { x: 100, y: 120 }) == 84
   expect shading.at(Spot { x: 144, y: 100 }) == 0
   expect shading.at(Spot { x: 132, y: 132 }) == 0
 }
@@ -26,7 +26,7 @@ test "dabs build up to black, and lightening takes one back" {
   for _ in 0..3 { shading.dab(soft, Tip { x: 100, y: 100 }) }
   expect shading.at(Spot { x: 100, y: 100 }) == 255
   shading.dab(Brush { ..soft, effect: :lighten }, Tip { x: 100, y: 100 })
-  expect shading.at(Spot { x: 100, y: 100 }) == 155
+  expect shading.at(Spot { x: 100, y: 100 }) == 105
 }
 
 test "the eraser clears its ring, and nothing more than a cell beyond it" {

@@ -24,6 +24,7 @@ test "the shading that's shown is where the brush went" {
   lightest = css(".shading-layer path:first-child")
   expect tab.attribute(lightest, "d") == ""
   tab.type("Size", "8")
+  tab.type("Strength", "47")
   drag_through(tab, [(402, 202)])
 
   // Cells that are 7 pixels or more from the click are too faint to show.
