@@ -20,7 +20,7 @@
   display: grid;
   grid-template:
     "masthead stage" auto
-    "panel stage" 1fr / 18rem minmax(0, max(34rem, (100dvh - 10.5rem) * 4 / 3));
+    "panel stage" 1fr / 18rem minmax(0, max(34rem, (100dvh - 9rem) * 4 / 3));
   gap: 1rem 2rem;
   justify-content: center;
   padding: 1rem 1.5rem;
@@ -34,10 +34,16 @@
 
 @media (width < 56rem) {
   .studio { grid-template: "masthead" "stage" "panel" / minmax(0, 1fr); padding: 0.75rem }
+  .masthead h1 { font-size: 1.4rem }
   .masthead em { display: inline; font-size: inherit }
 }
 
 .toolbar { display: flex; flex-wrap: wrap; gap: 0.4rem; align-items: center }
+
+@media (width < 30rem) {
+  .toolbar .segmented { flex-basis: 100%; display: grid; grid: auto / auto-flow 1fr }
+}
+
 .print { display: grid; padding-block: 0.2rem; text-align: start }
 .help { display: grid; gap: 0.75rem; max-width: 30rem }
 
@@ -76,8 +82,8 @@
 }
 
 .layer { position: absolute; inset: 0; width: 100%; height: 100%; will-change: transform }
-.surface { cursor: crosshair; touch-action: none; user-select: none }
-.surface:focus-visible { outline-offset: -3px }
+.surface { cursor: crosshair; touch-action: none; user-select: none; outline: none }
+.surface:focus-visible { outline: 3px solid var(--ring); outline-offset: -3px }
 .line { fill: none; stroke-linecap: round; stroke-linejoin: round }
 .wall { stroke: var(--wall) }
 .inside { stroke: var(--inside) }
@@ -89,5 +95,16 @@
 .shading-layer { opacity: 0; filter: blur(0.35cqw); transition: opacity 700ms }
 .brushing .shading-layer { opacity: 0.25; transition-duration: 100ms }
 .look-shading .shading-layer { opacity: 1; transition-duration: 100ms }
+
+.hint {
+  position: absolute;
+  inset: auto auto 12% 8%;
+  max-width: 42%;
+  margin: 0;
+  font: italic clamp(0.8rem, 2.6cqw, 1.5rem) / 1.3 var(--font-heading);
+  color: #7d666b;
+  pointer-events: none;
+}
+
 .ring { fill: none; stroke: #2b2024; stroke-width: 1.5; pointer-events: none }
 .ring .halo { stroke: white; stroke-width: 4.5 }

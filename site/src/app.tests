@@ -85,3 +85,28 @@ test "a second finger does nothing, and a touch that's interrupted ends its stro
   drag_through(tab, [(700, 150), (800, 150)])
   expect tube_near(tab, 750, 150, 20) > 40
 }
+
+test "a blank sheet says what to do, until it's drawn on" {
+  tab = open_blank_sheet()
+  expect tab.has_text(css(".hint"), "Drag across the paper")
+  drag_through(tab, [(200, 550), (400, 550)])
+  expect tab.count(css(".hint")) == 0
+}
+
+test "the page fits a phone, and the brush lands where the finger does" {
+  tab = open_blank_sheet()
+  tab.resize(360, 740)
+  expect not tab.overflows_horizontally(css("html"))
+  tab.finger_down(css("#sheet"), 700.0, 150.0)
+  tab.finger_move(css("#sheet"), 800.0, 150.0)
+  tab.finger_up()
+  expect tube_near(tab, 750, 150, 20) > 40 and tube_near(tab, 300, 550, 100) == 0
+}
+
+test "after any clicks and keys at all, the tube still doesn't cross itself" {
+  set_time_limit(120s)
+  tab = open_tab("/")
+  tab.set_frame_rate(5)
+  tab.run_random_steps(60)
+  expect find_clashes(drawn_line(tab)).is_empty()
+}

@@ -42,7 +42,7 @@ const cat_layers: List<Layer> = [
   Layer { shape: :oval(124.0, 388.0, 27.0, 66.0), tone: 1.0 },
   Layer { shape: :oval(0.0, 610.0, 62.0, 44.0), tone: 0.15, blur: 20.0 },
   Layer { shape: :oval(56.0, 548.0, 86.0, 58.0), tone: 0.0, blur: 20.0 },
-  Layer { shape: :limb(26.0, 490.0, 20.0, 0.0, 516.0, 14.0), tone: 1.0 },
+  Layer { shape: :limb(34.0, 492.0, 24.0, 0.0, 530.0, 16.0), tone: 1.0 },
   Layer { shape: :limb(0.0, 490.0, 20.0, 0.0, 566.0, 8.0), tone: 1.0 },
   Layer { shape: :limb(0.0, 566.0, 9.0, 44.0, 592.0, 9.0), tone: 1.0 },
   Layer { shape: :limb(44.0, 592.0, 9.0, 92.0, 580.0, 8.0), tone: 1.0 },
@@ -51,22 +51,23 @@ const cat_layers: List<Layer> = [
 ]
 
 const whale_layers: List<Layer> = [
-  Layer { shape: :oval(480.0, 760.0, 720.0, 170.0), tone: 0.45, blur: 60.0 },
-  Layer { shape: :limb(480.0, 470.0, 130.0, 730.0, 430.0, 56.0), tone: 1.0 },
-  Layer { shape: :limb(730.0, 430.0, 56.0, 805.0, 290.0, 26.0), tone: 1.0 },
-  Layer { shape: :limb(775.0, 250.0, 46.0, 690.0, 185.0, 10.0), tone: 1.0 },
-  Layer { shape: :limb(840.0, 255.0, 46.0, 930.0, 200.0, 10.0), tone: 1.0 },
-  Layer { shape: :oval(350.0, 430.0, 285.0, 185.0), tone: 1.0 },
-  Layer { shape: :oval(310.0, 545.0, 195.0, 52.0), tone: 0.3, blur: 24.0 },
-  Layer { shape: :oval(380.0, 315.0, 150.0, 36.0), tone: 0.6, blur: 50.0 },
-  Layer { shape: :limb(60.0, 465.0, 13.0, 190.0, 495.0, 13.0), tone: 0.0 },
-  Layer { shape: :limb(190.0, 495.0, 13.0, 290.0, 468.0, 11.0), tone: 0.0 },
-  Layer { shape: :oval(250.0, 390.0, 42.0, 42.0), tone: 0.0 },
-  Layer { shape: :oval(242.0, 394.0, 19.0, 19.0), tone: 1.0 },
-  Layer { shape: :limb(440.0, 545.0, 46.0, 530.0, 650.0, 14.0), tone: 1.0 },
-  Layer { shape: :limb(310.0, 235.0, 10.0, 310.0, 110.0, 22.0), tone: 0.8 },
-  Layer { shape: :limb(305.0, 105.0, 16.0, 205.0, 105.0, 36.0), tone: 0.8 },
-  Layer { shape: :limb(315.0, 105.0, 16.0, 415.0, 90.0, 40.0), tone: 0.8 },
+  Layer { shape: :limb(480.0, 490.0, 140.0, 720.0, 450.0, 62.0), tone: 1.0 },
+  Layer { shape: :limb(720.0, 450.0, 62.0, 800.0, 290.0, 28.0), tone: 1.0 },
+  Layer { shape: :limb(770.0, 255.0, 46.0, 680.0, 185.0, 10.0), tone: 1.0 },
+  Layer { shape: :limb(836.0, 260.0, 46.0, 930.0, 200.0, 10.0), tone: 1.0 },
+  Layer { shape: :oval(350.0, 455.0, 295.0, 200.0), tone: 1.0 },
+  Layer { shape: :limb(210.0, 565.0, 26.0, 370.0, 590.0, 42.0), tone: 0.45, blur: 14.0 },
+  Layer { shape: :limb(360.0, 325.0, 26.0, 500.0, 365.0, 14.0), tone: 0.55, blur: 40.0 },
+  Layer { shape: :limb(50.0, 485.0, 12.0, 180.0, 520.0, 12.0), tone: 0.0 },
+  Layer { shape: :limb(180.0, 520.0, 12.0, 300.0, 492.0, 11.0), tone: 0.0 },
+  Layer { shape: :oval(240.0, 405.0, 46.0, 46.0), tone: 0.0 },
+  Layer { shape: :oval(226.0, 412.0, 26.0, 26.0), tone: 1.0 },
+  Layer { shape: :limb(470.0, 590.0, 50.0, 570.0, 690.0, 14.0), tone: 1.0 },
+  Layer { shape: :limb(320.0, 255.0, 10.0, 320.0, 140.0, 20.0), tone: 0.9 },
+  Layer { shape: :limb(315.0, 140.0, 12.0, 265.0, 80.0, 22.0), tone: 0.9 },
+  Layer { shape: :limb(265.0, 80.0, 22.0, 195.0, 125.0, 32.0), tone: 0.9 },
+  Layer { shape: :limb(325.0, 140.0, 12.0, 375.0, 70.0, 22.0), tone: 0.9 },
+  Layer { shape: :limb(375.0, 70.0, 22.0, 450.0, 112.0, 34.0), tone: 0.9 },
 ]
 
 fn paint(layers: [Layer], place: Vector) -> F64 {

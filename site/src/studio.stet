@@ -10,7 +10,7 @@ import ./sheet { Spot }
 import ./toolbox
 
 // How near to an end a press has to be to pick it up, in pixels of the sheet.
-const grab_radius = 32
+const grab_radius = 40
 const end_margin = 10
 
 // An end that's carried keeps its distance from the pointer, so it doesn't jump when it's picked

@@ -45,6 +45,11 @@ pub view Easel() {
   >
     <ShadingLayer/>
     <TubeLayer/>
+    if studio.current.point_count() == 0 {
+      <p class="hint">
+        "Drag across the paper to shade it. You can drag the mouth and the exit too."
+      </p>
+    }
     if sandwich.is_inside or sandwich.stage == :out { <TrailLayer/> }
     <svg
       id="sheet"

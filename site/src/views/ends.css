@@ -11,3 +11,8 @@
 .teeth { fill: white }
 .sign { fill: #1f7a48 }
 text { fill: white; font: 700 14px var(--font-sans); letter-spacing: 1px; text-anchor: middle }
+
+/* On a small sheet the markers are drawn larger, so that a finger can find them. */
+@container (width < 32rem) {
+  .figure, .marker:hover .figure { scale: 1.35 }
+}

@@ -4,3 +4,9 @@
 .gauge { flex: 1 1 12rem; display: grid; gap: 0.3rem; font-variant-numeric: tabular-nums }
 .gauge p { display: flex; justify-content: space-between; margin: 0 }
 .gauge progress { width: 100% }
+
+@media (width < 40rem) {
+  .journey { gap: 0.5rem 0.4rem }
+  .swallow { flex: 1 1 10.5rem; width: auto; padding-inline: 0.4rem; font-size: 0.875rem }
+  .gauge, .take-away { order: 1 }
+}

@@ -45,7 +45,7 @@ pub view Journey() {
       ></progress>
     </div>
     <button
-      class="ghost icon"
+      class="ghost icon take-away"
       aria-label="Take the sandwich away"
       data-tip="Take the sandwich away"
       disabled={not sandwich.is_inside}

@@ -5,7 +5,8 @@
 .filling { fill: var(--mustard) }
 
 .sandwich { stroke: var(--wall); stroke-width: 2; stroke-linejoin: round }
-.bread, .crumb { fill: #e59b45 }
+.bread { fill: #fff3d1 }
+.crust, .crumb { fill: #e8b065 }
 .tomato { fill: #e5372f }
 .lettuce { fill: #6cc24a }
 

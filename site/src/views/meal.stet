@@ -9,7 +9,7 @@ const points_per_stretch = 200
 
 // The bulge is a row of discs along the tube, this many each way and this many pixels apart.
 const discs_each_way = 16
-const disc_spacing = 1.6
+const disc_spacing = 2.0
 
 live tube_width = studio.current.doodle.detail.tube_width
 
@@ -42,7 +42,7 @@ view Stretch(start: Int, end: Int) {
 // The tube swells smoothly, from its own width at the bulge's tips to its widest in the middle.
 fn swelling(disc: Int) -> F64 {
   from_middle = min(F64(disc.abs()) / F64(discs_each_way), 1.0)
-  (6.0 + @tube_width * 0.7) * (1.0 + (from_middle * pi).cos()) / 2.0
+  (9.0 + @tube_width * 0.7) * (1.0 + (from_middle * pi).cos()) / 2.0
 }
 
 pub view Bulge() {
@@ -58,7 +58,7 @@ pub view Bulge() {
       id="swallowed"
       transform="translate({sandwich.place.x.to_fixed(1)} {sandwich.place.y.to_fixed(1)})"
     >
-      <g transform="scale({0.24 + @tube_width * 0.03})"><Sandwich/></g>
+      <g transform="scale({0.32 + @tube_width * 0.03})"><Sandwich/></g>
     </g>
   </g>
 }
@@ -88,12 +88,13 @@ pub view Outside() {
 // It's about 44 pixels wide, with its middle at the origin.
 pub view Sandwich() {
   <g class="sandwich">
-    <rect class="bread" x="-20" y="6" width="40" height="9" rx="4"/>
-    <rect class="tomato" x="-21" y="1" width="42" height="6" rx="3"/>
+    <path class="crust" d="M-21 9H21V16H-21Z"/>
+    <rect class="tomato" x="-22" y="5" width="44" height="6" rx="3"/>
     <path
       class="lettuce"
-      d="M-22 -4H22q1 7 -5 5q-4 4 -9 0q-4 4 -8 0q-4 4 -8 0q-5 4 -9 0q-6 2 -5 -5Z"
+      d="M-22 1H22q2 7 -5 5q-4 4 -9 0q-4 4 -8 0q-4 4 -8 0q-5 4 -9 0q-7 2 -5 -5Z"
     />
-    <path class="bread" d="M-20 -4q0 -12 20 -12t20 12Z"/>
+    <path class="crust" d="M-21 -5H21V1H-21Z"/>
+    <path class="bread" d="M-21 -5L3 -18L21 -5Z"/>
   </g>
 }
