@@ -90,8 +90,8 @@
 .pen { stroke: #2b2024 }
 .look-points .pen { stroke: #c9b8bb }
 .look-shading .tube-layer { opacity: 0.2 }
-.tube-layer { transition: filter 400ms }
-.squinting .tube-layer { filter: blur(0.65cqw) contrast(1.25) }
+.tube-layer, .trail { transition: filter 400ms }
+.squinting :is(.tube-layer, .trail) { filter: blur(0.65cqw) contrast(1.25) }
 .shading-layer { opacity: 0; filter: blur(0.35cqw); transition: opacity 700ms }
 .brushing .shading-layer { opacity: 0.25; transition-duration: 100ms }
 .look-shading .shading-layer { opacity: 1; transition-duration: 100ms }

@@ -13,6 +13,9 @@ import ./toolbox
 const grab_radius = 40
 const end_margin = 10
 
+// The keyboard counts as one more pointer.
+pub const keyboard = -1
+
 // An end that's carried keeps its distance from the pointer, so it doesn't jump when it's picked
 // up.
 type Work = brushing(Stroke) | carrying(end: End, across: Int, down: Int)
@@ -28,7 +31,12 @@ var history = History<Snapshot>.new(max_steps: 60)
 
 pub live can_undo = @history.can_undo()
 pub live can_redo = @history.can_redo()
-pub live is_brushing = @gesture?.work is some(:brushing(_))
+
+pub live stroke_radius = if @gesture?.work is some(:brushing(stroke)) {
+  some(stroke.brush.radius)
+} else {
+  none
+}
 
 fn kept_doodle() -> Doodle {
   @kept.value?.doodle() else Doodle { picture: Example.cat.picture() }
@@ -122,9 +130,11 @@ pub fn make(change: Edit) {
   record(before)
 }
 
+// An arrow key that's held down is one gesture, so that its repeats don't fill up the history.
 pub fn nudge(end: End, across: Int, down: Int) {
+  if @gesture is none { begin(keyboard, :carrying(end, 0, 0)) }
   spot = @current.doodle.spot_of(end)
-  make(placing(end, spot.x + across, spot.y + down))
+  move(keyboard, Tip.nearest(F64(spot.x + across), F64(spot.y + down)))
 }
 
 // A step that came to nothing, such as erasing blank paper, isn't worth undoing.

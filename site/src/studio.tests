@@ -71,3 +71,14 @@ test "the keys that the help lists choose tools and size the brush" {
   tab.press("]")
   expect tab.texts(css(".tools [aria-pressed=true]")) == ["Erase"] and tab.value("Size") == "44"
 }
+
+test "the ring shows the size of the stroke that's being made, and then the new size" {
+  tab = open_blank_sheet()
+  point_at(tab, 200, 550)
+  tab.pointer_down()
+  tab.press("]")
+  point_at(tab, 300, 550)
+  expect tab.attribute(css(".ring .halo"), "r") == "36"
+  tab.pointer_up()
+  expect tab.attribute(css(".ring .halo"), "r") == "44"
+}

@@ -3,14 +3,12 @@ import ../brush { Tip }
 import ../doodle { End }
 import ../sandwich
 import ../sheet
-import ../studio
+import ../studio { keyboard }
 import ../toolbox
 import ./ends { EndMarker, arrow_step }
 import ./layers { ShadingLayer, TubeLayer }
 import ./meal { Bulge, Outside, TrailLayer }
 
-// The keyboard counts as one more pointer, whose button is the space bar.
-const keyboard = -1
 const middle = Tip { x: sheet.width / 2, y: sheet.height / 2 }
 
 // The event gives pixels of the screen, and the sheet may be shown at any size.
@@ -22,6 +20,7 @@ fn tip_of(event: PointerEvent) -> Tip {
 pub view Easel() {
   var ring: Tip? = none
 
+  // The arrow keys move the brush, and the space bar is its button.
   fn steer(event: KeyEvent) {
     from = @ring else middle
     if event.key == " " {
@@ -41,7 +40,7 @@ pub view Easel() {
   <div
     class="sheet look-{toolbox.look.name}"
     class.squinting={toolbox.is_squinting}
-    class.brushing={studio.is_brushing}
+    class.brushing={studio.stroke_radius is not none}
   >
     <ShadingLayer/>
     <TubeLayer/>
@@ -58,9 +57,12 @@ pub view Easel() {
       tabindex="0"
       role="application"
       aria-label="The sheet. The arrow keys move the brush, and the space bar presses it down."
-      on.keydown={steer(event)}
+      on.keydown={if event.target_is_self { steer(event) }}
       on.keyup={if event.key == " " { studio.lift(keyboard) }}
-      on.focusout={studio.lift(keyboard)}
+      on.focusout={
+        @ring = none
+        studio.lift(keyboard)
+      }
       on.pointerdown={if event.button == 0 { studio.press(event.id, tip_of(event)) }}
       on.pointermove={
         @ring = tip_of(event)
@@ -81,11 +83,10 @@ pub view Easel() {
 
 view BrushRing(tip: Tip) {
   would_brush = toolbox.held_brush is not none and studio.end_under(tip) is none
-
-  if not (would_brush or studio.is_brushing) { return }
+  radius = studio.stroke_radius else (if would_brush { toolbox.radius } else { return })
 
   <g class="ring" transform="translate({tip.x} {tip.y})">
-    <circle class="halo" r={toolbox.radius}/>
-    <circle r={toolbox.radius}/>
+    <circle class="halo" r={radius}/>
+    <circle r={radius}/>
   </g>
 }

@@ -26,9 +26,9 @@ pub view EndMarker(end: End) {
     on.keydown={
       (across, down) = arrow_step(event, if event.shift { 40 } else { 8 }) else return
       event.prevent_default()
-      event.stop_propagation()
       studio.nudge(end, across, down)
     }
+    on.keyup={studio.lift(studio.keyboard)}
   >
     <g class="figure">
       match end {

@@ -50,3 +50,15 @@ test "the arrow keys move the end that has the focus" {
   tab.press("shift+up")
   expect drawn_ends(tab) == [(76, 72), (876, 616)]
 }
+
+test "an arrow key that's held is one step to undo, and Space on an end doesn't shade" {
+  tab = open_blank_sheet()
+  tab.focus(css(".marker-mouth"))
+  tab.key_down("down")
+  for _ in 0..9 { tab.key_repeat("down") }
+  tab.key_up("down")
+  tab.press("space")
+  expect drawn_ends(tab)[0] == (76, 152) and point_count(tab) == 0
+  tab.click("Undo")
+  expect drawn_ends(tab)[0] == (76, 72)
+}
