@@ -29,7 +29,7 @@ fn Print.shapes(self, shown: Drawing) -> List<Text> {
   width = shown.doodle.detail.tube_width
   match self {
     :plotter => [stroke(line, "black", pen_width)]
-    :coloring => [stroke(line, "black", width), stroke(line, "white", width * 0.72)]
+    :coloring => [stroke(line, "black", width), stroke(line, "white", width * 0.58)]
     :poster => [
       `<rect width="100%" height="100%" fill="#fffdf7"/>`,
       stroke(line, "#5c1130", width),

@@ -37,5 +37,5 @@ test "the colorist's file and the poster have that line as a wall and an inside"
   (coloring, poster, line) = (save(tab, :coloring), save(tab, :poster), drawn_line(tab))
   expect lines_in(coloring) == [line, line] and lines_in(poster) == [line, line]
   expect coloring.contains(`"black" stroke-width="13.1048"`)
-  expect coloring.contains(`"white" stroke-width="9.4355"`) and poster.contains("#f0708a")
+  expect coloring.contains(`"white" stroke-width="7.6008"`) and poster.contains("#f0708a")
 }
