@@ -12,7 +12,18 @@ fn bulge_place(tab: BrowserTab) -> Vector {
     .words()
     .list()
     .map(word => word.to_float() else panic("a translation has two numbers"))
-  Vector { x: numbers[0], y: numbers[1] }
+  middle = Vector { x: numbers[0], y: numbers[1] }
+
+  // The widest of the bulge's discs has to be round the sandwich.
+  widest = css(".bulge .skin:nth-child(17)")
+  expect (Vector { x: number(tab, widest, "cx"), y: number(tab, widest, "cy") } - middle).length()
+    < 0.1
+  expect number(tab, widest, "r") > 12.0
+  middle
+}
+
+fn number(tab: BrowserTab, target: Str, name: Str) -> F64 {
+  tab.attribute(target, name)?.to_float() else panic("the attribute isn't a number")
 }
 
 fn gauge(tab: BrowserTab) -> Text { tab.texts(css("#length"))[0] }
@@ -26,6 +37,10 @@ test "the sandwich goes from the mouth to the exit at its pace" {
   wait(900ms + 5s)
   expect (bulge_place(tab) - Vector { x: 481.0, y: 365.0 }).length() < 6.0
   expect gauge(tab) == "0.12 m of 0.25 m"
+  expect (number(tab, css("progress"), "value") / number(tab, css("progress"), "max")).is_near(
+    0.5,
+    0.01,
+  )
   wait(4800ms)
   expect tab.count(css(".bulge")) == 1
   wait(400ms)

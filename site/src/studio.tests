@@ -82,3 +82,13 @@ test "the ring shows the size of the stroke that's being made, and then the new 
   tab.pointer_up()
   expect tab.attribute(css(".ring .halo"), "r") == "44"
 }
+
+test "a stroke ends when the window loses the focus" {
+  tab = open_blank_sheet()
+  point_at(tab, 200, 550)
+  tab.pointer_down()
+  tab.hide()
+  tab.show()
+  point_at(tab, 400, 550)
+  expect tube_near(tab, 200, 550, 20) > 0 and tube_near(tab, 380, 550, 20) == 0
+}

@@ -40,3 +40,10 @@ test "looking at it another way doesn't change the drawing" {
   expect tab.count(css(".squinting")) == 1
   expect drawn_line(tab) == before and tab.is_disabled("Undo")
 }
+
+test "the tube is drawn as wide as the thickness that's chosen" {
+  tab = open_tab("/")
+  expect tab.attribute(css("use.wall"), "stroke-width") == "{4 * 16_381}"
+  tab.click("Plump")
+  expect tab.attribute(css("use.wall"), "stroke-width") == "{8 * 16_381}"
+}
