@@ -1,3 +1,4 @@
+// The page: its layout, and the shortcuts that work anywhere on it.
 import uploads
 import widgets/shortcuts
 import widgets/toasts
