@@ -9,8 +9,6 @@ import ./keeping { Kept }
 import ./sheet { Spot }
 import ./toolbox
 
-// How near to an end a press has to be to pick it up, in pixels of the sheet.
-const grab_radius = 40
 const end_margin = 10
 
 // The keyboard counts as one more pointer.
@@ -32,6 +30,8 @@ var history = History<Snapshot>.new(max_steps: 60)
 pub live can_undo = @history.can_undo()
 pub live can_redo = @history.can_redo()
 
+pub live is_carrying = @gesture?.work is some(:carrying(_, _, _))
+
 pub live stroke_radius = if @gesture?.work is some(:brushing(stroke)) {
   some(stroke.brush.radius)
 } else {
@@ -51,22 +51,15 @@ fn take_up_kept() {
   @current = Drawing(kept_doodle())
 }
 
-// The end that a press here would pick up.
-pub fn end_under(tip: Tip) -> End? {
-  here = Spot.nearest(F64(tip.x), F64(tip.y))
-  nearest = try End.all.min_by(end => @current.doodle.spot_of(end).squared_distance(here))
-  is_in_reach = @current.doodle.spot_of(nearest).squared_distance(here) <= grab_radius * grab_radius
-  if is_in_reach { nearest } else { none }
-}
-
-pub fn press(pointer: Int, tip: Tip) {
+// `marker` is the end whose marker was pressed, if the press wasn't on the paper.
+pub fn press(pointer: Int, tip: Tip, marker: End?) {
   // If this pointer's last gesture is still going, its release was never heard.
   lift(pointer)
   if @gesture is not none { return }
   if toolbox.tool.end is some(end) {
     begin(pointer, :carrying(end, 0, 0))
     move(pointer, tip)
-  } else if end_under(tip) is some(end) {
+  } else if marker is some(end) {
     spot = @current.doodle.spot_of(end)
     begin(pointer, :carrying(end, spot.x - tip.x, spot.y - tip.y))
   } else if toolbox.held_brush is some(held) {

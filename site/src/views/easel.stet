@@ -19,13 +19,18 @@ fn tip_of(event: PointerEvent) -> Tip {
 
 pub view Easel() {
   var ring: Tip? = none
+  var is_over_marker = false
+
+  // The browser says which marker is pressed, so an end is picked up just where it's drawn, at any
+  // size. The marker hears the press first, and leaves it here for the sheet.
+  var pressed_marker: End? = none
 
   // The arrow keys move the brush, and the space bar is its button.
   fn steer(event: KeyEvent) {
     from = @ring else middle
     if event.key == " " {
       @ring = from
-      if not event.repeat { studio.press(keyboard, from) }
+      if not event.repeat { studio.press(keyboard, from, none) }
     } else {
       (across, down) = arrow_step(event, 12) else return
       spot = sheet.Spot.nearest(F64(from.x + across), F64(from.y + down))
@@ -34,6 +39,7 @@ pub view Easel() {
       studio.move(keyboard, tip)
     }
 
+    @is_over_marker = false
     event.prevent_default()
   }
 
@@ -63,26 +69,33 @@ pub view Easel() {
         @ring = none
         studio.lift(keyboard)
       }
-      on.pointerdown={if event.button == 0 { studio.press(event.id, tip_of(event)) }}
+      on.pointerdown={
+        marker = @pressed_marker.take()
+        if event.button == 0 { studio.press(event.id, tip_of(event), marker) }
+      }
       on.pointermove={
         @ring = tip_of(event)
+        @is_over_marker = not event.target_is_self
         studio.move(event.id, tip_of(event))
       }
       on.pointerup={studio.lift(event.id)}
       on.pointercancel={studio.lift(event.id)}
-      on.lostpointercapture={studio.lift(event.id)}
+      on.lostpointercapture={
+        // A marker that's touched loses the finger to the sheet, and the drag goes on.
+        if event.target_is_self { studio.lift(event.id) }
+      }
       on.pointerleave={@ring = none}
     >
       if sandwich.is_inside { <Bulge/> }
-      for end in End.all { <EndMarker end={end}/> }
+      for end in End.all { <EndMarker end={end} on.press={@pressed_marker = end}/> }
       <Outside/>
-      if @ring is some(tip) { <BrushRing tip={tip}/> }
+      if @ring is some(tip) and not @is_over_marker { <BrushRing tip={tip}/> }
     </svg>
   </div>
 }
 
 view BrushRing(tip: Tip) {
-  would_brush = toolbox.held_brush is not none and studio.end_under(tip) is none
+  would_brush = toolbox.held_brush is not none and not studio.is_carrying
   radius = studio.stroke_radius else (if would_brush { toolbox.radius } else { return })
 
   <g class="ring" transform="translate({tip.x} {tip.y})">

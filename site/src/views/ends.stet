@@ -14,7 +14,7 @@ pub fn arrow_step(event: KeyEvent, size: Int) -> (Int, Int)? {
   }
 }
 
-pub view EndMarker(end: End) {
+pub view EndMarker(end: End, on.press) {
   live spot = studio.current.doodle.spot_of(end)
 
   <g
@@ -23,6 +23,7 @@ pub view EndMarker(end: End) {
     tabindex="0"
     role="application"
     aria-label="{end.label} marker. The arrow keys move it."
+    on.pointerdown={on.press()}
     on.keydown={
       (across, down) = arrow_step(event, if event.shift { 40 } else { 8 }) else return
       event.prevent_default()

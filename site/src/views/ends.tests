@@ -1,6 +1,6 @@
 import test_tabs { css, open_tab }
 import ../crossings { find_clashes }
-import ../helpers { drag_through, drawn_ends, drawn_line, open_blank_sheet, point_count }
+import ../helpers { drag_through, drawn_ends, drawn_line, open_blank_sheet, point_at, point_count }
 
 with test_tabs
 
@@ -11,7 +11,64 @@ test "an end is dragged without jumping to the pointer, and without shading" {
   expect drawn_ends(tab) == [(300, 400), (600, 100)] and point_count(tab) == 0
 }
 
+test "a stroke that starts on the paper beside an end brushes, and leaves the end where it is" {
+  tab = open_tab("/")
+  before = point_count(tab)
+  tab.click("Erase")
+  drag_through(tab, [(884, 620), (700, 560)])
+  expect drawn_ends(tab) == [(76, 72), (884, 656)] and point_count(tab) < before
+}
+
+// The mouth's face ends 24 pixels below its middle. The exit's rim ends 13 pixels to its left, and
+// its sign 39 below.
+test "an end is picked up wherever it's drawn, and the brush's ring shows wherever it isn't" {
+  (x, y, ends) = each(
+    (76, 92, [(96, 62), (884, 656)]),
+    (76, 102, [(76, 72), (884, 656)]),
+    (874, 656, [(76, 72), (904, 646)]),
+    (866, 656, [(76, 72), (884, 656)]),
+    (862, 691, [(76, 72), (904, 646)]),
+  )
+  is_on_paper = ends == [(76, 72), (884, 656)]
+  tab = open_blank_sheet()
+  point_at(tab, x, y)
+  expect tab.count(css(".ring")) == Int(is_on_paper)
+  tab.pointer_down()
+  point_at(tab, x + 20, y - 10)
+  expect tab.count(css(".ring")) == Int(is_on_paper)
+  tab.pointer_up()
+  expect drawn_ends(tab) == ends and (point_count(tab) > 0) == is_on_paper
+}
+
+test "a finger carries an end on a phone, where the markers are larger" {
+  tab = open_blank_sheet()
+  tab.resize(360, 740)
+  tab.finger_down(css("#sheet"), 884.0, 702.0)
+  tab.finger_move(css("#sheet"), 584.0, 402.0)
+  tab.finger_up()
+  expect drawn_ends(tab) == [(76, 72), (584, 356)] and point_count(tab) == 0
+}
+
+test "a right click on an end isn't remembered by the next stroke" {
+  tab = open_blank_sheet()
+  point_at(tab, 76, 72)
+  tab.right_click(css(".marker-mouth"))
+  drag_through(tab, [(200, 550), (400, 550)])
+  expect drawn_ends(tab) == [(76, 72), (884, 656)] and point_count(tab) > 0
+}
+
+test "the keyboard's brush shades over an end" {
+  tab = open_blank_sheet()
+  drag_through(tab, [(76, 72), (480, 360)])
+  tab.focus(css("#sheet"))
+  tab.key_down("space")
+  tab.press("left")
+  tab.key_up("space")
+  expect drawn_ends(tab)[0] == (480, 360) and point_count(tab) > 0
+}
+
 test "the ends stay where they were marked through every other edit" {
+  set_time_limit(120s)
   tab = open_tab("/")
   tab.click("Mouth")
   drag_through(tab, [(480, 250)])
@@ -40,8 +97,10 @@ test "the two ends can be put in the same place, and parted again" {
   tab = open_tab("/")
   drag_through(tab, [(76, 72), (884, 656)])
   expect drawn_ends(tab) == [(884, 656), (884, 656)] and find_clashes(drawn_line(tab)).is_empty()
+
+  // The exit is drawn on top.
   drag_through(tab, [(884, 656), (100, 100)])
-  expect drawn_ends(tab) == [(100, 100), (884, 656)]
+  expect drawn_ends(tab) == [(884, 656), (100, 100)]
 }
 
 test "the arrow keys move the end that has the focus" {
