@@ -8,7 +8,13 @@ const strongest_dab = 150
 pub type Darkness = u8
 pub type Radius = Int where 4 <= it <= 120
 pub type Percent = Int where 0 <= it <= 100
-pub type Effect = shade | lighten | erase
+
+// The limit is the darkness that a brush works toward.
+pub table Effect | limit: Darkness {
+  shade          | black
+  lighten        | 0
+  erase          | 0
+}
 
 pub data Brush { effect: Effect, radius: Radius, strength: Percent }
 
@@ -26,6 +32,7 @@ pub fn Brush.applied(self, darkness: Darkness, squared_distance: Size) -> Darkne
   claim if not is_under_brush { result == darkness }
   claim if @effect == :shade { result >= darkness } else { result <= darkness }
   claim if @effect == :erase and is_under_brush { result == 0 }
+  claim if squared_distance == 0 and @strength > 0 { result != darkness or result == @effect.limit }
 
   squared_radius = @radius * @radius
   if squared_distance > squared_radius { return darkness }

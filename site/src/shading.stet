@@ -58,7 +58,28 @@ pub spec fn is_under(spot: Spot, tip: Tip, radius: Int) -> Bool {
   (spot.x - tip.x) * (spot.x - tip.x) + (spot.y - tip.y) * (spot.y - tip.y) <= radius * radius
 }
 
+// Whether a ring reaches any pixel of the cell that a spot is in.
+pub spec fn is_in_reach(spot: Spot, tip: Tip, radius: Int) -> Bool {
+  any other: Spot { share_a_cell(other, spot) and is_under(other, tip, radius) }
+}
+
+pub spec fn share_a_cell(a: Spot, b: Spot) -> Bool {
+  a.x / cell_size == b.x / cell_size and a.y / cell_size == b.y / cell_size
+}
+
 pub fn Shading.dab(edit self, with_brush: Brush, tip: Tip) {
+  // A cell that's wholly outside the ring is left alone.
+  claim every spot: Spot {
+    if not is_in_reach(spot, tip, with_brush.radius) { @at(spot) == (old self).at(spot) }
+  }
+
+  // The soft brushes change the paper at their tip, unless it's already black or blank.
+  claim every spot: Spot {
+    if is_under(spot, tip, 0) and with_brush.strength > 0 {
+      @at(spot) != (old self).at(spot) or @at(spot) == with_brush.effect.limit
+    }
+  }
+
   // Shading never lightens anything, and the other brushes never darken anything.
   claim every spot: Spot {
     if with_brush.effect == :shade {
@@ -76,6 +97,15 @@ pub fn Shading.dab(edit self, with_brush: Brush, tip: Tip) {
   first = ((tip.y - with_brush.radius) / cell_size).clamp(0, rows) * columns
   end = ((tip.y + with_brush.radius) / cell_size + 1).clamp(0, rows) * columns
   for cell in first..end {
+    invariant every other in 0..cell_count {
+      @cells[other]
+        == if first <= other < cell {
+          with_brush.applied((old @cells)[other], squared_distance(tip, other))
+        } else {
+          (old @cells)[other]
+        }
+    }
+
     @cells[cell] = with_brush.applied(@cells[cell], squared_distance(tip, Cell(cell)))
   }
 
@@ -87,9 +117,40 @@ pub fn Shading.dab(edit self, with_brush: Brush, tip: Tip) {
   } by {
     cell_is_no_further(spot, tip, with_brush.radius)
   }
+
+  prove every spot: Spot {
+    if squared_distance(tip, cell_of(spot)) <= with_brush.radius * with_brush.radius {
+      is_in_reach(spot, tip, with_brush.radius)
+    }
+  } by {
+    cell_is_no_nearer(spot, tip, with_brush.radius)
+  }
+
+  prove every spot: Spot {
+    if is_under(spot, tip, 0) {
+      first <= cell_of(spot) < end and squared_distance(tip, cell_of(spot)) == 0
+    }
+  } by {
+    cell_is_no_further(spot, tip, 0)
+  }
 }
 
-proof fn cell_is_no_further(spot: Spot, tip: Tip, radius: brush.Radius) {
+proof fn cell_is_no_nearer(spot: Spot, tip: Tip, radius: Int) {
+  require squared_distance(tip, cell_of(spot)) <= radius * radius
+  claim is_in_reach(spot, tip, radius)
+
+  corner = corner_of(cell_of(spot))
+  nearest = Spot {
+    x: tip.x.clamp(corner.x, corner.x + cell_size - 1),
+    y: tip.y.clamp(corner.y, corner.y + cell_size - 1),
+  }
+
+  prove (nearest.x - tip.x).abs() == gap(tip.x, corner.x)
+  prove (nearest.y - tip.y).abs() == gap(tip.y, corner.y)
+  prove share_a_cell(nearest, spot) and is_under(nearest, tip, radius)
+}
+
+proof fn cell_is_no_further(spot: Spot, tip: Tip, radius: Size) {
   require is_under(spot, tip, radius)
   claim squared_distance(tip, cell_of(spot)) <= radius * radius
   claim (spot.y - tip.y).abs() <= radius
