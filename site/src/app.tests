@@ -56,6 +56,19 @@ test "lightening thins the points, and erasing removes them all" {
   expect point_count(tab) == 0
 }
 
+test "the eraser reaches the pointer after even the smallest move, and follows it round a corner" {
+  tab = open_blank_sheet()
+  tab.type("Size", "120")
+  drag_through(tab, [(300, 400), (500, 400)])
+  tab.click("Erase")
+  tab.type("Size", "8")
+  drag_through(tab, [(401, 381), (401, 401), (421, 401), (422, 401), (424, 401)])
+
+  // These are the runs of dark cells in two rows, as far as the eraser's gap and on from it.
+  shown = tab.attribute(css(".shading-layer path:first-child"), "d") else ""
+  expect shown.contains("100.5H98M109 100.5H") and shown.contains("96.5H98M103 96.5H")
+}
+
 test "a finer tube has more points" {
   tab = open_tab("/")
   counts = ["Plump", "Medium", "Fine"].map(label => {

@@ -57,13 +57,11 @@ pub fn Stroke.move_to(edit self, tip: Tip) -> List<Tip> {
   (from_x, from_y) = (F64(@last_dab.x), F64(@last_dab.y))
   (across, down) = (F64(tip.x) - from_x, F64(tip.y) - from_y)
   gaps = across.hypot(down) / max(F64(@brush.radius) * 0.35, 2.0)
-  var dabs = List.filled_by(gaps.floor().to_int_clamped(0, 10_000), i => {
+  dabs = List.filled_by(gaps.floor().to_int_clamped(0, 10_000), i => {
     share = F64(i + 1) / gaps
     Tip.nearest(from_x + across * share, from_y + down * share)
   })
 
-  // The eraser has a hard edge, so it has to keep right up with the pointer.
-  if @brush.effect == :erase { dabs.push(tip) }
   @last_dab = dabs.last() else @last_dab
   dabs
 }

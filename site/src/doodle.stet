@@ -3,6 +3,7 @@ import ./brush { Brush, Tip }
 import ./scatter { Detail }
 import ./shading { Shading }
 import ./sheet { Spot }
+import ./sweep { Sweep }
 
 pub table End | label: Str {
   mouth       | "Mouth"
@@ -18,6 +19,7 @@ pub data Doodle {
 
 pub type Edit =
   | dabs(with_brush: Brush, tips: List<Tip>)
+  | rub_out(Sweep)
   | replace_picture(Shading)
   | set_detail(Detail)
   | move_end(End, Spot)
@@ -40,6 +42,7 @@ pub fn Doodle.apply(edit self, change: Edit) {
 
   match change {
     :dabs(with_brush, tips) => for tip in tips { @picture.dab(with_brush, tip) }
+    :rub_out(way) => @picture.rub_out(way)
     :replace_picture(picture) => @picture = picture
     :set_detail(detail) => @detail = detail
     :move_end(:mouth, spot) => @mouth = spot

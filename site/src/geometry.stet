@@ -30,7 +30,7 @@ fn spans_overlap(a: Coordinate, b: Coordinate, c: Coordinate, d: Coordinate) -> 
 fn have_same_sign(a: Int, b: Int) -> Bool { (a > 0 and b > 0) or (a < 0 and b < 0) }
 
 // The coordinate that's `part / whole` of the way from one to another, multiplied by `whole`.
-spec fn part_way(from: Int, to: Int, part: Int, whole: Int) -> Int {
+pub spec fn part_way(from: Int, to: Int, part: Int, whole: Int) -> Int {
   from * (whole - part) + to * part
 }
 

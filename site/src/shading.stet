@@ -1,6 +1,9 @@
 // How dark the picture is, kept for each of the small square cells that the sheet is ruled into.
 import ./brush { Brush, Darkness, Tip }
 import ./sheet { Spot }
+import ./sweep { Sweep }
+
+part proofs/shading
 
 pub const cell_size = 4
 pub const columns = sheet.width / cell_size
@@ -135,32 +138,42 @@ pub fn Shading.dab(edit self, with_brush: Brush, tip: Tip) {
   }
 }
 
-proof fn cell_is_no_nearer(spot: Spot, tip: Tip, radius: Int) {
-  require squared_distance(tip, cell_of(spot)) <= radius * radius
-  claim is_in_reach(spot, tip, radius)
+// Whether the eraser passes over any pixel of the cell that a spot is in.
+pub spec fn is_rubbed(spot: Spot, way: Sweep) -> Bool {
+  any other: Spot { share_a_cell(other, spot) and way.passes_over(other) }
+}
 
-  corner = corner_of(cell_of(spot))
-  nearest = Spot {
-    x: tip.x.clamp(corner.x, corner.x + cell_size - 1),
-    y: tip.y.clamp(corner.y, corner.y + cell_size - 1),
+pub fn Shading.rub_out(edit self, way: Sweep) {
+  // The eraser clears the whole of its way, and leaves every other cell alone.
+  claim every spot: Spot {
+    if way.passes_over(spot) { @at(spot) == 0 }
   }
 
-  prove (nearest.x - tip.x).abs() == gap(tip.x, corner.x)
-  prove (nearest.y - tip.y).abs() == gap(tip.y, corner.y)
-  prove share_a_cell(nearest, spot) and is_under(nearest, tip, radius)
+  claim every spot: Spot {
+    @at(spot) == if is_rubbed(spot, way) { 0 } else { (old self).at(spot) }
+  }
+
+  for cell in 0..cell_count {
+    invariant every spot: Spot {
+      @at(spot)
+        == if cell_of(spot) < cell and is_rubbed(spot, way) { 0 } else { (old self).at(spot) }
+    }
+
+    if @cells[cell] > 0 and touches(way, Cell(cell)) { @cells[cell] = 0 }
+  }
 }
 
-proof fn cell_is_no_further(spot: Spot, tip: Tip, radius: Size) {
-  require is_under(spot, tip, radius)
-  claim squared_distance(tip, cell_of(spot)) <= radius * radius
-  claim (spot.y - tip.y).abs() <= radius
+fn touches(way: Sweep, cell: Cell) -> Bool {
+  claim every spot: Spot {
+    if cell_of(spot) == cell { result == is_rubbed(spot, way) }
+  }
 
-  corner = corner_of(cell_of(spot))
-  squares_keep_order(gap(tip.x, corner.x), spot.x - tip.x)
-  squares_keep_order(gap(tip.y, corner.y), spot.y - tip.y)
-}
+  corner = corner_of(cell)
+  for y in corner.y..corner.y + cell_size {
+    for x in corner.x..corner.x + cell_size {
+      if way.covers(Spot { x, y }) { return true }
+    }
+  }
 
-proof fn squares_keep_order(small: Int, large: Int) {
-  require 0 <= small <= large.abs()
-  claim small * small <= large * large
+  false
 }

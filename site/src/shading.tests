@@ -51,7 +51,30 @@ test "a quick stroke shades the same as a slow one" {
   expect quick == slow and quick.at(Spot { x: 300, y: 100 }) == 255
 }
 
-test "the eraser reaches the pointer after even the smallest move" {
-  var stroke = Stroke(Brush { ..soft, effect: :erase }, Tip { x: 100, y: 100 })
-  expect stroke.move_to(Tip { x: 101, y: 100 }) == [Tip { x: 101, y: 100 }]
+test "the eraser leaves no scraps along the edges of a quick stroke" {
+  var shading = Shading.painted_by(_ => 200)
+  shading.rub_out(Sweep { from: Tip { x: 100, y: 300 }, to: Tip { x: 800, y: 300 }, radius: 120 })
+  for x in 100..=800 {
+    darknesses = [179, 180, 420, 424].map(y => shading.at(Spot { x, y }))
+    expect darknesses == [200, 0, 0, 200]
+  }
+
+  expect shading.at(Spot { x: 920, y: 300 }) == 0 and shading.at(Spot { x: 924, y: 300 }) == 200
+}
+
+test "a slanting sweep from far off the sheet clears its own width" {
+  var shading = Shading.painted_by(_ => 200)
+  (from, to) = (Tip { x: -4000, y: -3000 }, Tip { x: 4000, y: 3000 })
+  shading.rub_out(Sweep { from, to, radius: 20 })
+
+  // The second is just 20 pixels from the line, and the first is in the cell above.
+  expect shading.at(Spot { x: 412, y: 283 }) == 200 and shading.at(Spot { x: 412, y: 284 }) == 0
+}
+
+test "an eraser that stands still clears the same as a dab" (spot: Spot, radius: brush.Radius) {
+  tip = Tip { x: spot.x, y: spot.y }
+  var swept = Shading.painted_by(_ => 200), dabbed = Shading.painted_by(_ => 200)
+  swept.rub_out(Sweep { from: tip, to: tip, radius })
+  dabbed.dab(Brush { effect: :erase, radius, strength: 0 }, tip)
+  expect swept == dabbed
 }

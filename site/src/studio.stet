@@ -1,12 +1,13 @@
 // The drawing that's on the sheet, the gesture that's changing it, and its history.
 import storage
 import extra/undo { History }
-import ./brush { Stroke, Tip }
+import ./brush { Radius, Stroke, Tip }
 import ./doodle { Doodle, Edit, End }
 import ./drawing { Drawing, Snapshot }
 import ./examples { Example }
 import ./keeping { Kept }
 import ./sheet { Spot }
+import ./sweep { Sweep }
 import ./toolbox
 
 const end_margin = 10
@@ -16,7 +17,10 @@ pub const keyboard = -1
 
 // An end that's carried keeps its distance from the pointer, so it doesn't jump when it's picked
 // up.
-type Work = brushing(Stroke) | carrying(end: End, across: Int, down: Int)
+type Work =
+  | brushing(Stroke)
+  | erasing(from: Tip, radius: Radius)
+  | carrying(end: End, across: Int, down: Int)
 
 // Only the pointer that began a gesture can carry it on, so a second finger does nothing.
 data Gesture { pointer: Int, work: Work, before: Snapshot }
@@ -32,10 +36,10 @@ pub live can_redo = @history.can_redo()
 
 pub live is_carrying = @gesture?.work is some(:carrying(_, _, _))
 
-pub live stroke_radius = if @gesture?.work is some(:brushing(stroke)) {
-  some(stroke.brush.radius)
-} else {
-  none
+pub live stroke_radius: Radius? = match @gesture?.work {
+  some(:brushing(stroke)) => stroke.brush.radius
+  some(:erasing(_, radius)) => radius
+  else => none
 }
 
 fn kept_doodle() -> Doodle {
@@ -63,7 +67,10 @@ pub fn press(pointer: Int, tip: Tip, marker: End?) {
     spot = @current.doodle.spot_of(end)
     begin(pointer, :carrying(end, spot.x - tip.x, spot.y - tip.y))
   } else if toolbox.held_brush is some(held) {
-    begin(pointer, :brushing(Stroke(held, tip)))
+    begin(
+      pointer,
+      if held.effect == :erase { :erasing(tip, held.radius) } else { :brushing(Stroke(held, tip)) },
+    )
 
     // A stroke's dabs overlap, so it takes two for a click to look as dark.
     @current.apply(:dabs(held, [tip, tip]))
@@ -83,6 +90,7 @@ pub fn move(pointer: Int, tip: Tip) {
 fn Work.follow(edit self, tip: Tip) -> Edit? {
   match edit self {
     :carrying(end, across, down) => placing(end, tip.x + across, tip.y + down)
+    :erasing(from, radius) => Edit.rub_out(Sweep { from: replace(edit from, tip), to: tip, radius })
     :brushing(stroke) => {
       tips = stroke.move_to(tip)
       if tips.is_empty() { none } else { Edit.dabs(stroke.brush, tips) }

@@ -1,0 +1,118 @@
+// Why `is_swept` finds just the spots that the ring passes over.
+part of sweep
+
+spec fn squared(x: Int, y: Int) -> Int { x * x + y * y }
+
+// This is `Sweep.is_over`, measured from where the ring starts.
+spec fn is_near(x: Int, y: Int, across: Int, down: Int, radius: Int, part: Int, whole: Int) -> Bool {
+  squared(x * whole - across * part, y * whole - down * part) <= radius * radius * (whole * whole)
+}
+
+proof fn is_swept_is_exact(way: Sweep, spot: Spot) {
+  spec (x, y) = (spot.x - way.from.x, spot.y - way.from.y)
+  spec (across, down) = (way.to.x - way.from.x, way.to.y - way.from.y)
+  claim is_swept(x, y, across, down, way.radius) == way.passes_over(spot)
+
+  prove every whole: Int {
+    every part: Int {
+      if way.is_over(spot, part, whole) { is_swept(x, y, across, down, way.radius) }
+    }
+  } by {
+    measured_from_start(way, spot, part, whole)
+    nothing_is_missed(x, y, across, down, way.radius, part, whole)
+  }
+
+  if is_swept(x, y, across, down, way.radius) {
+    (along, length) = (x * across + y * down, squared(across, down))
+    if along <= 0 {
+      is_witness(way, spot, 0, 1)
+    } else if along >= length {
+      is_witness(way, spot, 1, 1)
+    } else {
+      passing_by_is_near(x, y, across, down, way.radius)
+      is_witness(way, spot, along, length)
+    }
+  }
+}
+
+proof fn measured_from_start(way: Sweep, spot: Spot, part: Int, whole: Int) {
+  require whole > 0 and 0 <= part <= whole
+
+  spec (x, y) = (spot.x - way.from.x, spot.y - way.from.y)
+  spec (across, down) = (way.to.x - way.from.x, way.to.y - way.from.y)
+  claim way.is_over(spot, part, whole) == is_near(x, y, across, down, way.radius, part, whole)
+}
+
+proof fn is_witness(way: Sweep, spot: Spot, part: Int, whole: Int) {
+  require 0 < whole <= Int.max_value() and 0 <= part <= whole
+
+  spec (x, y) = (spot.x - way.from.x, spot.y - way.from.y)
+  spec (across, down) = (way.to.x - way.from.x, way.to.y - way.from.y)
+  require is_near(x, y, across, down, way.radius, part, whole)
+  claim way.passes_over(spot)
+
+  measured_from_start(way, spot, part, whole)
+  prove way.is_over(spot, part, whole)
+}
+
+proof fn passing_by_is_near(x: Int, y: Int, across: Int, down: Int, radius: Int) {
+  spec (aside, length) = (x * down - y * across, squared(across, down))
+  require aside * aside <= radius * radius * length
+  claim is_near(x, y, across, down, radius, x * across + y * down, length)
+
+  along = x * across + y * down
+  prove squared(x * length - across * along, y * length - down * along) == aside * aside * length
+  mul_monotonic(aside * aside, radius * radius * length, length)
+}
+
+proof fn nothing_is_missed(
+  x: Offset,
+  y: Offset,
+  across: Offset,
+  down: Offset,
+  radius: Radius,
+  part: Int,
+  whole: Int,
+) {
+  require whole > 0 and 0 <= part <= whole and is_near(x, y, across, down, radius, part, whole)
+  claim is_swept(x, y, across, down, radius)
+
+  along = x * across + y * down
+  if along <= 0 {
+    start_is_nearest(x, y, across, down, radius, part, whole)
+  } else if along >= squared(across, down) {
+    // This is the same, for a ring that slides the other way.
+    start_is_nearest(x - across, y - down, -across, -down, radius, whole - part, whole)
+  } else {
+    line_is_nearer(x, y, across, down, radius, part, whole)
+  }
+}
+
+// A ring that sets off away from a spot only gets farther from it.
+proof fn start_is_nearest(x: Int, y: Int, across: Int, down: Int, radius: Int, part: Int, whole: Int) {
+  require whole > 0 and part >= 0 and is_near(x, y, across, down, radius, part, whole)
+  require x * across + y * down <= 0
+  claim squared(x, y) <= radius * radius
+
+  mul_nonnegative(-(x * across + y * down), part * whole)
+  is_not_negative(across * part, down * part)
+  prove squared(x, y) * (whole * whole) <= radius * radius * (whole * whole)
+  scaling_keeps_order(squared(x, y), radius * radius, whole * whole)
+}
+
+// No place on a line is nearer to a spot than the one that's beside it.
+proof fn line_is_nearer(x: Int, y: Int, across: Int, down: Int, radius: Int, part: Int, whole: Int) {
+  require whole > 0 and is_near(x, y, across, down, radius, part, whole)
+
+  spec (aside, length) = (x * down - y * across, squared(across, down))
+  claim aside * aside <= radius * radius * length
+
+  (left, up) = (x * whole - across * part, y * whole - down * part)
+  ahead = left * across + up * down
+  prove squared(left, up) * length == aside * aside * (whole * whole) + ahead * ahead
+  is_not_negative(ahead, 0)
+  mul_monotonic(squared(left, up), radius * radius * (whole * whole), length)
+  scaling_keeps_order(aside * aside, radius * radius * length, whole * whole)
+}
+
+proof fn is_not_negative(x: Int, y: Int) { claim squared(x, y) >= 0 }
