@@ -1,7 +1,7 @@
 // All that the doodler has decided, and the edits that they can make to it.
 import ./brush { Brush, Tip }
 import ./scatter { Detail }
-import ./shading { Shading }
+import ./shading { Shading, is_in_reach, is_rubbed, is_under }
 import ./sheet { Spot }
 import ./sweep { Sweep }
 
@@ -31,21 +31,64 @@ pub fn Doodle.spot_of(self, end: End) -> Spot {
   }
 }
 
+// An edit does what it says, and changes nothing else.
+pub spec fn obeys(change: Edit, before: Doodle, after: Doodle) -> Bool {
+  ends_obey(change, before, after)
+    and after.detail == (if change is :set_detail(detail) { detail } else { before.detail })
+    and picture_obeys(change, before.picture, after.picture)
+}
+
 // An end is where this edit put it, or else where it was before.
-pub spec fn ends_obey(change: Edit, before: Doodle, after: Doodle) -> Bool {
+spec fn ends_obey(change: Edit, before: Doodle, after: Doodle) -> Bool {
   after.mouth == (if change is :move_end(:mouth, spot) { spot } else { before.mouth })
     and after.exit == (if change is :move_end(:exit, spot) { spot } else { before.exit })
 }
 
+spec fn picture_obeys(change: Edit, before: Shading, after: Shading) -> Bool {
+  match change {
+    :dabs(with_brush, tips) => is_dabbed(with_brush, tips, before, after)
+    :rub_out(way) => every spot: Spot {
+      after.at(spot) == if is_rubbed(spot, way) { 0 } else { before.at(spot) }
+    }
+    :replace_picture(picture) => after == picture
+    :set_detail(_) | :move_end(_, _) => after == before
+  }
+}
+
+// All that's claimed of one dab is true of a row of them.
+spec fn is_dabbed(with_brush: Brush, tips: [Tip], before: Shading, after: Shading) -> Bool {
+  every spot: Spot {
+    (was, now) = (before.at(spot), after.at(spot))
+    (if with_brush.effect == :shade { now >= was } else { now <= was })
+      and (now == was or any tip in tips { is_in_reach(spot, tip, with_brush.radius) })
+      and every tip in tips {
+        (if with_brush.effect == :erase and is_under(spot, tip, with_brush.radius) { now == 0 })
+          and if with_brush.strength > 0 and is_under(spot, tip, 0) {
+            now != was or now == with_brush.effect.limit
+          }
+      }
+  }
+}
+
 pub fn Doodle.apply(edit self, change: Edit) {
-  claim ends_obey(change, old self, self)
+  claim obeys(change, old self, self)
 
   match change {
-    :dabs(with_brush, tips) => for tip in tips { @picture.dab(with_brush, tip) }
+    :dabs(with_brush, tips) => dab_each(edit @picture, with_brush, tips)
     :rub_out(way) => @picture.rub_out(way)
     :replace_picture(picture) => @picture = picture
     :set_detail(detail) => @detail = detail
     :move_end(:mouth, spot) => @mouth = spot
     :move_end(:exit, spot) => @exit = spot
+  }
+}
+
+fn dab_each(edit picture: Shading, with_brush: Brush, tips: [Tip]) {
+  claim is_dabbed(with_brush, tips, old picture, picture)
+
+  for done, tip in tips {
+    invariant is_dabbed(with_brush, tips[..done], old picture, picture)
+
+    picture.dab(with_brush, tip)
   }
 }

@@ -1,11 +1,12 @@
 // A doodle together with its route and its tube. The page holds one Drawing, and only this file can
 // make or change one, so its claims are true of whatever is on the sheet.
 import ./bends { suggest_bends }
-import ./doodle { Doodle, Edit, ends_obey }
+import ./doodle { Doodle, Edit, obeys }
 import ./geometry { Point }
 import ./planner/planner { Plan }
 import ./route { Route, joins }
-import ./scatter { scatter }
+import ./scatter { darker_has_more, scatter }
+import ./shading { is_under }
 import ./sheet { pin, spot_of }
 import ./sites { Sites }
 import ./tube { Tube }
@@ -30,6 +31,8 @@ pub type Drawing {
   claim @tube.follows(@route.stops)
   claim spot_of(@tube.line[0]) == @doodle.mouth
   claim spot_of(@tube.line[@tube.line.size - 1]) == @doodle.exit
+  // There's no point on blank paper.
+  claim every point in between_ends(@route.stops) { @doodle.picture.at(spot_of(point)) > 0 }
 
 // A drawing as it once was, with just enough to make it again.
 pub type Snapshot { pub readonly doodle: Doodle, stops: List<Point> }
@@ -41,16 +44,66 @@ pub fn Drawing.new(take sketch: Doodle) -> Drawing {
 }
 
 pub fn Drawing.apply(edit self, change: Edit) {
-  claim ends_obey(change, old @doodle, @doodle)
+  claim obeys(change, old @doodle, @doodle)
+
+  // The eraser leaves no point anywhere that its ring has been.
+  claim every point in @points() {
+    match change {
+      :rub_out(way) => not way.passes_over(spot_of(point))
+      :dabs(with_brush, tips) if with_brush.effect == :erase => every tip in tips {
+        not is_under(spot_of(point), tip, with_brush.radius)
+      }
+      else => true
+    }
+  }
+
+  // At one thickness, a point only goes where the paper gets lighter, and only comes where it gets
+  // darker. So shading takes none away, and moving an end leaves them all.
+  claim if change is not :set_detail(_) {
+    keeps_points(old self, self) and keeps_points(self, old self)
+  }
 
   var sketch = @doodle
   sketch.apply(change)
 
   // A new picture is better off without the old one's route.
   self = wind(sketch, @places, if change is :replace_picture(_) { [] } else { @route.stops[..] })
+  proof darker_keeps_points(old self, self)
+  proof darker_keeps_points(self, old self)
 }
 
-pub fn Drawing.snapshot(self) -> Snapshot { Snapshot { doodle: @doodle, stops: @route.stops } }
+// Whether the second has each of the first's points, wherever it's at least as dark.
+spec fn keeps_points(first: Drawing, second: Drawing) -> Bool {
+  opaque
+
+  every point in first.points() {
+    second.points().has(point)
+      or second.doodle.picture.at(spot_of(point)) < first.doodle.picture.at(spot_of(point))
+  }
+}
+
+proof fn darker_keeps_points(first: Drawing, second: Drawing) {
+  claim if first.doodle.detail == second.doodle.detail and first.places == second.places {
+    keeps_points(first, second)
+  }
+
+  (light, dark, detail) = (first.doodle.picture, second.doodle.picture, first.doodle.detail)
+  if detail == second.doodle.detail and first.places == second.places {
+    permutation_has_same_items(first.points(), scatter(light, detail, first.places.value))
+    permutation_has_same_items(second.points(), scatter(dark, detail, first.places.value))
+    prove every point in first.points() {
+      if dark.at(spot_of(point)) >= light.at(spot_of(point)) { second.points().has(point) }
+    } by {
+      darker_has_more(light, dark, detail, first.places.value, point)
+    }
+  }
+}
+
+pub fn Drawing.snapshot(self) -> Snapshot {
+  claim result.doodle == @doodle
+
+  Snapshot { doodle: @doodle, stops: @route.stops }
+}
 
 pub fn Drawing.restore(edit self, earlier: Snapshot) {
   claim @doodle == earlier.doodle
@@ -58,11 +111,23 @@ pub fn Drawing.restore(edit self, earlier: Snapshot) {
   self = wind(earlier.doodle, @places, earlier.stops)
 }
 
-// The ends aren't counted.
-pub fn Drawing.point_count(self) -> Size { @route.stops.size - 2 }
+// These are the points that the page shows and counts, in the order that they're visited.
+pub fn Drawing.points(self) -> [Point] {
+  claim is_permutation(result, scatter(@doodle.picture, @doodle.detail, @places.value))
+
+  between_ends(@route.stops)
+}
+
+pub fn Drawing.point_count(self) -> Size { @points().size }
+
+fn between_ends(stops: [Point]) -> [Point] {
+  require stops.size >= 2
+
+  stops[1..stops.size - 1]
+}
 
 fn wind(take sketch: Doodle, places: Frozen<Sites>, earlier: [Point]) -> Drawing {
-  claim result.doodle == sketch
+  claim result.doodle == sketch and result.places == places
 
   (mouth, exit) = (pin(sketch.mouth, mouth_tag), pin(sketch.exit, exit_tag))
   points = scatter(sketch.picture, sketch.detail, places.value)

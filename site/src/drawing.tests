@@ -4,12 +4,14 @@ import ./doodle { End }
 import ./scatter { Detail }
 import ./shading { Shading }
 import ./sheet { Spot, tag_of }
+import ./sweep { Sweep }
 
-type Step = dab(Brush, Spot) | move(End, Spot) | detail(Detail) | wipe
+type Step = dab(Brush, Spot) | rub(Sweep) | move(End, Spot) | detail(Detail) | wipe
 
 fn edit_for(step: Step) -> Edit {
   match step {
     :dab(with_brush, spot) => :dabs(with_brush, [Tip { x: spot.x, y: spot.y }])
+    :rub(way) => :rub_out(way)
     :move(end, spot) => :move_end(end, spot)
     :detail(detail) => :set_detail(detail)
     :wipe => :replace_picture(Shading.blank())
@@ -35,6 +37,18 @@ test "erasing a blob takes its points away" {
     edit_for(:dab(Brush { effect: :erase, radius: 76, strength: 0 }, Spot { x: 400, y: 300 }))
   )
   expect drawing.point_count() == 0
+}
+
+test "a sweep through a blob takes the points on its way, and moving an end takes none" {
+  var drawing = blob()
+  before = drawing.points().sorted_by(point => tag_of(point))
+  way = Sweep { from: Tip { x: 0, y: 300 }, to: Tip { x: 900, y: 300 }, radius: 20 }
+  drawing.apply(:rub_out(way))
+  drawing.apply(:move_end(:mouth, Spot { x: 400, y: 250 }))
+
+  // The eraser reaches row 320, and so takes the three below it, which share its cells.
+  left = before.filter(point => not 280 <= spot_of(point).y <= 323)
+  expect drawing.points().sorted_by(point => tag_of(point)) == left and 0 < left.size < before.size
 }
 
 test "a snapshot brings back the very same tube" {

@@ -21,7 +21,9 @@ pub spec fn Sweep.is_over(self, spot: Spot, part: Int, whole: Int) -> Bool {
 pub spec fn Sweep.passes_over(self, spot: Spot) -> Bool {
   opaque
 
-  any whole: Int { any part: Int { @is_over(spot, part, whole) } }
+  any whole: Int {
+    any part: Int { @is_over(spot, part, whole) }
+  }
 }
 
 pub fn Sweep.covers(self, spot: Spot) -> Bool {
@@ -32,8 +34,8 @@ pub fn Sweep.covers(self, spot: Spot) -> Bool {
 
 type Offset = Int where -8000 <= it <= 8000
 
-// The ring slides from the origin to (across, down). It comes nearest to (x, y) at its start, at its
-// end, or as it passes by.
+// The ring slides from the origin to (across, down). It comes nearest to (x, y) at its start, at
+// its end, or as it passes by.
 fn is_swept(x: Offset, y: Offset, across: Offset, down: Offset, radius: Radius) -> Bool {
   (along, aside) = (x * across + y * down, x * down - y * across)
   squared_length = across * across + down * down

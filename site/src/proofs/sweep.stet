@@ -4,7 +4,15 @@ part of sweep
 spec fn squared(x: Int, y: Int) -> Int { x * x + y * y }
 
 // This is `Sweep.is_over`, measured from where the ring starts.
-spec fn is_near(x: Int, y: Int, across: Int, down: Int, radius: Int, part: Int, whole: Int) -> Bool {
+spec fn is_near(
+  x: Int,
+  y: Int,
+  across: Int,
+  down: Int,
+  radius: Int,
+  part: Int,
+  whole: Int,
+) -> Bool {
   squared(x * whole - across * part, y * whole - down * part) <= radius * radius * (whole * whole)
 }
 
@@ -48,7 +56,9 @@ proof fn is_witness(way: Sweep, spot: Spot, part: Int, whole: Int) {
 
   spec (x, y) = (spot.x - way.from.x, spot.y - way.from.y)
   spec (across, down) = (way.to.x - way.from.x, way.to.y - way.from.y)
+
   require is_near(x, y, across, down, way.radius, part, whole)
+
   claim way.passes_over(spot)
 
   measured_from_start(way, spot, part, whole)
@@ -57,7 +67,9 @@ proof fn is_witness(way: Sweep, spot: Spot, part: Int, whole: Int) {
 
 proof fn passing_by_is_near(x: Int, y: Int, across: Int, down: Int, radius: Int) {
   spec (aside, length) = (x * down - y * across, squared(across, down))
+
   require aside * aside <= radius * radius * length
+
   claim is_near(x, y, across, down, radius, x * across + y * down, length)
 
   along = x * across + y * down
@@ -89,7 +101,15 @@ proof fn nothing_is_missed(
 }
 
 // A ring that sets off away from a spot only gets farther from it.
-proof fn start_is_nearest(x: Int, y: Int, across: Int, down: Int, radius: Int, part: Int, whole: Int) {
+proof fn start_is_nearest(
+  x: Int,
+  y: Int,
+  across: Int,
+  down: Int,
+  radius: Int,
+  part: Int,
+  whole: Int,
+) {
   require whole > 0 and part >= 0 and is_near(x, y, across, down, radius, part, whole)
   require x * across + y * down <= 0
   claim squared(x, y) <= radius * radius
@@ -101,7 +121,15 @@ proof fn start_is_nearest(x: Int, y: Int, across: Int, down: Int, radius: Int, p
 }
 
 // No place on a line is nearer to a spot than the one that's beside it.
-proof fn line_is_nearer(x: Int, y: Int, across: Int, down: Int, radius: Int, part: Int, whole: Int) {
+proof fn line_is_nearer(
+  x: Int,
+  y: Int,
+  across: Int,
+  down: Int,
+  radius: Int,
+  part: Int,
+  whole: Int,
+) {
   require whole > 0 and is_near(x, y, across, down, radius, part, whole)
 
   spec (aside, length) = (x * down - y * across, squared(across, down))

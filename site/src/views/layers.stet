@@ -27,12 +27,10 @@ pub view TubeLayer() {
 }
 
 view Dots(width: F64) {
-  stops = studio.current.route.stops
-
   <path
     id="dots"
     class="wall"
-    d={path_data.of_dots(stops[1..stops.size - 1])}
+    d={path_data.of_dots(studio.current.points())}
     stroke-width={in_units(width)}
   />
 }
