@@ -1,15 +1,17 @@
 // Finds where a line runs into itself. A line is a list of points, and its leg number i goes from
 // point i to point i + 1.
-import ./geometry { Point, doubles_back, legs_meet }
+import ./geometry { Point, doubles_back, is_shared, legs_meet }
 
 const few_legs = 10
 const most_splits = 24
 
 pub data Clash { earlier: Size, later: Size }
 
-// Legs that follow one another share a point, so they only clash if one runs back over the other.
+// Legs that follow one another share a point, so they only clash if one runs back over the other. A
+// leg with no length clashes with itself.
 pub fn legs_clash(line: [Point], earlier: Size, later: Size) -> Bool {
-  if not earlier < later < line.size - 1 { return false }
+  if not earlier <= later < line.size - 1 { return false }
+  if later == earlier { return line[earlier] == line[earlier + 1] }
   if later == earlier + 1 {
     return doubles_back(line[earlier], line[later], line[later + 1])
   }
@@ -20,7 +22,37 @@ pub fn legs_clash(line: [Point], earlier: Size, later: Size) -> Bool {
 // A simple line never crosses or touches itself.
 pub spec fn is_simple(line: [Point]) -> Bool {
   every later in 0..line.size - 1 {
-    every earlier in 0..later { not legs_clash(line, earlier, later) }
+    every earlier in 0..=later { not legs_clash(line, earlier, later) }
+  }
+}
+
+// This ties `is_simple` to what it means: a walk along the line is never in the same place twice.
+// Take one place `first / whole` of the way along a leg, and another `second / whole` of the way
+// along that leg or a later one. If they're the same, the walk has got no farther between them.
+pub proof fn never_comes_back(
+  line: [Point],
+  earlier: Size,
+  later: Size,
+  first: Int,
+  second: Int,
+  whole: Int,
+) {
+  require is_simple(line) and earlier <= later < line.size - 1
+
+  spec (a, b, c, d) = (line[earlier], line[earlier + 1], line[later], line[later + 1])
+
+  require is_shared(a, b, c, d, first, second, whole)
+
+  claim earlier * whole + first == later * whole + second
+
+  prove not legs_clash(line, earlier, earlier) and not legs_clash(line, later, later)
+  prove not legs_clash(line, earlier, later)
+  if later == earlier {
+    geometry.leg_never_comes_back(a, b, first, second, whole)
+  } else if later == earlier + 1 {
+    geometry.doubling_back_is_noticed(a, b, d, first, second, whole)
+  } else {
+    geometry.shared_point_is_noticed(a, b, c, d, first, second, whole)
   }
 }
 

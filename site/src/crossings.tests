@@ -12,6 +12,12 @@ test "coming back to a point, or running back along a leg, is a clash" {
   expect find_clashes(line_of([(0, 0), (4, 0), (2, 0)])) == [Clash { earlier: 0, later: 1 }]
 }
 
+test "a leg with no length is a clash, even at an end" {
+  expect find_clashes(line_of([(1, 1), (1, 1)])) == [Clash { earlier: 0, later: 0 }]
+  expect find_clashes(line_of([(1, 1), (1, 1), (4, 0)])) == [Clash { earlier: 0, later: 0 }]
+  expect find_clashes(line_of([(4, 0), (1, 1), (1, 1)])) == [Clash { earlier: 1, later: 1 }]
+}
+
 test "a line with no legs has no clash" {
   expect find_clashes([]).is_empty() and find_clashes(line_of([(1, 1)])).is_empty()
 }
@@ -27,7 +33,7 @@ test "a long wander has the same clashes as comparing every two legs finds" (
 
   found = find_clashes(line)
   for later in 0..steps.size {
-    for earlier in 0..later {
+    for earlier in 0..=later {
       expect found.has(Clash { earlier, later }) == legs_clash(line, earlier, later)
     }
   }

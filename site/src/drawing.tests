@@ -30,6 +30,12 @@ test "a blank sheet has a tube straight from the mouth to the exit" {
   expect drawing.route.stops.map(spot_of) == [Spot { x: 76, y: 72 }, Spot { x: 884, y: 656 }]
 }
 
+test "with both ends in one pixel, the line has no point twice" {
+  spot = Spot { x: 400, y: 400 }
+  drawing = Drawing(Doodle { picture: Shading.blank(), mouth: spot, exit: spot })
+  expect drawing.tube.line == [pin(spot, 0), pin(spot, 1)]
+}
+
 test "erasing a blob takes its points away" {
   var drawing = blob()
   expect drawing.point_count() > 150
@@ -76,6 +82,6 @@ test "the rules hold through any edits" (steps: [Step; session_length]) {
   points = scatter(drawing.doodle.picture, drawing.doodle.detail, drawing.places.value)
   expect stops[1..stops.size - 1].sorted_by(point => tag_of(point)) == points
   for later in 0..line.size - 1 {
-    for earlier in 0..later { expect not legs_clash(line, earlier, later) }
+    for earlier in 0..=later { expect not legs_clash(line, earlier, later) }
   }
 }

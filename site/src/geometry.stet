@@ -1,5 +1,7 @@
 // Exact geometry. Coordinates are whole numbers, so no rounding can hide a crossing.
 
+part proofs/geometry
+
 // A browser holds an SVG coordinate in 24 bits, so it reads each of these exactly.
 pub type Coordinate = Int where 0 <= it <= 16_777_216
 pub data Point { x: Coordinate, y: Coordinate }
@@ -34,6 +36,24 @@ pub spec fn part_way(from: Int, to: Int, part: Int, whole: Int) -> Int {
   from * (whole - part) + to * part
 }
 
+// Whether the point that's `first / whole` of the way from a to b is also `second / whole` of the
+// way from c to d.
+pub spec fn is_shared(
+  a: Point,
+  b: Point,
+  c: Point,
+  d: Point,
+  first: Int,
+  second: Int,
+  whole: Int,
+) -> Bool {
+  whole > 0
+    and 0 <= first <= whole
+    and 0 <= second <= whole
+    and part_way(a.x, b.x, first, whole) == part_way(c.x, d.x, second, whole)
+    and part_way(a.y, b.y, first, whole) == part_way(c.y, d.y, second, whole)
+}
+
 // This ties `legs_meet` to what a crossing is. If some point lies a fraction of the way along one
 // leg, and also a fraction of the way along the other, then `legs_meet` says so.
 pub proof fn shared_point_is_noticed(
@@ -45,9 +65,7 @@ pub proof fn shared_point_is_noticed(
   second: Int,
   whole: Int,
 ) {
-  require whole > 0 and 0 <= first <= whole and 0 <= second <= whole
-  require part_way(a.x, b.x, first, whole) == part_way(c.x, d.x, second, whole)
-  require part_way(a.y, b.y, first, whole) == part_way(c.y, d.y, second, whole)
+  require is_shared(a, b, c, d, first, second, whole)
   claim legs_meet(a, b, c, d)
 
   // The shared point is within the spans of both legs, across and down.
@@ -59,34 +77,36 @@ pub proof fn shared_point_is_noticed(
   leg_reaches_line(c, d, a, b, second, first, whole)
 }
 
-// The shared point is in line with a and b, so c and d can't both be on one side of them.
-proof fn leg_reaches_line(
+// Two legs that follow one another share only their corner, unless `doubles_back` says so.
+pub proof fn doubling_back_is_noticed(
   a: Point,
   b: Point,
   c: Point,
-  d: Point,
   first: Int,
   second: Int,
   whole: Int,
 ) {
-  require whole > 0 and 0 <= second <= whole
-  require part_way(a.x, b.x, first, whole) == part_way(c.x, d.x, second, whole)
-  require part_way(a.y, b.y, first, whole) == part_way(c.y, d.y, second, whole)
-  claim not have_same_sign(turn(a, b, c), turn(a, b, d))
+  require a != b and b != c and is_shared(a, b, b, c, first, second, whole)
+  claim doubles_back(a, b, c) or (first == whole and second == 0)
 
-  multiply_both_sides(
-    part_way(a.x, b.x, first, whole),
-    part_way(c.x, d.x, second, whole),
-    b.y - a.y,
-  )
-  multiply_both_sides(
-    part_way(a.y, b.y, first, whole),
-    part_way(c.y, d.y, second, whole),
-    b.x - a.x,
-  )
+  if first < whole and second > 0 {
+    same_step_is_same_way(a.x - b.x, a.y - b.y, c.x - b.x, c.y - b.y, whole - first, second)
+  }
 }
 
-proof fn stays_in_span(from: Int, to: Int, part: Int, whole: Int) {
-  require whole > 0 and 0 <= part <= whole
-  claim min(from, to) * whole <= part_way(from, to, part, whole) <= max(from, to) * whole
+// And where it says so, they do share another point.
+pub proof fn doubling_back_is_real(a: Point, b: Point, c: Point) {
+  require doubles_back(a, b, c)
+
+  spec back = (c.x - b.x) * (c.x - b.x) + (c.y - b.y) * (c.y - b.y)
+  spec on = (a.x - b.x) * (c.x - b.x) + (a.y - b.y) * (c.y - b.y)
+  claim on > 0 and is_shared(a, b, b, c, on, on, back + on)
+
+  multiply_both_sides(turn(a, b, c), 0, c.x - b.x)
+  multiply_both_sides(turn(a, b, c), 0, c.y - b.y)
+}
+
+pub proof fn leg_never_comes_back(a: Point, b: Point, first: Int, second: Int, whole: Int) {
+  require a != b and is_shared(a, b, a, b, first, second, whole)
+  claim first == second
 }

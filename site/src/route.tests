@@ -10,7 +10,7 @@ fn expect_sound_route(mouth: Spot, spots: [Spot], exit: Spot) {
   expect stops.first() == first and stops.last() == last
   expect stops[1..stops.size - 1].sorted_by(point => tag_of(point)) == points
   for later in 0..stops.size - 1 {
-    for earlier in 0..later { expect not legs_clash(stops, earlier, later) }
+    for earlier in 0..=later { expect not legs_clash(stops, earlier, later) }
   }
 }
 

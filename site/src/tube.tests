@@ -33,6 +33,6 @@ test "whatever bends are suggested, the tube passes each stop once and doesn't c
   line = Tube.along(way, if is_wild { wild_bends } else { suggest_bends(way.stops, 4.0) }).line
   expect line.filter(point => way.stops.has(point)) == way.stops
   for later in 0..line.size - 1 {
-    for earlier in 0..later { expect not legs_clash(line, earlier, later) }
+    for earlier in 0..=later { expect not legs_clash(line, earlier, later) }
   }
 }
