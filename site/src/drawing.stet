@@ -1,11 +1,12 @@
 // A doodle together with its route and its tube. The page holds one Drawing, and only this file can
 // make or change one, so its claims are true of whatever is on the sheet.
 import ./bends { suggest_bends }
+import ./brush { Darkness }
 import ./doodle { Doodle, Edit, obeys }
 import ./geometry { Point }
 import ./planner/planner { Plan }
 import ./route { Route, joins }
-import ./scatter { darker_has_more, scatter }
+import ./scatter { darker_has_more, first_tag, points_for, scatter }
 import ./shading { is_under }
 import ./sheet { pin, spot_of }
 import ./sites { Sites }
@@ -118,7 +119,29 @@ pub fn Drawing.points(self) -> [Point] {
   between_ends(@route.stops)
 }
 
-pub fn Drawing.point_count(self) -> Size { @points().size }
+pub fn Drawing.point_count(self) -> Size {
+  claim every gray: Darkness {
+    if @doodle.picture.is_all(gray) { result == points_for(gray, @doodle.detail) }
+  }
+
+  @points().size
+}
+
+// This is how the tube shows the shading, whatever the picture is. Wherever the paper is some gray,
+// the tube goes through each of the sites that a whole sheet of that gray would have there.
+pub proof fn shows_the_shading(shown: Drawing, rank: Size) {
+  require rank < sites.count
+
+  spec site = shown.places.ranked[rank]
+
+  require rank < points_for(shown.doodle.picture.at(site), shown.doodle.detail)
+
+  claim any point in shown.tube.line { spot_of(point) == site }
+
+  point = pin(site, sheet.Tag(rank + first_tag))
+  prove shown.route.stops.has(point)
+  prove shown.tube.line.has(point)
+}
 
 fn between_ends(stops: [Point]) -> [Point] {
   require stops.size >= 2

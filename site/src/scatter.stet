@@ -21,9 +21,18 @@ pub table Detail | label: Str | most_points: SiteCount | tube_width: F64 {
 
 pub Detail is Json
 
-// A line that joins four times as many points is only twice as long, and so twice as dark. That's
-// why the darkness is squared.
+// How many points a sheet gets if it's all one gray. A line that joins four times as many points is
+// only twice as long, and so twice as dark. That's why the darkness is squared.
+pub spec fn points_for(darkness: Darkness, detail: Detail) -> Int {
+  claim 0 <= result <= detail.most_points
+  claim (result == 0) == (darkness == 0)
+  claim if darkness == black { result == detail.most_points }
+
+  (detail.most_points * darkness * darkness).ceil_div(black * black)
+}
+
 fn has_point(rank: Size, darkness: Darkness, detail: Detail) -> Bool {
+  claim result == (rank < points_for(darkness, detail))
   claim if darkness == black { result == (rank < detail.most_points) }
 
   rank < detail.most_points and rank * black * black < detail.most_points * darkness * darkness
@@ -54,8 +63,17 @@ pub fn scatter(picture: Shading, detail: Detail, places: Sites) -> List<Point> {
     point == site_point(places, rank) and has_point(rank, picture.at(spot_of(point)), detail)
   }
 
+  // An even gray gets just its share.
+  claim every gray: Darkness {
+    if picture.is_all(gray) { result.size == points_for(gray, detail) }
+  }
+
   var points = List<Point>()
   for rank in 0..detail.most_points {
+    invariant every gray: Darkness {
+      if picture.is_all(gray) { points.size == min(rank, points_for(gray, detail)) }
+    }
+
     invariant every point in points { tag_of(point) < first_tag + rank }
 
     if has_point(rank, picture.at(places.ranked[rank]), detail) {
@@ -77,4 +95,13 @@ pub proof fn darker_has_more(
   require scatter(light, detail, places).has(point)
   require dark.at(spot_of(point)) >= light.at(spot_of(point))
   claim scatter(dark, detail, places).has(point)
+}
+
+// Below this, two grays can round to the same handful of points.
+const faintest_distinct = 8
+
+pub proof fn darker_gray_has_more(light: Darkness, dark: Darkness, detail: Detail) {
+  require light < dark
+  claim points_for(light, detail) <= points_for(dark, detail)
+  claim if light >= faintest_distinct { points_for(light, detail) < points_for(dark, detail) }
 }

@@ -34,6 +34,10 @@ pub fn Shading.at(self, spot: Spot) -> Darkness { @cells[cell_of(spot)] }
 
 pub fn Shading.is_blank(self) -> Bool { @cells.all(darkness => darkness == 0) }
 
+pub spec fn Shading.is_all(self, gray: Darkness) -> Bool {
+  every spot: Spot { @at(spot) == gray }
+}
+
 pub fn cell_of(spot: Spot) -> Cell { spot.y / cell_size * columns + spot.x / cell_size }
 
 fn corner_of(cell: Cell) -> Spot {
