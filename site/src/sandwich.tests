@@ -109,3 +109,22 @@ test "the sandwich keeps its place when the tube behind it grows, and survives a
   tab.click("Undo")
   expect tab.is_visible("Swallow a sandwich")
 }
+
+test "an edit that leaves the tube as it was doesn't move the sandwich" {
+  tab = open_blank_sheet()
+  tab.click("Swallow a sandwich")
+  wait(1500ms)
+  tab.click("Pause")
+  paused_at = bulge_place(tab)
+  tab.click("Erase")
+  drag_through(tab, [(200, 550), (400, 550)])
+  expect bulge_place(tab) == paused_at
+}
+
+test "a sandwich gets through a tube whose ends are in one pixel" {
+  tab = open_blank_sheet()
+  drag_through(tab, [(76, 72), (884, 656)])
+  tab.click("Swallow a sandwich")
+  wait(1s)
+  expect gauge(tab) == "Out, after 0.00 m!"
+}

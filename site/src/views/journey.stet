@@ -1,12 +1,13 @@
 // The bar under the sheet, which sends the sandwich down and says how far it has got.
 import icons { Icon }
-import ../sandwich { Pace, Stage }
+import ../sandwich
 import ../sheet
 import ../studio
+import ../trip { Pace, Stage }
 import ./meal { Sandwich }
 
-fn in_meters(pixels: F64) -> Text {
-  "{(pixels / F64(sheet.pixels_per_mm) / 1000.0).to_fixed(2)} m"
+fn in_meters(units: Int) -> Text {
+  "{(sheet.in_pixels(units) / F64(sheet.pixels_per_mm) / 1000.0).to_fixed(2)} m"
 }
 
 table button_label(stage: Stage) -> Str {

@@ -4,12 +4,13 @@ import ../path_data { in_units }
 import ../sandwich
 import ../sheet
 import ../studio
+import ../vector { Vector }
 
 const points_per_stretch = 200
 
 // The bulge is a row of discs along the tube, this many each way and this many pixels apart.
 const discs_each_way = 16
-const disc_spacing = 2.0
+const disc_spacing = 2
 
 live tube_width = studio.current.doodle.detail.tube_width
 
@@ -64,7 +65,9 @@ pub view Bulge() {
 }
 
 view Disc(disc: Int, tube_share: F64, ...circle) {
-  place = sandwich.way.place_at(sandwich.distance + F64(disc) * disc_spacing)
+  place = Vector.of(
+    sandwich.way.place_at(sandwich.distance + disc * disc_spacing * sheet.units_per_pixel)
+  )
 
   <circle cx={place.x} cy={place.y} r={@tube_width * tube_share + swelling(disc)} .../>
 }

@@ -1,0 +1,106 @@
+// A sandwich's trip down the tube.
+import ./geometry { Point }
+import ./sheet { units_per_pixel }
+import ./track { Track }
+
+pub type Stage = uneaten | in_mouth | going_down | resting | out
+
+// Speeds are in pixels a second.
+pub table Pace | label: Str | speed: Size {
+  amble        | "Amble"    | 100
+  trot         | "Trot"     | 500
+  bolt         | "Bolt"     | 3000
+}
+
+const microseconds_per_second = 1_000_000
+
+// A hidden tab gets no frames, so a long gap counts as a short one.
+pub const longest_frame = 100_000
+
+pub type Microseconds = Int where 0 <= it <= longest_frame
+
+// `place` is where the sandwich is on the sheet, while it's inside.
+pub type Trip {
+  pub readonly stage: Stage = :uneaten,
+  pub readonly distance: Size = 0,
+  pub readonly place: Point = Point { x: 0, y: 0 },
+}
+  // Every sandwich starts at the mouth.
+  claim if @stage is :uneaten | :in_mouth { @distance == 0 }
+  claim every method {
+    if @is_inside() and not (old self).is_inside() { @distance == 0 }
+  }
+  // It only gets along by traveling, unless the tube is rewound. It only comes out by traveling.
+  claim every method except [travel, follow_edit] {
+    if @is_inside() and (old self).is_inside() {
+      @distance == old @distance and @place == old @place
+    }
+  }
+  claim every method except [travel] {
+    if @stage == :out { old @stage == :out }
+  }
+
+pub fn Trip.new() -> Trip { Trip {} }
+
+pub fn Trip.is_inside(self) -> Bool { @stage is :going_down | :resting }
+
+// This is what the one button does, which depends on where the sandwich is.
+pub fn Trip.swallow_or_pause(edit self) {
+  claim if old @stage is :uneaten | :out { @stage == :in_mouth }
+  claim if (old self).is_inside() { @is_inside() and @stage != old @stage }
+
+  match @stage {
+    :uneaten | :out => self = Trip { stage: :in_mouth }
+    :in_mouth => return
+    :going_down => @stage = :resting
+    :resting => @stage = :going_down
+  }
+}
+
+pub fn Trip.finish_bite(edit self, way: Track) {
+  claim if old @stage == :in_mouth { @stage == :going_down and @place == way.line[0] }
+
+  if @stage == :in_mouth { self = Trip { stage: :going_down, place: way.place_at(0) } }
+}
+
+pub fn Trip.travel(edit self, way: Track, pace: Pace, time: Microseconds) {
+  spec was_going = old @stage == :going_down
+  spec stride = pace.speed * units_per_pixel * time / microseconds_per_second
+  claim if not was_going { self == old self }
+
+  // It moves along the tube at its pace, and comes out just when it has gone the whole length.
+  claim if was_going {
+    @distance == min(old @distance + stride, way.length())
+      and @place == way.place_at(@distance)
+      and @stage == if @distance == way.length() { :out } else { :going_down }
+  }
+
+  // It's never stuck, and never comes out anywhere but at the exit.
+  claim if was_going and time > 0 { @distance > old @distance or @stage == :out }
+  claim if was_going and @stage == :out and way.length() > 0 {
+    @place == way.line[way.line.size - 1]
+  }
+
+  if @stage != :going_down { return }
+  step = pace.speed * units_per_pixel * time / microseconds_per_second
+  distance = min(@distance + step, way.length())
+  stage: Stage = if distance < way.length() { :going_down } else { :out }
+  self = Trip { stage, distance, place: way.place_at(distance) }
+}
+
+// If the tube is rewound with the sandwich in it, the sandwich stays where it is on the sheet, as
+// nearly as it can. One that has come out is cleared away, since its journey was another tube's.
+pub fn Trip.follow_edit(edit self, way: Track) {
+  claim if (old self).is_inside() {
+    @stage == old @stage
+      and @distance == way.distance_near(old @place)
+      and @place == way.place_at(@distance)
+  }
+
+  if @is_inside() {
+    distance = way.distance_near(@place)
+    self = Trip { stage: @stage, distance, place: way.place_at(distance) }
+  } else if @stage == :out {
+    self = Trip {}
+  }
+}
