@@ -4,11 +4,21 @@ import widgets/shortcuts
 import widgets/toasts
 import widgets/tooltips
 import ./commands
+import ./drawing { Drawing }
 import ./photo_files
+import ./studio
 import ./views/easel { Easel }
 import ./views/journey { Journey }
 import ./views/panel { Panel }
 import ./views/toolbar { Toolbar }
+
+// Every edit comes from a gesture or from `make`, which can't move an end. So what's proved of
+// gestures covers every control on the page.
+claim never uses Drawing.apply except [studio.press, studio.move, studio.make]
+
+// The only other ways to change the drawing are to go back, and to load the doodle that's kept.
+claim never uses Drawing.restore except [studio.undo, studio.redo, studio.cancel_gesture]
+claim never uses Drawing.new except [studio.kept_drawing]
 
 view Page() {
   var listener = shortcuts.Listener()

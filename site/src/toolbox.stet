@@ -1,14 +1,17 @@
 // The tool that's in the doodler's hand, its settings, and how the sheet is shown.
 import ./brush { Brush, Effect, Percent, Radius }
 import ./doodle { End }
+import ./gesture { InHand }
 
 // A tool is either a brush with an effect, or a way to mark one of the ends.
-pub table Tool | label: Str | key: Str | hint: Str              | effect: Effect? | end: End? {
-  shade        | "Shade"    | "s"      | "Pack the tube in"     | :shade          | none
-  lighten      | "Lighten"  | "l"      | "Loosen the tube"      | :lighten        | none
-  erase        | "Erase"    | "e"      | "Rub out the points"   | :erase          | none
-  mouth        | "Mouth"    | "m"      | "Mark where it starts" | none            | :mouth
-  exit         | "Exit"     | "x"      | "Mark where it ends"   | none            | :exit
+pub type Job = brushing(Effect) | marking(End)
+
+pub table Tool | label: Str | key: Str | hint: Str              | job: Job {
+  shade        | "Shade"    | "s"      | "Pack the tube in"     | :brushing(:shade)
+  lighten      | "Lighten"  | "l"      | "Loosen the tube"      | :brushing(:lighten)
+  erase        | "Erase"    | "e"      | "Rub out the points"   | :brushing(:erase)
+  mouth        | "Mouth"    | "m"      | "Mark where it starts" | :marking(:mouth)
+  exit         | "Exit"     | "x"      | "Mark where it ends"   | :marking(:exit)
 }
 
 pub table Look | label: Str {
@@ -24,8 +27,10 @@ pub var tool = Tool.shade
 pub var radius: Radius = 36
 pub var strength: Percent = 70
 
-pub live held_brush =
-  @tool.effect.map(effect => Brush { effect, radius: @radius, strength: @strength })
+pub live in_hand: InHand = match @tool.job {
+  :brushing(effect) => :brushes(Brush { effect, radius: @radius, strength: @strength })
+  :marking(end) => :marks(end)
+}
 
 pub fn choose(chosen: Tool) { @tool = chosen }
 

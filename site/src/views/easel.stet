@@ -95,7 +95,7 @@ pub view Easel() {
 }
 
 view BrushRing(tip: Tip) {
-  would_brush = toolbox.held_brush is not none and not studio.is_carrying
+  would_brush = toolbox.in_hand is :brushes(_) and not studio.is_carrying
   radius = studio.stroke_radius else (if would_brush { toolbox.radius } else { return })
 
   <g class="ring" transform="translate({tip.x} {tip.y})">

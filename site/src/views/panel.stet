@@ -37,7 +37,7 @@ view Tools() {
         type="range"
         min="8"
         max="120"
-        disabled={toolbox.held_brush is none}
+        disabled={toolbox.in_hand is :marks(_)}
         value={Int(toolbox.radius)}
         on.input={toolbox.set_radius(value)}
       />

@@ -1,0 +1,62 @@
+import ./brush { Effect }
+import ./shading { Shading }
+
+type Path = List<Spot> where it.size <= 6
+
+fn tip_at(spot: Spot) -> Tip { Tip { x: spot.x, y: spot.y } }
+
+fn drag(edit sketch: Doodle, press: Press, path: [Spot]) {
+  (started, first) = begin(press, sketch)
+  var going = copy started
+  if first is some(change) { sketch.apply(change) }
+  for spot in path {
+    if going.follow(tip_at(spot)) is some(change) { sketch.apply(change) }
+  }
+}
+
+// How far a spot is from the nearest part of a path, in pixels.
+fn distance_from(path: [Spot], spot: Spot) -> F64 {
+  var least = F64(spot.squared_distance(path[0])).sqrt()
+  for i in 1..path.size {
+    (x, y) = (F64(spot.x - path[i - 1].x), F64(spot.y - path[i - 1].y))
+    (across, down) = (F64(path[i].x - path[i - 1].x), F64(path[i].y - path[i - 1].y))
+    share = ((x * across + y * down) / max(across * across + down * down, 1.0)).clamp(0.0, 1.0)
+    least = min(least, (x - across * share).hypot(y - down * share))
+  }
+
+  least
+}
+
+// Where a soft brush leaves its dabs isn't proved. They trail the pointer by up to 0.35 of the
+// radius, or 2 pixels, and so may cut a corner by that much. A cell is under 5 pixels across.
+test "a stroke changes the paper along its path, and none that's away from it" (
+  start: Spot,
+  rest: Path,
+  effect: Effect,
+  radius: Radius,
+) {
+  set_time_limit(120s)
+  var sketch = Doodle { picture: Shading.painted_by(_ => 128) }
+  in_hand = InHand.brushes(Brush { effect, radius, strength: 100 })
+  drag(edit sketch, Press { tip: tip_at(start), marker: none, in_hand }, rest)
+
+  path = [start] + rest
+  lag = if effect == :erase { 0.0 } else { max(F64(radius) * 0.35, 2.0) + 1.0 }
+  middle = if effect == :erase { F64(radius) } else { F64(radius) * 0.9 - lag }
+  for y in 0..sheet.height by 7 {
+    for x in 0..sheet.width by 7 {
+      (darkness, distance) = (sketch.picture.at(Spot { x, y }), distance_from(path, Spot { x, y }))
+      if distance > F64(radius) + lag + 5.0 { expect darkness == 128 }
+      if distance < middle {
+        expect if effect == :shade { darkness > 128 } else { darkness < 128 }
+      }
+    }
+  }
+}
+
+test "an end's tool moves its own end, even when it's pressed on the other" {
+  var sketch = Doodle { picture: Shading.blank() }
+  press = Press { tip: Tip { x: 884, y: 656 }, marker: :exit, in_hand: :marks(:mouth) }
+  drag(edit sketch, press, [Spot { x: 959, y: 300 }])
+  expect sketch == Doodle { picture: Shading.blank(), mouth: Spot { x: 949, y: 300 } }
+}
