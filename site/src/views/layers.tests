@@ -1,7 +1,17 @@
 import test_tabs { css, open_tab }
+import ../doodle { Doodle }
+import ../drawing { Drawing }
+import ../examples { Example }
 import ../helpers { drag_through, drawn_line, open_blank_sheet, point_count, read_path }
 
 with test_tabs
+
+test "the page draws the drawing's own line, scaled to the sheet" {
+  tab = open_tab("/")
+  expect drawn_line(tab) == Drawing(Doodle { picture: Example.cat.picture() }).tube.line
+  expect tab.attribute(css(".tube-layer .line"), "transform") == "scale({1.0 / 16_381.0})"
+  expect tab.attribute(css(".tube-layer"), "viewBox") == "0 0 960 720"
+}
 
 test "there are as many dots as the page says, and the tube goes through each exactly once" {
   tab = open_tab("/")
