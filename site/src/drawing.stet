@@ -39,13 +39,13 @@ pub type Drawing {
 pub type Snapshot { pub readonly doodle: Doodle, stops: List<Point> }
 
 pub fn Drawing.new(take sketch: Doodle) -> Drawing {
-  claim result.doodle == sketch
+  claim result.doodle == sketch and result.places.value == Sites()
 
   wind(sketch, Frozen.of(Sites()), [])
 }
 
 pub fn Drawing.apply(edit self, change: Edit) {
-  claim obeys(change, old @doodle, @doodle)
+  claim obeys(change, old @doodle, @doodle) and @places == old @places
 
   // The eraser leaves no point anywhere that its ring has been.
   claim every point in @points() {
@@ -107,7 +107,7 @@ pub fn Drawing.snapshot(self) -> Snapshot {
 }
 
 pub fn Drawing.restore(edit self, earlier: Snapshot) {
-  claim @doodle == earlier.doodle
+  claim @doodle == earlier.doodle and @places == old @places
 
   self = wind(earlier.doodle, @places, earlier.stops)
 }
@@ -125,6 +125,13 @@ pub fn Drawing.point_count(self) -> Size {
   }
 
   @points().size
+}
+
+// A doodle that's undone to, or kept and read back, has the points that it had. Every drawing has
+// the same sites, since it starts with `Sites()` and nothing changes them.
+pub proof fn same_doodle_has_same_points(first: Drawing, second: Drawing) {
+  require first.doodle == second.doodle and first.places == second.places
+  claim is_permutation(first.points(), second.points())
 }
 
 // This is how the tube shows the shading, whatever the picture is. Wherever the paper is some gray,

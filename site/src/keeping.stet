@@ -11,6 +11,8 @@ pub type Kept { cells: Text, mouth: Spot, exit: Spot, detail: Detail }
 pub Kept is Json
 
 pub fn Kept.of(sketch: Doodle) -> Kept {
+  claim result.doodle() == sketch
+
   Kept {
     cells: codec.base64(sketch.picture.cells),
     mouth: sketch.mouth,
@@ -23,4 +25,10 @@ pub fn Kept.of(sketch: Doodle) -> Kept {
 pub fn Kept.doodle(self) -> Doodle? {
   picture = try Shading.of(try codec.from_base64(@cells))
   Doodle { picture, mouth: @mouth, exit: @exit, detail: @detail }
+}
+
+// The browser holds it as JSON. What's read back has the same shading, ends and thickness.
+pub proof fn reads_back(sketch: Doodle) {
+  claim json.try_decode<Kept?>(json.encode<Kept?>(Kept.of(sketch))) is some(some(kept))
+    and kept.doodle() == sketch
 }

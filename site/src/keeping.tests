@@ -1,5 +1,5 @@
 import test_tabs { BrowserTab, css, open_blank_tab, open_tab, wait }
-import ./helpers { drag_through, drawn_ends, open_blank_sheet, point_count, tube_near }
+import ./helpers { drag_through, drawn_ends, open_blank_sheet, point_at, point_count, tube_near }
 
 with test_tabs
 
@@ -18,6 +18,38 @@ test "a reload brings back the same points and ends" {
   tab.reload()
   expect dots(tab) == before and before.size > 10
   expect drawn_ends(tab) == [(300, 100), (700, 500)]
+}
+
+test "a reload keeps the shading and the thickness" {
+  tab = open_tab("/")
+  tab.click("Medium")
+  drag_through(tab, [(100, 300), (400, 400)])
+  (tones, width) = (shown_tones(tab), tab.attribute(css("use.wall"), "stroke-width"))
+  tab.reload()
+  expect shown_tones(tab) == tones and tab.attribute(css("use.wall"), "stroke-width") == width
+}
+
+fn shown_tones(tab: BrowserTab) -> List<Text> {
+  List.filled_by(
+    16,
+    i => tab.attribute(css(".shading-layer path:nth-child({i + 1})"), "d")
+      else panic("there are 16 tones"),
+  )
+}
+
+test "a drag that's taken back isn't kept, and a redo is" {
+  tab = open_blank_sheet()
+  drag_through(tab, [(76, 72), (300, 100)])
+  tab.click("Undo")
+  tab.click("Redo")
+  point_at(tab, 884, 656)
+  tab.pointer_down()
+  point_at(tab, 700, 500)
+  tab.press("escape")
+  tab.pointer_up()
+  expect drawn_ends(tab) == [(300, 100), (884, 656)]
+  tab.reload()
+  expect drawn_ends(tab) == [(300, 100), (884, 656)]
 }
 
 test "what was undone stays undone after a reload, and a blank sheet stays blank" {

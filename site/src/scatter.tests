@@ -25,3 +25,10 @@ test "even black leaves room for the tube between any two points" {
     }
   }
 }
+
+// Only the shading is kept, so other sites would give everyone's doodle other points.
+test "the sites are the ones that kept doodles were drawn with" {
+  spots = Sites().ranked
+  expect spots.sum(spot => Int(spot.x) * spot.y) == 2_759_039_078
+  expect spots.last() == Spot { x: 304, y: 146 }
+}
