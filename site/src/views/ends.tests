@@ -1,6 +1,8 @@
 import test_tabs { css, open_tab }
 import ../crossings { find_clashes }
-import ../helpers { drag_through, drawn_ends, drawn_line, open_blank_sheet, point_at, point_count }
+import ../helpers {
+  drag_through, drawn_ends, drawn_line, open_blank_sheet, point_at, point_count, tube_near,
+}
 
 with test_tabs
 
@@ -120,4 +122,37 @@ test "an arrow key that's held is one step to undo, and Space on an end doesn't 
   expect drawn_ends(tab)[0] == (76, 152) and point_count(tab) == 0
   tab.click("Undo")
   expect drawn_ends(tab)[0] == (76, 72)
+}
+
+test "while the mouse brushes, neither a finger nor the arrow keys can move an end" {
+  tab = open_blank_sheet()
+  point_at(tab, 200, 550)
+  tab.pointer_down()
+  tab.finger_down(css("#sheet"), 76.0, 72.0)
+  tab.finger_move(css("#sheet"), 300.0, 100.0)
+  tab.finger_up()
+  tab.press_in(css(".marker-exit"), "left")
+  point_at(tab, 400, 550)
+  tab.pointer_up()
+  expect drawn_ends(tab) == [(76, 72), (884, 656)] and tube_near(tab, 380, 550, 20) > 40
+}
+
+test "an arrow key that's held as the focus goes to the other end moves each from its own place" {
+  tab = open_blank_sheet()
+  tab.focus(css(".marker-mouth"))
+  tab.key_down("left")
+  tab.focus(css(".marker-exit"))
+  tab.key_repeat("left")
+  tab.key_up("left")
+  expect drawn_ends(tab) == [(68, 72), (876, 656)]
+}
+
+test "changing the tool in the middle of a stroke doesn't move an end" {
+  tab = open_blank_sheet()
+  point_at(tab, 200, 550)
+  tab.pointer_down()
+  tab.press("m")
+  point_at(tab, 400, 550)
+  tab.pointer_up()
+  expect drawn_ends(tab) == [(76, 72), (884, 656)] and tube_near(tab, 380, 550, 20) > 40
 }
