@@ -45,8 +45,6 @@ pub proof fn never_comes_back(
 
   claim earlier * whole + first == later * whole + second
 
-  prove not legs_clash(line, earlier, earlier) and not legs_clash(line, later, later)
-  prove not legs_clash(line, earlier, later)
   if later == earlier {
     geometry.leg_never_comes_back(a, b, first, second, whole)
   } else if later == earlier + 1 {

@@ -86,9 +86,5 @@ pub fn Doodle.apply(edit self, change: Edit) {
 fn dab_each(edit picture: Shading, with_brush: Brush, tips: [Tip]) {
   claim is_dabbed(with_brush, tips, old picture, picture)
 
-  for done, tip in tips {
-    invariant is_dabbed(with_brush, tips[..done], old picture, picture)
-
-    picture.dab(with_brush, tip)
-  }
+  for tip in tips { picture.dab(with_brush, tip) }
 }

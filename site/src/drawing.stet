@@ -69,6 +69,8 @@ pub fn Drawing.apply(edit self, change: Edit) {
 
   // A new picture is better off without the old one's route.
   self = wind(sketch, @places, if change is :replace_picture(_) { [] } else { @route.stops[..] })
+
+  // The same fact says which points stay and, read backward, which can come.
   proof darker_keeps_points(old self, self)
   proof darker_keeps_points(self, old self)
 }
@@ -90,8 +92,6 @@ proof fn darker_keeps_points(first: Drawing, second: Drawing) {
 
   (light, dark, detail) = (first.doodle.picture, second.doodle.picture, first.doodle.detail)
   if detail == second.doodle.detail and first.places == second.places {
-    permutation_has_same_items(first.points(), scatter(light, detail, first.places.value))
-    permutation_has_same_items(second.points(), scatter(dark, detail, first.places.value))
     prove every point in first.points() {
       if dark.at(spot_of(point)) >= light.at(spot_of(point)) { second.points().has(point) }
     } by {
@@ -147,7 +147,6 @@ pub proof fn shows_the_shading(shown: Drawing, rank: Size) {
 
   point = pin(site, sheet.Tag(rank + first_tag))
   prove shown.route.stops.has(point)
-  prove shown.tube.line.has(point)
 }
 
 fn between_ends(stops: [Point]) -> [Point] {

@@ -101,9 +101,6 @@ pub proof fn doubling_back_is_real(a: Point, b: Point, c: Point) {
   spec back = (c.x - b.x) * (c.x - b.x) + (c.y - b.y) * (c.y - b.y)
   spec on = (a.x - b.x) * (c.x - b.x) + (a.y - b.y) * (c.y - b.y)
   claim on > 0 and is_shared(a, b, b, c, on, on, back + on)
-
-  multiply_both_sides(turn(a, b, c), 0, c.x - b.x)
-  multiply_both_sides(turn(a, b, c), 0, c.y - b.y)
 }
 
 pub proof fn leg_never_comes_back(a: Point, b: Point, first: Int, second: Int, whole: Int) {

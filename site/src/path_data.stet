@@ -25,22 +25,18 @@ pub fn of_line(line: [Point]) -> Text {
     add_number(edit steps, line[i].y - line[i - 1].y)
   }
 
-  start = move_to(line[0])
-  proof cut_join(start, 'l', steps)
-  "{start}l{steps}"
+  "{move_to(line[0])}l{steps}"
 }
 
 fn add_number(edit text: Text, number: Int) {
   claim text.parts(' ') == (old text).parts(' ') + [signed_decimal(number)]
 
   text.add(" {number}")
-  proof parts_join(old text, ' ', signed_decimal(number))
 }
 
 fn move_to(point: Point) -> Text {
   claim moves_to(result, point) and not result.bytes.has('l')
 
-  proof cut_join("M{point.x}", ' ', "{point.y}")
   "M{point.x} {point.y}"
 }
 
@@ -58,9 +54,7 @@ pub fn of_line_in_decimals(line: [Point]) -> Text {
   for i in 1..line.size {
     invariant are_pairs(pairs.parts('L'), line[..i])
 
-    next = pair(line[i])
-    proof parts_join(pairs, 'L', next)
-    pairs.add("L{next}")
+    pairs.add("L{pair(line[i])}")
   }
 
   "M{pairs}"
@@ -72,9 +66,7 @@ expect of_line_in_decimals([Point { x: 5, y: 9 }, Point { x: 12_000, y: 2 }])
 fn pair(point: Point) -> Text {
   claim is_pair(result, point) and not result.bytes.has('L')
 
-  (x, y) = (decimal(point.x), decimal(point.y))
-  proof cut_join(x, ' ', y)
-  "{x} {y}"
+  "{decimal(point.x)} {decimal(point.y)}"
 }
 
 // Drawing programs dislike numbers in the millions. Moving the decimal point makes them small
@@ -84,9 +76,7 @@ pub fn decimal(units: Size) -> Text {
   claim every byte in result.bytes { byte.is_digit() or byte == '.' }
 
   (whole, fraction) = (units / 10_000, units % 10_000)
-  proof number_reads_back(whole, 0)
   proof number_reads_back(fraction, 4)
-  proof cut_join("{whole}", '.', zero_padded(fraction, 4))
   "{whole}.{fraction.zero_pad(4)}"
 }
 

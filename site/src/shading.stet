@@ -104,15 +104,6 @@ pub fn Shading.dab(edit self, with_brush: Brush, tip: Tip) {
   first = ((tip.y - with_brush.radius) / cell_size).clamp(0, rows) * columns
   end = ((tip.y + with_brush.radius) / cell_size + 1).clamp(0, rows) * columns
   for cell in first..end {
-    invariant every other in 0..cell_count {
-      @cells[other]
-        == if first <= other < cell {
-          with_brush.applied((old @cells)[other], squared_distance(tip, other))
-        } else {
-          (old @cells)[other]
-        }
-    }
-
     @cells[cell] = with_brush.applied(@cells[cell], squared_distance(tip, Cell(cell)))
   }
 
@@ -158,11 +149,6 @@ pub fn Shading.rub_out(edit self, way: Sweep) {
   }
 
   for cell in 0..cell_count {
-    invariant every spot: Spot {
-      @at(spot)
-        == if cell_of(spot) < cell and is_rubbed(spot, way) { 0 } else { (old self).at(spot) }
-    }
-
     if @cells[cell] > 0 and touches(way, Cell(cell)) { @cells[cell] = 0 }
   }
 }

@@ -45,12 +45,4 @@ proof fn same_step_is_same_way(
   require times > 0 and other_times > 0 and (x != 0 or y != 0)
   require x * times == other_x * other_times and y * times == other_y * other_times
   claim x * other_y == y * other_x and x * other_x + y * other_y > 0
-
-  multiply_both_sides(x * times, other_x * other_times, other_y)
-  multiply_both_sides(y * times, other_y * other_times, other_x)
-  scaling_keeps_order(x * other_y, y * other_x, times)
-  multiply_both_sides(x * times, other_x * other_times, x)
-  multiply_both_sides(y * times, other_y * other_times, y)
-  prove x * x + y * y > 0
-  prove (x * other_x + y * other_y) * other_times == (x * x + y * y) * times
 }

@@ -67,7 +67,6 @@ proof fn uncrossing_shortens(before: [Point], after: [Point], earlier: Size, lat
 
   (a, b, c, d) = (before[earlier], before[earlier + 1], before[later], before[later + 1])
   never_in_line(a, b, d)
-  prove later > earlier + 1
   never_in_line(a, b, c)
   never_in_line(c, d, a)
   never_in_line(c, d, b)

@@ -13,7 +13,6 @@ proof fn cell_is_no_nearer(spot: Spot, tip: Tip, radius: Int) {
 
   prove (nearest.x - tip.x).abs() == gap(tip.x, corner.x)
   prove (nearest.y - tip.y).abs() == gap(tip.y, corner.y)
-  prove share_a_cell(nearest, spot) and is_under(nearest, tip, radius)
 }
 
 proof fn cell_is_no_further(spot: Spot, tip: Tip, radius: Size) {

@@ -26,7 +26,6 @@ proof fn is_swept_is_exact(way: Sweep, spot: Spot) {
       if way.is_over(spot, part, whole) { is_swept(x, y, across, down, way.radius) }
     }
   } by {
-    measured_from_start(way, spot, part, whole)
     nothing_is_missed(x, y, across, down, way.radius, part, whole)
   }
 
@@ -62,7 +61,6 @@ proof fn is_witness(way: Sweep, spot: Spot, part: Int, whole: Int) {
   claim way.passes_over(spot)
 
   measured_from_start(way, spot, part, whole)
-  prove way.is_over(spot, part, whole)
 }
 
 proof fn passing_by_is_near(x: Int, y: Int, across: Int, down: Int, radius: Int) {
@@ -74,7 +72,6 @@ proof fn passing_by_is_near(x: Int, y: Int, across: Int, down: Int, radius: Int)
 
   along = x * across + y * down
   prove squared(x * length - across * along, y * length - down * along) == aside * aside * length
-  mul_monotonic(aside * aside, radius * radius * length, length)
 }
 
 proof fn nothing_is_missed(
@@ -113,11 +110,6 @@ proof fn start_is_nearest(
   require whole > 0 and part >= 0 and is_near(x, y, across, down, radius, part, whole)
   require x * across + y * down <= 0
   claim squared(x, y) <= radius * radius
-
-  mul_nonnegative(-(x * across + y * down), part * whole)
-  is_not_negative(across * part, down * part)
-  prove squared(x, y) * (whole * whole) <= radius * radius * (whole * whole)
-  scaling_keeps_order(squared(x, y), radius * radius, whole * whole)
 }
 
 // No place on a line is nearer to a spot than the one that's beside it.
@@ -137,10 +129,11 @@ proof fn line_is_nearer(
 
   (left, up) = (x * whole - across * part, y * whole - down * part)
   ahead = left * across + up * down
+
+  // By Pythagoras, the distance has a part that's aside from the line, and a part that's along it.
   prove squared(left, up) * length == aside * aside * (whole * whole) + ahead * ahead
   is_not_negative(ahead, 0)
   mul_monotonic(squared(left, up), radius * radius * (whole * whole), length)
-  scaling_keeps_order(aside * aside, radius * radius * length, whole * whole)
 }
 
 proof fn is_not_negative(x: Int, y: Int) { claim squared(x, y) >= 0 }
