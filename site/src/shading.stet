@@ -159,6 +159,7 @@ fn touches(way: Sweep, cell: Cell) -> Bool {
   }
 
   corner = corner_of(cell)
+  if way.is_far_from(corner, cell_size) { return false }
   for y in corner.y..corner.y + cell_size {
     for x in corner.x..corner.x + cell_size {
       if way.covers(Spot { x, y }) { return true }

@@ -32,6 +32,27 @@ pub fn Sweep.covers(self, spot: Spot) -> Bool {
   is_swept(spot.x - @from.x, spot.y - @from.y, @to.x - @from.x, @to.y - @from.y, @radius)
 }
 
+// A quick test that rules out most of the sheet: whether a square is outside the box round the
+// sweep.
+pub fn Sweep.is_far_from(self, corner: Spot, side: sheet.Across) -> Bool {
+  claim every spot: Spot {
+    if result and 0 <= spot.x - corner.x < side and 0 <= spot.y - corner.y < side {
+      not @passes_over(spot)
+    }
+  }
+
+  prove every spot: Spot {
+    if @passes_over(spot) { is_in_box(self, spot) }
+  } by {
+    stays_in_box(self, spot)
+  }
+
+  corner.y > max(@from.y, @to.y) + @radius
+    or corner.y + side <= min(@from.y, @to.y) - @radius
+    or corner.x > max(@from.x, @to.x) + @radius
+    or corner.x + side <= min(@from.x, @to.x) - @radius
+}
+
 type Offset = Int where -8000 <= it <= 8000
 
 // The ring slides from the origin to (across, down). It comes nearest to (x, y) at its start, at

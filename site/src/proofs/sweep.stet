@@ -137,3 +137,41 @@ proof fn line_is_nearer(
 }
 
 proof fn is_not_negative(x: Int, y: Int) { claim squared(x, y) >= 0 }
+
+spec fn is_in_box(way: Sweep, spot: Spot) -> Bool {
+  is_within(spot.x, way.from.x, way.to.x, way.radius)
+    and is_within(spot.y, way.from.y, way.to.y, way.radius)
+}
+
+spec fn is_within(position: Int, from: Int, to: Int, radius: Int) -> Bool {
+  min(from, to) - radius <= position <= max(from, to) + radius
+}
+
+proof fn stays_in_box(way: Sweep, spot: Spot) {
+  require way.passes_over(spot)
+  claim is_in_box(way, spot)
+
+  prove every whole: Int {
+    every part: Int {
+      if way.is_over(spot, part, whole) { is_in_box(way, spot) }
+    }
+  } by {
+    stays_within(spot.x, way.from.x, way.to.x, way.radius, part, whole)
+    stays_within(spot.y, way.from.y, way.to.y, way.radius, part, whole)
+  }
+}
+
+proof fn stays_within(position: Int, from: Int, to: Int, radius: Size, part: Int, whole: Int) {
+  spec gap = position * whole - part_way(from, to, part, whole)
+
+  require whole > 0 and 0 <= part <= whole and gap * gap <= radius * radius * (whole * whole)
+
+  claim is_within(position, from, to, radius)
+
+  roots_keep_order(gap, radius * whole)
+}
+
+proof fn roots_keep_order(small: Int, large: Int) {
+  require large >= 0 and small * small <= large * large
+  claim small.abs() <= large
+}
