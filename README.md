@@ -12,7 +12,7 @@ It's a web page of HTML and SVG, written in Stet. Stet's pages are experimental,
 ## Using it
 
 - **Shade, Lighten and Erase** by dragging on the sheet. Start from a blank sheet, an example or a photo, which stays in your browser.
-- **Move the mouth and the exit** by dragging them, or by choosing their tool and clicking.
+- **Move the mouth and the exit** by dragging their markers, or by choosing their tool and clicking. A press on the paper beside a marker brushes. Where the markers overlap, the exit is on top.
 - **Swallow a sandwich,** and watch the bulge go down. If you draw meanwhile, it carries on from the nearest part of the new tube, so it may skip or repeat a stretch.
 - **Squint** to see the picture as if from across the room, or look at just the line, the points or the shading.
 - **Save** an SVG file for a pen plotter, a colorist or a poster. It's 240 by 180 mm, and the lengths that the page gives are at that size.
@@ -21,24 +21,22 @@ Undo goes back 60 steps, and the keyboard button lists the keys. The browser kee
 
 ## The rules, and what's proved
 
-The page holds one `Drawing`, and these are proved of it after every edit, even in the middle of a stroke.
+The page holds one `Drawing`, and what's proved of it holds after every edit, even in the middle of a stroke. A proof is about calls that return. The shading is kept in cells that are 4 pixels wide.
 
-| Rule | What's proved | Where |
-|-|-|-|
-| Every point is visited exactly once | The route has the mouth, each of the shading's points once, the exit, and nothing else. The curved tube passes through all of those in order. | drawing.stet, route.stet, tube.stet |
-| It never crosses itself | No two pieces of the route, or of the curved tube's center line, share a point unless one follows the other. The arithmetic is exact. Untangling always ends, wherever the points are. | crossings.stet, geometry.stet, route.stet |
-| Darker regions get more points | Making a place darker never takes a point from it. Black has every point that the thickness allows there. The shading brush never lightens anything. | scatter.stet, shading.stet |
-| Erased regions lose theirs | A dab of the eraser leaves blank paper everywhere inside its ring, and blank paper has no points. | shading.stet, scatter.stet |
-| The ends stay put | The tube starts in the mouth's pixel and ends in the exit's. No edit moves either, except the one that puts it somewhere else. | drawing.stet, doodle.stet |
+| Rule | What's proved | Where the proof stops | Files |
+|-|-|-|-|
+| Every point is visited exactly once | The route has the mouth, each of the shading's points once, the exit, and nothing else. The curved tube passes through all of those in order. | That the planner finishes is only tested. It and the curves give advice, which can't break a rule. | drawing, route, tube |
+| It never crosses itself | A walk along the route, or along the tube's center line, is never in the same place twice. So neither crosses, touches or runs back over itself, or has a piece with no length. The arithmetic is exact. Untangling always ends, wherever the points are. | It says nothing about the tube's walls. | crossings, geometry, route |
+| Darker regions get more points | A sheet of one gray gets a black sheet's points times its darkness squared, rounded up. From 8 out of 255, each darker gray gets strictly more. At one thickness, a point only comes where the paper gets darker, and only goes where it gets lighter. | That the sites are evenly spread, so that each region gets its share, is only tested. | scatter, drawing |
+| Erased regions lose theirs | The eraser leaves blank paper and no points wherever its ring has been, including all of the straight way between two places of the pointer. | | sweep, shading, gesture, drawing |
+| An edit changes nothing else | A dab or a sweep changes only the cells that its ring reaches. Shade never lightens, Lighten never darkens, and each changes the paper at its tip unless that's already black or blank. Moving an end leaves the shading and the points alone, and changing the thickness leaves the shading. | How soft a brush is, and that a soft stroke's dabs lie along the pointer's path, are only tested. | shading, doodle, drawing |
+| The ends stay put | The tube starts in the mouth's pixel and ends in the exit's. A drag moves only the end whose tool is held, or else whose marker was pressed, and puts it where the pointer says, at least 10 pixels from the edge. A stroke that starts on the paper never moves either. No edit that's made outside a gesture can. | The browser says which marker was pressed. That, the arrow keys, and keeping each pointer to its own gesture are only tested. So are Undo, Redo, Escape and another tab's drawing, which bring the ends along with the rest. | gesture, doodle, drawing, app |
+| From a distance the tube reproduces the shading | Wherever the paper is some gray, the tube goes through each point that a whole sheet of that gray would have there, and the route has no others. | The ink between the points is only tested, on a ramp, the examples and some strokes. In 20 mm squares away from the edge, and on a scale where blank is 0 and black is 100, its tone is within 20 of the shading's, and within 4 on average. | drawing, scatter |
+| A sandwich travels the whole length | It starts at the mouth, and each frame moves it along the line by its pace. It comes out just when it has gone the line's whole length, at the exit. Only rewinding the tube moves it any other way, to the new line's nearest point. | So a sandwich that's inside during an edit may skip or repeat a stretch. The timers that drive it, and the bulge and the trail that are drawn, are only tested. | trip, track |
+| What's drawn and saved is that line | The path's text reads back as exactly the line's points, on the page and in all three files. After its title a file has only that line, and a poster's paper. The plotter's has it once. | "Reads back" is by path_reading.stet, our own account of SVG's paths. That the page passes the tube's line, the scale, the widths and the dots are only tested. A program that opens a file may round its numbers. | path_data, printing |
+| A doodle that's kept comes back | Its JSON reads back with the same shading, ends and thickness, and the same doodle has the same points. | When it's saved and loaded, and what happens if it's damaged, are only tested. | keeping, drawing |
 
-These are only tested:
-
-- Turning the pointer and the keys into dabs and edits, and applying those dabs to the drawing.
-- That the points are evenly spread, and that a darker gray gets strictly more of them than a lighter one.
-- That the planner finishes, and that its route is short. It and the curves only give advice, which can't break a rule above.
-- That a piece of the line doesn't run straight back over the one before. The claims include that, but the test for it has no proof of its own.
-- That the page and the saved files show exactly the proved line.
-- Undo, which does put a moved end back, and keeping the doodle, photos and the sandwich.
+Photos, the examples and the route's shortness are only tested. No rule rests on a check at run time, though the tube's curves are searched for crossings at each edit, by code that's proved. The claims about the whole page, in app.stet and studio.stet, rely on Stet's experimental model of pages.
 
 The tube has width, and the rule is about its center line. So two stretches can press together, most often beside an end or where the picture is very thin. The tube may also cross blank paper on its way from one dark place to another.
 
@@ -53,7 +51,7 @@ The code is in site/src, and each file begins by saying what it's for.
 
 All four run at each move of the brush. On the machine that it was built on, that took about 15 ms for the cat, and about 55 ms for a black sheet with the fine tube.
 
-The page's state is in studio.stet, toolbox.stet and sandwich.stet, and its markup is in views/.
+A press and its moves become edits in gesture.stet, and the sandwich's rules are in trip.stet. The page's state is in studio.stet, toolbox.stet and sandwich.stet, and its markup is in views/.
 
 ## Stet's parts
 
