@@ -110,6 +110,21 @@ test "the sandwich keeps its place when the tube behind it grows, and survives a
   expect tab.is_visible("Swallow a sandwich")
 }
 
+test "a sandwich doesn't skip to the exit when that's put down on top of it" {
+  tab = open_tab("/")
+  tab.set_frame_rate(10)
+  tab.click("Swallow a sandwich")
+  wait(4s)
+  tab.click("Pause")
+  (spot, gone) = (bulge_place(tab), number(tab, css("progress"), "value"))
+  tab.click("Exit")
+  drag_through(tab, [(spot.x.to_int_clamped(), spot.y.to_int_clamped())])
+  expect number(tab, css("progress"), "value") <= gone
+  tab.click("Carry on")
+  wait(1s)
+  expect tab.is_visible("Pause")
+}
+
 test "an edit that leaves the tube as it was doesn't move the sandwich" {
   tab = open_blank_sheet()
   tab.click("Swallow a sandwich")
