@@ -7,18 +7,19 @@ import ./vector { Vector }
 // The style sheet's animation of the bite takes this long too.
 const bite_time = 900ms
 
-var progress = Trip()
+pub live way = Track(studio.current.tube.line)
+
+var progress = Trip(@way)
 pub var pace = Pace.trot
 
-pub live way = Track(studio.current.tube.line)
 pub live stage = @progress.stage
 pub live is_inside = @progress.is_inside()
 pub live distance = @progress.distance
-pub live place = Vector.of(@progress.place)
+pub live place = Vector.of(@progress.place())
 
 pub fn swallow_or_pause() { @progress.swallow_or_pause() }
 
-pub fn take_away() { @progress = Trip() }
+pub fn take_away() { @progress = Trip(@way) }
 
 pub fn set_pace(chosen: Pace) { @pace = chosen }
 
@@ -26,7 +27,7 @@ task bite {
   run while @stage == :in_mouth
 
   await sleep(bite_time)
-  @progress.finish_bite(@way)
+  @progress.finish_bite()
 }
 
 task travel {
@@ -35,7 +36,7 @@ task travel {
   var last_frame = await Window.next_frame()
   loop {
     now = await Window.next_frame()
-    @progress.travel(@way, @pace, ((now - last_frame) * 1000.0).to_int_clamped(0, longest_frame))
+    @progress.travel(@pace, ((now - last_frame) * 1000.0).to_int_clamped(0, longest_frame))
     last_frame = now
   }
 }

@@ -91,6 +91,11 @@ fn between(from: Coordinate, to: Coordinate, part: Int, whole: Int) -> Coordinat
   from + (to - from) * part / whole
 }
 
+// Whether a walk along either track goes through the same places, until it has gone this far.
+pub spec fn Track.is_same_before(self, other: Track, distance: Int) -> Bool {
+  every walked in 0..distance { @place_at(walked) == other.place_at(walked) }
+}
+
 // The distance of the line's nearest point to a place.
 pub fn Track.distance_near(self, place: Point) -> Size {
   claim result <= @length()

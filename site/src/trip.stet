@@ -19,30 +19,35 @@ pub const longest_frame = 100_000
 
 pub type Microseconds = Int where 0 <= it <= longest_frame
 
-// `place` is where the sandwich is on the sheet, while it's inside.
+// `way` is the tube that the sandwich is in, or is waiting for.
 pub type Trip {
+  pub readonly way: Track,
   pub readonly stage: Stage = :uneaten,
   pub readonly distance: Size = 0,
-  pub readonly place: Point = Point { x: 0, y: 0 },
 }
-  // Every sandwich starts at the mouth.
+  // Every sandwich starts at the mouth, and comes out only at the far end of the tube.
   claim if @stage is :uneaten | :in_mouth { @distance == 0 }
+  claim @distance <= @way.length() and if @stage == :out { @distance == @way.length() }
   claim every method {
     if @is_inside() and not (old self).is_inside() { @distance == 0 }
   }
-  // It only gets along by traveling, unless the tube is rewound. It only comes out by traveling.
+  // Whatever happens to the tube, the sandwich has traveled all of it that's behind it.
+  claim every method except [travel] {
+    @distance <= old @distance and @way.is_same_before(old @way, @distance)
+  }
+  // Only an edit sends it back, and it only comes out by traveling.
   claim every method except [travel, follow_edit] {
-    if @is_inside() and (old self).is_inside() {
-      @distance == old @distance and @place == old @place
-    }
+    @way == old @way and if @is_inside() and (old self).is_inside() { @distance == old @distance }
   }
   claim every method except [travel] {
     if @stage == :out { old @stage == :out }
   }
 
-pub fn Trip.new() -> Trip { Trip {} }
+pub fn Trip.new(take way: Track) -> Trip { Trip { way } }
 
 pub fn Trip.is_inside(self) -> Bool { @stage is :going_down | :resting }
+
+pub fn Trip.place(self) -> Point { @way.place_at(@distance) }
 
 // This is what the one button does, which depends on where the sandwich is.
 pub fn Trip.swallow_or_pause(edit self) {
@@ -50,57 +55,50 @@ pub fn Trip.swallow_or_pause(edit self) {
   claim if (old self).is_inside() { @is_inside() and @stage != old @stage }
 
   match @stage {
-    :uneaten | :out => self = Trip { stage: :in_mouth }
+    :uneaten | :out => (@stage, @distance) = (:in_mouth, 0)
     :in_mouth => return
     :going_down => @stage = :resting
     :resting => @stage = :going_down
   }
 }
 
-pub fn Trip.finish_bite(edit self, way: Track) {
-  claim if old @stage == :in_mouth { @stage == :going_down and @place == way.line[0] }
+pub fn Trip.finish_bite(edit self) {
+  claim if old @stage == :in_mouth { @stage == :going_down and @place() == @way.line[0] }
 
-  if @stage == :in_mouth { self = Trip { stage: :going_down, place: way.place_at(0) } }
+  if @stage == :in_mouth { @stage = :going_down }
 }
 
-pub fn Trip.travel(edit self, way: Track, pace: Pace, time: Microseconds) {
+pub fn Trip.travel(edit self, pace: Pace, time: Microseconds) {
   spec was_going = old @stage == :going_down
   spec stride = pace.speed * units_per_pixel * time / microseconds_per_second
-  claim if not was_going { self == old self }
+  claim @way == old @way and if not was_going { self == old self }
 
   // It moves along the tube at its pace, and comes out just when it has gone the whole length.
   claim if was_going {
-    @distance == min(old @distance + stride, way.length())
-      and @place == way.place_at(@distance)
-      and @stage == if @distance == way.length() { :out } else { :going_down }
+    @distance == min(old @distance + stride, @way.length())
+      and @stage == if @distance == @way.length() { :out } else { :going_down }
   }
 
   // It's never stuck, and never comes out anywhere but at the exit.
   claim if was_going and time > 0 { @distance > old @distance or @stage == :out }
-  claim if was_going and @stage == :out and way.length() > 0 {
-    @place == way.line[way.line.size - 1]
+  claim if was_going and @stage == :out and @way.length() > 0 {
+    @place() == @way.line[@way.line.size - 1]
   }
 
   if @stage != :going_down { return }
   step = pace.speed * units_per_pixel * time / microseconds_per_second
-  distance = min(@distance + step, way.length())
-  stage: Stage = if distance < way.length() { :going_down } else { :out }
-  self = Trip { stage, distance, place: way.place_at(distance) }
+  @distance = min(@distance + step, @way.length())
+  if @distance == @way.length() { @stage = :out }
 }
 
 // If the tube is rewound with the sandwich in it, the sandwich stays where it is on the sheet, as
 // nearly as it can. One that has come out is cleared away, since its journey was another tube's.
-pub fn Trip.follow_edit(edit self, way: Track) {
+pub fn Trip.follow_edit(edit self, take way: Track) {
+  claim @way == old way
   claim if (old self).is_inside() {
-    @stage == old @stage
-      and @distance == way.distance_near(old @place)
-      and @place == way.place_at(@distance)
+    @stage == old @stage and @distance == @way.distance_near((old self).place())
   }
 
-  if @is_inside() {
-    distance = way.distance_near(@place)
-    self = Trip { stage: @stage, distance, place: way.place_at(distance) }
-  } else if @stage == :out {
-    self = Trip {}
-  }
+  distance = if @is_inside() { way.distance_near(@place()) } else { 0 }
+  self = Trip { way, stage: if @stage == :out { :uneaten } else { @stage }, distance }
 }
