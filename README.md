@@ -13,7 +13,7 @@ It's a web page of HTML and SVG, written in Stet. Stet's pages are experimental,
 
 - **Shade, Lighten and Erase** by dragging on the sheet. Start from a blank sheet, an example or a photo, which stays in your browser.
 - **Move the mouth and the exit** by dragging their markers, or by choosing their tool and clicking. A press on the paper beside a marker brushes. Where the markers overlap, the exit is on top.
-- **Swallow a sandwich,** and watch the bulge go down. If you draw meanwhile, it carries on from the nearest part of the new tube, so it may skip or repeat a stretch.
+- **Swallow a sandwich,** and watch the bulge go down. If you change the tube behind it, it goes back to where the change begins, so that it misses none.
 - **Squint** to see the picture as if from across the room, or look at just the line, the points or the shading.
 - **Save** an SVG file for a pen plotter, a colorist or a poster. It's 240 by 180 mm, and the lengths that the page gives are at that size.
 
@@ -32,7 +32,7 @@ The page holds one `Drawing`, and what's proved of it holds after every edit, ev
 | An edit changes nothing else | A dab or a sweep changes only the cells that its ring reaches. Shade never lightens, Lighten never darkens, and each changes the paper at its tip unless that's already black or blank. Moving an end leaves the shading and the points alone, and changing the thickness leaves the shading. | How soft a brush is, and that a soft stroke's dabs lie along the pointer's path, are only tested. | shading, doodle, drawing |
 | The ends stay put | The tube starts in the mouth's pixel and ends in the exit's. A drag moves only the end whose tool is held, or else whose marker was pressed, and puts it where the pointer says, at least 10 pixels from the edge. A stroke that starts on the paper never moves either. No edit that's made outside a gesture can. | The browser says which marker was pressed. That, the arrow keys, and keeping each pointer to its own gesture are only tested. So are Undo, Redo, Escape and another tab's drawing, which bring the ends along with the rest. | gesture, doodle, drawing, app |
 | From a distance the tube reproduces the shading | Wherever the paper is some gray, the tube goes through each point that a whole sheet of that gray would have there, and the route has no others. | The ink between the points is only tested, on a ramp, the examples and some strokes. In 20 mm squares away from the edge, and on a scale where blank is 0 and black is 100, its tone is within 20 of the shading's, and within 4 on average. | drawing, scatter |
-| A sandwich travels the whole length | It starts at the mouth, and each frame moves it along the line by its pace. It comes out just when it has gone the line's whole length, at the exit. Only rewinding the tube moves it any other way, to the new line's nearest point. | So a sandwich that's inside during an edit may skip or repeat a stretch. The timers that drive it, and the bulge and the trail that are drawn, are only tested. | trip, track |
+| A sandwich travels the whole length | It starts at the mouth, and each frame moves it along the line by its pace. Through any edits, it has traveled all of the line that's behind it, and it comes out just when that's the whole line, at the exit. An edit sends it back no farther than the last point that the old and new lines begin with. | The timers that drive it, that it's told of each edit, and the bulge and the trail that are drawn are only tested. | trip, track |
 | What's drawn and saved is that line | The path's text reads back as exactly the line's points, on the page and in all three files. After its title a file has only that line, and a poster's paper. The plotter's has it once. | "Reads back" is by path_reading.stet, our own account of SVG's paths. That the page passes the tube's line, the scale, the widths and the dots are only tested. A program that opens a file may round its numbers. | path_data, printing |
 | A doodle that's kept comes back | Its JSON reads back with the same shading, ends and thickness, and the same doodle has the same points. | When it's saved and loaded, and what happens if it's damaged, are only tested. | keeping, drawing |
 

@@ -92,17 +92,23 @@ test "pressing twice gives one sandwich, which can be paused and taken away" {
   expect gauge(tab) == "0.25 m of tube" and tab.count(css(".bulge, .trail")) == 0
 }
 
-test "the sandwich keeps its place when the tube behind it grows, and survives a blank sheet" {
+test "the sandwich keeps its place when the tube ahead grows, and goes back for new tube behind it" {
+  set_time_limit(120s)
   tab = open_tab("/")
   tab.set_frame_rate(10)
   tab.click("Swallow a sandwich")
   wait(4s)
   tab.click("Pause")
   (paused_at, reading) = (bulge_place(tab), gauge(tab))
-  drag_through(tab, [(70, 130), (70, 250)])
-  expect (bulge_place(tab) - paused_at).length() < 4.0 and gauge(tab) != reading
+  drag_through(tab, [(800, 620), (800, 680)])
+  expect bulge_place(tab) == paused_at and gauge(tab) != reading
+
+  traveled = trail(tab)
+  drag_through(tab, [(350, 150), (350, 200)])
+  expect 1 < trail(tab).size < traveled.size and traveled.starts_with(trail(tab))
 
   tab.click("Blank sheet")
+  expect gauge(tab) == "0.00 m of 0.25 m"
   tab.click("Carry on")
   wait(3s)
   expect gauge(tab) == "Out, after 0.25 m!"

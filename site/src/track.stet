@@ -96,16 +96,24 @@ pub spec fn Track.is_same_before(self, other: Track, distance: Int) -> Bool {
   every walked in 0..distance { @place_at(walked) == other.place_at(walked) }
 }
 
-// The distance of the line's nearest point to a place.
-pub fn Track.distance_near(self, place: Point) -> Size {
-  claim result <= @length()
-  claim any i, point in @line {
-    result == @distances[i] and every other in @line {
-      squared_distance(point, place) <= squared_distance(other, place)
-    }
+// How far two tracks run together from their starts, before they part or one of them ends.
+pub fn Track.length_shared_with(self, other: Track) -> Size {
+  claim result <= @length() and @is_same_before(other, result)
+
+  // It counts every point that they begin with.
+  claim every count in 1..=min(@line.size, other.line.size) {
+    if @line[..count] == other.line[..count] { result >= @distances[count - 1] }
   }
 
-  nearest =
-    @line.find_min_by(other => squared_distance(other, place)) else panic("a track has points")
-  @distances[nearest]
+  var shared = 0
+  while shared < min(@line.size, other.line.size) and @line[shared] == other.line[shared] {
+    invariant 0 <= shared <= min(@line.size, other.line.size)
+    invariant every i in 0..shared {
+      @line[i] == other.line[i] and @distances[i] == other.distances[i]
+    }
+
+    shared += 1
+  }
+
+  if shared == 0 { 0 } else { @distances[shared - 1] }
 }

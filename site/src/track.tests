@@ -15,6 +15,8 @@ test "a distance beyond an end stops there" {
   expect dogleg().place_at(999) == at(130, 40)
 }
 
-test "a place off the track is brought to its nearest point" {
-  expect dogleg().distance_near(at(40, 60)) == 50
+test "two tracks share the length before they part, even if they meet again" {
+  expect dogleg().length_shared_with(dogleg()) == 150
+  expect dogleg().length_shared_with(Track([at(0, 0), at(30, 40), at(30, 90), at(130, 40)])) == 50
+  expect dogleg().length_shared_with(Track([at(0, 1), at(30, 40), at(130, 40)])) == 0
 }

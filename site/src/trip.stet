@@ -91,14 +91,18 @@ pub fn Trip.travel(edit self, pace: Pace, time: Microseconds) {
   if @distance == @way.length() { @stage = :out }
 }
 
-// If the tube is rewound with the sandwich in it, the sandwich stays where it is on the sheet, as
-// nearly as it can. One that has come out is cleared away, since its journey was another tube's.
+// If the tube changes behind the sandwich, that goes back to where the change begins. One that has
+// come out is cleared away, since its journey was another tube's.
 pub fn Trip.follow_edit(edit self, take way: Track) {
   claim @way == old way
   claim if (old self).is_inside() {
-    @stage == old @stage and @distance == @way.distance_near((old self).place())
+    @stage == old @stage and @distance == min(old @distance, @way.length_shared_with(old @way))
   }
 
-  distance = if @is_inside() { way.distance_near(@place()) } else { 0 }
-  self = Trip { way, stage: if @stage == :out { :uneaten } else { @stage }, distance }
+  if @stage == :out {
+    self = Trip { way }
+  } else {
+    @distance = min(@distance, way.length_shared_with(@way))
+    @way = way
+  }
 }
