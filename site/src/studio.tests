@@ -61,6 +61,17 @@ test "the keyboard alone can shade" {
   expect tube_near(tab, 420, 540, 20) > 40 and tube_near(tab, 150, 540, 60) == 0
 }
 
+test "bumping the mouse doesn't send the keyboard's stroke across the sheet" {
+  tab = open_blank_sheet()
+  tab.focus(css("#sheet"))
+  tab.key_down("space")
+  tab.press("left")
+  point_at(tab, 100, 600)
+  tab.press("left")
+  tab.key_up("space")
+  expect tube_near(tab, 460, 360, 20) > 40 and tube_near(tab, 150, 570, 60) == 0
+}
+
 test "the keys that the help lists choose tools and size the brush" {
   tab = open_tab("/")
   tab.click("Keys")
