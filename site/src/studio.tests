@@ -1,4 +1,4 @@
-import test_tabs { css, open_tab, role }
+import test_tabs { BrowserTab, css, open_tab, role }
 import ./helpers {
   drag_through, drawn_ends, drawn_line, open_blank_sheet, point_at, point_count, tube_near,
 }
@@ -70,6 +70,68 @@ test "bumping the mouse doesn't send the keyboard's stroke across the sheet" {
   tab.press("left")
   tab.key_up("space")
   expect tube_near(tab, 460, 360, 20) > 40 and tube_near(tab, 150, 570, 60) == 0
+}
+
+type Hand = keys | mouse | finger
+
+// Whatever the other hands could do in the middle of this one's gesture, one thing for each turn.
+fn meddle(tab: BrowserTab, busy: Hand, turn: Int) {
+  match turn {
+    0 if busy != :mouse => point_at(tab, 100, 600)
+    1 if busy != :mouse => point_at(tab, 884, 656)
+    2 if busy != :mouse => tab.hover(css("h1"))
+    3 if busy != :keys => tab.press("down")
+    4 => {
+      tab.finger_down(css("#sheet"), 700.0, 150.0, finger: 2)
+      tab.finger_move(css("#sheet"), 800.0, 150.0, finger: 2)
+      tab.finger_up(finger: 2)
+    }
+    else => return
+  }
+}
+
+// Goes left from the middle of the sheet. Returns where the ring was shown before each move.
+fn make_gesture(tab: BrowserTab, hand: Hand, is_meddled_with: Bool) -> List<Text> {
+  tab.focus(css("#sheet"))
+  if hand == :mouse { point_at(tab, 480, 360) }
+  match hand {
+    :keys => tab.key_down("space")
+    :mouse => tab.pointer_down()
+    :finger => tab.finger_down(css("#sheet"), 480.0, 360.0)
+  }
+
+  var rings = List<Text>()
+  for turn in 0..5 {
+    if is_meddled_with { meddle(tab, hand, turn) }
+    if tab.count(css(".ring")) > 0 { rings.push(tab.attribute(css(".ring"), "transform") else "") }
+    match hand {
+      :keys => tab.press("left")
+      :mouse => point_at(tab, 468 - 12 * turn, 360)
+      :finger => tab.finger_move(css("#sheet"), F64(468 - 12 * turn), 360.0)
+    }
+  }
+
+  match hand {
+    :keys => tab.key_up("space")
+    :mouse => tab.pointer_up()
+    :finger => tab.finger_up()
+  }
+
+  rings
+}
+
+test "a gesture and its ring go the same way, whatever the other hands do meanwhile" {
+  set_time_limit(120s)
+  (hand, tool) = (each(Hand.all), each("Shade", "Mouth"))
+  tab = open_blank_sheet()
+  tab.click(tool)
+  rings = make_gesture(tab, hand, false)
+  (ends, count) = (drawn_ends(tab), point_count(tab))
+  expect if tool == "Shade" { count > 0 and rings.size == 5 } else { ends[0] == (420, 360) }
+
+  tab.click("Undo")
+  rings_again = make_gesture(tab, hand, true)
+  expect (drawn_ends(tab), point_count(tab), rings_again) == (ends, count, rings)
 }
 
 test "the keys that the help lists choose tools and size the brush" {
