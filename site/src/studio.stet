@@ -12,8 +12,9 @@ import ./toolbox
 // The keyboard counts as one more pointer.
 pub const keyboard = -1
 
-// Only the pointer that began a gesture can carry it on, so a second finger does nothing.
-data Hold { pointer: Int, work: Gesture, before: Snapshot }
+// Only the pointer that began a gesture can carry it on, so a second finger does nothing. `tip` is
+// where that pointer has got to.
+data Hold { pointer: Int, tip: Tip, work: Gesture, before: Snapshot }
 
 live kept = storage.slot<Kept?>("doodle", none, on.outside_change: take_up_kept())
 
@@ -24,6 +25,7 @@ var history = History<Snapshot>.new(max_steps: 60)
 pub live can_undo = @history.can_undo()
 pub live can_redo = @history.can_redo()
 
+pub live held_tip = @hold?.tip
 pub live is_carrying = @hold?.work.carried_end() is not none
 
 pub live stroke_radius: Radius? = match @hold?.work {
@@ -57,12 +59,12 @@ pub fn press(pointer: Int, tip: Tip, marker: End?) {
   lift(pointer)
   if @hold is not none { return }
   (work, change) = gesture.begin(Press { tip, marker, in_hand: toolbox.in_hand }, @current.doodle)
-  begin(pointer, work)
+  begin(pointer, tip, work)
   if change is some(first) { @current.apply(first) }
 }
 
-fn begin(pointer: Int, take work: Gesture) {
-  @hold = Hold { pointer, work, before: @current.snapshot() }
+fn begin(pointer: Int, tip: Tip, take work: Gesture) {
+  @hold = Hold { pointer, tip, work, before: @current.snapshot() }
 }
 
 pub fn move(pointer: Int, tip: Tip) {
@@ -71,6 +73,7 @@ pub fn move(pointer: Int, tip: Tip) {
   }
 
   if edit @hold is some(held) and held.pointer == pointer {
+    held.tip = tip
     if held.work.follow(tip) is some(change) { @current.apply(change) }
   }
 }
@@ -108,10 +111,10 @@ pub fn make(change: Edit) {
 
 // An arrow key that's held down is one gesture, so that its repeats don't fill up the history.
 pub fn nudge(end: End, across: Int, down: Int) {
-  if @hold is none { begin(keyboard, :carrying(end, 0, 0)) }
-  if @hold?.work != Gesture.carrying(end, 0, 0) { return }
   spot = @current.doodle.spot_of(end)
-  move(keyboard, Tip.nearest(F64(spot.x + across), F64(spot.y + down)))
+  tip = Tip.nearest(F64(spot.x + across), F64(spot.y + down))
+  if @hold is none { begin(keyboard, tip, :carrying(end, 0, 0)) }
+  if @hold?.work == Gesture.carrying(end, 0, 0) { move(keyboard, tip) }
 }
 
 // A step that came to nothing, such as erasing blank paper, isn't worth undoing.

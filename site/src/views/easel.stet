@@ -18,8 +18,10 @@ fn tip_of(event: PointerEvent) -> Tip {
 }
 
 pub view Easel() {
-  var ring: Tip? = none
+  // Every pointer moves this, so a gesture that's under way goes by `studio.held_tip` instead.
+  var hovered: Tip? = none
   var is_over_marker = false
+  live ring: Tip? = studio.held_tip else (if @is_over_marker { none } else { @hovered })
 
   // The browser says which marker is pressed, so an end is picked up just where it's drawn, at any
   // size. The marker hears the press first, and leaves it here for the sheet.
@@ -27,15 +29,15 @@ pub view Easel() {
 
   // The arrow keys move the brush, and the space bar is its button.
   fn steer(event: KeyEvent) {
-    from = @ring else middle
+    from = studio.held_tip else @hovered else middle
     if event.key == " " {
-      @ring = from
+      @hovered = from
       if not event.repeat { studio.press(keyboard, from, none) }
     } else {
       (across, down) = arrow_step(event, 12) else return
       spot = sheet.Spot.nearest(F64(from.x + across), F64(from.y + down))
       tip = Tip { x: spot.x, y: spot.y }
-      @ring = tip
+      @hovered = tip
       studio.move(keyboard, tip)
     }
 
@@ -66,7 +68,7 @@ pub view Easel() {
       on.keydown={if event.target_is_self { steer(event) }}
       on.keyup={if event.key == " " { studio.lift(keyboard) }}
       on.focusout={
-        @ring = none
+        @hovered = none
         studio.lift(keyboard)
       }
       on.pointerdown={
@@ -74,7 +76,7 @@ pub view Easel() {
         if event.button == 0 { studio.press(event.id, tip_of(event), marker) }
       }
       on.pointermove={
-        @ring = tip_of(event)
+        @hovered = tip_of(event)
         @is_over_marker = not event.target_is_self
         studio.move(event.id, tip_of(event))
       }
@@ -84,12 +86,12 @@ pub view Easel() {
         // A marker that's touched loses the finger to the sheet, and the drag goes on.
         if event.target_is_self { studio.lift(event.id) }
       }
-      on.pointerleave={@ring = none}
+      on.pointerleave={@hovered = none}
     >
       if sandwich.is_inside { <Bulge/> }
       for end in End.all { <EndMarker end={end} on.press={@pressed_marker = end}/> }
       <Outside/>
-      if @ring is some(tip) and not @is_over_marker { <BrushRing tip={tip}/> }
+      if @ring is some(tip) { <BrushRing tip={tip}/> }
     </svg>
   </div>
 }
