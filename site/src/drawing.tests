@@ -5,6 +5,7 @@ import ./scatter { Detail }
 import ./shading { Shading }
 import ./sheet { Spot, tag_of }
 import ./sweep { Sweep }
+import ./vector { Vector }
 
 type Step = dab(Brush, Spot) | rub(Sweep) | move(End, Spot) | detail(Detail) | wipe
 
@@ -34,6 +35,16 @@ test "with both ends in one pixel, the line has no point twice" {
   spot = Spot { x: 400, y: 400 }
   drawing = Drawing(Doodle { picture: Shading.blank(), mouth: spot, exit: spot })
   expect drawing.tube.line == [pin(spot, 0), pin(spot, 1)]
+}
+
+test "a faint sheet's wide curves don't swing off the paper" {
+  detail = each(Detail.all)
+  drawing = Drawing(Doodle { picture: Shading.painted_by(_ => 30), detail })
+  for place in drawing.tube.line.map(Vector.of) {
+    expect [place.x, place.y, 960.0 - place.x, 720.0 - place.y].all(
+      room => room > detail.tube_width / 2.0
+    )
+  }
 }
 
 test "erasing a blob takes its points away" {
