@@ -8,7 +8,7 @@ import ./planner/planner { Plan }
 import ./route { Route, joins }
 import ./scatter { darker_has_more, first_tag, points_for, scatter }
 import ./shading { is_under }
-import ./sheet { pin, spot_of }
+import ./sheet { is_clear_of_edge, pin, spot_of }
 import ./sites { Sites }
 import ./tube { Tube }
 
@@ -32,6 +32,10 @@ pub type Drawing {
   claim @tube.follows(@route.stops)
   claim spot_of(@tube.line[0]) == @doodle.mouth
   claim spot_of(@tube.line[@tube.line.size - 1]) == @doodle.exit
+  // It stays on the paper. The ends are left out, since a gesture keeps those from the edge.
+  claim every point in @tube.line {
+    is_clear_of_edge(point) or point == @tube.line[0] or point == @tube.line[@tube.line.size - 1]
+  }
   // There's no point on blank paper.
   claim every point in between_ends(@route.stops) { @doodle.picture.at(spot_of(point)) > 0 }
 

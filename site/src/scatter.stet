@@ -21,6 +21,8 @@ pub table Detail | label: Str | most_points: SiteCount | tube_width: F64 {
 
 pub Detail is Json
 
+expect Detail.all.all(detail => detail.tube_width / 2.0 < F64(sheet.border))
+
 // How many points a sheet gets if it's all one gray. A line that joins four times as many points is
 // only twice as long, and so twice as dark. That's why the darkness is squared.
 pub spec fn points_for(darkness: Darkness, detail: Detail) -> Int {
@@ -47,6 +49,7 @@ fn site_point(places: Sites, rank: Size) -> Point {
 pub fn scatter(picture: Shading, detail: Detail, places: Sites) -> List<Point> {
   claim result.all_distinct(tag_of)
   claim every point in result { is_pinned(point) and tag_of(point) >= first_tag }
+  claim every point in result { sheet.is_clear_of_edge(point) }
 
   // Where the paper is blank or has been erased, there are no points.
   claim every point in result { picture.at(spot_of(point)) > 0 }

@@ -17,6 +17,9 @@ pub const height = 720
 pub const pixels_per_mm = 4
 pub const units_per_pixel = 16_381
 
+// The tube's center line keeps this many pixels from the edge, so that its walls aren't cut off.
+pub const border = 5
+
 pub type Across = Int where 0 <= it < width
 pub type Down = Int where 0 <= it < height
 pub type Tag = Int where 0 <= it < units_per_pixel
@@ -58,6 +61,12 @@ pub fn spot_of(point: Point) -> Spot {
 }
 
 pub fn in_pixels(units: Int) -> F64 { F64(units) / F64(units_per_pixel) }
+
+pub spec fn is_clear_of_edge(point: Point) -> Bool {
+  least = border * units_per_pixel
+  min(point.x, width * units_per_pixel - point.x) >= least
+    and min(point.y, height * units_per_pixel - point.y) >= least
+}
 
 pub fn tag_of(point: Point) -> Tag { point.x % units_per_pixel }
 

@@ -13,6 +13,9 @@ const candidates_per_site = 100
 const farthest_felt = 150
 
 pub type Sites { pub readonly ranked: List<Spot> } where ranked.size == count
+  claim every site in @ranked {
+    0 <= site.x - margin < columns and 0 <= site.y - margin < rows
+  }
 
 // Each site is the best of some random pixels: the one that's farthest from the sites so far. The
 // seed is fixed, so a saved picture always gets the same points.

@@ -3,6 +3,7 @@
 import ./crossings { find_clashes, is_simple }
 import ./geometry { Point }
 import ./route { Route }
+import ./sheet { is_clear_of_edge }
 
 const most_rounds = 8
 
@@ -27,6 +28,7 @@ spec fn is_threaded(line: [Point], positions: [Size], stops: [Point]) -> Bool {
 // `bends` has some points to pass through on each leg. They're only advice.
 pub fn Tube.along(way: Route, take bends: List<List<Point>>) -> Tube {
   claim result.follows(way.stops)
+  claim every point in result.line { way.stops.has(point) or is_clear_of_edge(point) }
   claim terminates
 
   for _ in 0..most_rounds {
