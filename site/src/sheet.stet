@@ -68,6 +68,15 @@ pub spec fn is_clear_of_edge(point: Point) -> Bool {
     and min(point.y, height * units_per_pixel - point.y) >= least
 }
 
+pub fn moved_clear_of_edge(point: Point) -> Point {
+  claim is_clear_of_edge(result) and if is_clear_of_edge(point) { result == point }
+
+  Point {
+    x: point.x.clamp(border * units_per_pixel, (width - border) * units_per_pixel),
+    y: point.y.clamp(border * units_per_pixel, (height - border) * units_per_pixel),
+  }
+}
+
 pub fn tag_of(point: Point) -> Tag { point.x % units_per_pixel }
 
 pub spec fn is_pinned(point: Point) -> Bool {

@@ -1,9 +1,10 @@
 // The tube is the line that's drawn and saved. It follows the route in curves. A curve could swing
-// across its neighbor, so any that does is pulled straight.
+// across its neighbor, so any that does is pulled straight. One that would swing off the paper
+// runs along the edge instead.
 import ./crossings { find_clashes, is_simple }
 import ./geometry { Point }
 import ./route { Route }
-import ./sheet { is_clear_of_edge }
+import ./sheet { is_clear_of_edge, moved_clear_of_edge }
 
 const most_rounds = 8
 
@@ -48,10 +49,11 @@ pub fn Tube.along(way: Route, take bends: List<List<Point>>) -> Tube {
 fn thread(stops: [Point], bends: [List<Point>]) -> (List<Point>, List<Size>) {
   require stops.size >= 2
   claim result.0.size >= 2 and is_threaded(result.0, result.1, stops)
+  claim every point in result.0 { stops.has(point) or is_clear_of_edge(point) }
 
   var line: List<Point> = [stops[0]], positions: List<Size> = [0]
   for i in 1..stops.size {
-    if bends.get(i - 1) is some(bend) { line.extend(bend) }
+    if bends.get(i - 1) is some(bend) { line.extend(bend.map(moved_clear_of_edge)) }
     positions.push(line.size)
     line.push(stops[i])
   }
