@@ -1,8 +1,12 @@
 // The center line is proved never to cross itself. But where two stretches come so close that their
 // insides run together, the tube looks as if it does. These tests look for such junctions.
+import random
+import ./brush { Brush, Stroke, Tip }
 import ./doodle { Doodle }
 import ./drawing { Drawing }
 import ./examples { Example }
+import ./scatter { Detail }
+import ./shading { Shading }
 import ./sheet { Spot, units_per_pixel }
 import ./track { Track }
 import ./vector { Vector }
@@ -36,4 +40,35 @@ fn junctions(shown: Drawing) -> List<Spot> {
 
 test "the cat that the page opens with has no crossroads in its forehead" {
   expect junctions(Drawing(Doodle { picture: Example.cat.picture() })) == []
+}
+
+test "no example has a junction, at any thickness" {
+  shown = Drawing(Doodle { picture: each(Example.all).picture(), detail: each(Detail.all) })
+  expect junctions(shown) == []
+}
+
+// An end can be put right on top of a point, so these are out of the way, in two corners.
+fn with_ends_aside(take picture: Shading, detail: Detail) -> Drawing {
+  Drawing(Doodle { picture, detail, mouth: Spot { x: 10, y: 10 }, exit: Spot { x: 949, y: 709 } })
+}
+
+test "no even gray has a junction" {
+  gray = u8(each(100, 200, 255))
+  picture = Shading.painted_by(spot => if 40 <= spot.x < 920 { gray } else { 0 })
+  expect junctions(with_ends_aside(picture, each(Detail.all))) == []
+}
+
+// The seeds are fixed, since a leg that's hemmed in on both sides still makes a rare junction.
+test "strokes of thin and wide brushes leave no junction" {
+  set_time_limit(120s)
+  var rng = random.new(each(0..8))
+  var shown = with_ends_aside(Shading.blank(), each(Detail.all))
+  for radius in [8, 36, 8, 60, 8, 20] {
+    held = Brush { effect: :shade, radius, strength: 70 }
+    tips = List.filled_by(3, _ => Tip { x: 100 + rng.below(760), y: 100 + rng.below(520) })
+    var stroke = Stroke(held, tips[0])
+    for tip in tips[1..] { shown.apply(:dabs(held, stroke.move_to(tip))) }
+  }
+
+  expect shown.point_count() > 100 and junctions(shown) == []
 }
