@@ -13,10 +13,25 @@ const piece_length = 3.0
 const most_pieces = 24
 
 // A leg that's this many times as long as the tube is wide can swing into a neighbor.
-const long_leg = 4.0
+const long_leg = 1.5
 
-// This is a cubic Bézier curve. `tag` is that of the stop that it starts from.
-data Curve { tag: Tag, from: Vector, leaving: Vector, to: Vector, arriving: Vector, handle: F64 }
+// The shapes that a long leg may take, with the best first. Each keeps a share of its handles, and
+// sways to one side by so many of the tube's widths.
+const shapes = [
+  (1.0, 0.0), (0.5, 0.0), (0.2, 0.0), (0.0, 0.0), (0.5, 0.7), (0.5, -0.7), (0.5, 1.5), (0.5, -1.5),
+]
+
+// This is a cubic Bézier curve. `tag` is that of the stop that it starts from, and `sway` is
+// added to both of its control points.
+data Curve {
+  tag: Tag,
+  from: Vector,
+  leaving: Vector,
+  to: Vector,
+  arriving: Vector,
+  handle: F64,
+  sway: Vector = Vector { x: 0.0, y: 0.0 },
+}
 
 // For each leg, this gives some points of a curve, between its two stops.
 pub fn suggest_bends(route: [Point], tube_width: F64) -> List<List<Point>> {
@@ -52,7 +67,7 @@ fn heading_at(places: [Vector], i: Int) -> Vector {
 }
 
 // Two curves that come closer than the tube's width would look like a junction, even if they don't
-// cross. So a long leg only bends as far as it has room to.
+// cross. So a long leg only bends as far as it has room to, and sways aside if it has none.
 fn keep_apart(edit curves: List<Curve>, route: [Point], tube_width: F64) {
   long_legs = List
     .filled_by(curves.size, leg => leg)
@@ -74,9 +89,10 @@ fn keep_apart(edit curves: List<Curve>, route: [Point], tube_width: F64) {
 // The fullest curve that has room, or else the one that comes nearest to having it.
 fn roomiest(curve: Curve, taken: StopIndex, adjoining: [Tag], tube_width: F64) -> Curve {
   var best = curve, most_room = -1.0
-  for share in [1.0, 0.5, 0.2, 0.0] {
-    room = curve.tightened(share).room(taken, adjoining, tube_width)
-    if room > most_room { (best, most_room) = (curve.tightened(share), room) }
+  for (share, aside) in shapes {
+    tried = curve.tightened(share).swayed(aside * tube_width)
+    room = tried.room(taken, adjoining, tube_width)
+    if room > most_room { (best, most_room) = (tried, room) }
     if room >= tube_width { break }
   }
 
@@ -99,6 +115,11 @@ fn Curve.span(self) -> F64 { (@to - @from).length() }
 
 fn Curve.tightened(self, share: F64) -> Curve { Curve { ..self, handle: @handle * share } }
 
+fn Curve.swayed(self, pixels: F64) -> Curve {
+  along = (@to - @from).unit()
+  Curve { ..self, sway: Vector { x: -along.y, y: along.x } * pixels }
+}
+
 // Places along the curve, closer together than the tube is wide.
 fn Curve.samples(self, tube_width: F64) -> List<Stop> {
   count = (1.5 * @span() / tube_width).to_int_clamped(1, 1000)
@@ -109,6 +130,7 @@ fn Curve.samples(self, tube_width: F64) -> List<Stop> {
 }
 
 fn Curve.at(self, t: F64) -> Vector {
-  (first, second, u) = (@from + @leaving * @handle, @to - @arriving * @handle, 1.0 - t)
+  (first, second) = (@from + @leaving * @handle + @sway, @to - @arriving * @handle + @sway)
+  u = 1.0 - t
   @from * (u * u * u) + first * (3.0 * u * u * t) + second * (3.0 * u * t * t) + @to * (t * t * t)
 }
