@@ -81,6 +81,15 @@ test "a damaged save gives the first picture" {
   expect point_count(tab) > 1000 and drawn_ends(tab) == [(76, 72), (884, 656)]
 }
 
+test "the doodle stays on the sheet, with its Undo, if the kept copy is removed" {
+  tab = open_blank_sheet()
+  drag_through(tab, [(200, 550), (400, 550)])
+  before = point_count(tab)
+  tab.store(:local, "doodle", none)
+  wait(1s)
+  expect point_count(tab) == before and tab.is_enabled("Undo")
+}
+
 test "drawing goes on when the browser has no room to keep it" {
   tab = open_blank_sheet()
   tab.set_storage_full(true)
