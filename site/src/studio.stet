@@ -42,6 +42,15 @@ fn keep() { @kept.set(Kept.of(@current.doodle)) }
 
 // Another tab has drawn. The history has to go, or Undo here would wipe out that tab's work.
 fn take_up_kept() {
+  // What's on the sheet, and its history, are only given up for a doodle that has been read.
+  claim before Drawing.new(sketch) {
+    any Kept.doodle(_) returned found { found == sketch }
+  }
+
+  claim before History.clear(_) {
+    any Kept.doodle(_) returned found { found is not none }
+  }
+
   @hold = none
   @history.clear()
   @current = kept_drawing()
