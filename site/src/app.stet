@@ -18,7 +18,7 @@ claim never uses Drawing.apply except [studio.press, studio.move, studio.make]
 
 // The only other ways to change the drawing are to go back, and to load the doodle that's kept.
 claim never uses Drawing.restore except [studio.undo, studio.redo, studio.cancel_gesture]
-claim never uses Drawing.new except [studio.kept_drawing]
+claim never uses Drawing.new except [studio.first_drawing, studio.take_up_kept]
 
 view Page() {
   var listener = shortcuts.Listener()

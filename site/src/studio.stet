@@ -18,7 +18,7 @@ data Hold { pointer: Int, tip: Tip, work: Gesture, before: Snapshot }
 
 live kept = storage.slot<Kept?>("doodle", none, on.outside_change: take_up_kept())
 
-pub var current = kept_drawing()
+pub var current = first_drawing()
 var hold: Hold? = none
 var history = History<Snapshot>.new(max_steps: 60)
 
@@ -34,7 +34,7 @@ pub live stroke_radius: Radius? = match @hold?.work {
   else => none
 }
 
-fn kept_drawing() -> Drawing {
+fn first_drawing() -> Drawing {
   Drawing(@kept.value?.doodle() else Doodle { picture: Example.cat.picture() })
 }
 
@@ -43,17 +43,18 @@ fn keep() { @kept.set(Kept.of(@current.doodle)) }
 // Another tab has drawn. The history has to go, or Undo here would wipe out that tab's work.
 fn take_up_kept() {
   // What's on the sheet, and its history, are only given up for a doodle that has been read.
-  claim before Drawing.new(sketch) {
-    any Kept.doodle(_) returned found { found == sketch }
+  claim before Drawing.new(shown) {
+    any Kept.doodle(_) returned found { found == shown }
   }
 
   claim before History.clear(_) {
     any Kept.doodle(_) returned found { found is not none }
   }
 
+  sketch = @kept.value?.doodle() else return
   @hold = none
   @history.clear()
-  @current = kept_drawing()
+  @current = Drawing(sketch)
 }
 
 // `marker` is the end whose marker was pressed, if the press wasn't on the paper.
