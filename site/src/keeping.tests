@@ -60,6 +60,16 @@ test "what was undone stays undone after a reload, and a blank sheet stays blank
   expect point_count(tab) == 0
 }
 
+test "a reload in the middle of a stroke keeps as much as was drawn" {
+  tab = open_blank_sheet()
+  point_at(tab, 200, 550)
+  tab.pointer_down()
+  point_at(tab, 400, 550)
+  drawn = point_count(tab)
+  tab.reload()
+  expect point_count(tab) == drawn > 0
+}
+
 test "two tabs share one doodle, and neither can undo the other's work" {
   first = open_blank_sheet()
   second = open_tab("/")
