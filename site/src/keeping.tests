@@ -70,6 +70,28 @@ test "a reload in the middle of a stroke keeps as much as was drawn" {
   expect point_count(tab) == drawn > 0
 }
 
+type Leaving = reloading | going_elsewhere | closing | hiding
+
+test "however the page is left in the middle of a gesture, the next visit shows the same doodle" {
+  set_time_limit(120s)
+  tab = open_blank_sheet()
+  (target, keys) = each(("#sheet", ["space", "left"]), (".marker-exit", ["left", "up"]))
+  tab.focus(css(target))
+  for key in keys { tab.key_down(key) }
+  shown = (point_count(tab), drawn_ends(tab))
+  expect shown != (0, [(76, 72), (884, 656)])
+
+  match each(Leaving.all) {
+    :reloading => tab.reload()
+    :going_elsewhere => tab.visit("/?elsewhere")
+    :closing => tab.close()
+    :hiding => tab.hide()
+  }
+
+  next = open_tab("/")
+  expect (point_count(next), drawn_ends(next)) == shown
+}
+
 test "two tabs share one doodle, and neither can undo the other's work" {
   first = open_blank_sheet()
   second = open_tab("/")
