@@ -101,10 +101,10 @@ pub fn cancel_gesture() {
   if @hold.take() is some(held) { @current.restore(held.before) }
 }
 
-// A button that's let go in another window is never reported.
-task finish_on_blur {
+// A button that's let go in another window, or after the page has gone, is never reported.
+task finish_on_leaving {
   loop {
-    await Window.wait_for(["blur"])
+    await Window.wait_for(["blur", "pagehide"])
     finish_gesture()
   }
 }
