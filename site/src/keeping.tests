@@ -92,6 +92,14 @@ test "however the page is left in the middle of a gesture, the next visit shows 
   expect (point_count(next), drawn_ends(next)) == shown
 }
 
+// A test can't kill the browser, so this looks at where the doodle is.
+test "the doodle is kept in the area that outlasts a crash" {
+  tab = open_blank_sheet()
+  drag_through(tab, [(76, 72), (300, 100)])
+  expect json.try_decode<Kept>(tab.stored(:unsent, "doodle") else "")?.mouth
+    == Spot { x: 300, y: 100 }
+}
+
 test "two tabs share one doodle, and neither can undo the other's work" {
   first = open_blank_sheet()
   second = open_tab("/")
