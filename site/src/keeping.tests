@@ -1,4 +1,4 @@
-import test_tabs { BrowserTab, css, open_blank_tab, open_tab, wait }
+import test_tabs { BrowserTab, TabStorageArea, css, open_blank_tab, open_tab, wait }
 import ./helpers { drag_through, drawn_ends, open_blank_sheet, point_at, point_count, tube_near }
 
 with test_tabs
@@ -100,6 +100,18 @@ test "the doodle is kept in the area that outlasts a crash" {
     == Spot { x: 300, y: 100 }
 }
 
+test "a doodle that an earlier version kept comes back, until it's drawn on" {
+  tab = open_blank_tab()
+  sketch = Doodle { picture: Shading.blank(), mouth: Spot { x: 300, y: 100 } }
+  tab.store(:local, "doodle", json.encode(Kept.of(sketch)))
+  tab.visit("/")
+  expect point_count(tab) == 0 and drawn_ends(tab)[0] == (300, 100)
+  tab.click("Cat")
+  tab.reload()
+  expect point_count(tab) > 1000 and drawn_ends(tab)[0] == (300, 100)
+  expect tab.browser_messages() == []
+}
+
 test "two tabs share one doodle, and neither can undo the other's work" {
   first = open_blank_sheet()
   second = open_tab("/")
@@ -114,10 +126,10 @@ test "two tabs share one doodle, and neither can undo the other's work" {
 }
 
 test "a damaged save gives the first picture" {
-  tab = open_blank_tab()
+  tab = open_tab("/")
   short = `{"cells":"AAAA","mouth":{"x":1,"y":1},"exit":{"x":2,"y":2},"detail":"fine"}`
-  tab.store(:local, "doodle", each("nonsense", short))
-  tab.visit("/")
+  tab.store(each(TabStorageArea.unsent, TabStorageArea.local), "doodle", each("nonsense", short))
+  tab.reload()
   expect point_count(tab) > 1000 and drawn_ends(tab) == [(76, 72), (884, 656)]
 }
 
@@ -125,7 +137,7 @@ test "the doodle stays on the sheet, with its Undo, if the kept copy is removed"
   tab = open_blank_sheet()
   drag_through(tab, [(200, 550), (400, 550)])
   before = point_count(tab)
-  tab.store(:local, "doodle", none)
+  tab.store(:unsent, "doodle", none)
   wait(1s)
   expect point_count(tab) == before and tab.is_enabled("Undo")
 }

@@ -16,7 +16,11 @@ pub const keyboard = -1
 // where that pointer has got to.
 data Hold { pointer: Int, tip: Tip, work: Gesture, before: Snapshot }
 
-live kept = storage.slot<Kept?>("doodle", none, on.outside_change: take_up_kept())
+// This area outlasts a crash of the browser, which can take a minute of saves from the usual one.
+live kept = storage.slot<Kept?>("doodle", none, area: :unsent, on.outside_change: take_up_kept())
+
+// A doodle from an earlier version of the page is in the usual area. It's only ever read.
+live kept_earlier = storage.slot<Kept?>("doodle", none)
 
 pub var current = first_drawing()
 var hold: Hold? = none
@@ -35,7 +39,8 @@ pub live stroke_radius: Radius? = match @hold?.work {
 }
 
 fn first_drawing() -> Drawing {
-  Drawing(@kept.value?.doodle() else Doodle { picture: Example.cat.picture() })
+  saved = @kept.value else @kept_earlier.value
+  Drawing(saved?.doodle() else Doodle { picture: Example.cat.picture() })
 }
 
 fn keep() { @kept.set(Kept.of(@current.doodle)) }
