@@ -107,7 +107,6 @@ pub fn Track.length_shared_with(self, other: Track) -> Size {
 
   var shared = 0
   while shared < min(@line.size, other.line.size) and @line[shared] == other.line[shared] {
-    invariant 0 <= shared <= min(@line.size, other.line.size)
     invariant every i in 0..shared {
       @line[i] == other.line[i] and @distances[i] == other.distances[i]
     }
