@@ -1,7 +1,10 @@
 // Ways for the page tests to draw on the sheet, and to read back what's on it.
 import test_tabs { BrowserTab, css, open_tab }
 import ./geometry { Coordinate, Point }
+import ./printing { Print }
 import ./sheet { Spot, spot_of }
+import ./track { Track }
+import ./vector { Vector }
 
 pub fn open_blank_sheet() -> BrowserTab {
   tab = open_tab("/")
@@ -57,4 +60,50 @@ pub fn drawn_ends(tab: BrowserTab) -> [(Int, Int); 2] {
   expect tab.attribute(css(".marker-mouth"), "transform") == "translate({first.x} {first.y})"
   expect tab.attribute(css(".marker-exit"), "transform") == "translate({last.x} {last.y})"
   [(first.x, first.y), (last.x, last.y)]
+}
+
+pub fn save(tab: BrowserTab, print: Print) -> Text {
+  tab.click("Save")
+  tab.click("{print.label} {print.detail}")
+  file = tab.downloads().last() else panic("nothing was downloaded")
+  expect file.name == print.file_name
+  file.text()
+}
+
+pub fn lines_in(svg: Str) -> List<List<Point>> {
+  svg.split_text(" d=\"M").list()[1..].map(rest => {
+    rest.cut('"').0.replace(".", "").split('L').list().map(pair => {
+      numbers =
+        pair.words().list().map(word => Coordinate(word.to_int() else panic("not a number")))
+      Point { x: numbers[0], y: numbers[1] }
+    })
+  })
+}
+
+// How near any other stretch comes to the start of a line, in widths of the tube. Its own stretch is
+// the first two widths of it. The colorist's insides run together at 0.58, and have a whole wall
+// between them from 0.79.
+pub fn room_at_start(line: [Point], width: F64) -> F64 {
+  (way, start, end) = (Track(line), Vector.of(line[0]), Vector.of(line[line.size - 1]))
+  (step, units_per_width) = (sheet.units_per_pixel / 4, width * F64(sheet.units_per_pixel))
+
+  // Ends that are close may join, so the other end's way out past this one doesn't count.
+  spared = if (end - start).length() <= 2.0 * width { 3.0 * units_per_width } else { 0.0 }
+  var room = 1000.0
+  for i in 1..line.size {
+    (from, to) = (way.distances[i - 1], way.distances[i])
+    if (Vector.of(line[i]) - start).length() > sheet.in_pixels(to - from) + 3.0 * width { continue }
+    for distance in from..=to by step {
+      if 2.0 * units_per_width < F64(distance) <= F64(way.length()) - spared {
+        room = min(room, (Vector.of(way.place_at(distance)) - start).length() / width)
+      }
+    }
+  }
+
+  room
+}
+
+// This allows for rounding, so that tubes which just touch pass.
+pub fn has_walled_ends(line: [Point], width: F64) -> Bool {
+  min(room_at_start(line, width), room_at_start(line.reversed(), width)) > 0.999
 }

@@ -1,26 +1,7 @@
-import test_tabs { BrowserTab, open_tab }
-import ./geometry { Coordinate, Point }
-import ./helpers { drag_through, drawn_line }
+import test_tabs { open_tab }
+import ./helpers { drag_through, drawn_line, lines_in, save }
 
 with test_tabs
-
-fn save(tab: BrowserTab, print: Print) -> Text {
-  tab.click("Save")
-  tab.click("{print.label} {print.detail}")
-  file = tab.downloads().last() else panic("nothing was downloaded")
-  expect file.name == print.file_name
-  file.text()
-}
-
-fn lines_in(svg: Str) -> List<List<Point>> {
-  svg.split_text(" d=\"M").list()[1..].map(rest => {
-    rest.cut('"').0.replace(".", "").split('L').list().map(pair => {
-      numbers =
-        pair.words().list().map(word => Coordinate(word.to_int() else panic("not a number")))
-      Point { x: numbers[0], y: numbers[1] }
-    })
-  })
-}
 
 test "the plotter's file has just the line that's on the sheet, at 240 by 180 mm" {
   tab = open_tab("/")

@@ -1,7 +1,8 @@
 import test_tabs { css, open_tab }
 import ../crossings { find_clashes }
 import ../helpers {
-  drag_through, drawn_ends, drawn_line, open_blank_sheet, point_at, point_count, tube_near,
+  drag_through, drawn_ends, drawn_line, has_walled_ends, lines_in, open_blank_sheet, point_at,
+  point_count, save, tube_near,
 }
 
 with test_tabs
@@ -155,4 +156,24 @@ test "changing the tool in the middle of a stroke doesn't move an end" {
   point_at(tab, 400, 550)
   tab.pointer_up()
   expect drawn_ends(tab) == [(76, 72), (884, 656)] and tube_near(tab, 380, 550, 20) > 40
+}
+
+test "an end that's put in the cat's fur has a wall round it, in the colorist's file too" {
+  set_time_limit(120s)
+  (x, y, thickness, width) = each(
+    (690, 310, "Fine", 4.0),
+    (410, 180, "Fine", 4.0),
+    (410, 180, "Plump", 8.0),
+    (690, 310, "Plump", 8.0),
+  )
+  tab = open_tab("/")
+  tab.click(thickness)
+  for end, tool in ["Mouth", "Exit"] {
+    tab.click(tool)
+    drag_through(tab, [(x, y)])
+    line = lines_in(save(tab, :coloring))[0]
+    expect drawn_ends(tab)[end] == (x, y) and line == drawn_line(tab)
+    expect has_walled_ends(line, width)
+    tab.click("Undo")
+  }
 }
