@@ -1,0 +1,62 @@
+// Puts the ends in the worst places, which are on the tube itself and beside each other, and
+// measures the room that's left round them.
+import random
+import ./doodle { Doodle, End }
+import ./drawing { Drawing }
+import ./examples { Example }
+import ./helpers { has_walled_ends }
+import ./scatter { Detail }
+import ./shading { Shading }
+import ./sheet { Spot }
+import ./track { Track }
+import ./vector { Vector }
+
+// A row's points are nearly in line, so no order of them keeps the legs off an end that's among
+// them. Islands are joined by long legs, and a rim leaves no room on the outer side.
+type Layout = example | gray | islands | row | rim
+
+fn picture_of(layout: Layout, edit rng: random.Rng) -> Shading {
+  gray = u8(10 + rng.below(246))
+  middles = List.filled_by(1 + rng.below(4), _ => Spot { x: rng.below(960), y: rng.below(720) })
+  size = 4 + rng.below(40)
+  match layout {
+    :example => Example.all[rng.below(3)].picture()
+    :gray => Shading.painted_by(spot => if spot.x < 300 and spot.y < 300 { gray } else { 0 })
+    :islands => Shading.painted_by(spot => {
+      if middles.any(middle => spot.squared_distance(middle) < size * size) { gray } else { 0 }
+    })
+    :row => Shading.painted_by(spot => if spot.y / 4 == middles[0].y / 4 { gray } else { 0 })
+    :rim =>
+      Shading.painted_by(spot => if 12 <= spot.x < 948 and 12 <= spot.y < 708 { 0 } else { gray })
+  }
+}
+
+fn awkward_spot(shown: Drawing, end: End, edit rng: random.Rng) -> Spot {
+  way = Track(shown.tube.line)
+  place = if rng.below(3) == 0 {
+    Vector.of(way.place_at(if end == :mouth { way.length() } else { 0 }))
+  } else {
+    Vector.of(way.place_at(rng.below(way.length() + 1)))
+  }
+
+  reach = [0.0, 1.0, 3.0][rng.below(3)] * shown.doodle.detail.tube_width
+  (across, down) = (reach * (2.0 * rng.float() - 1.0), reach * (2.0 * rng.float() - 1.0))
+  Spot.nearest(place.x + across, place.y + down, margin: 10)
+}
+
+test "wherever the ends are put, each has a wall between it and every other stretch" (
+  seed: u32,
+  detail: Detail,
+) {
+  set_time_limit(120s)
+  var rng = random.new(seed)
+  var shown = Drawing(Doodle { picture: Shading.blank(), detail })
+  for layout in Layout.all {
+    shown.apply(:replace_picture(picture_of(layout, edit rng)))
+    for _ in 0..if layout == :example { 1 } else { 6 } {
+      end = End.all[rng.below(2)]
+      shown.apply(:move_end(end, awkward_spot(shown, end, edit rng)))
+      expect has_walled_ends(shown.tube.line, detail.tube_width)
+    }
+  }
+}
