@@ -11,6 +11,7 @@ import ./shading { is_under }
 import ./sheet { is_clear_of_edge, pin, spot_of }
 import ./sites { Sites }
 import ./tube { Tube }
+import ./walls { is_beside }
 
 const mouth_tag = 0
 const exit_tag = 1
@@ -21,11 +22,12 @@ pub type Drawing {
   pub readonly route: Route,
   pub readonly tube: Tube,
 }
-  // The route goes from the mouth to the exit, and visits each of the shading's points once.
+  // The route goes from the mouth to the exit, and visits each of the shading's points once, apart
+  // from those that are beside an end.
   claim joins(
     @route.stops,
     pin(@doodle.mouth, mouth_tag),
-    scatter(@doodle.picture, @doodle.detail, @places.value),
+    points_of(@doodle, @places.value),
     pin(@doodle.exit, exit_tag),
   )
   // The tube goes through the route's stops, and so its ends are at the mouth and the exit.
@@ -63,7 +65,7 @@ pub fn Drawing.apply(edit self, change: Edit) {
   }
 
   // At one thickness, a point only goes where the paper gets lighter, and only comes where it gets
-  // darker. So shading takes none away, and moving an end leaves them all.
+  // darker, unless an end arrives beside it or leaves. So shading takes none away.
   claim if change is not :set_detail(_) {
     keeps_points(old self, self) and keeps_points(self, old self)
   }
@@ -79,12 +81,13 @@ pub fn Drawing.apply(edit self, change: Edit) {
   proof darker_keeps_points(self, old self)
 }
 
-// Whether the second has each of the first's points, wherever it's at least as dark.
+// Whether the second has each of the first's points, wherever it's at least as dark and has no end.
 spec fn keeps_points(first: Drawing, second: Drawing) -> Bool {
   opaque
 
   every point in first.points() {
     second.points().has(point)
+      or is_beside_an_end(point, second.doodle)
       or second.doodle.picture.at(spot_of(point)) < first.doodle.picture.at(spot_of(point))
   }
 }
@@ -97,7 +100,9 @@ proof fn darker_keeps_points(first: Drawing, second: Drawing) {
   (light, dark, detail) = (first.doodle.picture, second.doodle.picture, first.doodle.detail)
   if detail == second.doodle.detail and first.places == second.places {
     prove every point in first.points() {
-      if dark.at(spot_of(point)) >= light.at(spot_of(point)) { second.points().has(point) }
+      if dark.at(spot_of(point)) >= light.at(spot_of(point)) {
+        second.points().has(point) or is_beside_an_end(point, second.doodle)
+      }
     } by {
       darker_has_more(light, dark, detail, first.places.value, point)
     }
@@ -118,14 +123,16 @@ pub fn Drawing.restore(edit self, earlier: Snapshot) {
 
 // These are the points that the page shows and counts, in the order that they're visited.
 pub fn Drawing.points(self) -> [Point] {
-  claim is_permutation(result, scatter(@doodle.picture, @doodle.detail, @places.value))
+  claim is_permutation(result, points_of(@doodle, @places.value))
 
   between_ends(@route.stops)
 }
 
 pub fn Drawing.point_count(self) -> Size {
+  spec scattered = scatter(@doodle.picture, @doodle.detail, @places.value)
+  spec left_out = scattered.count(point => is_beside_an_end(point, @doodle))
   claim every gray: Darkness {
-    if @doodle.picture.is_all(gray) { result == points_for(gray, @doodle.detail) }
+    if @doodle.picture.is_all(gray) { result == points_for(gray, @doodle.detail) - left_out }
   }
 
   @points().size
@@ -139,7 +146,8 @@ pub proof fn same_doodle_has_same_points(first: Drawing, second: Drawing) {
 }
 
 // This is how the tube shows the shading, whatever the picture is. Wherever the paper is some gray,
-// the tube goes through each of the sites that a whole sheet of that gray would have there.
+// the tube goes through each of the sites that a whole sheet of that gray would have there,
+// unless it's beside an end.
 pub proof fn shows_the_shading(shown: Drawing, rank: Size) {
   require rank < sites.count
 
@@ -147,10 +155,25 @@ pub proof fn shows_the_shading(shown: Drawing, rank: Size) {
 
   require rank < points_for(shown.doodle.picture.at(site), shown.doodle.detail)
 
-  claim any point in shown.tube.line { spot_of(point) == site }
+  spec point = pin(site, sheet.Tag(rank + first_tag))
 
-  point = pin(site, sheet.Tag(rank + first_tag))
+  require not is_beside_an_end(point, shown.doodle)
+
+  claim any passed in shown.tube.line { spot_of(passed) == site }
+
   prove shown.route.stops.has(point)
+}
+
+// The points beside an end are left out while it's there, so that it has room for a wall.
+fn points_of(sketch: Doodle, places: Sites) -> List<Point> {
+  scatter(sketch.picture, sketch.detail, places)
+    .filter(point => not is_beside_an_end(point, sketch))
+}
+
+fn is_beside_an_end(point: Point, sketch: Doodle) -> Bool {
+  width = sketch.detail.width_in_units()
+  is_beside(point, pin(sketch.mouth, mouth_tag), width)
+    or is_beside(point, pin(sketch.exit, exit_tag), width)
 }
 
 fn between_ends(stops: [Point]) -> [Point] {
@@ -163,7 +186,7 @@ fn wind(take sketch: Doodle, places: Frozen<Sites>, earlier: [Point]) -> Drawing
   claim result.doodle == sketch and result.places == places
 
   (mouth, exit) = (pin(sketch.mouth, mouth_tag), pin(sketch.exit, exit_tag))
-  points = scatter(sketch.picture, sketch.detail, places.value)
+  points = points_of(sketch, places.value)
   plan = Plan(earlier, mouth, points, exit)
   way = Route.through(mouth, points, exit, point => plan.place_of(point))
   curved = Tube.along(way, suggest_bends(way.stops, sketch.detail.tube_width))

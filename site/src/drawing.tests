@@ -25,6 +25,10 @@ fn blob() -> Drawing {
   Drawing(Doodle { picture })
 }
 
+fn pixels_between(point: Point, end: Spot) -> F64 {
+  (Vector.of(point) - Vector { x: F64(end.x), y: F64(end.y) }).length()
+}
+
 test "a blank sheet has a tube straight from the mouth to the exit" {
   drawing = Drawing(Doodle { picture: Shading.blank() })
   expect drawing.point_count() == 0
@@ -56,7 +60,7 @@ test "erasing a blob takes its points away" {
   expect drawing.point_count() == 0
 }
 
-test "a sweep through a blob takes the points on its way, and moving an end takes none" {
+test "a sweep through a blob takes the points on its way, and an end takes only those beside it" {
   var drawing = blob()
   before = drawing.points().sorted_by(point => tag_of(point))
   way = Sweep { from: Tip { x: 0, y: 300 }, to: Tip { x: 900, y: 300 }, radius: 20 }
@@ -65,6 +69,9 @@ test "a sweep through a blob takes the points on its way, and moving an end take
 
   // The eraser reaches row 320, and so takes the three below it, which share its cells.
   left = before.filter(point => not 280 <= spot_of(point).y <= 323)
+  clear = left.filter(point => pixels_between(point, Spot { x: 400, y: 250 }) > 8.0)
+  expect drawing.points().sorted_by(point => tag_of(point)) == clear and clear.size < left.size
+  drawing.apply(:move_end(:mouth, Spot { x: 76, y: 72 }))
   expect drawing.points().sorted_by(point => tag_of(point)) == left and 0 < left.size < before.size
 }
 
@@ -90,7 +97,11 @@ test "the rules hold through any edits" (steps: [Step; session_length]) {
 
   (line, stops) = (drawing.tube.line, drawing.route.stops)
   expect line.first().map(spot_of) == mouth and line.last().map(spot_of) == exit
-  points = scatter(drawing.doodle.picture, drawing.doodle.detail, drawing.places.value)
+  detail = drawing.doodle.detail
+  points = scatter(drawing.doodle.picture, detail, drawing.places.value).filter(point => {
+    min(pixels_between(point, mouth), pixels_between(point, exit)) > 2.0 * detail.tube_width
+  })
+
   expect stops[1..stops.size - 1].sorted_by(point => tag_of(point)) == points
   for later in 0..line.size - 1 {
     for earlier in 0..=later { expect not legs_clash(line, earlier, later) }

@@ -53,6 +53,14 @@ pub fn point_count(tab: BrowserTab) -> Int {
   number.replace(",", "").to_int() else panic("the count starts with a number")
 }
 
+pub fn shown_tones(tab: BrowserTab) -> List<Text> {
+  List.filled_by(
+    16,
+    i => tab.attribute(css(".shading-layer path:nth-child({i + 1})"), "d")
+      else panic("there are 16 tones"),
+  )
+}
+
 // Where the drawn tube begins and ends. The markers have to be drawn there too.
 pub fn drawn_ends(tab: BrowserTab) -> [(Int, Int); 2] {
   spots = drawn_spots(tab)

@@ -1,5 +1,5 @@
 import test_tabs { BrowserTab, TabStorageArea, css, open_blank_tab, open_tab, wait }
-import ./helpers { drag_through, drawn_ends, open_blank_sheet, point_at, point_count, tube_near }
+import ./helpers { drag_through, drawn_ends, open_blank_sheet, point_at, point_count, shown_tones, tube_near }
 
 with test_tabs
 
@@ -27,14 +27,6 @@ test "a reload keeps the shading and the thickness" {
   (tones, width) = (shown_tones(tab), tab.attribute(css("use.wall"), "stroke-width"))
   tab.reload()
   expect shown_tones(tab) == tones and tab.attribute(css("use.wall"), "stroke-width") == width
-}
-
-fn shown_tones(tab: BrowserTab) -> List<Text> {
-  List.filled_by(
-    16,
-    i => tab.attribute(css(".shading-layer path:nth-child({i + 1})"), "d")
-      else panic("there are 16 tones"),
-  )
 }
 
 test "a drag that's taken back isn't kept, and a redo is" {

@@ -6,6 +6,7 @@ import ./geometry { Point }
 import ./shading { Shading }
 import ./sheet { Spot, is_pinned, pin, spot_of, tag_of }
 import ./sites { Sites }
+import ./walls { Width }
 
 // The mouth and the exit have the tags before this one.
 pub const first_tag = 2
@@ -22,6 +23,12 @@ pub table Detail | label: Str | most_points: SiteCount | tube_width: F64 {
 pub Detail is Json
 
 expect Detail.all.all(detail => detail.tube_width / 2.0 < F64(sheet.border))
+
+pub fn Detail.width_in_units(self) -> Width {
+  (@tube_width * F64(sheet.units_per_pixel)).to_int_clamped(1, walls.widest)
+}
+
+expect Detail.all.map(detail => detail.width_in_units()) == [131_048, 86_819, 65_524]
 
 // How many points a sheet gets if it's all one gray. A line that joins four times as many points is
 // only twice as long, and so twice as dark. That's why the darkness is squared.

@@ -2,7 +2,7 @@ import test_tabs { css, open_tab }
 import ../crossings { find_clashes }
 import ../helpers {
   drag_through, drawn_ends, drawn_line, has_walled_ends, lines_in, open_blank_sheet, point_at,
-  point_count, save, tube_near,
+  point_count, save, shown_tones, tube_near,
 }
 
 with test_tabs
@@ -176,4 +176,14 @@ test "an end that's put in the cat's fur has a wall round it, in the colorist's 
     expect has_walled_ends(line, width)
     tab.click("Undo")
   }
+}
+
+test "the points beside an end aren't counted, and come back when it leaves" {
+  tab = open_tab("/")
+  tones = shown_tones(tab)
+  tab.click("Mouth")
+  drag_through(tab, [(690, 310)])
+  expect 4480 < point_count(tab) < 4490 and shown_tones(tab) == tones
+  drag_through(tab, [(76, 72)])
+  expect tab.texts(css("#point-count")) == ["4,490 points"] and shown_tones(tab) == tones
 }
