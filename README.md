@@ -9,23 +9,15 @@ It's a web page of HTML and SVG, written in Stet. Stet's pages are experimental,
     stet prove          # proves the claims
     stet release        # writes the site to site/dist
 
-## Open questions for the owner
-
-1. **Should an edit behind the sandwich send it back?** It does, so that it travels the whole of the tube that it comes out of. If it stayed put on the sheet instead, it could skip nearly all of it.
-2. **Is a rare junction acceptable?** The tube has width, and where an end is put on top of a point, or a leg is hemmed in, the insides of two stretches can run together. That's in about one random doodle in a hundred, and likelier when an end is in dark shading. To rule it out, some points would have to be dropped or moved.
-3. **Should a reload bring back the very same line?** Only the doodle is kept, so the tube may wind another way, and a file that's saved afterward won't match one from before. The route could be kept too.
-4. **Should scrubbing in one place darken it?** A soft brush dabs again once it's about a third of its radius from its last dab, so a smaller wiggle adds nothing. It could count the distance that it has gone instead, but then a shaky hand would shade darker.
-5. **Should each tab have its own doodle?** They share one, so starting again in a second tab replaces the first's picture, and only the second can undo that.
-
 ## Using it
 
 - **Shade, Lighten and Erase** by dragging on the sheet. Start from a blank sheet, an example or a photo, which stays in your browser.
-- **Move the mouth and the exit** by dragging their markers, or by choosing their tool and clicking. A press on the paper beside a marker brushes. Where the markers overlap, the exit is on top.
-- **Swallow a sandwich,** and watch the bulge go down. If you change the tube behind it, it goes back to where the change begins, so that it misses none.
+- **Move the mouth and the exit** by dragging their markers, or by choosing their tool and clicking. A press on the paper beside a marker brushes. Where the markers overlap, the exit is on top. Each end has a wall between it and every other stretch of the tube. To make room, the points within two tube widths of it are left out, and aren't counted, until it leaves. Two ends that are that close to each other may join.
+- **Swallow a sandwich,** and watch the bulge go down. An edit behind it sends it back to where the change begins, so that it misses none.
 - **Squint** to see the picture as if from across the room, or look at just the line, the points or the shading.
 - **Save** an SVG file for a pen plotter, a colorist or a poster. It's 240 by 180 mm, and the lengths that the page gives are at that size.
 
-Undo goes back 60 steps, and the keyboard button lists the keys. The browser keeps your doodle, even if you leave in the middle of a stroke. If that copy is cleared or damaged, a page that's open keeps what it has. After a reload it has the same points and ends, but the tube may wind another way between them. Tabs share one doodle, so drawing in one clears the others' Undo.
+Undo goes back 60 steps, and the keyboard button lists the keys. The browser keeps your doodle, even if you leave in the middle of a stroke. If that copy is cleared or damaged, a page that's open keeps what it has. After a reload it has the same points and ends, but the tube may wind another way between them. Tabs share one doodle, so drawing in one replaces the others' picture and clears their Undo.
 
 ## The rules, and what's proved
 
@@ -33,21 +25,26 @@ The page holds one `Drawing`, and what's proved of it holds after every edit, ev
 
 | Rule | What's proved | Where the proof stops | Files |
 |-|-|-|-|
-| Every point is visited exactly once | The route has the mouth, each of the shading's points once, the exit, and nothing else. The curved tube passes through all of those in order. | That the planner finishes is only tested. It and the curves give advice, which can't break a rule. | drawing, route, tube |
-| It never crosses itself | A walk along the route, or along the tube's center line, is never in the same place twice. So neither crosses, touches or runs back over itself, or has a piece with no length. The arithmetic is exact. Untangling always ends, wherever the points are. | It says nothing about the tube's walls. That there's always a wall between two stretches is only tested, on the examples, even grays and some strokes, and it isn't always so (question 2). | crossings, geometry, route |
+| Every point is visited exactly once | The route has the mouth, each of the shading's points once, the exit, and nothing else. The one exception is that it leaves out the points that are beside an end, which is within two tube widths. The curved tube passes through all of the route's points. | That the planner finishes is only tested. It and the curves give advice, which can't break a rule. | drawing, route, tube |
+| It never crosses itself | A walk along the route, or along the tube's center line, is never in the same place twice. So neither crosses, touches or runs back over itself, or has a piece with no length. The arithmetic is exact. Untangling always ends, wherever the points are. | It says nothing about the tube's walls. Away from the ends, that there's a wall between two stretches is only tested, on the examples, even grays and some strokes, and it isn't always so (see Limits). | crossings, geometry, route |
+| A wall stands between each end and every other stretch | Take a circle round each end, as far out as the tube is wide. Once the line has left the mouth's it never comes back, and once it's in the exit's it never leaves. Ends that are beside each other may use each other's. This is checked at each edit, by code that's proved, and the line is steered round posts until it holds. | Steering gives up after 64 posts, and then an end could be open. That it never needs so many is only tested. In 110,000 awkward placings, the most was 9. | walls, steering, tube, drawing |
 | It stays on the paper | Every point of the line is at least 5 pixels from the edge, apart from the ends, which a gesture puts at least 10 from it. | That 5 pixels is more than half of each tube's width is only tested. | sheet, sites, tube, drawing |
-| Darker regions get more points | A sheet of one gray gets a black sheet's points times its darkness squared, rounded up. From 8 out of 255, each darker gray gets strictly more. At one thickness, a point only comes where the paper gets darker, and only goes where it gets lighter. | That the sites are evenly spread, so that each region gets its share, is only tested. | scatter, drawing |
+| Darker regions get more points | A sheet of one gray gets a black sheet's points times its darkness squared, rounded up, less those beside an end. Counting those, each darker gray gets strictly more, from 8 out of 255. At one thickness, a point only comes where the paper gets darker or an end leaves, and only goes where it gets lighter or an end arrives. | That the sites are evenly spread, so that each region gets its share, is only tested. | scatter, drawing |
 | Erased regions lose theirs | The eraser leaves blank paper and no points wherever its ring has been, including all of the straight way between two places of the pointer. | That the page gives the pointer's true place, and makes the edit for each move, is only tested. | sweep, shading, gesture, drawing |
-| An edit changes nothing else | A dab or a sweep changes only the cells that its ring reaches. Shade never lightens, Lighten never darkens, and each changes the paper at its tip unless that's already black or blank. Moving an end leaves the shading and the points alone, and changing the thickness leaves the shading. | How soft a brush is, and that a soft stroke's dabs lie along the pointer's path, are only tested. | shading, doodle, drawing |
+| An edit changes nothing else | A dab or a sweep changes only the cells that its ring reaches. Shade never lightens, Lighten never darkens, and each changes the paper at its tip unless that's already black or blank. Moving an end leaves the shading alone, and all the points but those beside it, and changing the thickness leaves the shading. | How soft a brush is, and that a soft stroke's dabs lie along the pointer's path, are only tested. | shading, doodle, drawing |
 | The ends stay put | The tube starts in the mouth's pixel and ends in the exit's. A drag moves only the end whose tool is held, or else whose marker was pressed, and puts it where the pointer says, at least 10 pixels from the edge. A stroke that starts on the paper never moves either. No edit that's made outside a gesture can. | The browser says which marker was pressed. That, which tool the page says is held, the arrow keys, and keeping each pointer to its own gesture are only tested. So are Undo, Redo, Escape and another tab's drawing, which bring the ends along with the rest. | gesture, doodle, drawing, app |
-| From a distance the tube reproduces the shading | Wherever the paper is some gray, the tube goes through each point that a whole sheet of that gray would have there, and the route has no others. | The ink between the points is only tested, on a ramp, the examples and some strokes. In 20 mm squares away from the edge, and on a scale where blank is 0 and black is 100, its tone is within 20 of the shading's, and within 4 on average. | drawing, scatter |
+| From a distance the tube reproduces the shading | Wherever the paper is some gray, the tube goes through each point that a whole sheet of that gray would have there, unless that's beside an end, and the route has no others. | The ink between the points is only tested, on a ramp, the examples and some strokes. In 20 mm squares away from the edge, and on a scale where blank is 0 and black is 100, its tone is within 20 of the shading's, and within 4 on average. | drawing, scatter |
 | A sandwich travels the whole length | It starts at the mouth, and each frame moves it along the line by its pace. Through any edits, it has traveled all of the line that's behind it, and it comes out just when that's the whole line, at the exit. An edit sends it back no farther than the last point that the old and new lines begin with. | The timers that drive it, that it's told of each edit, and the bulge and the trail that are drawn are only tested. | trip, track |
 | What's drawn and saved is that line | The path's text reads back as exactly the line's points, on the page and in all three files. After its title a file has only that line, and a poster's paper. The plotter's has it once. | "Reads back" is by path_reading.stet, our own account of SVG's paths. That the page passes the tube's line, the scale, the widths and the dots are only tested. A program that opens a file may round its numbers. | path_data, printing |
 | A doodle that's kept comes back | Its JSON reads back with the same shading, ends and thickness, and the same doodle has the same points. When what's kept changes, the sheet and Undo are only given up for a doodle that could be read. | When it's saved and loaded, and a damaged one as the page opens, are only tested. A crash of the browser has only been tried by hand. | keeping, drawing, studio |
 
-Photos, the examples and the route's shortness are only tested. No rule rests on a check at run time, though the tube's curves are searched for crossings at each edit, by code that's proved. The claims about the whole page, in app.stet and studio.stet, rely on Stet's experimental model of pages.
+Photos, the examples and the route's shortness are only tested. Only the ends' walls rest on a check at run time, though the tube's curves are searched for crossings at each edit, by code that's proved. The claims about the whole page, in app.stet and studio.stet, rely on Stet's experimental model of pages.
 
-The tube may cross blank paper on its way from one dark place to another. Shading within 10 pixels of the edge gets no points.
+## Limits
+
+- The tube may cross blank paper on its way from one dark place to another.
+- Shading within 10 pixels of the edge gets no points.
+- Away from the ends, a leg that's hemmed in can come so close to another that their insides run together, and it looks like a junction. That's in about one random doodle in a hundred.
 
 ## How it works
 
@@ -56,9 +53,10 @@ The code is in site/src, and each file begins by saying what it's for.
 1. **Scatter.** There are 16,000 fixed sites, ranked so that any number of the first are evenly spread. The darker the paper, the further down the ranking its points go (sites.stet, scatter.stet).
 2. **Plan.** New points are woven into the last route, which is then shortened round the change (planner/).
 3. **Untangle.** Wherever two legs cross, the loop between them is reversed (route.stet). Each point is placed inside its pixel so that no three are ever in line (sheet.stet), and so a reversal always shortens the route (proofs/route.stet).
-4. **Curve.** Each leg is bent into a curve, which tightens or sways aside to leave room for its neighbors. Any that would cross is pulled straight again (bends.stet, tube.stet).
+4. **Steer.** A leg that passes over an end is led round a post, and the route is untangled again (steering.stet). A post isn't one of the picture's points, and isn't counted.
+5. **Curve.** Each leg is bent into a curve, which tightens or sways aside to leave room for its neighbors. Any that would cross, or open into an end, is pulled straight again (bends.stet, tube.stet).
 
-All four run at each move of the brush. On the machine that it was built on, that took about 20 ms for the cat, and about 60 ms for a dark sheet with the fine tube.
+All five run at each move of the brush. On the machine that it was built on, that took about 20 ms for the cat, and about 60 ms for a dark sheet with the fine tube.
 
 A press and its moves become edits in gesture.stet, and the sandwich's rules are in trip.stet. The page's state is in studio.stet, toolbox.stet and sandwich.stet, and its markup is in views/.
 

@@ -10,16 +10,19 @@ import ./scatter { darker_has_more, first_tag, points_for, scatter }
 import ./shading { is_under }
 import ./sheet { is_clear_of_edge, pin, spot_of }
 import ./sites { Sites }
+import ./steering { is_course_for, is_out_of_posts, steered }
 import ./tube { Tube }
-import ./walls { is_beside }
+import ./walls { is_beside, is_walled }
 
 const mouth_tag = 0
 const exit_tag = 1
 
+// The course is the route, steered round its ends.
 pub type Drawing {
   places: Frozen<Sites>,
   pub readonly doodle: Doodle,
   pub readonly route: Route,
+  course: Route,
   pub readonly tube: Tube,
 }
   // The route goes from the mouth to the exit, and visits each of the shading's points once, apart
@@ -31,9 +34,12 @@ pub type Drawing {
     pin(@doodle.exit, exit_tag),
   )
   // The tube goes through the route's stops, and so its ends are at the mouth and the exit.
-  claim @tube.follows(@route.stops)
+  claim is_course_for(@course.stops, @route.stops) and @tube.follows(@course.stops)
   claim spot_of(@tube.line[0]) == @doodle.mouth
   claim spot_of(@tube.line[@tube.line.size - 1]) == @doodle.exit
+  // No other stretch comes within the tube's width of an end, unless steering has given up.
+  claim is_walled(@tube.line, @doodle.detail.width_in_units())
+    or is_out_of_posts(@course.stops, @route.stops)
   // It stays on the paper. The ends are left out, since a gesture keeps those from the edge.
   claim every point in @tube.line {
     is_clear_of_edge(point) or point == @tube.line[0] or point == @tube.line[@tube.line.size - 1]
@@ -189,6 +195,10 @@ fn wind(take sketch: Doodle, places: Frozen<Sites>, earlier: [Point]) -> Drawing
   points = points_of(sketch, places.value)
   plan = Plan(earlier, mouth, points, exit)
   way = Route.through(mouth, points, exit, point => plan.place_of(point))
-  curved = Tube.along(way, suggest_bends(way.stops, sketch.detail.tube_width))
-  Drawing { places, doodle: sketch, route: way, tube: curved }
+  width = sketch.detail.width_in_units()
+  course = steered(way, width)
+  curved = Tube.along(course, suggest_bends(course.stops, sketch.detail.tube_width), width)
+  prove every stop in way.stops { is_clear_of_edge(stop) or stop == mouth or stop == exit }
+  prove every stop in course.stops { is_clear_of_edge(stop) or stop == mouth or stop == exit }
+  Drawing { places, doodle: sketch, route: way, course, tube: curved }
 }

@@ -88,8 +88,8 @@ pub fn lines_in(svg: Str) -> List<List<Point>> {
   })
 }
 
-// How near any other stretch comes to the start of a line, in widths of the tube. Its own stretch is
-// the first two widths of it. The colorist's insides run together at 0.58, and have a whole wall
+// How near any other stretch comes to the start of a line, in widths of the tube. Its own stretch
+// is the first two widths of it. The colorist's insides run together at 0.58, and have a whole wall
 // between them from 0.79.
 pub fn room_at_start(line: [Point], width: F64) -> F64 {
   (way, start, end) = (Track(line), Vector.of(line[0]), Vector.of(line[line.size - 1]))

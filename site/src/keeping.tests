@@ -1,5 +1,7 @@
 import test_tabs { BrowserTab, TabStorageArea, css, open_blank_tab, open_tab, wait }
-import ./helpers { drag_through, drawn_ends, open_blank_sheet, point_at, point_count, shown_tones, tube_near }
+import ./helpers {
+  drag_through, drawn_ends, open_blank_sheet, point_at, point_count, shown_tones, tube_near,
+}
 
 with test_tabs
 

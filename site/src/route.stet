@@ -7,7 +7,7 @@ part proofs/route
 
 pub type Route { pub readonly stops: List<Point> }
   claim @stops.size >= 2
-  claim is_simple(@stops)
+  claim is_simple(@stops) and are_pinned_apart(@stops)
 
 // Whether a line starts at the mouth, ends at the exit, and on the way visits each of the points
 // exactly once, and nothing else.
@@ -40,6 +40,17 @@ pub fn Route.through(
   proof stays_pinned_apart(stops, [mouth] + points + [exit])
   untangle(edit stops)
   Route { stops }
+}
+
+// Leads a leg through one more stop, and untangles whatever that crosses.
+pub fn Route.add_stop(edit self, leg: Size, point: Point) {
+  require leg < @stops.size - 1
+  proved require is_pinned(point) and every stop in @stops { tag_of(stop) != tag_of(point) }
+  claim @stops.first() == old @stops.first() and @stops.last() == old @stops.last()
+  claim is_permutation(@stops, old @stops + [point])
+
+  @stops.insert(leg + 1, point)
+  untangle(edit @stops)
 }
 
 fn untangle(edit stops: List<Point>) {

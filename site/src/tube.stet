@@ -1,10 +1,11 @@
 // The tube is the line that's drawn and saved. It follows the route in curves. A curve could swing
-// across its neighbor, so any that does is pulled straight. One that would swing off the paper
-// runs along the edge instead.
+// across its neighbor or up against an end, so any that does is pulled straight. One that would
+// swing off the paper runs along the edge instead.
 import ./crossings { find_clashes, is_simple }
 import ./geometry { Point }
 import ./route { Route }
 import ./sheet { is_clear_of_edge, moved_clear_of_edge }
+import ./walls { Width, find_breaches, is_walled }
 
 const most_rounds = 8
 
@@ -27,15 +28,17 @@ spec fn is_threaded(line: [Point], positions: [Size], stops: [Point]) -> Bool {
 }
 
 // `bends` has some points to pass through on each leg. They're only advice.
-pub fn Tube.along(way: Route, take bends: List<List<Point>>) -> Tube {
+pub fn Tube.along(way: Route, take bends: List<List<Point>>, width: Width) -> Tube {
   claim result.follows(way.stops)
   claim every point in result.line { way.stops.has(point) or is_clear_of_edge(point) }
+  claim if is_walled(way.stops, width) { is_walled(result.line, width) }
   claim terminates
 
   for _ in 0..most_rounds {
     (line, stop_positions) = thread(way.stops, bends)
-    clashes = find_clashes(line)
-    if clashes.is_empty() { return Tube { line, stop_positions } }
+    (clashes, breaches) = (find_clashes(line), find_breaches(line, width))
+    if clashes.is_empty() and breaches.is_empty() { return Tube { line, stop_positions } }
+    for piece in breaches { straighten(edit bends, stop_positions, piece) }
     for clash in clashes {
       straighten(edit bends, stop_positions, clash.earlier)
       straighten(edit bends, stop_positions, clash.later)

@@ -98,7 +98,7 @@ proof fn nothing_is_missed(
 }
 
 // A ring that sets off away from a spot only gets farther from it.
-proof fn start_is_nearest(
+pub proof fn start_is_nearest(
   x: Int,
   y: Int,
   across: Int,
@@ -113,7 +113,7 @@ proof fn start_is_nearest(
 }
 
 // No place on a line is nearer to a spot than the one that's beside it.
-proof fn line_is_nearer(
+pub proof fn line_is_nearer(
   x: Int,
   y: Int,
   across: Int,
@@ -161,7 +161,7 @@ proof fn stays_in_box(way: Sweep, spot: Spot) {
   }
 }
 
-proof fn stays_within(position: Int, from: Int, to: Int, radius: Size, part: Int, whole: Int) {
+pub proof fn stays_within(position: Int, from: Int, to: Int, radius: Size, part: Int, whole: Int) {
   spec gap = position * whole - part_way(from, to, part, whole)
 
   require whole > 0 and 0 <= part <= whole and gap * gap <= radius * radius * (whole * whole)
