@@ -1,6 +1,8 @@
-import test_tabs { css, open_tab }
+import test_tabs { BrowserTab, css, open_tab }
 import ./crossings { find_clashes }
-import ./helpers { drag_through, drawn_line, open_blank_sheet, point_at, point_count, tube_near }
+import ./helpers {
+  drag_through, drawn_line, open_blank_sheet, point_at, point_count, shown_tones, tube_near,
+}
 
 with test_tabs
 
@@ -40,6 +42,41 @@ test "a stronger stroke gets more tube than a weaker one, and a wider one reache
   drag_through(tab, [(200, 500), (700, 500)])
   expect tube_near(tab, 450, 500, 25) > 2 * tube_near(tab, 450, 200, 25) > 0
   expect tube_near(tab, 450, 550, 12) > 0 and tube_near(tab, 450, 140, 12) == 0
+}
+
+fn open_with_wide_brush() -> BrowserTab {
+  tab = open_blank_sheet()
+  tab.type("Size", "120")
+  tab.type("Strength", "30")
+  tab
+}
+
+fn rub(tab: BrowserTab, each_way: Int, times: Int) {
+  drag_through(tab, List.filled_by(2 * times + 1, i => {
+    (480 + if i == 0 { 0 } else if i % 2 == 1 { each_way } else { -each_way }, 360)
+  }))
+}
+
+test "rubbing back and forth shades and lightens, and is one step to undo" {
+  set_time_limit(120s)
+  tab = open_with_wide_brush()
+  rub(tab, 40, 10)
+  shaded = point_count(tab)
+  expect shaded > 600
+  tab.click("Lighten")
+  rub(tab, 40, 10)
+  expect point_count(tab) < shaded / 10
+  tab.click("Undo")
+  expect point_count(tab) == shaded
+  tab.click("Undo")
+  expect shown_tones(tab).all(tone => tone == "") and point_count(tab) == 0
+}
+
+test "a hand that trembles adds nothing to a click" {
+  set_time_limit(120s)
+  tab = open_with_wide_brush()
+  rub(tab, 1, each(0, 100))
+  expect point_count(tab) == 23
 }
 
 test "lightening thins the points, and erasing removes them all" {

@@ -1,5 +1,7 @@
 import ./brush { Effect }
+import ./scatter { scatter }
 import ./shading { Shading }
+import ./sites { Sites }
 
 type Path = List<Spot> where it.size <= 6
 
@@ -52,6 +54,15 @@ test "a stroke changes the paper along its path, and none that's away from it" (
       }
     }
   }
+}
+
+test "a straight stroke gets as many points in one move as in moves of a pixel" {
+  var sketch = Doodle { picture: Shading.blank() }
+  in_hand = InHand.brushes(Brush { effect: :shade, radius: 36, strength: 70 })
+  moves = each(1, 560)
+  path = List.filled_by(moves, i => Spot { x: 200 + (i + 1) * 560 / moves, y: 360 })
+  drag(edit sketch, Press { tip: Tip { x: 200, y: 360 }, marker: none, in_hand }, path)
+  expect 500 <= scatter(sketch.picture, :fine, Sites()).size <= 560
 }
 
 test "an end's tool moves its own end, even when it's pressed on the other" {
