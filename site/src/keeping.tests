@@ -1,7 +1,8 @@
 import test_tabs { BrowserTab, TabStorageArea, css, open_blank_tab, open_tab, wait }
 import ./helpers {
-  drag_through, drawn_ends, open_blank_sheet, point_at, point_count, shown_tones, tube_near,
+  drag_through, drawn_ends, open_blank_sheet, point_at, point_count, save, shown_tones, tube_near,
 }
+import ./printing { Print }
 
 with test_tabs
 
@@ -20,6 +21,22 @@ test "a reload brings back the same points and ends" {
   tab.reload()
   expect dots(tab) == before and before.size > 10
   expect drawn_ends(tab) == [(300, 100), (700, 500)]
+}
+
+fn all_files(tab: BrowserTab) -> List<Text> { Print.all.map(print => save(tab, print)) }
+
+test "the three files are the very same after a reload, and in a second tab" {
+  set_time_limit(120s)
+  tab = open_tab("/")
+  drag_through(tab, [(300, 600), (700, 620)])
+  before = all_files(tab)
+  if each(false, true) {
+    drag_through(tab, [(300, 200), (700, 220)])
+    tab.click("Undo")
+  }
+
+  tab.reload()
+  expect [all_files(tab) == before, all_files(open_tab("/")) == before] == [true, true]
 }
 
 test "a reload keeps the shading and the thickness" {
