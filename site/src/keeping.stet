@@ -2,6 +2,7 @@
 import codec
 import json { Json }
 import ./doodle { Doodle }
+import ./drawing { Drawing }
 import ./scatter { Detail }
 import ./shading { Shading }
 import ./sheet { Spot }
@@ -31,4 +32,9 @@ pub fn Kept.doodle(self) -> Doodle? {
 pub proof fn reads_back(sketch: Doodle) {
   claim json.try_decode<Kept?>(json.encode<Kept?>(Kept.of(sketch))) is some(some(kept))
     and kept.doodle() == sketch
+}
+
+pub proof fn comes_back_with_same_line(shown: Drawing) {
+  claim Kept.of(shown.doodle).doodle() is some(sketch)
+    and Drawing(sketch).tube.line == shown.tube.line
 }
