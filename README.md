@@ -17,7 +17,7 @@ It's a web page of HTML and SVG, written in Stet. Stet's pages are experimental,
 - **Squint** to see the picture as if from across the room, or look at just the line, the points or the shading.
 - **Save** an SVG file for a pen plotter, a colorist or a poster. It's 240 by 180 mm, and the lengths that the page gives are at that size.
 
-Undo goes back 60 steps, and the keyboard button lists the keys. The browser keeps your doodle, even if you leave in the middle of a stroke. If that copy is cleared or damaged, a page that's open keeps what it has. After a reload it has the same points and ends, but the tube may wind another way between them. Tabs share one doodle, so drawing in one replaces the others' picture and clears their Undo.
+Undo goes back 60 steps, and the keyboard button lists the keys. The browser keeps your doodle, even if you leave in the middle of a stroke. If that copy is cleared or damaged, a page that's open keeps what it has. After a reload, when the browser is opened again and in a second tab, it has the very same line, and so the same three files. If the kept line is missing or damaged, or doesn't fit its doodle, a new one is wound through the doodle. Tabs share one doodle, so drawing in one replaces the others' picture and clears their Undo.
 
 ## The rules, and what's proved
 
@@ -37,7 +37,7 @@ The page holds one `Drawing`, and what's proved of it holds after every edit, ev
 | From a distance the tube reproduces the shading | Wherever the paper is some gray, the tube goes through each point that a whole sheet of that gray would have there, unless that's beside an end, and the route has no others. | The ink between the points is only tested, on a ramp, the examples and some strokes. In 20 mm squares away from the edge, and on a scale where blank is 0 and black is 100, its tone is within 20 of the shading's, and within 4 on average. | drawing, scatter |
 | A sandwich travels the whole length | It starts at the mouth, and each frame moves it along the line by its pace. Through any edits, it has traveled all of the line that's behind it, and it comes out just when that's the whole line, at the exit. An edit sends it back no farther than the last point that the old and new lines begin with. | The timers that drive it, that it's told of each edit, and the bulge and the trail that are drawn are only tested. | trip, track |
 | What's drawn and saved is that line | The path's text reads back as exactly the line's points, on the page and in all three files. After its title a file has only that line, and a poster's paper. The plotter's has it once. | "Reads back" is by path_reading.stet, our own account of SVG's paths. That the page passes the tube's line, the scale, the widths and the dots are only tested. A program that opens a file may round its numbers. | path_data, printing |
-| A doodle that's kept comes back | Its JSON reads back with the same shading, ends and thickness, and the same doodle has the same points. When what's kept changes, the sheet and Undo are only given up for a doodle that could be read. | When it's saved and loaded, and a damaged one as the page opens, are only tested. A crash of the browser has only been tried by hand. | keeping, drawing, studio |
+| A doodle that's kept comes back with the very same line | Its JSON reads back with the same shading, ends, thickness and line. Whatever order of points is kept, the doodle comes back, with a line that keeps all of the rules above. When what's kept changes, the sheet and Undo are only given up for a doodle that could be read. | When it's saved and loaded, a line or a doodle that can't be read, and that a line which doesn't fit is wound afresh, are only tested. A crash of the browser has only been tried by hand. | keeping, drawing, route, studio |
 
 Photos, the examples and the route's shortness are only tested. Only the ends' walls rest on a check at run time, though the tube's curves are searched for crossings at each edit, by code that's proved. The claims about the whole page, in app.stet and studio.stet, rely on Stet's experimental model of pages.
 
@@ -58,6 +58,8 @@ The code is in site/src, and each file begins by saying what it's for.
 5. **Curve.** Each leg is bent into a curve, which tightens or sways aside to leave room for its neighbors. Any that would cross, or open into an end, is pulled straight again (bends.stet, tube.stet).
 
 All five run at each move of the brush. On the machine that it was built on, that took about 20 ms for the cat, and about 60 ms for a dark sheet with the fine tube.
+
+The tube comes from the route and the thickness alone, so only the order of the points is kept with the doodle. It's checked as it's read, and any order that keeps the rules is used. A change to steering or to the curves would change everyone's kept line a little.
 
 A press and its moves become edits in gesture.stet, and the sandwich's rules are in trip.stet. The page's state is in studio.stet, toolbox.stet and sandwich.stet, and its markup is in views/.
 

@@ -58,8 +58,8 @@ spec fn are_real(line: [Point], clashes: [Clash]) -> Bool {
   every clash in clashes { legs_clash(line, clash.earlier, clash.later) }
 }
 
-// A clash may be listed more than once.
-pub fn find_clashes(line: [Point]) -> List<Clash> {
+// A clash may be listed more than once. A jumbled line has millions, so ask for just one of those.
+pub fn find_clashes(line: [Point], is_one_enough: Bool = false) -> List<Clash> {
   claim result.is_empty() == is_simple(line)
   claim are_real(line, result)
   claim terminates
@@ -71,7 +71,7 @@ pub fn find_clashes(line: [Point]) -> List<Clash> {
     legs.push(leg)
   }
 
-  search(line, legs, most_splits)
+  search(line, legs, most_splits, is_one_enough)
 }
 
 spec fn none_clash(line: [Point], legs: [Size]) -> Bool {
@@ -82,22 +82,27 @@ spec fn none_clash(line: [Point], legs: [Size]) -> Bool {
 
 // Cuts the sheet in two, across and down by turns, and searches each half. A leg that spans the cut
 // goes in both halves, so two legs that meet are always together in one.
-fn search(line: [Point], legs: [Size], splits_left: Size) -> List<Clash> {
+fn search(line: [Point], legs: [Size], splits_left: Size, is_one_enough: Bool) -> List<Clash> {
   proved require every leg in legs { leg < line.size - 1 }
   claim if result.is_empty() { none_clash(line, legs) }
   claim are_real(line, result)
   claim terminates
   decreases splits_left
 
-  if legs.size <= few_legs or splits_left == 0 { return compare_all(line, legs) }
+  if legs.size <= few_legs or splits_left == 0 { return compare_all(line, legs, is_one_enough) }
   is_across = splits_left % 2 == 0
   cut = middle_of(line, legs, is_across)
   low = legs.filter(leg => min(along(line[leg], is_across), along(line[leg + 1], is_across)) <= cut)
   high = legs.filter(leg => max(along(line[leg], is_across), along(line[leg + 1], is_across)) > cut)
 
   // If most of the legs span the cut, splitting would only multiply the work.
-  if low.size + high.size > legs.size + legs.size / 2 { return compare_all(line, legs) }
-  search(line, low, splits_left - 1) + search(line, high, splits_left - 1)
+  if low.size + high.size > legs.size + legs.size / 2 {
+    return compare_all(line, legs, is_one_enough)
+  }
+
+  clashes = search(line, low, splits_left - 1, is_one_enough)
+  if is_one_enough and not clashes.is_empty() { return clashes }
+  clashes + search(line, high, splits_left - 1, is_one_enough)
 }
 
 fn along(point: Point, is_across: Bool) -> geometry.Coordinate {
@@ -108,7 +113,7 @@ fn middle_of(line: [Point], legs: [Size], is_across: Bool) -> Int {
   legs.sum(leg => Int(along(line[leg], is_across))) / legs.size
 }
 
-fn compare_all(line: [Point], legs: [Size]) -> List<Clash> {
+fn compare_all(line: [Point], legs: [Size], is_one_enough: Bool) -> List<Clash> {
   claim if result.is_empty() { none_clash(line, legs) }
   claim are_real(line, result)
 
@@ -117,6 +122,8 @@ fn compare_all(line: [Point], legs: [Size]) -> List<Clash> {
     for later in legs {
       if legs_clash(line, earlier, later) { clashes.push(Clash { earlier, later }) }
     }
+
+    if is_one_enough and not clashes.is_empty() { break }
   }
 
   clashes

@@ -6,7 +6,9 @@ import ./doodle { Doodle, Edit, obeys }
 import ./geometry { Point }
 import ./planner/planner { Plan }
 import ./route { Route, joins }
-import ./scatter { darker_has_more, first_tag, points_for, scatter }
+import ./scatter {
+  Detail, Rank, darker_has_more, first_tag, points_for, rank_of, scatter, site_point,
+}
 import ./shading { is_under }
 import ./sheet { is_clear_of_edge, pin, spot_of }
 import ./sites { Sites }
@@ -25,14 +27,10 @@ pub type Drawing {
   course: Route,
   pub readonly tube: Tube,
 }
-  // The route goes from the mouth to the exit, and visits each of the shading's points once, apart
-  // from those that are beside an end.
-  claim joins(
-    @route.stops,
-    pin(@doodle.mouth, mouth_tag),
-    points_of(@doodle, @places.value),
-    pin(@doodle.exit, exit_tag),
-  )
+  claim @places.value == Sites() and is_route_for(@route, @doodle, @places.value)
+  // The tube comes from the route and the thickness alone, so those are enough to make it again.
+  claim @course == steered(@route, @doodle.detail.width_in_units())
+    and @tube == curve(@course, @doodle.detail)
   // The tube goes through the route's stops, and so its ends are at the mouth and the exit.
   claim is_course_for(@course.stops, @route.stops) and @tube.follows(@course.stops)
   claim spot_of(@tube.line[0]) == @doodle.mouth
@@ -47,13 +45,28 @@ pub type Drawing {
   // There's no point on blank paper.
   claim every point in between_ends(@route.stops) { @doodle.picture.at(spot_of(point)) > 0 }
 
+// The route goes from the mouth to the exit, and visits each of the shading's points once, apart
+// from those that are beside an end.
+spec fn is_route_for(way: Route, sketch: Doodle, places: Sites) -> Bool {
+  joins(
+    way.stops,
+    pin(sketch.mouth, mouth_tag),
+    points_of(sketch, places),
+    pin(sketch.exit, exit_tag),
+  )
+}
+
 // A drawing as it once was, with just enough to make it again.
-pub type Snapshot { pub readonly doodle: Doodle, stops: List<Point> }
+pub type Snapshot { pub readonly doodle: Doodle, order: List<Rank> }
 
-pub fn Drawing.new(take sketch: Doodle) -> Drawing {
+// `order` is the order that the points were visited in before, if that's known.
+pub fn Drawing.new(take sketch: Doodle, order: [Rank] = []) -> Drawing {
   claim result.doodle == sketch and result.places.value == Sites()
+  claim every earlier: Drawing {
+    if earlier.doodle == sketch and earlier.order() == order { result.tube == earlier.tube }
+  }
 
-  wind(sketch, Frozen.of(Sites()), [])
+  wind_again(sketch, Frozen.of(Sites()), order)
 }
 
 pub fn Drawing.apply(edit self, change: Edit) {
@@ -116,22 +129,40 @@ proof fn darker_keeps_points(first: Drawing, second: Drawing) {
 }
 
 pub fn Drawing.snapshot(self) -> Snapshot {
-  claim result.doodle == @doodle
+  claim result.doodle == @doodle and result.order == @order()
 
-  Snapshot { doodle: @doodle, stops: @route.stops }
+  Snapshot { doodle: @doodle, order: @order() }
 }
 
 pub fn Drawing.restore(edit self, earlier: Snapshot) {
   claim @doodle == earlier.doodle and @places == old @places
+  claim every then: Drawing {
+    if then.doodle == earlier.doodle and then.order() == earlier.order { @tube == then.tube }
+  }
 
-  self = wind(earlier.doodle, @places, earlier.stops)
+  self = wind_again(earlier.doodle, @places, earlier.order)
 }
 
-// These are the points that the page shows and counts, in the order that they're visited.
+// These are the points that the page shows and counts, in the route's order.
 pub fn Drawing.points(self) -> [Point] {
   claim is_permutation(result, points_of(@doodle, @places.value))
 
   between_ends(@route.stops)
+}
+
+pub fn Drawing.order(self) -> List<Rank> {
+  claim @route.stops == stops_for(@doodle, @places.value, result)
+
+  order = @points().map(rank_of)
+  prove every point in @points() { point == site_point(@places.value, rank_of(point)) }
+  prove every i in 0..order.size { @route.stops[i + 1] == site_point(@places.value, order[i]) }
+  order
+}
+
+fn stops_for(sketch: Doodle, places: Sites, order: [Rank]) -> List<Point> {
+  [pin(sketch.mouth, mouth_tag)]
+    + order.map(rank => site_point(places, rank))
+    + [pin(sketch.exit, exit_tag)]
 }
 
 pub fn Drawing.point_count(self) -> Size {
@@ -167,6 +198,7 @@ pub proof fn shows_the_shading(shown: Drawing, rank: Size) {
 
   claim any passed in shown.tube.line { spot_of(passed) == site }
 
+  prove points_of(shown.doodle, shown.places.value).has(point)
   prove shown.route.stops.has(point)
 }
 
@@ -189,16 +221,46 @@ fn between_ends(stops: [Point]) -> [Point] {
 }
 
 fn wind(take sketch: Doodle, places: Frozen<Sites>, earlier: [Point]) -> Drawing {
+  proved require places.value == Sites()
   claim result.doodle == sketch and result.places == places
 
   (mouth, exit) = (pin(sketch.mouth, mouth_tag), pin(sketch.exit, exit_tag))
   points = points_of(sketch, places.value)
   plan = Plan(earlier, mouth, points, exit)
-  way = Route.through(mouth, points, exit, point => plan.place_of(point))
-  width = sketch.detail.width_in_units()
-  course = steered(way, width)
-  curved = Tube.along(course, suggest_bends(course.stops, sketch.detail.tube_width), width)
+  along(Route.through(mouth, points, exit, point => plan.place_of(point)), sketch, places)
+}
+
+// Visits the points in this order, or winds a new line if the order would break a rule.
+fn wind_again(take sketch: Doodle, places: Frozen<Sites>, order: [Rank]) -> Drawing {
+  proved require places.value == Sites()
+  claim result.doodle == sketch and result.places == places
+  claim every earlier: Drawing {
+    if earlier.doodle == sketch and earlier.order() == order { result.tube == earlier.tube }
+  }
+
+  (mouth, exit) = (pin(sketch.mouth, mouth_tag), pin(sketch.exit, exit_tag))
+  stops = stops_for(sketch, places.value, order)
+  prove every earlier: Drawing {
+    if earlier.doodle == sketch and earlier.order() == order { earlier.route.stops == stops }
+  }
+
+  way = Route.of(stops, mouth, points_of(sketch, places.value), exit)
+    else return wind(sketch, places, [])
+  along(way, sketch, places)
+}
+
+fn along(take way: Route, take sketch: Doodle, places: Frozen<Sites>) -> Drawing {
+  proved require places.value == Sites() and is_route_for(way, sketch, places.value)
+  claim result.doodle == sketch and result.places == places and result.route == way
+
+  spec (mouth, exit) = (pin(sketch.mouth, mouth_tag), pin(sketch.exit, exit_tag))
+  course = steered(way, sketch.detail.width_in_units())
+  curved = curve(course, sketch.detail)
   prove every stop in way.stops { is_clear_of_edge(stop) or stop == mouth or stop == exit }
   prove every stop in course.stops { is_clear_of_edge(stop) or stop == mouth or stop == exit }
   Drawing { places, doodle: sketch, route: way, course, tube: curved }
+}
+
+fn curve(course: Route, detail: Detail) -> Tube {
+  Tube.along(course, suggest_bends(course.stops, detail.tube_width), detail.width_in_units())
 }

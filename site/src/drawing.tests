@@ -107,3 +107,14 @@ test "the rules hold through any edits" (steps: [Step; session_length]) {
     for earlier in 0..=later { expect not legs_clash(line, earlier, later) }
   }
 }
+
+test "the largest doodle comes back with its line, and soon gets a new one if that's jumbled" {
+  set_time_limit(60s)
+  sketch = Doodle { picture: Shading.painted_by(_ => 255) }
+  fresh = Drawing(sketch)
+  var shown = copy fresh
+  for spot in [Spot { x: 500, y: 300 }, sketch.mouth] { shown.apply(:move_end(:mouth, spot)) }
+  expect shown.doodle == sketch and shown.tube != fresh.tube
+  expect Drawing(sketch, order: shown.order()).tube == shown.tube
+  expect Drawing(sketch, order: shown.order().sorted()).tube == fresh.tube
+}

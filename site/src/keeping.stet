@@ -1,25 +1,38 @@
-// A doodle as it's kept in the browser between visits. Its route isn't kept, and is wound afresh.
+// A drawing as it's kept in the browser between visits.
 import codec
 import json { Json }
 import ./doodle { Doodle }
 import ./drawing { Drawing }
-import ./scatter { Detail }
+import ./scatter { Detail, Rank }
 import ./shading { Shading }
 import ./sheet { Spot }
 
-// `cells` has a byte for each cell of the shading, in base 64.
-pub type Kept { cells: Text, mouth: Spot, exit: Spot, detail: Detail }
+// `cells` has a byte for each cell of the shading, in base 64. `order` is the line, as the ranks of
+// the sites that it visits. Earlier versions of the page didn't keep that.
+pub type Kept { cells: Text, mouth: Spot, exit: Spot, detail: Detail, order: List<Rank> = [] }
 pub Kept is Json
 
-pub fn Kept.of(sketch: Doodle) -> Kept {
-  claim result.doodle() == sketch
+// This reads the same JSON, and skips whatever is in the line's place.
+type KeptDoodle { cells: Text, mouth: Spot, exit: Spot, detail: Detail }
+KeptDoodle is Json
+
+pub fn Kept.of(shown: Drawing) -> Kept {
+  claim result.doodle() == shown.doodle and result.order == shown.order()
 
   Kept {
-    cells: codec.base64(sketch.picture.cells),
-    mouth: sketch.mouth,
-    exit: sketch.exit,
-    detail: sketch.detail,
+    cells: codec.base64(shown.doodle.picture.cells),
+    mouth: shown.doodle.mouth,
+    exit: shown.doodle.exit,
+    detail: shown.doodle.detail,
+    order: shown.order(),
   }
+}
+
+// A line that can't be read doesn't take its doodle with it.
+pub fn Kept.read(text: Str) -> Kept?? {
+  if json.try_decode<Kept?>(text) is some(kept) { return some(kept) }
+  KeptDoodle { cells, mouth, exit, detail } = try json.try_decode<KeptDoodle>(text)
+  some(some(Kept { cells, mouth, exit, detail }))
 }
 
 // This is none if the cells have been damaged.
@@ -28,13 +41,20 @@ pub fn Kept.doodle(self) -> Doodle? {
   Doodle { picture, mouth: @mouth, exit: @exit, detail: @detail }
 }
 
-// The browser holds it as JSON. What's read back has the same shading, ends and thickness.
-pub proof fn reads_back(sketch: Doodle) {
-  claim json.try_decode<Kept?>(json.encode<Kept?>(Kept.of(sketch))) is some(some(kept))
-    and kept.doodle() == sketch
+pub fn Kept.drawing(self) -> Drawing? {
+  // Whatever the line is, the doodle comes back.
+  claim result?.doodle == @doodle()
+
+  Drawing(try @doodle(), order: @order)
 }
 
-pub proof fn comes_back_with_same_line(shown: Drawing) {
-  claim Kept.of(shown.doodle).doodle() is some(sketch)
-    and Drawing(sketch).tube.line == shown.tube.line
+// The browser holds it as JSON. What's read back has the same shading, ends and thickness, and the
+// very same line.
+pub proof fn reads_back(shown: Drawing) {
+  claim if Kept.of(shown) returns kept {
+    Kept.read(json.encode<Kept?>(kept)) == some(some(kept))
+      and if kept.drawing() returns found {
+        found is some(again) and again.doodle == shown.doodle and again.tube.line == shown.tube.line
+      }
+  }
 }

@@ -1,4 +1,5 @@
 import test_tabs { BrowserTab, TabStorageArea, css, open_blank_tab, open_tab, wait }
+import ./examples { Example }
 import ./helpers {
   drag_through, drawn_ends, drawn_line, open_blank_sheet, point_at, point_count, save, shown_tones,
   tube_near,
@@ -158,10 +159,58 @@ test "the doodle is kept in the area that outlasts a crash" {
     == Spot { x: 300, y: 100 }
 }
 
+// With nothing more, this is the JSON that earlier versions wrote.
+fn kept_text(sketch: Doodle, more: Str) -> Text {
+  cells = json.quote(codec.base64(sketch.picture.cells))
+  ends = "\"mouth\":{json.encode(sketch.mouth)},\"exit\":{json.encode(sketch.exit)}"
+  "\{\"cells\":{cells},{ends},\"detail\":\"{sketch.detail.name}\"{more}}"
+}
+
+type Damage = missing | crossed | short | repeated | jumbled | anothers | out_of_range | garbled
+
+fn damaged_line(sketch: Doodle, damage: Damage) -> Text {
+  var order = Drawing(sketch).order()
+  match damage {
+    :missing => return ""
+    :crossed => order.swap(100, 1500)
+    :short => _ = order.remove(100)
+    :repeated => order[101] = order[100]
+    :jumbled => order.sort()
+    :anothers => order = Drawing(Doodle { ..sketch, picture: Example.whale.picture() }).order()
+    :out_of_range => return `,"order":[-1,16000]`
+    :garbled => return `,"order":{"ham":"cheese"}`
+  }
+
+  ",\"order\":{json.encode(order)}"
+}
+
+test "whatever is wrong with the kept line, its doodle opens with a new one" {
+  set_time_limit(120s)
+  sketch = Doodle {
+    picture: Example.cat.picture(),
+    mouth: Spot { x: 690, y: 310 },
+    detail: :medium,
+  }
+
+  tab = open_tab("/")
+  tones = shown_tones(tab)
+  tab.store(
+    :unsent,
+    "doodle",
+    kept_text(sketch, damaged_line(sketch, each(Damage.all))),
+    is_heard: false,
+  )
+  tab.reload()
+  expect drawn_line(tab) == Drawing(sketch).tube.line
+    and drawn_ends(tab) == [(690, 310), (884, 656)]
+  expect tab.texts(css(".panel section:nth-child(2) [aria-pressed=true]")) == ["Medium"]
+  expect shown_tones(tab) == tones
+}
+
 test "a doodle that an earlier version kept comes back, until it's drawn on" {
   tab = open_blank_tab()
   sketch = Doodle { picture: Shading.blank(), mouth: Spot { x: 300, y: 100 } }
-  tab.store(:local, "doodle", json.encode(Kept.of(sketch)))
+  tab.store(:local, "doodle", kept_text(sketch, ""))
   tab.visit("/")
   expect point_count(tab) == 0 and drawn_ends(tab)[0] == (300, 100)
   tab.click("Cat")

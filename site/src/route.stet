@@ -42,6 +42,25 @@ pub fn Route.through(
   Route { stops }
 }
 
+// The route that has just these stops in just this order, if that keeps the rules.
+pub fn Route.of(take stops: List<Point>, mouth: Point, points: [Point], exit: Point) -> Route? {
+  proved require are_pinned_apart([mouth] + points + [exit])
+  claim (result is not none) == (joins(old stops, mouth, points, exit) and is_simple(old stops))
+  claim if result is some(way) { way.stops == old stops }
+
+  if stops.size < 2 or stops[0] != mouth or stops[stops.size - 1] != exit { return none }
+  if not has_same_points(stops, [mouth] + points + [exit]) { return none }
+  proof stays_pinned_apart(stops, [mouth] + points + [exit])
+  if find_clashes(stops, is_one_enough: true).is_empty() { Route { stops } } else { none }
+}
+
+fn has_same_points(line: [Point], other: [Point]) -> Bool {
+  proved require other.all_distinct(tag_of)
+  claim result == is_permutation(line, other)
+
+  line.sorted_by(point => tag_of(point)) == other.sorted_by(point => tag_of(point))
+}
+
 // Leads a leg through one more stop, and untangles whatever that crosses.
 pub fn Route.add_stop(edit self, leg: Size, point: Point) {
   require leg < @stops.size - 1

@@ -34,3 +34,12 @@ test "points and ends all in one pixel are untangled" {
   spot = Spot { x: 5, y: 5 }
   expect_sound_route(spot, List.filled(200, spot), spot)
 }
+
+test "an order is only taken if it has each point once, between the ends, and doesn't cross" {
+  [a, b] = pinned([Spot { x: 90, y: 10 }, Spot { x: 90, y: 90 }]) else panic("there are two")
+  (mouth, exit) = (pin(Spot { x: 10, y: 10 }, 0), pin(Spot { x: 10, y: 90 }, 1))
+  expect Route.of([mouth, a, b, exit], mouth, [b, a], exit)?.stops == [mouth, a, b, exit]
+
+  wrong: List<List<Point>> = [[mouth, b, a, exit], [mouth, a, exit], [exit, b, a, mouth], []]
+  for stops in wrong { expect Route.of(stops, mouth, [b, a], exit) is none }
+}

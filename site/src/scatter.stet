@@ -11,6 +11,8 @@ import ./walls { Width }
 // The mouth and the exit have the tags before this one.
 pub const first_tag = 2
 
+pub type Rank = Int where 0 <= it < sites.count
+
 type SiteCount = Int where 0 < it <= sites.count
 
 // How many points a black sheet gets, and how wide a tube fits between them, in pixels.
@@ -47,11 +49,11 @@ fn has_point(rank: Size, darkness: Darkness, detail: Detail) -> Bool {
   rank < detail.most_points and rank * black * black < detail.most_points * darkness * darkness
 }
 
-fn site_point(places: Sites, rank: Size) -> Point {
-  require rank < sites.count
-
+pub fn site_point(places: Sites, rank: Rank) -> Point {
   pin(places.ranked[rank], sheet.Tag(first_tag + rank))
 }
+
+pub fn rank_of(point: Point) -> Rank { Rank(tag_of(point) - first_tag) }
 
 pub fn scatter(picture: Shading, detail: Detail, places: Sites) -> List<Point> {
   claim result.all_distinct(tag_of)

@@ -17,7 +17,13 @@ pub const keyboard = -1
 data Hold { pointer: Int, tip: Tip, work: Gesture, before: Snapshot }
 
 // This area outlasts a crash of the browser, which can take a minute of saves from the usual one.
-live kept = storage.slot<Kept?>("doodle", none, area: :unsent, on.outside_change: take_up_kept())
+live kept = storage.slot<Kept?>(
+  "doodle",
+  none,
+  from_text: Kept.read,
+  area: :unsent,
+  on.outside_change: take_up_kept(),
+)
 
 // A doodle from an earlier version of the page is in the usual area. It's only ever read.
 live kept_earlier = storage.slot<Kept?>("doodle", none)
@@ -40,15 +46,15 @@ pub live stroke_radius: Radius? = match @hold?.work {
 
 fn first_drawing() -> Drawing {
   saved = @kept.value else @kept_earlier.value
-  Drawing(saved?.doodle() else Doodle { picture: Example.cat.picture() })
+  saved?.drawing() else Drawing(Doodle { picture: Example.cat.picture() })
 }
 
-fn keep() { @kept.set(Kept.of(@current.doodle)) }
+fn keep() { @kept.set(Kept.of(@current)) }
 
 // Another tab has drawn. The history has to go, or Undo here would wipe out that tab's work.
 fn take_up_kept() {
   // What's on the sheet, and its history, are only given up for a doodle that has been read.
-  claim before Drawing.new(shown) {
+  claim before Drawing.new(shown, _) {
     any Kept.doodle(_) returned found { found == shown }
   }
 
@@ -56,10 +62,10 @@ fn take_up_kept() {
     any Kept.doodle(_) returned found { found is not none }
   }
 
-  sketch = @kept.value?.doodle() else return
+  found = @kept.value?.drawing() else return
   @hold = none
   @history.clear()
-  @current = Drawing(sketch)
+  @current = found
 }
 
 // `marker` is the end whose marker was pressed, if the press wasn't on the paper.
@@ -132,10 +138,11 @@ pub fn nudge(end: End, across: Int, down: Int) {
   if @hold?.work == Gesture.carrying(end, 0, 0) { move(keyboard, tip) }
 }
 
-// A step that came to nothing, such as erasing blank paper, isn't worth undoing.
+// A step that came to nothing, such as erasing blank paper, isn't worth undoing. It's kept if
+// it changed the line, as dragging an end away and back may.
 fn record(take before: Snapshot) {
-  if before.doodle == @current.doodle { return }
-  @history.record(before)
+  if before == @current.snapshot() { return }
+  if before.doodle != @current.doodle { @history.record(before) }
   keep()
 }
 
