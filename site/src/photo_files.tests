@@ -47,3 +47,10 @@ test "a file that isn't a photo is refused, and the drawing is left alone" {
   expect becomes_true(5s, () => tab.has_text(css("body"), "lunch.png couldn’t be read as a photo"))
   expect point_count(tab) == before and tab.is_disabled("Undo")
 }
+
+test "a photo that's dropped on its button is used" {
+  tab = open_blank_sheet()
+  tab.add_file("quarter.bmp", "image/bmp", quartered_bitmap())
+  tab.drop_files("Your photo", ["quarter.bmp"])
+  expect becomes_true(5s, () => 2950 < point_count(tab) < 3200)
+}
