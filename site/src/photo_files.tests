@@ -1,5 +1,6 @@
-import test_tabs { becomes_true, css, open_tab }
-import ./helpers { drawn_ends, open_blank_sheet, point_count, tube_near }
+import codec
+import test_tabs { BrowserTab, becomes_true, css, open_tab, role }
+import ./helpers { drawn_ends, open_blank_sheet, point_count, shown_tones, tube_near }
 
 with test_tabs
 
@@ -43,8 +44,10 @@ test "a file that isn't a photo is refused, and the drawing is left alone" {
   tab = open_tab("/")
   before = point_count(tab)
   tab.add_file("lunch.png", "image/png", "ham and cheese")
-  tab.drop_files(css("#sheet"), ["lunch.png"])
-  expect becomes_true(5s, () => tab.has_text(css("body"), "lunch.png couldn’t be read as a photo"))
+  tab.add_file("lunch.txt", "text/plain", "ham and cheese")
+  (target, name) = each(("#sheet", "lunch.png"), ("h1", "lunch.txt"))
+  tab.drop_files(css(target), [name])
+  expect becomes_true(5s, () => tab.has_text(css("body"), "{name} couldn’t be read as a photo"))
   expect point_count(tab) == before and tab.is_disabled("Undo")
 }
 
@@ -53,4 +56,55 @@ test "a photo that's dropped on its button is used" {
   tab.add_file("quarter.bmp", "image/bmp", quartered_bitmap())
   tab.drop_files("Your photo", ["quarter.bmp"])
   expect becomes_true(5s, () => 2950 < point_count(tab) < 3200)
+}
+
+// The same picture, 8 pixels wide.
+const quartered_png =
+  "iVBORw0KGgoAAAANSUhEUgAAAAgAAAAIAQAAAADsdIMmAAAAD0lEQVR4nGPgZ4DA/xAIABLQBDkFuKLHAAAAAElFTkSuQmCC"
+
+// Drops the photo, undoes that, and returns the shading that it gave.
+fn shading_from_drop(tab: BrowserTab, target: Str) -> List<Text> {
+  tab.add_file(
+    "quarter.png",
+    "image/png",
+    codec.from_base64(quartered_png) else panic("it's base 64"),
+  )
+  tab.drop_files(target, ["quarter.png"])
+  expect becomes_true(5s, () => point_count(tab) > 0)
+  tones = shown_tones(tab)
+  tab.press("escape")
+  tab.click("Undo")
+  expect point_count(tab) == 0
+  tones
+}
+
+test "a photo that's dropped on any part of the page is taken as it is on the sheet" {
+  set_time_limit(120s)
+  tab = open_blank_sheet()
+  tab.click("Plump")
+  on_sheet = shading_from_drop(tab, css("#sheet"))
+  for target in [
+    css("h1"),
+    "Your photo",
+    "Size",
+    "Take the sandwich away",
+    css(".toolbar"),
+    css("progress"),
+  ] {
+    expect shading_from_drop(tab, target) == on_sheet
+  }
+
+  for (opener, opened) in [("Keys", role(:dialog)), ("Save", role(:menu))] {
+    tab.click(opener)
+    expect shading_from_drop(tab, opened) == on_sheet
+  }
+}
+
+// Stet draws this notice outside all of the page's own elements.
+test "so is one that's dropped on the notice that nothing can be kept" {
+  tab = open_blank_sheet()
+  tab.set_storage_full(true)
+  tab.click("Plump")
+  expect becomes_true(5s, () => tab.is_visible(role(:alert)))
+  _ = shading_from_drop(tab, role(:alert))
 }
