@@ -11,7 +11,7 @@ It's a web page of HTML and SVG, written in Stet. Stet's pages are experimental,
 
 ## Using it
 
-- **Shade, Lighten and Erase** by dragging on the sheet. Shade and Lighten work by how far the brush goes, so rubbing back and forth counts, and a quick stroke is as dark as a slow one. A hand that trembles within 2 pixels of one place adds nothing. Start from a blank sheet, an example or a photo, which stays in your browser.
+- **Shade, Lighten and Erase** by dragging on the sheet. Shade and Lighten work by how far the brush goes, so rubbing back and forth counts, and a quick stroke is as dark as a slow one. A hand that trembles within 2 pixels of one place adds nothing. Start from a blank sheet, an example or a photo, which you can choose or drop anywhere on the page. It stays in your browser.
 - **Move the mouth and the exit** by dragging their markers, or by choosing their tool and clicking. A press on the paper beside a marker brushes. Where the markers overlap, the exit is on top. Each end has a wall between it and every other stretch of the tube. To make room, the points within two tube widths of it are left out, and aren't counted, until it leaves. Two ends that are that close to each other may join.
 - **Swallow a sandwich,** and watch the bulge go down. An edit behind it sends it back to where the change begins, so that it misses none.
 - **Squint** to see the picture as if from across the room, or look at just the line, the points or the shading.
@@ -65,4 +65,4 @@ A press and its moves become edits in gesture.stet, and the sandwich's rules are
 
 ## Stet's parts
 
-It uses the look, icons, dialog, menus, shortcuts, toasts, tooltips, uploads and extra/undo. It leaves out extra/zoomable and extra/gestures, since they take a drag to mean panning, and here a drag is a brush stroke.
+It uses the look, icons, dialog, menus, shortcuts, toasts, tooltips, uploads and extra/undo. The drop zone from uploads only covers what's inside it, so the window takes the files that are dropped off the sheet. It leaves out extra/zoomable and extra/gestures, since they take a drag to mean panning, and here a drag is a brush stroke.

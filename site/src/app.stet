@@ -25,6 +25,7 @@ view Page() {
 
   <main
     class="studio"
+    on.mount={photo_files.take_drops_anywhere()}
     on.keydown={if @listener.press(event, commands.all) is some(id) { commands.run(id) }}
   >
     <header class="masthead">

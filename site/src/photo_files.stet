@@ -5,6 +5,21 @@ import ./photo
 import ./shading { columns, rows }
 import ./studio
 
+// The window hears of a drop anywhere, even below the page or on one of Stet's notices. A drop that
+// the sheet's drop zone has taken is left to it.
+pub fn take_drops_anywhere() {
+  window.on_dragover(event => if has_files(event) { event.prevent_default() })
+  window.on_drop(event => {
+    if event.default_prevented or not has_files(event) { return }
+    event.prevent_default()
+    open_first(event.data_transfer?.files else [])
+  })
+}
+
+fn has_files(event: browser.DragEvent) -> Bool {
+  event.data_transfer?.types.has("Files") else false
+}
+
 pub action open_first(files: List<File>) {
   restart if running
 

@@ -73,7 +73,7 @@ fn shading_from_drop(tab: BrowserTab, target: Str) -> List<Text> {
   expect becomes_true(5s, () => point_count(tab) > 0)
   tones = shown_tones(tab)
   tab.press("escape")
-  tab.click("Undo")
+  tab.click(role(:button, "Undo"))
   expect point_count(tab) == 0
   tones
 }
@@ -87,7 +87,7 @@ test "a photo that's dropped on any part of the page is taken as it is on the sh
     css("h1"),
     "Your photo",
     "Size",
-    "Take the sandwich away",
+    "Squint",
     css(".toolbar"),
     css("progress"),
   ] {
