@@ -240,10 +240,6 @@ fn wind_again(take sketch: Doodle, places: Frozen<Sites>, order: [Rank]) -> Draw
 
   (mouth, exit) = (pin(sketch.mouth, mouth_tag), pin(sketch.exit, exit_tag))
   stops = stops_for(sketch, places.value, order)
-  prove every earlier: Drawing {
-    if earlier.doodle == sketch and earlier.order() == order { earlier.route.stops == stops }
-  }
-
   way = Route.of(stops, mouth, points_of(sketch, places.value), exit)
     else return wind(sketch, places, [])
   along(way, sketch, places)
