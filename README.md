@@ -13,11 +13,11 @@ It's a web page of HTML and SVG, written in Stet. Stet's pages are experimental,
 
 - **Shade, Lighten and Erase** by dragging on the sheet. Shade and Lighten work by how far the brush goes, so rubbing back and forth counts, and a quick stroke is as dark as a slow one. A hand that trembles within 2 pixels of one place adds nothing. Start from a blank sheet, an example or a photo, which you can choose or drop anywhere on the page. It stays in your browser.
 - **Move the mouth and the exit** by dragging their markers, or by choosing their tool and clicking. A press on the paper beside a marker brushes. Where the markers overlap, the exit is on top. Each end has a wall between it and every other stretch of the tube. To make room, the points within two tube widths of it are left out, and aren't counted, until it leaves. Two ends that are that close to each other may join.
-- **Swallow a sandwich,** and watch the bulge go down. An edit behind it sends it back to where the change begins, so that it misses none.
+- **Swallow a sandwich,** and watch the bulge go down.
 - **Squint** to see the picture as if from across the room, or look at just the line, the points or the shading.
 - **Save** an SVG file for a pen plotter, a colorist or a poster. It's 240 by 180 mm, and the lengths that the page gives are at that size.
 
-Undo goes back 60 steps, and the keyboard button lists the keys. The browser keeps your doodle, even if you leave in the middle of a stroke. If that copy is cleared or damaged, a page that's open keeps what it has. After a reload, when the browser is opened again and in a second tab, it has the very same line, and so the same three files. If the kept line is missing or damaged, or doesn't fit its doodle, a new one is wound through the doodle. Tabs share one doodle, so drawing in one replaces the others' picture and clears their Undo.
+Undo goes back 60 steps, and the keyboard button lists the keys. The browser keeps your doodle, even if you leave in the middle of a stroke. If that copy is cleared or damaged, a page that's open keeps what it has. After a reload, when the browser is opened again and in a second tab, it has the very same line, and so the same three files. If the kept line is missing or damaged, or doesn't fit its doodle, a new one is wound through the doodle.
 
 ## The rules, and what's proved
 
@@ -39,12 +39,18 @@ The page holds one `Drawing`, and what's proved of it holds after every edit, ev
 | What's drawn and saved is that line | The path's text reads back as exactly the line's points, on the page and in all three files. After its title a file has only that line, and a poster's paper. The plotter's has it once. | "Reads back" is by path_reading.stet, our own account of SVG's paths. That the page passes the tube's line, the scale, the widths and the dots are only tested. A program that opens a file may round its numbers. | path_data, printing |
 | A doodle that's kept comes back with the very same line | Its JSON reads back with the same shading, ends, thickness and line. Whatever order of points is kept, the doodle comes back, with a line that keeps all of the rules above. When what's kept changes, the sheet and Undo are only given up for a doodle that could be read. | When it's saved and loaded, a line or a doodle that can't be read, and that a line which doesn't fit is wound afresh, are only tested. A crash of the browser has only been tried by hand. | keeping, drawing, route, studio |
 
+These are rules too:
+
+- An edit behind the sandwich sends it back to where the change begins, so that it misses none of the tube.
+- Tabs share one doodle, so drawing in one replaces the others' picture and clears their Undo.
+- Shading within 10 pixels of the edge gets no points.
+- A step that leaves the doodle as it was, such as dragging an end away and back, can't be undone. If it wound another line, that's the one that's kept.
+
 Photos, the examples and the route's shortness are only tested. Only the ends' walls rest on a check at run time, though the tube's curves are searched for crossings at each edit, by code that's proved. The claims about the whole page, in app.stet and studio.stet, rely on Stet's experimental model of pages.
 
 ## Limits
 
 - The tube may cross blank paper on its way from one dark place to another.
-- Shading within 10 pixels of the edge gets no points.
 - Away from the ends, a leg that's hemmed in can come so close to another that their insides run together, and it looks like a junction. That's in about one random doodle in a hundred.
 
 ## How it works
