@@ -27,12 +27,12 @@ The page holds one `Drawing`, and what's proved of it holds after every edit, ev
 |-|-|-|-|
 | Every point is visited exactly once | The route has the mouth, each of the shading's points once, the exit, and nothing else. The one exception is that it leaves out the points that are beside an end, which is within two tube widths. The curved tube passes through all of the route's points. | That the planner finishes is only tested. It and the curves give advice, which can't break a rule. | drawing, route, tube |
 | It never crosses itself | A walk along the route, or along the tube's center line, is never in the same place twice. So neither crosses, touches or runs back over itself, or has a piece with no length. The arithmetic is exact. Untangling always ends, wherever the points are. | It says nothing about the tube's walls. Away from the ends, that there's a wall between two stretches is only tested, on the examples, even grays and some strokes, and it isn't always so (see Limits). | crossings, geometry, route |
-| A wall stands between each end and every other stretch | Take a circle round each end, as far out as the tube is wide. Once the line has left the mouth's it never comes back, and once it's in the exit's it never leaves. Ends that are beside each other may use each other's. This is checked at each edit, by code that's proved, and the line is steered round posts until it holds. | Steering gives up after 64 posts, and then an end could be open. That it never needs so many is only tested. In 110,000 awkward placings, the most was 9. | walls, steering, tube, drawing |
+| A wall stands between each end and every other stretch | Take a circle round each end, as far out as the tube is wide. Once the line has left the mouth's it never comes back, and once it's in the exit's it never leaves. Ends that are beside each other may use each other's. This is checked at each edit, by code that's proved, and the line is steered round posts until it holds. | Steering gives up after 64 posts, and then an end could be open. That it never needs so many is only tested. In 110,000 awkward placings, the most was 9. That the circle is the width that's drawn is only tested too. | walls, steering, tube, drawing |
 | It stays on the paper | Every point of the line is at least 5 pixels from the edge, apart from the ends, which a gesture puts at least 10 from it. | That 5 pixels is more than half of each tube's width is only tested. | sheet, sites, tube, drawing |
 | Darker regions get more points | A sheet of one gray gets a black sheet's points times its darkness squared, rounded up, less those beside an end. Counting those, each darker gray gets strictly more, from 8 out of 255. At one thickness, a point only comes where the paper gets darker or an end leaves, and only goes where it gets lighter or an end arrives. | That the sites are evenly spread, so that each region gets its share, is only tested. | scatter, drawing |
 | Erased regions lose theirs | The eraser leaves blank paper and no points wherever its ring has been, including all of the straight way between two places of the pointer. | That the page gives the pointer's true place, and makes the edit for each move, is only tested. | sweep, shading, gesture, drawing |
 | An edit changes nothing else | A dab or a sweep changes only the cells that its ring reaches. Shade never lightens, Lighten never darkens, and each changes the paper at its tip unless that's already black or blank. Moving an end leaves the shading alone, and all the points but those beside it, and changing the thickness leaves the shading. | How soft a brush is, and that a soft stroke's dabs lie along the pointer's path, are only tested. | shading, doodle, drawing |
-| Rubbing shades, and a tremble doesn't | However long the pointer stays within 2 pixels of where it was pressed, or of where a move of over 4 pixels ended, it leaves no dab. The count of how far it has gone is never more than a tremble behind it, and no dab is owed for any of that way. | That the count is the true length of a rub, a circle or a straight stroke is only tested. A hand that creeps to a halt and then trembles can't be told from one that's creeping on, so those first few pixels may be counted, once. | brush |
+| Rubbing shades, and a tremble doesn't | However long the pointer stays within 2 pixels of where it was pressed, or of where a quick move ended, it leaves no dab. The count of how far it has gone is never more than a tremble behind it, and no dab is owed for any of that way. | That the count is the true length of a rub, a circle or a straight stroke is only tested. A hand that creeps to a halt and then trembles can't be told from one that's creeping on, so those first few pixels may be counted, once. | brush |
 | The ends stay put | The tube starts in the mouth's pixel and ends in the exit's. A drag moves only the end whose tool is held, or else whose marker was pressed, and puts it where the pointer says, at least 10 pixels from the edge. A stroke that starts on the paper never moves either. No edit that's made outside a gesture can. | The browser says which marker was pressed. That, which tool the page says is held, the arrow keys, and keeping each pointer to its own gesture are only tested. So are Undo, Redo, Escape and another tab's drawing, which bring the ends along with the rest. | gesture, doodle, drawing, app |
 | From a distance the tube reproduces the shading | Wherever the paper is some gray, the tube goes through each point that a whole sheet of that gray would have there, unless that's beside an end, and the route has no others. | The ink between the points is only tested, on a ramp, the examples and some strokes. In 20 mm squares away from the edge, and on a scale where blank is 0 and black is 100, its tone is within 20 of the shading's, and within 4 on average. | drawing, scatter |
 | A sandwich travels the whole length | It starts at the mouth, and each frame moves it along the line by its pace. Through any edits, it has traveled all of the line that's behind it, and it comes out just when that's the whole line, at the exit. An edit sends it back no farther than the last point that the old and new lines begin with. | The timers that drive it, that it's told of each edit, and the bulge and the trail that are drawn are only tested. | trip, track |
