@@ -15,7 +15,8 @@ It's a web page of HTML and SVG, written in Stet. Stet's pages are experimental,
 - **Move the mouth and the exit** by dragging their markers, or by choosing their tool and clicking. A press on the paper beside a marker brushes. Where the markers overlap, the exit is on top. Each end has a wall between it and every other stretch of the tube. To make room, the points within two tube widths of it are left out, and aren't counted, until it leaves. Two ends that are that close to each other may join.
 - **Swallow a sandwich,** and watch the bulge go down.
 - **Squint** to see the picture as if from across the room, or look at just the line, the points or the shading.
-- **Save** an SVG file for a pen plotter, a colorist or a poster. It's 240 by 180 mm, and the lengths that the page gives are at that size.
+- **Save** an SVG file for a pen plotter, a colorist or a poster. As "Picture only" it's 240 by 180 mm.
+- **Choose paper** to make it bigger: A4, Letter or A3, and from 1 to 4 pages across, with as many down. Save any page in any of the three kinds, or print all of a colorist's or a poster's. Every length that the page gives is at the finished size.
 
 Undo goes back 60 steps, and the keyboard button lists the keys. The browser keeps your doodle, even if you leave in the middle of a stroke. If that copy is cleared or damaged, a page that's open keeps what it has. After a reload, when the browser is opened again and in a second tab, it has the very same line, and so the same three files. If the kept line is missing or damaged, or doesn't fit its doodle, a new one is wound through the doodle.
 
@@ -45,6 +46,14 @@ These are rules too:
 - Tabs share one doodle, so drawing in one replaces the others' picture and clears their Undo.
 - Shading within 10 pixels of the edge gets no points.
 - A step that leaves the doodle as it was, such as dragging an end away and back, can't be undone. If it wound another line, that's the one that's kept.
+
+And on paper:
+
+- The sheet is cut into equal parts, numbered from 1, row by row. Each is centered on its page, as large as fits with a margin of 15 mm, and the tube and the pen grow with it. A page with no tube still counts.
+- A plotter's page has its pieces of the line and nothing else, in the order and direction that the sandwich travels. The pen lifts only at a join. Whatever lies exactly along a join, and an end that's on one, belongs to the page below it or to its right.
+- A colorist's or a poster's page shows exactly its part of the picture, so a tube that's cut stays open. Its margin has trimming marks, its number and its neighbors'. Arrows in the top and left margins point to the mouth, and in the bottom and right to the exit. No mark covers the picture or another mark, or is within 5 mm of the paper's edge.
+- Trimmed and put together, the pages are the line that's on the sheet. On a plotter's, every bit of it is there exactly once, and none is outside its page's part.
+- Choosing paper never changes the doodle or its line, isn't a step of Undo, and doesn't move the sandwich. The browser keeps the choice, and tabs share it. If it's missing or damaged, it's "Picture only".
 
 Photos, the examples and the route's shortness are only tested. Only the ends' walls rest on a check at run time, though the tube's curves are searched for crossings at each edit, by code that's proved. The claims about the whole page, in app.stet and studio.stet, rely on Stet's experimental model of pages.
 
