@@ -1,3 +1,5 @@
+import codec
+import sha256
 import test_tabs { open_tab }
 import ./helpers { drag_through, drawn_line, lines_in, save }
 
@@ -19,4 +21,14 @@ test "the colorist's file and the poster have that line as a wall and an inside"
   expect lines_in(coloring) == [line, line] and lines_in(poster) == [line, line]
   expect coloring.contains(`"black" stroke-width="13.1048"`)
   expect coloring.contains(`"white" stroke-width="7.6008"`) and poster.contains("#f0708a")
+}
+
+// The hashes are of the files that were saved before there was any choice of paper.
+test "the opening cat's three files are byte for byte what they have always been" {
+  tab = open_tab("/")
+  expect Print.all.map(print => codec.hex(sha256.sha256(save(tab, print)))) == [
+    "8dc21d66b8e173361040dd8018cce4d5635f5f48c95ca8a9cb7eec9d8d23375b",
+    "aff0d2eee1ff9ba2fb32685f4017187c2669d82330f5fc61c30823418c6d400e",
+    "f804b87b4c94856b84578309690551d1a7b6c2d8df81f9665b301f54e875a142",
+  ]
 }
