@@ -6,6 +6,13 @@ part proofs/geometry
 pub type Coordinate = Int where 0 <= it <= 16_777_216
 pub data Point { x: Coordinate, y: Coordinate }
 
+// An upright rectangle, on the sheet or on paper.
+pub data Area { left: Int, top: Int, right: Int, bottom: Int }
+
+pub fn Area.width(self) -> Int { @right - @left }
+
+pub fn Area.height(self) -> Int { @bottom - @top }
+
 // This is positive if a walk from a through b to c bends one way, and negative if it bends the
 // other. It's zero if the three are in line.
 pub fn turn(a: Point, b: Point, c: Point) -> Int {

@@ -70,6 +70,10 @@ pub fn drawn_ends(tab: BrowserTab) -> [(Int, Int); 2] {
   [(first.x, first.y), (last.x, last.y)]
 }
 
+pub fn choose_paper(tab: BrowserTab, paper: Str, across: Int) {
+  for label in ["Paper", paper, "{across} across", "Close"] { tab.click(label) }
+}
+
 pub fn save(tab: BrowserTab, print: Print) -> Text {
   tab.click("Save")
   tab.click("{print.label} {print.detail}")

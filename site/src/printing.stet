@@ -6,7 +6,10 @@ import ./path_reading { runs_through }
 import ./sheet { pixels_per_mm, units_per_pixel }
 
 // This is in pixels, and suits a 0.4 mm pen.
-const pen_width = 1.6
+pub const pen_width = 1.6
+
+// The colorist's inside is this share of the tube's width.
+pub const coloring_inside = 0.58
 
 const paper = `<rect width="100%" height="100%" fill="#fffdf7"/>`
 
@@ -58,7 +61,7 @@ fn Print.shapes(self, shown: Drawing) -> List<Text> {
   width = shown.doodle.detail.tube_width
   match self {
     :plotter => [stroke(line, "black", pen_width)]
-    :coloring => [stroke(line, "black", width), stroke(line, "white", width * 0.58)]
+    :coloring => [stroke(line, "black", width), stroke(line, "white", width * coloring_inside)]
     :poster => [paper, stroke(line, "#5c1130", width), stroke(line, "#f0708a", width * 0.45)]
   }
 }

@@ -1,7 +1,7 @@
 import codec
 import sha256
 import test_tabs { open_tab }
-import ./helpers { drag_through, drawn_line, lines_in, save }
+import ./helpers { choose_paper, drag_through, drawn_line, lines_in, save }
 
 with test_tabs
 
@@ -25,7 +25,13 @@ test "the colorist's file and the poster have that line as a wall and an inside"
 
 // The hashes are of the files that were saved before there was any choice of paper.
 test "the opening cat's three files are byte for byte what they have always been" {
+  set_time_limit(120s)
   tab = open_tab("/")
+  if each(false, true) {
+    choose_paper(tab, "A4", 3)
+    for label in ["Paper", "Picture only", "Close"] { tab.click(label) }
+  }
+
   expect Print.all.map(print => codec.hex(sha256.sha256(save(tab, print)))) == [
     "8dc21d66b8e173361040dd8018cce4d5635f5f48c95ca8a9cb7eec9d8d23375b",
     "aff0d2eee1ff9ba2fb32685f4017187c2669d82330f5fc61c30823418c6d400e",

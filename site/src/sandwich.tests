@@ -1,6 +1,6 @@
 import test_tabs { BrowserTab, becomes_true, css, open_tab, wait }
 import ./geometry
-import ./helpers { drag_through, drawn_line, open_blank_sheet, read_path }
+import ./helpers { choose_paper, drag_through, drawn_line, open_blank_sheet, read_path }
 
 with test_tabs
 
@@ -148,4 +148,21 @@ test "a sandwich gets through a tube whose ends are in one pixel" {
   tab.click("Swallow a sandwich")
   wait(1s)
   expect gauge(tab) == "Out, after 0.00 m!"
+}
+
+// On A4 and 2 across, the 997 pixels of a blank sheet's tube are 499 mm.
+test "a change of paper changes the lengths, but not the sandwich's place or its time" {
+  tab = open_blank_sheet()
+  choose_paper(tab, "A3", 2)
+  tab.click("Amble")
+  tab.click("Swallow a sandwich")
+  wait(900ms + 5s)
+  reached = bulge_place(tab)
+  expect gauge(tab) == "0.37 m of 0.74 m"
+  choose_paper(tab, "A4", 2)
+  expect bulge_place(tab) == reached and gauge(tab) == "0.25 m of 0.50 m"
+  wait(4800ms)
+  expect tab.count(css(".bulge")) == 1
+  wait(400ms)
+  expect gauge(tab) == "Out, after 0.50 m!"
 }

@@ -4,9 +4,11 @@ import widgets/dialog
 import widgets/menus
 import widgets/shortcuts
 import ../commands
+import ../print_shop
 import ../printing { Print }
 import ../studio
 import ../toolbox { Look }
+import ./pages { PagesDialog }
 
 pub view Toolbar() {
   <div class="toolbar">
@@ -30,7 +32,12 @@ pub view Toolbar() {
       <Icon name={icons.redo_2}/>
     </button>
     <KeyboardHelp/>
+    <button class="paper" aria-haspopup="dialog" on.click={print_shop.open()}>
+      <Icon name={icons.grid_2x2}/>
+      "Paper"
+    </button>
     <SaveMenu/>
+    if print_shop.is_open { <PagesDialog/> }
   </div>
 }
 

@@ -1,0 +1,53 @@
+// The paper that the picture goes on, and how large it comes out.
+import json { Json }
+import ./geometry { Area }
+import ./grid { Grid, PagesAcross }
+import ./sheet
+
+// Lengths on paper are whole numbers, and this many make a millimeter.
+pub const mm = 10_000
+
+const least_margin = 15 * mm
+
+pub table Paper | label: Str | width: Size | height: Size {
+  a4            | "A4"       | 2_970_000   | 2_100_000
+  letter        | "Letter"   | 2_794_000   | 2_159_000
+  a3            | "A3"       | 4_200_000   | 2_970_000
+}
+
+pub Paper is Json
+
+// Where a part of the sheet goes on its page.
+pub fn Paper.frame(self) -> Area {
+  // It's centered, and as large as fits inside the margin.
+  claim result.left == @width - result.right and result.top == @height - result.bottom
+  claim min(result.left, result.top) == 15 * mm
+
+  // It has the sheet's shape, to within a ten-thousandth of a millimeter.
+  claim (result.width() * sheet.height - result.height() * sheet.width).abs() <= sheet.height
+
+  height = min(@height - 2 * least_margin, (@width - 2 * least_margin) * sheet.height / sheet.width)
+  (left, top) = ((@width - height * sheet.width / sheet.height) / 2, (@height - height) / 2)
+  Area { left, top, right: @width - left, bottom: @height - top }
+}
+
+expect Paper.a4.frame() == Area { left: 285_000, top: 150_000, right: 2_685_000, bottom: 1_950_000 }
+expect Paper.a3.frame() == Area { left: 320_000, top: 150_000, right: 3_880_000, bottom: 2_820_000 }
+
+pub data Layout { paper: Paper, grid: Grid }
+
+// With no paper it's "Picture only", and `across` waits for the next paper that's chosen.
+pub data Choice { paper: Paper?, across: PagesAcross }
+pub Choice is Json
+
+pub const picture_only = Choice { paper: none, across: 1 }
+
+pub fn Choice.layout(self) -> Layout? {
+  Layout { paper: try @paper, grid: Grid { across: @across } }
+}
+
+// How many millimeters a length on the sheet comes to, at the finished size.
+pub fn Choice.finished_length(self, pixels: F64) -> F64 {
+  paper = @paper else return pixels / F64(sheet.pixels_per_mm)
+  pixels * F64(paper.frame().height() * @across) / F64(sheet.height * mm)
+}

@@ -1,0 +1,80 @@
+// The dialog for choosing paper.
+import icons { Icon }
+import widgets/dialog
+import ../grid { PagesAcross, most_across }
+import ../paper { Paper }
+import ../print_shop
+import ../printing { coloring_inside, pen_width }
+import ../sheet
+import ../studio
+
+pub view PagesDialog() {
+  <dialog.Dialog class="pages-dialog" aria-label="Paper and pages" on.close={print_shop.close()}>
+    <div class="pages">
+      <header>
+        <h2>"Paper and pages"</h2>
+        <button class="ghost icon" aria-label="Close" on.click={print_shop.close()}>
+          <Icon name={icons.x}/>
+        </button>
+      </header>
+      <div class="choices">
+        <Papers/>
+        <Across/>
+        <Sizes/>
+      </div>
+    </div>
+  </dialog.Dialog>
+}
+
+view Papers() {
+  <div class="segmented" role="group" aria-label="Size of paper">
+    <PaperButton paper={none}/>
+    for paper in Paper.all { <PaperButton paper={paper}/> }
+  </div>
+}
+
+view PaperButton(paper: Paper?) {
+  live is_chosen = print_shop.choice.paper == paper
+
+  <button aria-pressed={@is_chosen} on.click={print_shop.choose_paper(paper)}>
+    {paper?.label else "Picture only"}
+  </button>
+}
+
+view Across() {
+  <div class="across">
+    <span id="across-label">"Pages across"</span>
+    <div class="segmented" role="group" aria-labelledby="across-label">
+      for across in 1..=most_across {
+        <button
+          aria-label="{across} across"
+          aria-pressed={print_shop.layout?.grid.across == across}
+          disabled={print_shop.layout is none}
+          on.click={print_shop.choose_across(PagesAcross(across))}
+        >
+          "{across}"
+        </button>
+      }
+    </div>
+  </div>
+}
+
+fn in_mm(pixels: F64, places: Int) -> Text {
+  print_shop.choice.finished_length(pixels).to_fixed(places)
+}
+
+view Sizes() {
+  live pages = print_shop.layout?.grid.page_count() else 1
+  live inside = studio.current.doodle.detail.tube_width * coloring_inside
+
+  <div class="sizes" role="status">
+    <p>
+      <strong>
+        "{@pages.with_noun("page")}, {in_mm(F64(sheet.width), 0)} by {in_mm(F64(sheet.height), 0)} mm"
+      </strong>
+    </p>
+    <p class="muted">
+      "The colorist’s inside is {in_mm(@inside, 1)} mm wide, and the plotter’s pen is {in_mm(pen_width, 1)} mm."
+    </p>
+  </div>
+}

@@ -1,0 +1,108 @@
+import test_tabs { BrowserTab, css, open_tab, wait }
+import ../helpers { choose_paper, drag_through, drawn_line, point_count, shown_tones }
+
+with test_tabs
+
+fn gauge(tab: BrowserTab) -> Text { tab.texts(css("#length"))[0] }
+
+// The buttons that are pressed in the dialog, for the paper and the pages across.
+fn shown_choice(tab: BrowserTab) -> List<Text> {
+  tab.click("Paper")
+  pressed = tab.texts(css(".choices [aria-pressed=true]"))
+  tab.click("Close")
+  pressed
+}
+
+test "the pages, the sizes and the tube's length are told at the finished size" {
+  set_time_limit(120s)
+  (paper, across, picture, inside, pen, length) = each(
+    ("A4", 3, "9 pages, 720 by 540 mm", "1.7", "1.2", "24.94"),
+    ("Letter", 2, "4 pages, 496 by 372 mm", "1.2", "0.8", "17.17"),
+    ("A3", 1, "1 page, 356 by 267 mm", "0.9", "0.6", "12.33"),
+  )
+
+  tab = open_tab("/")
+  choose_paper(tab, paper, across)
+  expect gauge(tab) == "{length} m of tube" and point_count(tab) == 4490
+  expect tab.is_disabled("Undo")
+  tab.click("Paper")
+  expect tab.texts(css(".sizes p"))
+    == [picture, "The colorist’s inside is {inside} mm wide, and the plotter’s pen is {pen} mm."]
+
+  tab.click("Picture only")
+  expect gauge(tab) == "8.31 m of tube" and tab.is_disabled("2 across")
+  expect tab.texts(css(".sizes p")) == [
+    "1 page, 240 by 180 mm",
+    "The colorist’s inside is 0.6 mm wide, and the plotter’s pen is 0.4 mm.",
+  ]
+}
+
+test "a thicker tube has a wider inside, and the same pen" {
+  tab = open_tab("/")
+  tab.click("Plump")
+  choose_paper(tab, "A4", 2)
+  tab.click("Paper")
+  expect tab.has_text(css(".sizes"), "inside is 2.3 mm wide, and the plotter’s pen is 0.8 mm.")
+}
+
+test "choosing paper leaves the doodle, its line and Undo alone, in every tab" {
+  set_time_limit(120s)
+  (tab, other) = (open_tab("/"), open_tab("/"))
+  first = drawn_line(tab)
+  drag_through(tab, [(300, 600), (700, 620)])
+  before = (drawn_line(tab), shown_tones(tab), tab.stored(:unsent, "doodle"))
+  choose_paper(tab, "Letter", 4)
+  choose_paper(other, "A3", 2)
+  wait(100ms)
+  expect (drawn_line(tab), shown_tones(tab), tab.stored(:unsent, "doodle")) == before
+  tab.click("Undo")
+  expect drawn_line(tab) == first and tab.is_disabled("Undo") and shown_choice(tab) == ["A3", "2"]
+}
+
+test "the choice outlasts a reload, and tabs share it" {
+  (tab, watching) = (open_tab("/"), open_tab("/"))
+  expect shown_choice(tab) == ["Picture only"]
+  choose_paper(tab, "A3", 2)
+  tab.reload()
+  wait(100ms)
+  for shown in [tab, watching, open_tab("/")] { expect shown_choice(shown) == ["A3", "2"] }
+}
+
+test "a tab that hasn't heard of another's paper doesn't undo it by choosing the pages across" {
+  tab = open_tab("/")
+  choose_paper(tab, "A4", 2)
+  tab.store(:unsent, "paper", `{"paper":"letter","across":2}`, is_heard: false)
+  tab.click("Paper")
+  tab.click("3 across")
+  expect tab.texts(css(".sizes strong")) == ["9 pages, 744 by 558 mm"]
+}
+
+test "a choice that's missing or damaged is Picture only, and the doodle stays" {
+  set_time_limit(120s)
+  tab = open_tab("/")
+  tab.click("Plump")
+  choose_paper(tab, "A3", 2)
+  line = drawn_line(tab)
+  for kept in [
+    none,
+    some("nonsense"),
+    some(`{"paper":"a5","across":2}`),
+    some(`{"paper":"a4","across":0}`),
+    some(`{"paper":"a4","across":5}`),
+    some(`{"paper":"a4"}`),
+  ] {
+    tab.store(:unsent, "paper", kept, is_heard: false)
+    tab.reload()
+    expect shown_choice(tab) == ["Picture only"] and drawn_line(tab) == line
+  }
+
+  choose_paper(tab, "A4", 3)
+  expect shown_choice(tab) == ["A4", "3"]
+}
+
+test "paper can be chosen when the browser has no room to keep it" {
+  tab = open_tab("/")
+  tab.set_storage_full(true)
+  choose_paper(tab, "A4", 3)
+  expect gauge(tab) == "24.94 m of tube"
+}
