@@ -42,6 +42,8 @@
 
 @media (width < 30rem) {
   .toolbar .segmented { flex-basis: 100%; display: grid; grid: auto / auto-flow 1fr }
+  .toolbar { column-gap: 0.2rem }
+  .toolbar > button:not(.icon) { padding-inline: 0.5rem }
 }
 
 .print { display: grid; padding-block: 0.2rem; text-align: start }

@@ -1,10 +1,36 @@
-// The sheet, cut into equal parts, with one for each page.
+// The sheet, cut into equal parts, with one for each page. Places are in the line's own units.
+import ./geometry { Area }
+import ./sheet { units_per_pixel }
 
 pub const most_across = 4
 
 pub type PagesAcross = Int where 1 <= it <= most_across
 
-// There are as many pages down as across.
+// There are as many pages down as across. They're numbered from 1, row by row.
 pub data Grid { across: PagesAcross }
 
 pub fn Grid.page_count(self) -> Int { @across * @across }
+
+pub fn Grid.has_page(self, page: Int) -> Bool { 1 <= page <= @page_count() }
+
+pub fn Grid.part_width(self) -> Size {
+  claim result * @across == sheet.width * units_per_pixel
+
+  sheet.width * units_per_pixel / @across
+}
+
+pub fn Grid.part_height(self) -> Size {
+  claim result * @across == sheet.height * units_per_pixel
+
+  sheet.height * units_per_pixel / @across
+}
+
+pub fn Grid.part(self, page: Int) -> Area {
+  require @has_page(page)
+
+  (left, top) = ((page - 1) % @across * @part_width(), (page - 1) / @across * @part_height())
+  Area { left, top, right: left + @part_width(), bottom: top + @part_height() }
+}
+
+expect Grid { across: 3 }.part(6)
+  == Area { left: 640 * 16_381, top: 240 * 16_381, right: 960 * 16_381, bottom: 480 * 16_381 }

@@ -1,6 +1,25 @@
-.pages { display: grid; gap: 0.75rem 1.25rem }
-header { display: flex; justify-content: space-between; align-items: center }
+.pages-dialog { width: 60rem; max-width: calc(100vw - 1rem); max-height: calc(100dvh - 1rem); padding: 1rem }
+.pages { display: grid; grid-template-columns: minmax(0, 1fr) 19rem; gap: 0.75rem 1.25rem; align-items: start }
+header { grid-column: 1 / -1; display: flex; justify-content: space-between; align-items: center }
 h2, p { margin: 0 }
-.choices { display: grid; gap: 0.75rem; align-content: start }
+.choices { display: grid; gap: 0.75rem }
 .segmented { display: grid; grid: auto / auto-flow auto }
 .across { display: grid; grid-template-columns: auto 1fr; gap: 0.75rem; align-items: center }
+
+@media (width < 36rem) {
+  .pages { grid-template-columns: minmax(0, 1fr) }
+}
+
+/* The preview is paper, so it stays light in dark mode. */
+
+.preview {
+  width: 100%;
+  height: auto;
+  border-radius: 6px;
+  background: var(--paper);
+  box-shadow: 0 0 0 1px var(--border);
+}
+
+.join { stroke: #1769e0; stroke-width: 2; vector-effect: non-scaling-stroke }
+.page-number circle { fill: #1769e0; stroke: white; stroke-width: 4 }
+.page-number text { fill: white; font: 700 36px var(--font-sans); text-anchor: middle }

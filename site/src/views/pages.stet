@@ -1,11 +1,12 @@
 // The dialog for choosing paper.
 import icons { Icon }
 import widgets/dialog
-import ../grid { PagesAcross, most_across }
+import ../grid { Grid, PagesAcross, most_across }
 import ../paper { Paper }
+import ../path_data { in_units }
 import ../print_shop
 import ../printing { coloring_inside, pen_width }
-import ../sheet
+import ../sheet { in_pixels }
 import ../studio
 
 pub view PagesDialog() {
@@ -17,6 +18,7 @@ pub view PagesDialog() {
           <Icon name={icons.x}/>
         </button>
       </header>
+      <Preview/>
       <div class="choices">
         <Papers/>
         <Across/>
@@ -24,6 +26,46 @@ pub view PagesDialog() {
       </div>
     </div>
   </dialog.Dialog>
+}
+
+// The tube's path is the one that's on the sheet.
+view Preview() {
+  live width = studio.current.doodle.detail.tube_width
+
+  <svg
+    class="preview"
+    viewBox="0 0 {sheet.width} {sheet.height}"
+    role="img"
+    aria-label="Your doodle, with its pages numbered row by row from the top left"
+  >
+    <g class="line" transform="scale({path_data.scale})">
+      <use href="#tube" class="wall" stroke-width={in_units(@width)}/>
+      <use href="#tube" class="inside" stroke-width={in_units(@width * 0.45)}/>
+    </g>
+    if print_shop.layout?.grid is some(parts) {
+      <Joins parts={parts}/>
+      for page in 1..=parts.page_count() { <PageNumber parts={parts} page={page}/> }
+    }
+  </svg>
+}
+
+view Joins(parts: Grid) {
+  for join in 1..parts.across {
+    (x, y) = (in_pixels(join * parts.part_width()), in_pixels(join * parts.part_height()))
+    <path class="join" d="M{x} 0V{sheet.height}M0 {y}H{sheet.width}"/>
+  }
+}
+
+view PageNumber(parts: Grid, page: Int) {
+  if not parts.has_page(page) { return }
+
+  part = parts.part(page)
+  (x, y) = (in_pixels(part.left + part.right) / 2.0, in_pixels(part.top + part.bottom) / 2.0)
+
+  <g class="page-number" transform="translate({x} {y})">
+    <circle r="34"/>
+    <text y="13">"{page}"</text>
+  </g>
 }
 
 view Papers() {

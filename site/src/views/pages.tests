@@ -45,6 +45,21 @@ test "a thicker tube has a wider inside, and the same pen" {
   expect tab.has_text(css(".sizes"), "inside is 2.3 mm wide, and the plotter’s pen is 0.8 mm.")
 }
 
+test "the dialog shows the doodle with its joins and page numbers over it" {
+  tab = open_tab("/")
+  for label in ["Paper", "A4", "4 across", "3 across"] { tab.click(label) }
+  expect tab.count(css(`.preview use[href="#tube"]`)) == 2
+  expect tab.texts(css(".page-number")) == List.filled_by(9, i => "{i + 1}")
+  expect tab.attribute(css(".page-number", text: "6"), "transform") == "translate(800 360)"
+  expect tab.count(css(".join")) == 2
+  for joins in ["M320 0V720M0 240H960", "M640 0V720M0 480H960"] {
+    expect tab.count(css(".join[d='{joins}']")) == 1
+  }
+
+  tab.click("Picture only")
+  expect tab.count(css(".join, .page-number")) == 0
+}
+
 test "choosing paper leaves the doodle, its line and Undo alone, in every tab" {
   set_time_limit(120s)
   (tab, other) = (open_tab("/"), open_tab("/"))
