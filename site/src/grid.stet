@@ -1,6 +1,6 @@
 // The sheet, cut into equal parts, with one for each page. Places are in the line's own units.
-import ./geometry { Area }
-import ./sheet { units_per_pixel }
+import ./geometry { Area, Point }
+import ./sheet { is_on_sheet, units_per_pixel }
 
 pub const most_across = 4
 
@@ -34,3 +34,26 @@ pub fn Grid.part(self, page: Int) -> Area {
 
 expect Grid { across: 3 }.part(6)
   == Area { left: 640 * 16_381, top: 240 * 16_381, right: 960 * 16_381, bottom: 480 * 16_381 }
+
+// Whether all of the leg from a to b is in a page's part. One that lies along the part's bottom or
+// its right side belongs to the next page.
+pub spec fn Grid.owns(self, page: Int, a: Point, b: Point) -> Bool {
+  if not @has_page(page) { return false }
+  part = @part(page)
+  part.left <= min(a.x, b.x) < part.right
+    and part.top <= min(a.y, b.y) < part.bottom
+    and max(a.x, b.x) <= part.right
+    and max(a.y, b.y) <= part.bottom
+}
+
+pub fn Grid.page_at(self, point: Point) -> Int {
+  require is_on_sheet(point)
+  claim @owns(result, point, point)
+
+  point.y / @part_height() * @across + point.x / @part_width() + 1
+}
+
+// A leg that crosses no join is on the page that has its top left corner.
+pub fn Grid.page_of_leg(self, a: Point, b: Point) -> Int {
+  @page_at(Point { x: min(a.x, b.x), y: min(a.y, b.y) })
+}

@@ -62,6 +62,10 @@ pub fn spot_of(point: Point) -> Spot {
 
 pub fn in_pixels(units: Int) -> F64 { F64(units) / F64(units_per_pixel) }
 
+pub fn is_on_sheet(point: Point) -> Bool {
+  point.x < width * units_per_pixel and point.y < height * units_per_pixel
+}
+
 pub spec fn is_clear_of_edge(point: Point) -> Bool {
   least = border * units_per_pixel
   min(point.x, width * units_per_pixel - point.x) >= least
