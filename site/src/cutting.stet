@@ -29,6 +29,10 @@ pub fn Plot.new(line: [Point], parts: Grid) -> Plot {
   Plot { grid: parts, points, pieces: runs_of(pages) }
 }
 
+pub fn Plot.pieces_on(self, page: Int) -> List<List<Point>> {
+  @pieces.filter(piece => piece.label == page).map(piece => piece.points_in(@points))
+}
+
 // Whether the points go along each of the line's legs in turn, from its start to its end.
 pub spec fn retraces(points: [Point], line: [Point]) -> Bool {
   any reached: List<Size> {

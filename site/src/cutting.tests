@@ -10,7 +10,7 @@ fn at(x: Int, y: Int) -> Point {
 fn cut(across: PagesAcross, path: [(Int, Int)]) -> List<(Int, List<(Int, Int)>)> {
   plot = Plot(path.map(((x, y)) => at(x, y)), Grid { across })
   plot.pieces.map(piece => {
-    spots = plot.points[piece.start..piece.end + 1].map(spot_of)
+    spots = piece.points_in(plot.points).map(spot_of)
     (piece.label, spots.map(spot => (Int(spot.x), Int(spot.y))))
   })
 }
@@ -70,7 +70,7 @@ test "the pieces are as long as the line, and each is inside its part" (
   plot = Plot(line, Grid { across })
   var length = 0.0
   for piece in plot.pieces {
-    (part, points) = (plot.grid.part(piece.label), plot.points[piece.start..piece.end + 1])
+    (part, points) = (plot.grid.part(piece.label), piece.points_in(plot.points))
     expect points.all(point => part.left <= point.x <= part.right)
     expect points.all(point => part.top <= point.y <= part.bottom)
     length += length_of(points)

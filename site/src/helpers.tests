@@ -1,5 +1,5 @@
 // Ways for the page tests to draw on the sheet, and to read back what's on it.
-import test_tabs { BrowserTab, css, open_tab }
+import test_tabs { BrowserTab, css, open_tab, wait }
 import ./geometry { Coordinate, Point }
 import ./printing { Print }
 import ./sheet { Spot, spot_of }
@@ -9,6 +9,13 @@ import ./vector { Vector }
 pub fn open_blank_sheet() -> BrowserTab {
   tab = open_tab("/")
   tab.click("Blank sheet")
+  tab
+}
+
+pub fn open_with_ends(mouth: (Int, Int), exit: (Int, Int)) -> BrowserTab {
+  tab = open_blank_sheet()
+  drag_through(tab, [(76, 72), mouth])
+  drag_through(tab, [(884, 656), exit])
   tab
 }
 
@@ -80,6 +87,23 @@ pub fn save(tab: BrowserTab, print: Print) -> Text {
   file = tab.downloads().last() else panic("nothing was downloaded")
   expect file.name == print.file_name
   file.text()
+}
+
+// A browser only begins ten downloads a second or so.
+pub fn save_pages(tab: BrowserTab, print: Print, count: Int) -> List<Text> {
+  tab.click("Paper")
+  expect tab.count(css(".page-buttons button")) == count
+  for page in 1..=count { tab.click("Save page {page}") }
+  wait(3s)
+  tab.click("Close")
+  files = tab.downloads()
+  files[files.size - count..].map(file => file.text())
+}
+
+// The numbers in the first attribute that has this name.
+pub fn numbers_after(svg: Str, name: Str) -> List<F64> {
+  value = svg.cut_text("{name}\"").1 else panic("there's no {name}")
+  value.cut('"').0.replace("(", " ").replace(")", " ").words().list().filter_map(word => word.to_float())
 }
 
 pub fn lines_in(svg: Str) -> List<List<Point>> {

@@ -3,6 +3,7 @@ import ./drawing { Drawing }
 import ./geometry { Point }
 import ./path_data { decimal, in_units }
 import ./path_reading { runs_through }
+import ./scatter { Detail }
 import ./sheet { pixels_per_mm, units_per_pixel }
 
 // This is in pixels, and suits a 0.4 mm pen.
@@ -53,17 +54,36 @@ spec fn draws(shape: Str, line: [Point]) -> Bool {
   }
 }
 
-// A tube is a wide stroke for its wall, with a narrower one over it.
 fn Print.shapes(self, shown: Drawing) -> List<Text> {
   claim @are_shapes_for(result, shown.tube.line)
 
-  line = path_data.of_line_in_decimals(shown.tube.line)
-  width = shown.doodle.detail.tube_width
+  strokes = @strokes([shown.tube.line], shown.doodle.detail)
+  if self == :poster { [paper] + strokes } else { strokes }
+}
+
+// A plotter draws each of the lines once, in order, and the others go over them all twice.
+pub spec fn Print.are_strokes_for(self, strokes: [Text], lines: [List<Point>]) -> Bool {
+  strokes.size == (if self == :plotter { lines.size } else { 2 * lines.size })
+    and every i in 0..lines.size {
+      draws(strokes[i], lines[i]) and (self == :plotter or draws(strokes[lines.size + i], lines[i]))
+    }
+}
+
+// A tube is a wide stroke for its wall, with a narrower one over it.
+pub fn Print.strokes(self, lines: [List<Point>], detail: Detail) -> List<Text> {
+  claim @are_strokes_for(result, lines)
+
+  paths = lines.map(line => path_data.of_line_in_decimals(line))
+  width = detail.tube_width
   match self {
-    :plotter => [stroke(line, "black", pen_width)]
-    :coloring => [stroke(line, "black", width), stroke(line, "white", width * coloring_inside)]
-    :poster => [paper, stroke(line, "#5c1130", width), stroke(line, "#f0708a", width * 0.45)]
+    :plotter => layer(paths, "black", pen_width)
+    :coloring => layer(paths, "black", width) + layer(paths, "white", width * coloring_inside)
+    :poster => layer(paths, "#5c1130", width) + layer(paths, "#f0708a", width * 0.45)
   }
+}
+
+fn layer(paths: [Text], color: Str, pixels: F64) -> List<Text> {
+  paths.map(path => stroke(path, color, pixels))
 }
 
 fn stroke(line: Str, color: Str, pixels: F64) -> Text {

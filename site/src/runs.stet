@@ -1,7 +1,10 @@
 // Groups the legs of a line into runs that have something in common, such as the page they're on.
+import ./geometry { Point }
 
 // The legs from `start` up to `end`, and so the points from `start` to `end`, with both included.
 pub data Run<T> { label: T, start: Size, end: Size }
+
+pub fn Run.points_in(self, line: [Point]) -> List<Point> { line[@start..@end + 1] }
 
 // Whether the runs follow one another from the first leg to the last, with no gap and no overlap.
 pub spec fn are_end_to_end<T>(runs: [Run<T>], leg_count: Int) -> Bool {

@@ -24,6 +24,9 @@ pub view PagesDialog() {
         <Across/>
         <Sizes/>
       </div>
+      <div class="saving">
+        if print_shop.layout?.grid is some(parts) { <PageButtons count={parts.page_count()}/> }
+      </div>
     </div>
   </dialog.Dialog>
 }
@@ -118,5 +121,17 @@ view Sizes() {
     <p class="muted">
       "The colorist’s inside is {in_mm(@inside, 1)} mm wide, and the plotter’s pen is {in_mm(pen_width, 1)} mm."
     </p>
+  </div>
+}
+
+view PageButtons(count: Int) {
+  <p>"Save a page as an SVG file:"</p>
+  <div class="page-buttons">
+    for page in 1..=count {
+      <button aria-label="Save page {page}" on.click={print_shop.save_page(page)}>
+        <Icon name={icons.download}/>
+        "{page}"
+      </button>
+    }
   </div>
 }
