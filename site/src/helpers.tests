@@ -91,13 +91,18 @@ pub fn save(tab: BrowserTab, print: Print) -> Text {
 
 // A browser only begins ten downloads a second or so.
 pub fn save_pages(tab: BrowserTab, print: Print, count: Int) -> List<Text> {
-  tab.click("Paper")
+  tab.click("Save")
+  tab.click("{print.label} Pick a page…")
   expect tab.count(css(".page-buttons button")) == count
   for page in 1..=count { tab.click("Save page {page}") }
   wait(3s)
   tab.click("Close")
   files = tab.downloads()
-  files[files.size - count..].map(file => file.text())
+  List.filled_by(count, i => {
+    file = files[files.size - count + i]
+    expect file.name == "long-way-down-{print.name}-page-{i + 1}.svg"
+    file.text()
+  })
 }
 
 // The numbers in the first attribute that has this name.

@@ -2,9 +2,15 @@
 // numbers, and a transform puts the page's part in its place, so that nothing is rounded.
 import ./cutting { Plot }
 import ./drawing { Drawing }
+import ./geometry { Area, Point }
 import ./paper { Layout, mm }
 import ./path_data { decimal }
-import ./printing { Print }
+import ./printing { Print, poster_paper }
+import ./runs { runs_of }
+import ./sheet { units_per_pixel }
+
+// No wall is this far from the middle of its tube.
+const reach = sheet.border * units_per_pixel
 
 pub fn file_name(print: Print, page: Int) -> Text {
   print.file_name.replace(".svg", "-page-{page}.svg")
@@ -12,18 +18,55 @@ pub fn file_name(print: Print, page: Int) -> Text {
 
 expect file_name(:coloring, 12) == "long-way-down-coloring-page-12.svg"
 
-pub fn svg(layout: Layout, page: Int, shown: Drawing) -> Text {
+pub fn svg(print: Print, layout: Layout, page: Int, shown: Drawing) -> Text {
   require layout.grid.has_page(page)
 
-  pieces = Plot(shown.tube.line, layout.grid).pieces_on(page)
+  body = if print == :plotter {
+    plotted(layout, page, shown)
+  } else {
+    pictured(print, layout, page, shown)
+  }
+
   (width, height) = (F64(layout.paper.width) / F64(mm), F64(layout.paper.height) / F64(mm))
   """
     <svg xmlns="http://www.w3.org/2000/svg" width="{width}mm" height="{height}mm" viewBox="0 0 {width} {height}" fill="none" stroke-linecap="round" stroke-linejoin="round">
     <title>The Sandwich's Long Way Down, page {page}</title>
-    {placed(layout, page, Print.plotter.strokes(pieces, shown.doodle.detail))}
+    {body}
     </svg>
 
     """
+}
+
+fn plotted(layout: Layout, page: Int, shown: Drawing) -> Text {
+  pieces = Plot(shown.tube.line, layout.grid).pieces_on(page)
+  placed(layout, page, Print.plotter.strokes(pieces, shown.doodle.detail))
+}
+
+// The tube runs on past the joins and is clipped, which leaves it open there.
+fn pictured(print: Print, layout: Layout, page: Int, shown: Drawing) -> Text {
+  (frame, stretches) =
+    (layout.paper.frame(), stretches_near(shown.tube.line, layout.grid.part(page)))
+  """
+    <clipPath id="part"><rect x="{decimal(frame.left)}" y="{decimal(frame.top)}" width="{decimal(frame.width())}" height="{decimal(frame.height())}"/></clipPath>
+    <g clip-path="url(#part)">{if print == :poster { poster_paper } else { "" }}
+    {placed(layout, page, print.strokes(stretches, shown.doodle.detail))}
+    </g>
+    """
+}
+
+// The rest of the line can't be seen in this part, and would make each page as large as all of
+// them.
+fn stretches_near(line: [Point], part: Area) -> List<List<Point>> {
+  runs_of(List.filled_by(line.size - 1, i => is_near(line[i], line[i + 1], part)))
+    .filter(run => run.label)
+    .map(run => run.points_in(line))
+}
+
+fn is_near(a: Point, b: Point, part: Area) -> Bool {
+  max(a.x, b.x) >= part.left - reach
+    and min(a.x, b.x) <= part.right + reach
+    and max(a.y, b.y) >= part.top - reach
+    and min(a.y, b.y) <= part.bottom + reach
 }
 
 fn placed(layout: Layout, page: Int, strokes: [Text]) -> Text {

@@ -1,6 +1,9 @@
 import test_tabs { BrowserTab, css, open_tab }
 import ./geometry { Point, turn }
-import ./helpers { choose_paper, drawn_line, lines_in, numbers_after, open_with_ends, save_pages }
+import ./helpers {
+  choose_paper, drag_through, drawn_line, lines_in, numbers_after, open_with_ends, save_pages,
+}
+import ./printing { Print }
 import ./vector { Vector }
 
 with test_tabs
@@ -113,4 +116,66 @@ test "the plotter's sixteen pages join end to end into the sheet's line, with no
   }
 
   expect passed == line.size < joined.size and left_over == 0
+}
+
+const clipped_to_a4 = """
+  <clipPath id="part"><rect x="28.5000" y="15.0000" width="240.0000" height="180.0000"/></clipPath>
+  <g clip-path="url(#part)">
+  """
+
+test "a tube that's cut at a join runs on under the margin, so that it has no cap there" {
+  (print, widths) = each((Print.coloring, "2.00 1.16"), (Print.poster, "2.00 0.90"))
+  tab = open_with_ends((100, 100), (860, 100))
+  choose_paper(tab, "A4", 2)
+  files = save_pages(tab, print, 4)
+  for file in files {
+    expect file.contains(clipped_to_a4) and file.contains("#fffdf7") == (print == :poster)
+  }
+
+  expect widths_on_paper(files[0]).join(" ") == widths
+  expect paths_on_paper(files[0]).all(path => path[path.size - 1].x > 268.5 + 1.0)
+  expect paths_on_paper(files[1]).all(path => path[0].x < 28.5 - 1.0)
+  expect files.map(file => lines_in(file).size) == [2, 2, 0, 0]
+}
+
+// The line is at 14.5, so its wall is seen from 14.5 + 2.32 / 2 down to 14.5 + 4 / 2.
+test "a colorist's page has the wall of a stretch whose middle is on the next page" {
+  tab = open_with_ends((100, 359), (860, 359))
+  tab.click("Plump")
+  choose_paper(tab, "A4", 2)
+  for file in save_pages(tab, :coloring, 4)[2..] {
+    expect widths_on_paper(file) == ["4.00", "2.32"] and file.contains(clipped_to_a4)
+    expect paths_on_paper(file).all(path => path.all(place => place.y.is_near(14.5, 0.001)))
+  }
+}
+
+test "every wall on a page is drawn before any inside, as on the whole picture" {
+  tab = open_tab("/")
+  choose_paper(tab, "Letter", 2)
+  for file in save_pages(tab, :coloring, 4) {
+    (lines, widths) = (lines_in(file), widths_on_paper(file))
+    half = lines.size / 2
+    expect half > 1 and lines[..half] == lines[half..]
+    expect widths == List.filled(half, Text("2.07")) + List.filled(half, Text("1.20"))
+  }
+}
+
+fn fourth_pages(tab: BrowserTab) -> List<Text> {
+  tab.click("Paper")
+  ["Plotter", "Colorist", "Poster"].map(kind => {
+    tab.click(kind)
+    tab.click("Save page 4")
+    tab.downloads().last()?.text() else panic("nothing was downloaded")
+  })
+}
+
+test "a page's three files are the very same after a reload, and in a second tab" {
+  set_time_limit(120s)
+  tab = open_tab("/")
+  choose_paper(tab, "A3", 2)
+  drag_through(tab, [(300, 600), (700, 620)])
+  before = fourth_pages(tab)
+  expect Set.of(before).size == 3 and before.all(file => file.contains(`width="420mm"`))
+  tab.reload()
+  expect [fourth_pages(tab) == before, fourth_pages(open_tab("/")) == before] == [true, true]
 }

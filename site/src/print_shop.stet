@@ -1,8 +1,9 @@
-// The paper that's been chosen, and the dialog where that's done.
+// The paper that's been chosen, the dialog where that's done, and the files that come out.
 import storage
 import ./grid { PagesAcross }
-import ./paper { Choice, Paper, picture_only }
+import ./paper { Choice, Layout, Paper, picture_only }
 import ./page_files
+import ./printing { Print }
 import ./studio
 
 // It's kept apart from the doodle, so that damage to one can't lose the other.
@@ -12,6 +13,7 @@ pub live choice = @kept.value
 pub live layout = @choice.layout()
 
 pub var is_open = false
+pub var kind = Print.coloring
 
 pub fn open() { @is_open = true }
 
@@ -21,8 +23,23 @@ pub fn choose_paper(paper: Paper?) { @kept.change(it => it.paper = paper) }
 
 pub fn choose_across(across: PagesAcross) { @kept.change(it => it.across = across) }
 
-pub fn save_page(page: Int) {
-  chosen = @layout else return
-  text = page_files.svg(chosen, page, studio.current)
-  Files.download(Files.from_bytes(page_files.file_name(:plotter, page), "image/svg+xml", text))
+pub fn choose_kind(print: Print) { @kind = print }
+
+// On paper there's a page to pick first.
+pub fn save(print: Print) {
+  if @layout is none {
+    Files.download(svg_file(print.file_name, print.svg(studio.current)))
+  } else {
+    (@kind, @is_open) = (print, true)
+  }
 }
+
+pub fn save_page(page: Int) {
+  if @layout is some(chosen) { Files.download(page_file(chosen, page)) }
+}
+
+fn page_file(chosen: Layout, page: Int) -> File {
+  svg_file(page_files.file_name(@kind, page), page_files.svg(@kind, chosen, page, studio.current))
+}
+
+fn svg_file(name: Str, text: Str) -> File { Files.from_bytes(name, "image/svg+xml", text) }

@@ -12,7 +12,7 @@ pub const pen_width = 1.6
 // The colorist's inside is this share of the tube's width.
 pub const coloring_inside = 0.58
 
-const paper = `<rect width="100%" height="100%" fill="#fffdf7"/>`
+pub const poster_paper = `<rect width="100%" height="100%" fill="#fffdf7"/>`
 
 pub table Print | label: Str               | detail: Str                           | file_name: Str {
   plotter       | "For a pen plotter"      | "One line, with the pen never lifted" | "long-way-down-plotter.svg"
@@ -43,8 +43,10 @@ spec fn Print.are_shapes_for(self, shapes: [Text], line: [Point]) -> Bool {
   match self {
     :plotter => shapes.size == 1 and draws(shapes[0], line)
     :coloring => shapes.size == 2 and draws(shapes[0], line) and draws(shapes[1], line)
-    :poster =>
-      shapes.size == 3 and shapes[0] == paper and draws(shapes[1], line) and draws(shapes[2], line)
+    :poster => shapes.size == 3
+      and shapes[0] == poster_paper
+      and draws(shapes[1], line)
+      and draws(shapes[2], line)
   }
 }
 
@@ -58,7 +60,7 @@ fn Print.shapes(self, shown: Drawing) -> List<Text> {
   claim @are_shapes_for(result, shown.tube.line)
 
   strokes = @strokes([shown.tube.line], shown.doodle.detail)
-  if self == :poster { [paper] + strokes } else { strokes }
+  if self == :poster { [poster_paper] + strokes } else { strokes }
 }
 
 // A plotter draws each of the lines once, in order, and the others go over them all twice.

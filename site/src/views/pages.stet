@@ -1,11 +1,11 @@
-// The dialog for choosing paper.
+// The dialog for choosing paper, and for getting the pages out.
 import icons { Icon }
 import widgets/dialog
 import ../grid { Grid, PagesAcross, most_across }
 import ../paper { Paper }
 import ../path_data { in_units }
 import ../print_shop
-import ../printing { coloring_inside, pen_width }
+import ../printing { Print, coloring_inside, pen_width }
 import ../sheet { in_pixels }
 import ../studio
 
@@ -25,7 +25,15 @@ pub view PagesDialog() {
         <Sizes/>
       </div>
       <div class="saving">
-        if print_shop.layout?.grid is some(parts) { <PageButtons count={parts.page_count()}/> }
+        <Kinds/>
+        if print_shop.layout?.grid is some(parts) {
+          <PageButtons count={parts.page_count()}/>
+        } else {
+          <button on.click={print_shop.save(print_shop.kind)}>
+            <Icon name={icons.download}/>
+            "Save the picture"
+          </button>
+        }
       </div>
     </div>
   </dialog.Dialog>
@@ -121,6 +129,22 @@ view Sizes() {
     <p class="muted">
       "The colorist’s inside is {in_mm(@inside, 1)} mm wide, and the plotter’s pen is {in_mm(pen_width, 1)} mm."
     </p>
+  </div>
+}
+
+table kind_label(print: Print) -> Str {
+  :plotter  => "Plotter"
+  :coloring => "Colorist"
+  :poster   => "Poster"
+}
+
+view Kinds() {
+  <div class="segmented" role="group" aria-label="Kind">
+    for print in Print.all {
+      <button aria-pressed={print_shop.kind == print} on.click={print_shop.choose_kind(print)}>
+        {kind_label(print)}
+      </button>
+    }
   </div>
 }
 

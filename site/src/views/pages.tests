@@ -1,5 +1,5 @@
 import test_tabs { BrowserTab, css, open_tab, wait }
-import ../helpers { choose_paper, drag_through, drawn_line, point_count, shown_tones }
+import ../helpers { choose_paper, drag_through, drawn_line, point_count, save, shown_tones }
 
 with test_tabs
 
@@ -120,4 +120,12 @@ test "paper can be chosen when the browser has no room to keep it" {
   tab.set_storage_full(true)
   choose_paper(tab, "A4", 3)
   expect gauge(tab) == "24.94 m of tube"
+}
+
+test "with Picture only, the dialog saves the same files as the menu" {
+  tab = open_tab("/")
+  tab.click("Plump")
+  poster = save(tab, :poster)
+  for label in ["Paper", "Poster", "Save the picture"] { tab.click(label) }
+  expect tab.downloads().map(file => file.text() == poster) == [true, true]
 }

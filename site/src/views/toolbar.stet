@@ -32,7 +32,7 @@ pub view Toolbar() {
       <Icon name={icons.redo_2}/>
     </button>
     <KeyboardHelp/>
-    <button class="paper" aria-haspopup="dialog" on.click={print_shop.open()}>
+    <button aria-haspopup="dialog" on.click={print_shop.open()}>
       <Icon name={icons.grid_2x2}/>
       "Paper"
     </button>
@@ -60,10 +60,6 @@ view Looks() {
   </button>
 }
 
-fn download(print: Print) {
-  Files.download(Files.from_bytes(print.file_name, "image/svg+xml", print.svg(studio.current)))
-}
-
 view SaveMenu() {
   <menus.Menu>
     view label() {
@@ -71,8 +67,9 @@ view SaveMenu() {
       "Save"
     }
     for print in Print.all {
-      <menus.MenuItem on.click={download(print)}>
-        <span class="print">"{print.label} " <small class="muted">{print.detail}</small></span>
+      detail = if print_shop.layout is none { print.detail } else { "Pick a page…" }
+      <menus.MenuItem on.click={print_shop.save(print)}>
+        <span class="print">"{print.label} " <small class="muted">{detail}</small></span>
       </menus.MenuItem>
     }
   </menus.Menu>
