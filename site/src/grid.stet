@@ -57,3 +57,20 @@ pub fn Grid.page_at(self, point: Point) -> Int {
 pub fn Grid.page_of_leg(self, a: Point, b: Point) -> Int {
   @page_at(Point { x: min(a.x, b.x), y: min(a.y, b.y) })
 }
+
+pub type Side = top | right | bottom | left
+
+pub fn Side.is_level(self) -> Bool { self is :top | :bottom }
+
+pub fn Grid.neighbor(self, page: Int, side: Side) -> Int? {
+  require @has_page(page)
+
+  (row, column) = ((page - 1) / @across, (page - 1) % @across)
+  match side {
+    :top if row > 0 => page - @across
+    :right if column < @across - 1 => page + 1
+    :bottom if row < @across - 1 => page + @across
+    :left if column > 0 => page - 1
+    else => none
+  }
+}

@@ -3,6 +3,7 @@
 import ./cutting { Plot }
 import ./drawing { Drawing }
 import ./geometry { Area, Point }
+import ./margin { Mark }
 import ./paper { Layout, mm }
 import ./path_data { decimal }
 import ./printing { Print, poster_paper }
@@ -11,6 +12,9 @@ import ./sheet { units_per_pixel }
 
 // No wall is this far from the middle of its tube.
 const reach = sheet.border * units_per_pixel
+
+// This is in millimeters, from its middle.
+const arrow = "0,1.9 -1.1,-0.1 -0.25,-0.1 -0.25,-1.9 0.25,-1.9 0.25,-0.1 1.1,-0.1"
 
 pub fn file_name(print: Print, page: Int) -> Text {
   print.file_name.replace(".svg", "-page-{page}.svg")
@@ -44,12 +48,16 @@ fn plotted(layout: Layout, page: Int, shown: Drawing) -> Text {
 
 // The tube runs on past the joins and is clipped, which leaves it open there.
 fn pictured(print: Print, layout: Layout, page: Int, shown: Drawing) -> Text {
-  (frame, stretches) =
-    (layout.paper.frame(), stretches_near(shown.tube.line, layout.grid.part(page)))
+  line = shown.tube.line
+  stretches = stretches_near(line, layout.grid.part(page))
+  marks = margin.marks(layout, page, line[0], line[line.size - 1])
   """
-    <clipPath id="part"><rect x="{decimal(frame.left)}" y="{decimal(frame.top)}" width="{decimal(frame.width())}" height="{decimal(frame.height())}"/></clipPath>
+    <clipPath id="part">{rect(layout.paper.frame())}</clipPath>
     <g clip-path="url(#part)">{if print == :poster { poster_paper } else { "" }}
     {placed(layout, page, print.strokes(stretches, shown.doodle.detail))}
+    </g>
+    <g fill="black" font-family="Helvetica, Arial, sans-serif" font-size="3.2" text-anchor="middle">
+    {marks.map(mark => drawn(mark)).join("\n")}
     </g>
     """
 }
@@ -75,4 +83,33 @@ fn placed(layout: Layout, page: Int, strokes: [Text]) -> Text {
   to_frame = "translate({decimal(frame.left)} {decimal(frame.top)}) scale({scale.to_fixed(9)})"
   from_part = "translate(-{decimal(part.left)} -{decimal(part.top)})"
   "<g transform=\"{to_frame} {from_part}\">\n{strokes.join("\n")}\n</g>"
+}
+
+fn rect(area: Area) -> Text {
+  corner = "x=\"{decimal(area.left)}\" y=\"{decimal(area.top)}\""
+  "<rect {corner} width=\"{decimal(area.width())}\" height=\"{decimal(area.height())}\"/>"
+}
+
+// An arrow points down until it's turned. Words are upright, or along the side that they're on.
+fn drawn(mark: Mark) -> Text {
+  (to_picture, to_read) = match mark.side {
+    :top => (0, 0)
+    :right => (90, 90)
+    :bottom => (180, 0)
+    :left => (-90, -90)
+  }
+
+  words = "{centered(mark.area, to_read)} y=\"1.1\""
+  match mark.sign {
+    :trim => rect(mark.area)
+    :own_number(page) => "<text {words} font-weight=\"bold\">Page {page}</text>"
+    :neighbor(page) => "<text {words}>Joins page {page}</text>"
+    :arrow => "<polygon {centered(mark.area, to_picture)} points=\"{arrow}\"/>"
+    :end_name(end) => "<text {words}>{end.label}</text>"
+  }
+}
+
+fn centered(area: Area, degrees: Int) -> Text {
+  (x, y) = ((area.left + area.right) / 2, (area.top + area.bottom) / 2)
+  "transform=\"translate({decimal(x)} {decimal(y)}) rotate({degrees})\""
 }

@@ -1,6 +1,6 @@
 // The paper that the picture goes on, and how large it comes out.
 import json { Json }
-import ./geometry { Area }
+import ./geometry { Area, Point }
 import ./grid { Grid, PagesAcross }
 import ./sheet
 
@@ -35,6 +35,15 @@ expect Paper.a4.frame() == Area { left: 285_000, top: 150_000, right: 2_685_000,
 expect Paper.a3.frame() == Area { left: 320_000, top: 150_000, right: 3_880_000, bottom: 2_820_000 }
 
 pub data Layout { paper: Paper, grid: Grid }
+
+// Where a place in a page's part of the sheet comes on that page.
+pub fn Layout.on_paper(self, page: Int, place: Point) -> (Int, Int) {
+  (frame, part) = (@paper.frame(), @grid.part(page))
+  (
+    frame.left + (place.x - part.left) * frame.width() / part.width(),
+    frame.top + (place.y - part.top) * frame.height() / part.height(),
+  )
+}
 
 // With no paper it's "Picture only", and `across` waits for the next paper that's chosen.
 pub data Choice { paper: Paper?, across: PagesAcross }

@@ -1,0 +1,81 @@
+// The marks in the margin of a colorist's or a poster's page. Each side has two lanes. An arrow and
+// its name have the inner one to themselves, so that they can go wherever the end is.
+import ./doodle { End }
+import ./geometry { Area, Point }
+import ./grid { Side }
+import ./paper { Layout, mm }
+
+// A lane begins this far out from the picture.
+table Lane | start: Size {
+  inner    | 12 * mm / 10
+  outer    | 6 * mm
+}
+
+const lane_depth = 38 * mm / 10
+
+// These say how far each mark reaches along its lane, either way from its middle.
+const trim_reach = mm / 10
+const arrow_reach = 11 * mm / 10
+const name_reach = 6 * mm
+const number_reach = 13 * mm
+
+pub type Sign = trim | own_number(Int) | neighbor(Int) | arrow | end_name(End)
+
+// A mark is drawn inside its area.
+pub data Mark { sign: Sign, side: Side, area: Area }
+
+pub fn marks(layout: Layout, page: Int, mouth: Point, exit: Point) -> List<Mark> {
+  require layout.grid.has_page(page)
+
+  marks_on(:top, layout, page, :mouth, mouth)
+    + marks_on(:left, layout, page, :mouth, mouth)
+    + marks_on(:bottom, layout, page, :exit, exit)
+    + marks_on(:right, layout, page, :exit, exit)
+}
+
+fn marks_on(side: Side, layout: Layout, page: Int, end: End, place: Point) -> List<Mark> {
+  frame = layout.paper.frame()
+  (first, last) = if side.is_level() {
+    (frame.left, frame.right)
+  } else {
+    (frame.top, frame.bottom)
+  }
+
+  middle = (first + last) / 2
+  var found: List<Mark> = [
+    mark(:trim, frame, side, :outer, first, trim_reach),
+    mark(:trim, frame, side, :outer, last, trim_reach),
+  ]
+
+  if side == :top {
+    found.push(
+      mark(:own_number(page), frame, side, :outer, first + mm + number_reach, number_reach)
+    )
+  }
+
+  if layout.grid.neighbor(page, side) is some(other) {
+    found.push(mark(:neighbor(other), frame, side, :outer, middle, number_reach))
+  }
+
+  if layout.grid.page_at(place) == page {
+    (x, y) = layout.on_paper(page, place)
+    at = if side.is_level() { x } else { y }
+    aside = if at < middle { arrow_reach + name_reach } else { -arrow_reach - name_reach }
+    found.push(mark(:arrow, frame, side, :inner, at, arrow_reach))
+    found.push(mark(:end_name(end), frame, side, :inner, at + aside, name_reach))
+  }
+
+  found
+}
+
+fn mark(sign: Sign, frame: Area, side: Side, lane: Lane, middle: Int, reach: Size) -> Mark {
+  (near, far, from, to) = (lane.start, lane.start + lane_depth, middle - reach, middle + reach)
+  area = match side {
+    :top => Area { left: from, top: frame.top - far, right: to, bottom: frame.top - near }
+    :bottom => Area { left: from, top: frame.bottom + near, right: to, bottom: frame.bottom + far }
+    :left => Area { left: frame.left - far, top: from, right: frame.left - near, bottom: to }
+    :right => Area { left: frame.right + near, top: from, right: frame.right + far, bottom: to }
+  }
+
+  Mark { sign, side, area }
+}
