@@ -110,3 +110,22 @@
 
 .ring { fill: none; stroke: #2b2024; stroke-width: 1.5; pointer-events: none }
 .ring .halo { stroke: white; stroke-width: 4.5 }
+
+/* Each picture in a printout is a whole page, with its own margin. */
+
+.printout { display: none }
+
+@page a4 { size: 297mm 210mm; margin: 0 }
+@page letter { size: 279.4mm 215.9mm; margin: 0 }
+@page a3 { size: 420mm 297mm; margin: 0 }
+
+@media print {
+  .studio:has(~ .printout) { display: none }
+  :root:has(.printout), body:has(> .printout) { background: none }
+  .printout { display: block }
+  .printout svg { display: block; max-width: none; break-inside: avoid }
+  .printout svg + svg { break-before: page }
+  .printout[data-paper="a4"] { page: a4 }
+  .printout[data-paper="letter"] { page: letter }
+  .printout[data-paper="a3"] { page: a3 }
+}

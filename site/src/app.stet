@@ -6,10 +6,12 @@ import widgets/tooltips
 import ./commands
 import ./drawing { Drawing }
 import ./photo_files
+import ./print_shop
 import ./studio
 import ./views/easel { Easel }
 import ./views/journey { Journey }
 import ./views/panel { Panel }
+import ./views/printout { Printout }
 import ./views/toolbar { Toolbar }
 
 // Every edit comes from a gesture or from `make`, which can't move an end. So what's proved of
@@ -43,4 +45,5 @@ view Page() {
     <tooltips.Tooltips/>
     <toasts.ToastList/>
   </main>
+  if print_shop.printout is some(layout) { <Printout layout={layout}/> }
 }

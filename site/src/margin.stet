@@ -4,6 +4,7 @@ import ./doodle { End }
 import ./geometry { Area, Point }
 import ./grid { Side }
 import ./paper { Layout, mm }
+import ./path_data { decimal }
 
 // A lane begins this far out from the picture.
 table Lane | start: Size {
@@ -78,4 +79,36 @@ fn mark(sign: Sign, frame: Area, side: Side, lane: Lane, middle: Int, reach: Siz
   }
 
   Mark { sign, side, area }
+}
+
+// How the marks are drawn. The numbers are in millimeters, from the middle of a mark's area.
+pub const font = "Helvetica, Arial, sans-serif"
+pub const font_size = 3.2
+pub const baseline = 1.1
+pub const arrow_points = "0,1.9 -1.1,-0.1 -0.25,-0.1 -0.25,-1.9 0.25,-1.9 0.25,-0.1 1.1,-0.1"
+
+pub type Figure = bar | arrow | words(Text, weight: Int)
+
+pub fn Mark.figure(self) -> Figure {
+  match @sign {
+    :trim => :bar
+    :own_number(page) => :words("Page {page}", 700)
+    :neighbor(page) => :words("Joins page {page}", 400)
+    :arrow => :arrow
+    :end_name(end) => :words(end.label, 400)
+  }
+}
+
+// An arrow points down until it's turned to the picture. Words run along their side, and are never
+// upside down.
+pub fn Mark.placing(self) -> Text {
+  degrees = match @side {
+    :top => 0
+    :right => 90
+    :bottom => if @sign == :arrow { 180 } else { 0 }
+    :left => -90
+  }
+
+  (x, y) = ((@area.left + @area.right) / 2, (@area.top + @area.bottom) / 2)
+  "translate({decimal(x)} {decimal(y)}) rotate({degrees})"
 }

@@ -7,6 +7,8 @@ import ./sheet
 // Lengths on paper are whole numbers, and this many make a millimeter.
 pub const mm = 10_000
 
+pub fn in_mm(length: Int) -> F64 { F64(length) / F64(mm) }
+
 const least_margin = 15 * mm
 
 pub table Paper | label: Str | width: Size | height: Size {

@@ -15,9 +15,15 @@ pub live layout = @choice.layout()
 pub var is_open = false
 pub var kind = Print.coloring
 
+// A phone reads the pages after `Window.print` has returned, so they stay until the dialog closes.
+var has_printed = false
+
+pub live can_print = @layout is not none and @kind != :plotter
+pub live printout: Layout? = if @has_printed and @can_print { @layout } else { none }
+
 pub fn open() { @is_open = true }
 
-pub fn close() { @is_open = false }
+pub fn close() { (@is_open, @has_printed) = (false, false) }
 
 pub fn choose_paper(paper: Paper?) { @kept.change(it => it.paper = paper) }
 
@@ -28,18 +34,23 @@ pub fn choose_kind(print: Print) { @kind = print }
 // On paper there's a page to pick first.
 pub fn save(print: Print) {
   if @layout is none {
-    Files.download(svg_file(print.file_name, print.svg(studio.current)))
+    download(print.file_name, print.svg(studio.current))
   } else {
     (@kind, @is_open) = (print, true)
   }
 }
 
 pub fn save_page(page: Int) {
-  if @layout is some(chosen) { Files.download(page_file(chosen, page)) }
+  chosen = @layout else return
+  download(page_files.file_name(@kind, page), page_files.svg(@kind, chosen, page, studio.current))
 }
 
-fn page_file(chosen: Layout, page: Int) -> File {
-  svg_file(page_files.file_name(@kind, page), page_files.svg(@kind, chosen, page, studio.current))
-}
+fn download(name: Str, svg: Str) { Files.download(Files.from_bytes(name, "image/svg+xml", svg)) }
 
-fn svg_file(name: Str, text: Str) -> File { Files.from_bytes(name, "image/svg+xml", text) }
+pub action print_all() {
+  skip if running
+
+  @has_printed = true
+  await next_draw()
+  Window.print()
+}

@@ -12,7 +12,8 @@ pub const pen_width = 1.6
 // The colorist's inside is this share of the tube's width.
 pub const coloring_inside = 0.58
 
-pub const poster_paper = `<rect width="100%" height="100%" fill="#fffdf7"/>`
+pub const poster_color: Literal = "#fffdf7"
+pub const poster_paper = "<rect width=\"100%\" height=\"100%\" fill=\"{poster_color}\"/>"
 
 pub table Print | label: Str               | detail: Str                           | file_name: Str {
   plotter       | "For a pen plotter"      | "One line, with the pen never lifted" | "long-way-down-plotter.svg"
@@ -71,26 +72,31 @@ pub spec fn Print.are_strokes_for(self, strokes: [Text], lines: [List<Point>]) -
     }
 }
 
-// A tube is a wide stroke for its wall, with a narrower one over it.
 pub fn Print.strokes(self, lines: [List<Point>], detail: Detail) -> List<Text> {
   claim @are_strokes_for(result, lines)
 
-  paths = lines.map(line => path_data.of_line_in_decimals(line))
+  paths = lines.map(path_data.of_line_in_decimals)
+  @pens(detail).flat_map(pen => paths.map(path => stroke(path, pen)))
+}
+
+pub data Pen { color: Literal, pixels: F64 }
+
+pub fn Pen.width(self) -> Text { decimal(in_units(@pixels).to_int_clamped()) }
+
+// A tube is a wide stroke for its wall, with a narrower one over it.
+pub fn Print.pens(self, detail: Detail) -> List<Pen> {
   width = detail.tube_width
   match self {
-    :plotter => layer(paths, "black", pen_width)
-    :coloring => layer(paths, "black", width) + layer(paths, "white", width * coloring_inside)
-    :poster => layer(paths, "#5c1130", width) + layer(paths, "#f0708a", width * 0.45)
+    :plotter => [Pen { color: "black", pixels: pen_width }]
+    :coloring =>
+      [Pen { color: "black", pixels: width }, Pen { color: "white", pixels: width * coloring_inside }]
+    :poster =>
+      [Pen { color: "#5c1130", pixels: width }, Pen { color: "#f0708a", pixels: width * 0.45 }]
   }
 }
 
-fn layer(paths: [Text], color: Str, pixels: F64) -> List<Text> {
-  paths.map(path => stroke(path, color, pixels))
-}
-
-fn stroke(line: Str, color: Str, pixels: F64) -> Text {
+fn stroke(line: Str, pen: Pen) -> Text {
   claim result.starts_with("<path ") and result.ends_with(" d=\"{line}\"/>")
 
-  width = decimal(in_units(pixels).to_int_clamped())
-  "<path stroke=\"{color}\" stroke-width=\"{width}\" d=\"{line}\"/>"
+  "<path stroke=\"{pen.color}\" stroke-width=\"{pen.width()}\" d=\"{line}\"/>"
 }

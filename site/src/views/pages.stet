@@ -26,6 +26,7 @@ pub view PagesDialog() {
       </div>
       <div class="saving">
         <Kinds/>
+        if print_shop.can_print { <PrintButton/> }
         if print_shop.layout?.grid is some(parts) {
           <PageButtons count={parts.page_count()}/>
         } else {
@@ -112,7 +113,7 @@ view Across() {
   </div>
 }
 
-fn in_mm(pixels: F64, places: Int) -> Text {
+fn finished_mm(pixels: F64, places: Int) -> Text {
   print_shop.choice.finished_length(pixels).to_fixed(places)
 }
 
@@ -123,11 +124,11 @@ view Sizes() {
   <div class="sizes" role="status">
     <p>
       <strong>
-        "{@pages.with_noun("page")}, {in_mm(F64(sheet.width), 0)} by {in_mm(F64(sheet.height), 0)} mm"
+        "{@pages.with_noun("page")}, {finished_mm(F64(sheet.width), 0)} by {finished_mm(F64(sheet.height), 0)} mm"
       </strong>
     </p>
     <p class="muted">
-      "The colorist’s inside is {in_mm(@inside, 1)} mm wide, and the plotter’s pen is {in_mm(pen_width, 1)} mm."
+      "The colorist’s inside is {finished_mm(@inside, 1)} mm wide, and the plotter’s pen is {finished_mm(pen_width, 1)} mm."
     </p>
   </div>
 }
@@ -146,6 +147,14 @@ view Kinds() {
       </button>
     }
   </div>
+}
+
+view PrintButton() {
+  <button class="primary" on.click={print_shop.print_all()}>
+    <Icon name={icons.printer}/>
+    "Print"
+  </button>
+  <small class="muted">"This sends every page. Keep the printer’s scale at 100%."</small>
 }
 
 view PageButtons(count: Int) {

@@ -1,0 +1,80 @@
+// The pages that Print has sent. They're only seen on paper, where they take the page's place.
+// Stet won't show an SVG file as a picture, so each is drawn here from the same parts as its file.
+import ../geometry { Area }
+import ../margin { Mark }
+import ../page_files { placing, stretches_near }
+import ../paper { Layout, in_mm }
+import ../path_data { decimal }
+import ../print_shop
+import ../printing { poster_color }
+import ../studio
+
+pub view Printout(layout: Layout) {
+  <div class="printout" data-paper={layout.paper.name}>
+    for page in 1..=layout.grid.page_count() { <PrintedPage layout={layout} page={page}/> }
+  </div>
+}
+
+view PrintedPage(layout: Layout, page: Int) {
+  if not layout.grid.has_page(page) { return }
+
+  (width, height) = (in_mm(layout.paper.width), in_mm(layout.paper.height))
+  line = studio.current.tube.line
+  paths = stretches_near(line, layout.grid.part(page)).map(path_data.of_line_in_decimals)
+
+  <svg
+    id="page-{page}"
+    width="{width}mm"
+    height="{height}mm"
+    viewBox="0 0 {width} {height}"
+    fill="none"
+    stroke-linecap="round"
+    stroke-linejoin="round"
+  >
+    <clipPath id="part-{page}"><Rect area={layout.paper.frame()}/></clipPath>
+    <g clip-path="url(#part-{page})">
+      if print_shop.kind == :poster { <rect width="100%" height="100%" fill={poster_color}/> }
+      <g transform={placing(layout, page)}>
+        for layer, pen in print_shop.kind.pens(studio.current.doodle.detail) key layer {
+          for i, path in paths key i {
+            <path stroke={pen.color} stroke-width={pen.width()} d={path}/>
+          }
+        }
+      </g>
+    </g>
+    <g
+      class="marks"
+      fill="black"
+      font-family={margin.font}
+      font-size={margin.font_size}
+      text-anchor="middle"
+    >
+      for i, mark in margin.marks(layout, page, line[0], line[line.size - 1]) key i {
+        <PrintedMark mark={mark}/>
+      }
+    </g>
+  </svg>
+}
+
+view Rect(area: Area) {
+  <rect
+    x={decimal(area.left)}
+    y={decimal(area.top)}
+    width={decimal(area.width())}
+    height={decimal(area.height())}
+  />
+}
+
+view PrintedMark(mark: Mark) {
+  match mark.figure() {
+    :bar => <Rect area={mark.area}/>
+    :arrow => <polygon transform={mark.placing()} points={margin.arrow_points}/>
+    :words(words, weight) => <text
+      transform={mark.placing()}
+      y={margin.baseline}
+      font-weight={weight}
+    >
+      {words}
+    </text>
+  }
+}
