@@ -40,10 +40,14 @@
 
 .toolbar { display: flex; flex-wrap: wrap; gap: 0.4rem; align-items: center }
 
-@media (width < 30rem) {
+@media (width < 42rem) {
   .toolbar .segmented { flex-basis: 100%; display: grid; grid: auto / auto-flow 1fr }
   .toolbar { column-gap: 0.2rem }
   .toolbar > button:not(.icon) { padding-inline: 0.5rem }
+}
+
+@media (width < 24rem) {
+  .toolbar > button:not(.icon) > svg { display: none }
 }
 
 .print { display: grid; padding-block: 0.2rem; text-align: start }
@@ -120,7 +124,7 @@
 @page a3 { size: 420mm 297mm; margin: 0 }
 
 @media print {
-  .studio:has(~ .printout) { display: none }
+  body > :has(~ .printout), .printout ~ * { display: none }
   :root:has(.printout), body:has(> .printout) { background: none }
   .printout { display: block }
   .printout svg { display: block; max-width: none; break-inside: avoid }

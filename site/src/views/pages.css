@@ -19,7 +19,8 @@ header { grid-area: header; display: flex; justify-content: space-between; align
 h2, p { margin: 0 }
 .choices { grid-area: choices; display: grid; gap: 0.75rem }
 .saving { grid-area: saving; display: grid; gap: 0.6rem; padding-top: 0.75rem; border-top: 1px solid var(--border) }
-.page-buttons { display: grid; grid-template-columns: repeat(4, 1fr); gap: 0.4rem }
+.page-buttons { display: grid; grid-template-columns: repeat(4, minmax(0, 1fr)); gap: 0.4rem }
+.page-buttons button { padding-inline: 0 }
 .segmented { display: grid; grid: auto / auto-flow auto }
 .across { display: grid; grid-template-columns: auto 1fr; gap: 0.75rem; align-items: center }
 

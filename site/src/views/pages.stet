@@ -90,7 +90,11 @@ view Papers() {
 view PaperButton(paper: Paper?) {
   live is_chosen = print_shop.choice.paper == paper
 
-  <button aria-pressed={@is_chosen} on.click={print_shop.choose_paper(paper)}>
+  <button
+    aria-pressed={@is_chosen}
+    autofocus={@is_chosen}
+    on.click={print_shop.choose_paper(paper)}
+  >
     {paper?.label else "Picture only"}
   </button>
 }
@@ -154,7 +158,7 @@ view PrintButton() {
     <Icon name={icons.printer}/>
     "Print"
   </button>
-  <small class="muted">"This sends every page. Keep the printer’s scale at 100%."</small>
+  <small class="muted">"This sends every page. Keep the scale at 100%."</small>
 }
 
 view PageButtons(count: Int) {

@@ -1,4 +1,4 @@
-import test_tabs { BrowserTab, css, open_tab, wait }
+import test_tabs { BrowserTab, css, open_blank_tab, open_tab, wait }
 import ../helpers { choose_paper, drag_through, drawn_line, point_count, save, shown_tones }
 
 with test_tabs
@@ -128,4 +128,51 @@ test "with Picture only, the dialog saves the same files as the menu" {
   poster = save(tab, :poster)
   for label in ["Paper", "Poster", "Save the picture"] { tab.click(label) }
   expect tab.downloads().map(file => file.text() == poster) == [true, true]
+}
+
+test "on a phone the doodle is in view while paper is chosen, and every button fits" {
+  set_time_limit(120s)
+  (width, height) = each((320, 568), (390, 800))
+  tab = open_blank_tab()
+  tab.add_touch_screen()
+  tab.resize(width, height)
+  tab.visit("/")
+  expect tab.bounding_box("Save").y == tab.bounding_box("Undo").y
+  for label in ["Paper", "A3", "4 across"] { tab.tap(label) }
+  for shown in [".preview", ".choices"].map(part => tab.bounding_box(css(part))) {
+    expect shown.y >= 0.0 and shown.y + shown.height <= F64(height)
+  }
+
+  expect not tab.overflows_horizontally(css("dialog"))
+  expect tab.bounding_boxes(css("dialog button")).all(box => min(box.width, box.height) >= 32.0)
+  tab.tap("Save page 16")
+  expect tab.downloads().map(file => file.name) == ["long-way-down-coloring-page-16.svg"]
+}
+
+fn tab_to(tab: BrowserTab, label: Str) {
+  for _ in 0..20 {
+    if not tab.is_focused(label) { tab.press("tab") }
+  }
+
+  expect tab.is_focused(label)
+}
+
+test "paper can be chosen and a page saved with the keyboard alone" {
+  tab = open_tab("/")
+  tab.press_in("Paper", "enter")
+  expect tab.is_focused("Picture only")
+  for label in ["Letter", "2 across", "Poster", "Print", "Save page 3"] {
+    tab_to(tab, label)
+    tab.press("enter")
+  }
+
+  tab.press("escape")
+  expect tab.is_focused("Paper") and gauge(tab) == "17.17 m of tube"
+  expect tab.downloads().map(file => file.name) == ["long-way-down-poster-page-3.svg"]
+
+  tab.press_in("Save", "enter")
+  tab.press("enter")
+  expect tab.count(css(".page-buttons button")) == 4
+  tab.press("escape")
+  expect tab.is_focused("Save")
 }
