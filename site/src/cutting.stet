@@ -1,9 +1,11 @@
 // Cuts the line at the joins, into pieces for a plotter. A cut is exactly on its join, and within a
 // unit of the line. The pages on both sides have that same point.
 import ./geometry { Coordinate, Point }
-import ./grid { Grid }
+import ./grid { Grid, is_between }
 import ./runs { Run, are_end_to_end, runs_of }
 import ./sheet { is_on_sheet }
+
+part proofs/cutting
 
 // `points` is the line with the cuts added, and each piece is labeled with its page.
 pub type Plot {
@@ -13,6 +15,7 @@ pub type Plot {
 }
   // Every bit of it is in just one piece, and the pieces are in the line's order.
   claim are_end_to_end(@pieces, @points.size - 1)
+  claim every i in 0..@points.size - 1 { @pieces.count(piece => piece.start <= i < piece.end) == 1 }
   // None of a piece is outside its page's part.
   claim every piece in @pieces {
     every i in piece.start..piece.end { @grid.owns(piece.label, @points[i], @points[i + 1]) }
@@ -30,6 +33,10 @@ pub fn Plot.new(line: [Point], parts: Grid) -> Plot {
 }
 
 pub fn Plot.pieces_on(self, page: Int) -> List<List<Point>> {
+  spec own = @pieces.filter(piece => piece.label == page)
+  claim result.size == own.size
+  claim every i, piece in own { result[i] == @points[piece.start..piece.end + 1] }
+
   @pieces.filter(piece => piece.label == page).map(piece => piece.points_in(@points))
 }
 
@@ -61,20 +68,42 @@ spec fn is_boxed(point: Point, a: Point, b: Point) -> Bool {
 
 // Whether a point is a place on the leg from a to b, rounded toward a by less than a unit each way.
 spec fn is_on_leg(point: Point, a: Point, b: Point) -> Bool {
-  (wide, high) = ((b.x - a.x).abs(), (b.y - a.y).abs())
-  (across, down) = ((point.x - a.x).abs(), (point.y - a.y).abs())
   is_boxed(point, a, b)
-    and if wide > 0 and high > 0 {
-      across * high < (down + 1) * wide and down * wide < (across + 1) * high
-    }
+    and is_in_step(
+      (point.x - a.x).abs(),
+      (b.x - a.x).abs(),
+      (point.y - a.y).abs(),
+      (b.y - a.y).abs(),
+    )
+}
+
+// Whether `across` out of `wide` and `down` out of `high` are one share, with each rounded down.
+spec fn is_in_step(across: Int, wide: Int, down: Int, high: Int) -> Bool {
+  wide == 0
+    or high == 0
+    or (across * high < (down + 1) * wide and down * wide < (across + 1) * high)
 }
 
 fn with_cuts(line: [Point], parts: Grid) -> List<Point> {
+  proved require line.size >= 2 and line.all(is_on_sheet)
+  claim result.size >= 2 and retraces(result, line) and result.all(is_on_sheet)
+  claim every i in 1..result.size { parts.crosses_no_join(result[i - 1], result[i]) }
+
   var points: List<Point> = [line[0]], leg: Size = 0
+  spec var reached: List<Size> = [0]
   while leg < line.size - 1 {
+    invariant are_steps_on(points, reached, line) and reached[reached.size - 1] == leg < line.size
+    invariant if leg < line.size - 1 {
+      is_on_leg(points[points.size - 1], line[leg], line[leg + 1])
+    }
+
+    invariant points.size > leg and points.all(is_on_sheet)
+    invariant every i in 1..points.size { parts.crosses_no_join(points[i - 1], points[i]) }
+
     next = next_stop(line[leg], line[leg + 1], points[points.size - 1], parts)
     points.push(next)
     if next == line[leg + 1] { leg += 1 }
+    spec reached.push(leg)
   }
 
   points
@@ -82,17 +111,32 @@ fn with_cuts(line: [Point], parts: Grid) -> List<Point> {
 
 // Where the leg from a to b next crosses a join, after `from`. If it doesn't, this is b.
 fn next_stop(a: Point, b: Point, from: Point, parts: Grid) -> Point {
+  proved require is_on_leg(from, a, b)
+  claim is_on_leg(result, a, b) and is_boxed(result, from, b)
+  claim parts.crosses_no_join(from, result)
+  claim result == b or result != from
+
   var next = b
   for join in 1..parts.across {
+    invariant is_on_leg(next, a, b) and is_boxed(next, from, b) and (next == b or next != from)
+    invariant parts.crosses_none_before(join, from, next)
+
     (x, y) = (Coordinate(join * parts.part_width()), Coordinate(join * parts.part_height()))
-    if is_between(x, from.x, next.x) { next = Point { x, y: level_with(x, a.x, b.x, a.y, b.y) } }
-    if is_between(y, from.y, next.y) { next = Point { x: level_with(y, a.y, b.y, a.x, b.x), y } }
+    if is_between(x, from.x, next.x) {
+      cut = Point { x, y: level_with(x, a.x, b.x, a.y, b.y) }
+      proof is_passed_on_the_way(cut, from, next, a, b)
+      next = cut
+    }
+
+    if is_between(y, from.y, next.y) {
+      cut = Point { x: level_with(y, a.y, b.y, a.x, b.x), y }
+      proof is_passed_on_the_way(cut, from, next, a, b)
+      next = cut
+    }
   }
 
   next
 }
-
-fn is_between(join: Int, a: Int, b: Int) -> Bool { min(a, b) < join < max(a, b) }
 
 // One of a leg's coordinates has got to `join`. This is how far the other has got.
 fn level_with(
@@ -102,6 +146,15 @@ fn level_with(
   other_from: Coordinate,
   other_to: Coordinate,
 ) -> Coordinate {
+  proved require is_between(join, from, to)
+  claim min(other_from, other_to) <= result <= max(other_from, other_to)
+  claim is_in_step(
+    (join - from).abs(),
+    (to - from).abs(),
+    (result - other_from).abs(),
+    (other_to - other_from).abs(),
+  )
+
   gone = (join - from).abs() * (other_to - other_from).abs() / (to - from).abs()
   if other_to >= other_from { other_from + gone } else { other_from - gone }
 }

@@ -2,6 +2,8 @@
 import ./geometry { Area, Point }
 import ./sheet { is_on_sheet, units_per_pixel }
 
+part proofs/grid
+
 pub const most_across = 4
 
 pub type PagesAcross = Int where 1 <= it <= most_across
@@ -27,6 +29,14 @@ pub fn Grid.part_height(self) -> Size {
 
 pub fn Grid.part(self, page: Int) -> Area {
   require @has_page(page)
+  claim result.width() == @part_width() and result.height() == @part_height()
+  claim every row in 0..@across {
+    every column in 0..@across {
+      if page == row * @across + column + 1 {
+        result.left == column * @part_width() and result.top == row * @part_height()
+      }
+    }
+  }
 
   (left, top) = ((page - 1) % @across * @part_width(), (page - 1) / @across * @part_height())
   Area { left, top, right: left + @part_width(), bottom: top + @part_height() }
@@ -48,14 +58,45 @@ pub spec fn Grid.owns(self, page: Int, a: Point, b: Point) -> Bool {
 
 pub fn Grid.page_at(self, point: Point) -> Int {
   require is_on_sheet(point)
-  claim @owns(result, point, point)
+  claim every page: Int { (page == result) == @owns(page, point, point) }
 
   point.y / @part_height() * @across + point.x / @part_width() + 1
 }
 
+pub fn is_between(join: Int, a: Int, b: Int) -> Bool { min(a, b) < join < max(a, b) }
+
+// Touching a join isn't crossing it.
+pub spec fn Grid.crosses_no_join(self, a: Point, b: Point) -> Bool {
+  @crosses_none_before(@across, a, b)
+}
+
+// The joins are numbered from 1, both across and down.
+pub spec fn Grid.crosses_none_before(self, end: Int, a: Point, b: Point) -> Bool {
+  every join in 1..end {
+    not is_between(join * @part_width(), a.x, b.x)
+      and not is_between(join * @part_height(), a.y, b.y)
+  }
+}
+
 // A leg that crosses no join is on the page that has its top left corner.
 pub fn Grid.page_of_leg(self, a: Point, b: Point) -> Int {
-  @page_at(Point { x: min(a.x, b.x), y: min(a.y, b.y) })
+  proved require is_on_sheet(a) and is_on_sheet(b) and @crosses_no_join(a, b)
+  claim @owns(result, a, b)
+
+  corner = Point { x: min(a.x, b.x), y: min(a.y, b.y) }
+  spec (column, row) = (corner.x / @part_width(), corner.y / @part_height())
+  prove column < @across and row < @across
+  prove @part(@page_at(corner)).right == (column + 1) * @part_width()
+  prove @part(@page_at(corner)).bottom == (row + 1) * @part_height()
+  proof stops_at_join(self, a, b, column + 1)
+  proof stops_at_join(self, a, b, row + 1)
+  @page_at(corner)
+}
+
+// No bit of the sheet is on two pages.
+pub proof fn has_one_owner(parts: Grid, a: Point, b: Point, page: Int, other: Int) {
+  require parts.owns(page, a, b) and parts.owns(other, a, b)
+  claim page == other
 }
 
 pub type Side = top | right | bottom | left
@@ -64,6 +105,9 @@ pub fn Side.is_level(self) -> Bool { self is :top | :bottom }
 
 pub fn Grid.neighbor(self, page: Int, side: Side) -> Int? {
   require @has_page(page)
+  claim every other: Int {
+    (result == other) == (@has_page(other) and adjoins(@part(page), side, @part(other)))
+  }
 
   (row, column) = ((page - 1) / @across, (page - 1) % @across)
   match side {
@@ -72,5 +116,15 @@ pub fn Grid.neighbor(self, page: Int, side: Side) -> Int? {
     :bottom if row < @across - 1 => page + @across
     :left if column > 0 => page - 1
     else => none
+  }
+}
+
+// Whether two parts of one size meet all along this side of the first.
+spec fn adjoins(first: Area, side: Side, second: Area) -> Bool {
+  match side {
+    :top => second.left == first.left and second.bottom == first.top
+    :right => second.top == first.top and second.left == first.right
+    :bottom => second.left == first.left and second.top == first.bottom
+    :left => second.top == first.top and second.right == first.left
   }
 }

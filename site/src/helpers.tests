@@ -108,7 +108,12 @@ pub fn save_pages(tab: BrowserTab, print: Print, count: Int) -> List<Text> {
 // The numbers in the first attribute that has this name.
 pub fn numbers_after(svg: Str, name: Str) -> List<F64> {
   value = svg.cut_text("{name}\"").1 else panic("there's no {name}")
-  value.cut('"').0.replace("(", " ").replace(")", " ").words().list().filter_map(word => word.to_float())
+  value.cut('"').0
+    .replace("(", " ")
+    .replace(")", " ")
+    .words()
+    .list()
+    .filter_map(word => word.to_float())
 }
 
 pub fn lines_in(svg: Str) -> List<List<Point>> {

@@ -3,7 +3,7 @@
 import ./doodle { End }
 import ./geometry { Area, Point }
 import ./grid { Side }
-import ./paper { Layout, mm }
+import ./paper { Layout, Paper, mm }
 import ./path_data { decimal }
 
 // A lane begins this far out from the picture.
@@ -20,6 +20,9 @@ const arrow_reach = 11 * mm / 10
 const name_reach = 6 * mm
 const number_reach = 13 * mm
 
+// An end's name is beside its arrow, toward the middle of the side.
+const name_offset = arrow_reach + mm / 10 + name_reach
+
 pub type Sign = trim | own_number(Int) | neighbor(Int) | arrow | end_name(End)
 
 // A mark is drawn inside its area.
@@ -28,13 +31,74 @@ pub data Mark { sign: Sign, side: Side, area: Area }
 pub fn marks(layout: Layout, page: Int, mouth: Point, exit: Point) -> List<Mark> {
   require layout.grid.has_page(page)
 
+  // No mark touches the picture or another mark, or is within 5 mm of the paper's edge.
+  claim every one in result {
+    are_apart(one.area, layout.paper.frame()) and is_printable(one.area, layout.paper)
+  }
+
+  claim are_all_apart(result)
+
+  // A side has an arrow just when its end is on this page, and the arrow is in line with that end.
+  claim every side: Side {
+    place = if side is :top | :left { mouth } else { exit }
+    result.any(one => one.side == side and one.sign == :arrow)
+      == layout.grid.owns(page, place, place)
+  }
+
+  claim every one in result {
+    if one.sign == :arrow {
+      is_in_line(one, layout.on_paper(page, if one.side is :top | :left { mouth } else { exit }))
+    }
+  }
+
+  // It names each neighbor on its side, and no other.
+  claim every side: Side {
+    every other: Int {
+      result.any(one => one.side == side and one.sign == :neighbor(other))
+        == (layout.grid.neighbor(page, side) == other)
+    }
+  }
+
   marks_on(:top, layout, page, :mouth, mouth)
     + marks_on(:left, layout, page, :mouth, mouth)
     + marks_on(:bottom, layout, page, :exit, exit)
     + marks_on(:right, layout, page, :exit, exit)
 }
 
+spec fn are_apart(a: Area, b: Area) -> Bool {
+  a.right < b.left or b.right < a.left or a.bottom < b.top or b.bottom < a.top
+}
+
+spec fn are_all_apart(found: [Mark]) -> Bool {
+  every later in 0..found.size {
+    every earlier in 0..later { are_apart(found[earlier].area, found[later].area) }
+  }
+}
+
+spec fn is_printable(area: Area, size: Paper) -> Bool {
+  5 * mm < area.left < area.right < size.width - 5 * mm
+    and 5 * mm < area.top < area.bottom < size.height - 5 * mm
+}
+
+spec fn is_in_line(one: Mark, place: (Int, Int)) -> Bool {
+  if one.side.is_level() {
+    one.area.left + one.area.right == 2 * place.0
+  } else {
+    one.area.top + one.area.bottom == 2 * place.1
+  }
+}
+
 fn marks_on(side: Side, layout: Layout, page: Int, end: End, place: Point) -> List<Mark> {
+  claim every one in result { one.side == side }
+  claim result.any(one => one.sign == :arrow) == layout.grid.owns(page, place, place)
+  claim every one in result {
+    if one.sign == :arrow { is_in_line(one, layout.on_paper(page, place)) }
+  }
+
+  claim every other: Int {
+    result.any(one => one.sign == :neighbor(other)) == (layout.grid.neighbor(page, side) == other)
+  }
+
   frame = layout.paper.frame()
   (first, last) = if side.is_level() {
     (frame.left, frame.right)
@@ -61,7 +125,7 @@ fn marks_on(side: Side, layout: Layout, page: Int, end: End, place: Point) -> Li
   if layout.grid.page_at(place) == page {
     (x, y) = layout.on_paper(page, place)
     at = if side.is_level() { x } else { y }
-    aside = if at < middle { arrow_reach + name_reach } else { -arrow_reach - name_reach }
+    aside = if at < middle { name_offset } else { -name_offset }
     found.push(mark(:arrow, frame, side, :inner, at, arrow_reach))
     found.push(mark(:end_name(end), frame, side, :inner, at + aside, name_reach))
   }

@@ -22,6 +22,22 @@ expect file_name(:coloring, 12) == "long-way-down-coloring-page-12.svg"
 pub fn svg(print: Print, layout: Layout, page: Int, shown: Drawing) -> Text {
   require layout.grid.has_page(page)
 
+  // After its title, a plotter's file has only its own pieces of the line, each once and in order.
+  claim if print == :plotter {
+    any strokes: List<Text> {
+      print.are_strokes_for(strokes, Plot(shown.tube.line, layout.grid).pieces_on(page))
+        and result.ends_with("</title>\n" + placed(layout, page, strokes) + "\n</svg>\n")
+    }
+  }
+
+  // The others have the wall and the inside of every stretch that could be seen there.
+  claim if print != :plotter {
+    any strokes: List<Text> {
+      print.are_strokes_for(strokes, stretches_near(shown.tube.line, layout.grid.part(page)))
+        and result.contains(placed(layout, page, strokes))
+    }
+  }
+
   body = if print == :plotter {
     plotted(layout, page, shown)
   } else {
@@ -62,9 +78,30 @@ fn pictured(print: Print, layout: Layout, page: Int, shown: Drawing) -> Text {
 // The rest of the line can't be seen in this part, and would make each page as large as all of
 // them.
 pub fn stretches_near(line: [Point], part: Area) -> List<List<Point>> {
+  require line.size >= 2
+  claim every stretch in result {
+    stretch.size >= 2
+      and any start in 0..line.size { line.slice(start, start + stretch.size) == stretch }
+  }
+
+  claim every leg in 0..line.size - 1 {
+    is_out_of_sight(line[leg], line[leg + 1], part) or any stretch in result {
+      any i in 0..stretch.size - 1 { stretch[i] == line[leg] and stretch[i + 1] == line[leg + 1] }
+    }
+  }
+
   runs_of(List.filled_by(line.size - 1, i => is_near(line[i], line[i + 1], part)))
     .filter(run => run.label)
     .map(run => run.points_in(line))
+}
+
+// Whether both ends of a leg are more than 5 pixels beyond the same side of a part.
+spec fn is_out_of_sight(a: Point, b: Point, part: Area) -> Bool {
+  far = 5 * units_per_pixel
+  (part.left - a.x > far and part.left - b.x > far)
+    or (a.x - part.right > far and b.x - part.right > far)
+    or (part.top - a.y > far and part.top - b.y > far)
+    or (a.y - part.bottom > far and b.y - part.bottom > far)
 }
 
 fn is_near(a: Point, b: Point, part: Area) -> Bool {
@@ -75,6 +112,9 @@ fn is_near(a: Point, b: Point, part: Area) -> Bool {
 }
 
 fn placed(layout: Layout, page: Int, strokes: [Text]) -> Text {
+  claim result
+    == "<g transform=\"" + placing(layout, page) + "\">\n" + strokes.join("\n") + "\n</g>"
+
   "<g transform=\"{placing(layout, page)}\">\n{strokes.join("\n")}\n</g>"
 }
 

@@ -198,9 +198,9 @@ test "the margins have trimming marks and numbers, and arrows on the pages with 
   expect signs_on(files[0]) == [
     "Page 1 at 42.5 7.1 by 0",
     "arrow at 78.5 11.9 by 0",
-    "Mouth at 85.6 11.9 by 0",
+    "Mouth at 85.7 11.9 by 0",
     "arrow at 25.4 65.0 by -90",
-    "Mouth at 25.4 72.1 by -90",
+    "Mouth at 25.4 72.2 by -90",
     "Joins page 3 at 148.5 202.9 by 0",
     "Joins page 2 at 276.4 105.0 by 90",
   ]
@@ -210,9 +210,9 @@ test "the margins have trimming marks and numbers, and arrows on the pages with 
     "Joins page 1 at 20.6 105.0 by -90",
     "Joins page 4 at 148.5 202.9 by 0",
     "arrow at 218.5 198.1 by 180",
-    "Exit at 211.4 198.1 by 0",
+    "Exit at 211.3 198.1 by 0",
     "arrow at 271.6 65.0 by 90",
-    "Exit at 271.6 72.1 by 90",
+    "Exit at 271.6 72.2 by 90",
   ]
 
   expect files[2..].map(file => signs_on(file).map(sign => Text(sign.cut_text(" at").0)).join(", "))

@@ -1,5 +1,6 @@
 // The paper that's been chosen, the dialog where that's done, and the files that come out.
 import storage
+import ./drawing { Drawing }
 import ./grid { PagesAcross }
 import ./paper { Choice, Layout, Paper, picture_only }
 import ./page_files
@@ -25,9 +26,21 @@ pub fn open() { @is_open = true }
 
 pub fn close() { (@is_open, @has_printed) = (false, false) }
 
-pub fn choose_paper(paper: Paper?) { @kept.change(it => it.paper = paper) }
+pub fn choose_paper(paper: Paper?) {
+  claim never uses Drawing.apply
+  claim never uses Drawing.restore
+  claim never uses Drawing.new
 
-pub fn choose_across(across: PagesAcross) { @kept.change(it => it.across = across) }
+  @kept.change(it => it.paper = paper)
+}
+
+pub fn choose_across(across: PagesAcross) {
+  claim never uses Drawing.apply
+  claim never uses Drawing.restore
+  claim never uses Drawing.new
+
+  @kept.change(it => it.across = across)
+}
 
 pub fn choose_kind(print: Print) { @kind = print }
 

@@ -88,10 +88,14 @@ pub fn Print.pens(self, detail: Detail) -> List<Pen> {
   width = detail.tube_width
   match self {
     :plotter => [Pen { color: "black", pixels: pen_width }]
-    :coloring =>
-      [Pen { color: "black", pixels: width }, Pen { color: "white", pixels: width * coloring_inside }]
-    :poster =>
-      [Pen { color: "#5c1130", pixels: width }, Pen { color: "#f0708a", pixels: width * 0.45 }]
+    :coloring => [
+      Pen { color: "black", pixels: width },
+      Pen { color: "white", pixels: width * coloring_inside },
+    ]
+    :poster => [
+      Pen { color: "#5c1130", pixels: width },
+      Pen { color: "#f0708a", pixels: width * 0.45 },
+    ]
   }
 }
 

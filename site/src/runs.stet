@@ -19,6 +19,7 @@ pub spec fn are_end_to_end<T>(runs: [Run<T>], leg_count: Int) -> Bool {
 pub fn runs_of<T: Equal + Copy>(labels: [T]) -> List<Run<T>> {
   require labels.size >= 1
   claim are_end_to_end(result, labels.size)
+  claim every leg in 0..labels.size { result.count(run => run.start <= leg < run.end) == 1 }
   claim every run in result {
     every leg in run.start..run.end { labels[leg] == run.label }
   }
