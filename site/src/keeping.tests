@@ -219,6 +219,19 @@ test "a doodle that an earlier version kept comes back, until it's drawn on" {
   expect tab.browser_messages() == []
 }
 
+test "a doodle that was kept before there was paper opens with its very line, as Picture only" {
+  set_time_limit(120s)
+  var drawn = Drawing(Doodle { picture: Example.cat.picture(), detail: :coarse })
+  drawn.apply(:move_end(:exit, Spot { x: 410, y: 180 }))
+  order = ",\"order\":{json.encode(drawn.order())}"
+  tab = open_tab("/")
+  tab.store(:unsent, "doodle", kept_text(drawn.doodle, order), is_heard: false)
+  tab.reload()
+  expect drawn_line(tab) == drawn.tube.line and drawn.tube != Drawing(drawn.doodle).tube
+  tab.click("Paper")
+  expect tab.attribute("Picture only", "aria-pressed") == "true"
+}
+
 test "two tabs share one doodle, and neither can undo the other's work" {
   first = open_blank_sheet()
   second = open_tab("/")
