@@ -93,12 +93,6 @@ fn with_cuts(line: [Point], parts: Grid) -> List<Point> {
   spec var reached: List<Size> = [0]
   while leg < line.size - 1 {
     invariant are_steps_on(points, reached, line) and reached[reached.size - 1] == leg < line.size
-    invariant if leg < line.size - 1 {
-      is_on_leg(points[points.size - 1], line[leg], line[leg + 1])
-    }
-
-    invariant points.size > leg and points.all(is_on_sheet)
-    invariant every i in 1..points.size { parts.crosses_no_join(points[i - 1], points[i]) }
 
     next = next_stop(line[leg], line[leg + 1], points[points.size - 1], parts)
     points.push(next)

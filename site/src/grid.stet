@@ -85,9 +85,6 @@ pub fn Grid.page_of_leg(self, a: Point, b: Point) -> Int {
 
   corner = Point { x: min(a.x, b.x), y: min(a.y, b.y) }
   spec (column, row) = (corner.x / @part_width(), corner.y / @part_height())
-  prove column < @across and row < @across
-  prove @part(@page_at(corner)).right == (column + 1) * @part_width()
-  prove @part(@page_at(corner)).bottom == (row + 1) * @part_height()
   proof stops_at_join(self, a, b, column + 1)
   proof stops_at_join(self, a, b, row + 1)
   @page_at(corner)

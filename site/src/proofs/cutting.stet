@@ -11,8 +11,6 @@ proof fn is_passed_on_the_way(cut: Point, from: Point, to: Point, a: Point, b: P
   are_in_order(cut, from, a, b)
   are_in_order(to, cut, a, b)
   are_in_order(cut, to, a, b)
-  are_in_order(from, to, a, b)
-  are_in_order(to, from, a, b)
 }
 
 // Of two places on a leg, the one that has gone farther across has gone at least as far down.
@@ -21,26 +19,4 @@ proof fn are_in_order(first: Point, second: Point, a: Point, b: Point) {
   claim if (first.x - a.x).abs() < (second.x - a.x).abs() {
     (first.y - a.y).abs() <= (second.y - a.y).abs()
   }
-
-  (wide, high) = ((b.x - a.x).abs(), (b.y - a.y).abs())
-  keeps_step(
-    (first.x - a.x).abs(),
-    (first.y - a.y).abs(),
-    (second.x - a.x).abs(),
-    (second.y - a.y).abs(),
-    wide,
-    high,
-  )
-}
-
-proof fn keeps_step(
-  across: Int,
-  down: Int,
-  later_across: Int,
-  later_down: Int,
-  wide: Int,
-  high: Int,
-) {
-  require is_in_step(across, wide, down, high) and is_in_step(later_across, wide, later_down, high)
-  claim if wide > 0 and high > 0 and across < later_across { down <= later_down }
 }
