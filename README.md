@@ -5,7 +5,7 @@ Shade a picture with a soft brush, and one unbroken tube winds through it, from 
 It's a web page of HTML and SVG, written in Stet. Stet's pages are experimental, and this one has only been tried in Chromium.
 
     stet run --watch    # serves it at http://127.0.0.1:8080, and needs Node 22.15 or later
-    stet test           # runs the tests, some of them in Chromium
+    stet test           # runs the tests, some of them in Chromium. --scripts also prints a PDF
     stet prove          # proves the claims
     stet release        # writes the site to site/dist
 
@@ -16,9 +16,9 @@ It's a web page of HTML and SVG, written in Stet. Stet's pages are experimental,
 - **Swallow a sandwich,** and watch the bulge go down.
 - **Squint** to see the picture as if from across the room, or look at just the line, the points or the shading.
 - **Save** an SVG file for a pen plotter, a colorist or a poster. As "Picture only" it's 240 by 180 mm.
-- **Choose paper** to make it bigger: A4, Letter or A3, and from 1 to 4 pages across, with as many down. Save any page in any of the three kinds, or print all of a colorist's or a poster's. Every length that the page gives is at the finished size.
+- **Choose paper** to make it bigger: A4, Letter or A3, and from 1 to 4 pages across, with as many down. There you can save any page in any of the three kinds, or print all of a colorist's or a poster's, and the Save menu leads there too. Every length that the page gives is at the finished size.
 
-Undo goes back 60 steps, and the keyboard button lists the keys. The browser keeps your doodle, even if you leave in the middle of a stroke. If that copy is cleared or damaged, a page that's open keeps what it has. After a reload, when the browser is opened again and in a second tab, it has the very same line, and so the same three files. If the kept line is missing or damaged, or doesn't fit its doodle, a new one is wound through the doodle.
+Undo goes back 60 steps, and the keyboard button lists the keys. The browser keeps your doodle, even if you leave in the middle of a stroke. If that copy is cleared or damaged, a page that's open keeps what it has. After a reload, when the browser is opened again and in a second tab, it has the very same line, and so the same files. If the kept line is missing or damaged, or doesn't fit its doodle, a new one is wound through the doodle.
 
 ## The rules, and what's proved
 
@@ -39,6 +39,10 @@ The page holds one `Drawing`, and what's proved of it holds after every edit, ev
 | A sandwich travels the whole length | It starts at the mouth, and each frame moves it along the line by its pace. Through any edits, it has traveled all of the line that's behind it, and it comes out just when that's the whole line, at the exit. An edit sends it back no farther than the last point that the old and new lines begin with. | The timers that drive it, that it's told of each edit, and the bulge and the trail that are drawn are only tested. | trip, track |
 | What's drawn and saved is that line | The path's text reads back as exactly the line's points, on the page and in all three files. After its title a file has only that line, and a poster's paper. The plotter's has it once. | "Reads back" is by path_reading.stet, our own account of SVG's paths. That the page passes the tube's line, the scale, the widths and the dots are only tested. A program that opens a file may round its numbers. | path_data, printing |
 | A doodle that's kept comes back with the very same line | Its JSON reads back with the same shading, ends, thickness and line. Whatever order of points is kept, the doodle comes back, with a line that keeps all of the rules above. When what's kept changes, the sheet and Undo are only given up for a doodle that could be read. | When it's saved and loaded, a line or a doodle that can't be read, and that a line which doesn't fit is wound afresh, are only tested. A crash of the browser has only been tried by hand. | keeping, drawing, route, studio |
+| A plotter's pages have every bit of the line exactly once | The line with its cuts goes along each leg of the sheet's line in turn, and never back. A cut is within a 16,381st of a pixel of it each way, and the pages on both sides share that point. Each bit is in just one piece, which is inside its page's part and not along its bottom or its right side. The pen lifts only to change page. After its title, a page's file has only its own pieces, in order. | That cutting finishes is only tested. So are the transform that puts a part on its paper, the pen's width, and that a button saves the page that it names. | cutting, grid, runs, page_files |
+| A colorist's or a poster's page shows its part | Its file has a wall and an inside for every leg that comes within 5 pixels of the part, and its stretches are all from the sheet's line. | The clipping, and so that a cut tube stays open, the transform, the widths, and that nothing else is drawn over the picture are only tested. | page_files, printing |
+| A part is as large as fits, and the marks keep clear | The parts are equal and numbered row by row. Each has a centered frame of the sheet's shape, whose narrower margin is 15 mm. The room that's given to a mark touches neither the frame nor another's, and is more than 5 mm from the edge. A side has an arrow just when its end is on that page, and names just the page that adjoins it. | That each mark is drawn inside its room, where an end comes on paper, the trimming marks, the page's own number and the words by an arrow are only tested. So are the sizes and lengths that you're told. | paper, grid, margin |
+| Choosing paper never changes the doodle or its line | The code that chooses the paper and the pages across can't edit, restore or replace the drawing. | That the buttons do nothing else, that Undo and the sandwich are left alone, and keeping the choice are only tested. | print_shop |
 
 These are rules too:
 
@@ -55,12 +59,14 @@ And on paper:
 - Trimmed and put together, the pages are the line that's on the sheet. On a plotter's, every bit of it is there exactly once, and none is outside its page's part.
 - Choosing paper never changes the doodle or its line, isn't a step of Undo, and doesn't move the sandwich. The browser keeps the choice, and tabs share it. If it's missing or damaged, it's "Picture only".
 
-Photos, the examples and the route's shortness are only tested. Only the ends' walls rest on a check at run time, though the tube's curves are searched for crossings at each edit, by code that's proved. The claims about the whole page, in app.stet and studio.stet, rely on Stet's experimental model of pages.
+Photos, the examples, the route's shortness and Print are only tested. For Print, the tests compare each page's shapes with its file's, and read the pages and their sizes from Chromium's PDF. Only the ends' walls rest on a check at run time, though the tube's curves are searched for crossings at each edit, by code that's proved. The claims about the whole page, in app.stet, studio.stet and print_shop.stet, rely on Stet's experimental model of pages.
 
 ## Limits
 
 - The tube may cross blank paper on its way from one dark place to another.
 - Away from the ends, a leg that's hemmed in can come so close to another that their insides run together, and it looks like a junction. That's in about one random doodle in a hundred.
+- Print tells the browser the paper's size, with no margins. If the browser or the printer scales the pages anyway, set it to 100%. It hasn't been tried on a real printer or plotter.
+- The exit is a 16,381st of a pixel inside its pixel. So if it's on a join, and the tube arrives from above or from the left, the plotter's next page has a piece that's only a dot.
 
 ## How it works
 
@@ -76,8 +82,10 @@ All five run at each move of the brush. On the machine that it was built on, tha
 
 The tube comes from the route and the thickness alone, so only the order of the points is kept with the doodle. It's checked as it's read, and any order that keeps the rules is used. A change to steering or to the curves would change everyone's kept line a little.
 
-A press and its moves become edits in gesture.stet, and the sandwich's rules are in trip.stet. The page's state is in studio.stet, toolbox.stet and sandwich.stet, and its markup is in views/.
+A press and its moves become edits in gesture.stet, and the sandwich's rules are in trip.stet. The page's state is in studio.stet, toolbox.stet, sandwich.stet and print_shop.stet, and its markup is in views/.
+
+On paper, grid.stet divides the sheet and paper.stet sizes each part. A plotter's line is really cut (cutting.stet), while a colorist's runs on past the join and is clipped (page_files.stet). Print draws the same shapes into the page (views/printout.stet), since showing an SVG file there would need one of Stet's opt-outs.
 
 ## Stet's parts
 
-It uses the look, icons, dialog, menus, shortcuts, toasts, tooltips, uploads and extra/undo. The drop zone from uploads only covers what's inside it, so the window takes the files that are dropped off the sheet. It leaves out extra/zoomable and extra/gestures, since they take a drag to mean panning, and here a drag is a brush stroke.
+It uses the look, icons, dialog, menus, shortcuts, toasts, tooltips, uploads and extra/undo. The drop zone from uploads only covers what's inside it, so the window takes the files that are dropped off the sheet. It leaves out extra/zoomable and extra/gestures, since they take a drag to mean panning, and here a drag is a brush stroke. The picture of the pages is meant to be seen whole, so it doesn't zoom either. The paper and the kind of print are rows of buttons, like the page's other settings, and not widgets/tabs, since they have no panels of their own.

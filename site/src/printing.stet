@@ -1,4 +1,4 @@
-// The tube as an SVG file, at its size on paper.
+// The three kinds of print, and the whole tube as one SVG file.
 import ./drawing { Drawing }
 import ./geometry { Point }
 import ./path_data { decimal, in_units }
@@ -6,7 +6,7 @@ import ./path_reading { runs_through }
 import ./scatter { Detail }
 import ./sheet { pixels_per_mm, units_per_pixel }
 
-// This is in pixels, and suits a 0.4 mm pen.
+// This is in pixels, and suits a 0.4 mm pen as "Picture only".
 pub const pen_width = 1.6
 
 // The colorist's inside is this share of the tube's width.

@@ -13,7 +13,7 @@ part proofs/sheet
 pub const width = 960
 pub const height = 720
 
-// On paper the sheet is 240 by 180 mm, which fits both A4 and Letter.
+// As "Picture only" the sheet is 240 by 180 mm, which fits both A4 and Letter.
 pub const pixels_per_mm = 4
 pub const units_per_pixel = 16_381
 
