@@ -10,7 +10,7 @@ import { tmpdir } from "node:os";
 import path from "node:path";
 import { inflateSync } from "node:zlib";
 
-const { SITE, PORT, SKIP_FILE, CHROME, CHROME_PATH } = process.env;
+const { SITE, SKIP_FILE, CHROME, CHROME_PATH } = process.env;
 
 // The sizes are in millimeters: the paper's, and then the left, top, width and height of a part.
 const cases = [
@@ -32,7 +32,8 @@ const server = createServer((request, response) => {
     response.writeHead(error ? 404 : 200, { "content-type": name.endsWith(".js") ? "text/javascript" : "text/html" });
     response.end(bytes);
   });
-}).listen(PORT, "127.0.0.1");
+}).listen(0, "127.0.0.1");
+await once(server, "listening");
 
 // Chromium's own sandbox won't start as root, and this only opens our page.
 const profile = fs.mkdtempSync(path.join(tmpdir(), "print-"));
@@ -90,7 +91,7 @@ try {
   const { targetId } = await send("Target.createTarget", { url: "about:blank" });
   const { sessionId } = await send("Target.attachToTarget", { targetId, flatten: true });
   const run = expression => send("Runtime.evaluate", { expression, awaitPromise: true }, sessionId);
-  await send("Page.navigate", { url: `http://127.0.0.1:${PORT}/` }, sessionId);
+  await send("Page.navigate", { url: `http://127.0.0.1:${server.address().port}/` }, sessionId);
   for (const { presses, pages, paper, part } of cases) {
     await run(`window.asked = new Promise(resolve => {
       window.print = () => resolve(document.querySelectorAll(".printout svg").length);
