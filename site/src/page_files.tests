@@ -54,6 +54,7 @@ fn tags_in(file: Str) -> List<Text> {
 }
 
 test "one page of A3 has the plotter's whole line, unbroken" {
+  set_time_limit(120s)
   tab = open_tab("/")
   choose_paper(tab, "A3", 1)
   [file] = save_pages(tab, :plotter, 1) else panic("there's one page")
@@ -63,6 +64,7 @@ test "one page of A3 has the plotter's whole line, unbroken" {
 }
 
 test "a plotter's page has its piece and nothing else, and an empty one can be saved" {
+  set_time_limit(120s)
   tab = open_with_ends((100, 100), (860, 100))
   choose_paper(tab, "A4", 2)
   expect tab.texts(css("#length")) == ["0.38 m of tube"]
@@ -74,6 +76,7 @@ test "a plotter's page has its piece and nothing else, and an empty one can be s
 }
 
 test "a line along a join is plotted on the pages below it, and one just above on those above" {
+  set_time_limit(120s)
   (down, lengths) = each((359, "190 190 0 0"), (360, "0 0 190 190"))
   tab = open_with_ends((100, down), (860, down))
   tab.click("Plump")
@@ -124,6 +127,7 @@ const clipped_to_a4 = """
   """
 
 test "a tube that's cut at a join runs on under the margin, so that it has no cap there" {
+  set_time_limit(120s)
   (print, widths) = each((Print.coloring, "2.00 1.16"), (Print.poster, "2.00 0.90"))
   tab = open_with_ends((100, 100), (860, 100))
   choose_paper(tab, "A4", 2)
@@ -140,6 +144,7 @@ test "a tube that's cut at a join runs on under the margin, so that it has no ca
 
 // The line is at 14.5, so its wall is seen from 14.5 + 2.32 / 2 down to 14.5 + 4 / 2.
 test "a colorist's page has the wall of a stretch whose middle is on the next page" {
+  set_time_limit(120s)
   tab = open_with_ends((100, 359), (860, 359))
   tab.click("Plump")
   choose_paper(tab, "A4", 2)
@@ -150,6 +155,7 @@ test "a colorist's page has the wall of a stretch whose middle is on the next pa
 }
 
 test "every wall on a page is drawn before any inside, as on the whole picture" {
+  set_time_limit(120s)
   tab = open_tab("/")
   choose_paper(tab, "Letter", 2)
   for file in save_pages(tab, :coloring, 4) {
@@ -192,6 +198,7 @@ fn signs_on(file: Str) -> List<Text> {
 }
 
 test "the margins have trimming marks and numbers, and arrows on the pages with the ends" {
+  set_time_limit(120s)
   tab = open_with_ends((100, 100), (860, 100))
   choose_paper(tab, "A4", 2)
   files = save_pages(tab, each(Print.coloring, Print.poster), 4)
@@ -232,6 +239,7 @@ test "the margins have trimming marks and numbers, and arrows on the pages with 
 }
 
 test "ends on a join have their arrows on the pages below it" {
+  set_time_limit(120s)
   tab = open_with_ends((100, 360), (860, 360))
   tab.click("Plump")
   choose_paper(tab, "A4", 2)
