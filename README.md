@@ -55,8 +55,10 @@ And on paper:
 
 - The sheet is cut into equal parts, numbered from 1, row by row. Each is centered on its page, as large as fits with a margin of 15 mm, and the tube and the pen grow with it. A page with no tube still counts.
 - A plotter's page has its pieces of the line and nothing else, in the order and direction that the sandwich travels. The pen lifts only at a join. Whatever lies exactly along a join, and an end that's on one, belongs to the page below it or to its right.
-- A colorist's or a poster's page shows exactly its part of the picture, so a tube that's cut stays open. Its margin has trimming marks, its number and its neighbors'. Arrows in the top and left margins point to the mouth, and in the bottom and right to the exit. No mark covers the picture or another mark, or is within 5 mm of the paper's edge.
-- Trimmed and put together, the pages are the line that's on the sheet. On a plotter's, every bit of it is there exactly once, and none is outside its page's part.
+- A colorist's or a poster's page shows its part of the picture, and runs on for 3 mm of paper past each side that has a neighbor, and into the corner between two such strips. The tube stays open at a strip's outer edge. Wherever two pages overlap, they show the same thing.
+- Its margin has trimming marks in line with its own part, its number and its neighbors'. Arrows in the top and left margins point to the mouth, and in the bottom and right to the exit. An end that's only in a strip gets none. No mark covers the picture, a strip or another mark, or is within 5 mm of the paper's edge, so the marks beside a strip are farther out and a little smaller.
+- Trimmed at the marks and put together, the pages are the line that's on the sheet. On a plotter's, every bit of it is there exactly once, and none is outside its page's part.
+- The Paper dialog says how to trim and glue while a colorist's or a poster's pages are chosen, and there's more than one. It doesn't for a plotter's, which have no strips.
 - Choosing paper never changes the doodle or its line, isn't a step of Undo, and doesn't move the sandwich. The browser keeps the choice, and tabs share it. If it's missing or damaged, it's "Picture only".
 
 Photos, the examples, the route's shortness and Print are only tested. For Print, the tests compare each page's shapes with its file's, and read the pages and their sizes from Chromium's PDF. Only the ends' walls rest on a check at run time, though the tube's curves are searched for crossings at each edit, by code that's proved. The claims about the whole page, in app.stet, studio.stet and print_shop.stet, rely on Stet's experimental model of pages.
