@@ -1,3 +1,5 @@
+import codec
+import sha256
 import test_tabs { BrowserTab, css, open_tab }
 import ./geometry { Point, turn }
 import ./helpers {
@@ -119,6 +121,25 @@ test "the plotter's sixteen pages join end to end into the sheet's line, with no
   }
 
   expect passed == line.size < joined.size and left_over == 0
+}
+
+fn hash_of(files: [Text]) -> Text { codec.hex(sha256.sha256(files.join(""))) }
+
+// The hashes are of the files that were saved before pages had any overlap.
+test "the plotter's sixteen pages of the opening cat are byte for byte what they were" {
+  set_time_limit(120s)
+  tab = open_tab("/")
+  choose_paper(tab, "A4", 4)
+  expect hash_of(save_pages(tab, :plotter, 16))
+    == "277811b92b09c6e4b8be2a9c94f8ba967dc0c54875cfa4bc363ef818e583a9e1"
+}
+
+test "so are a colorist's page and a poster's that have no neighbor" {
+  set_time_limit(120s)
+  tab = open_tab("/")
+  choose_paper(tab, "A3", 1)
+  expect hash_of(save_pages(tab, :coloring, 1) + save_pages(tab, :poster, 1))
+    == "83a6f2b1463e4d9b2af3147bd951f01418a27ca2438f2a878ca0fe67e0c60f05"
 }
 
 const clipped_to_a4 = """
