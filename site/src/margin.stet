@@ -6,13 +6,14 @@ import ./grid { Side }
 import ./paper { Layout, Paper, mm }
 import ./path_data { decimal }
 
-// A lane begins this far out from the picture.
-table Lane | start: Size {
-  inner    | 12 * mm / 10
-  outer    | 6 * mm
+// A lane begins this far out from the frame. A strip for gluing leaves less than 7 mm that can be
+// printed on, so the lanes beside one are narrower.
+table Lane       | start: Size  | depth: Size {
+  inner          | 12 * mm / 10 | 38 * mm / 10
+  outer          | 6 * mm       | 38 * mm / 10
+  inner_by_strip | 32 * mm / 10 | 33 * mm / 10
+  outer_by_strip | 66 * mm / 10 | 33 * mm / 10
 }
-
-const lane_depth = 38 * mm / 10
 
 // These say how far each mark reaches along its lane, either way from its middle.
 const trim_reach = mm / 10
@@ -31,9 +32,9 @@ pub data Mark { sign: Sign, side: Side, area: Area }
 pub fn marks(layout: Layout, page: Int, mouth: Point, exit: Point) -> List<Mark> {
   require layout.grid.has_page(page)
 
-  // No mark touches the picture or another mark, or is within 5 mm of the paper's edge.
+  // No mark touches the picture, its strips or another mark, or is within 5 mm of the paper's edge.
   claim every one in result {
-    are_apart(one.area, layout.paper.frame()) and is_printable(one.area, layout.paper)
+    are_apart(one.area, layout.picture(page)) and is_printable(one.area, layout.paper)
   }
 
   claim are_all_apart(result)
@@ -106,35 +107,40 @@ fn marks_on(side: Side, layout: Layout, page: Int, end: End, place: Point) -> Li
     (frame.top, frame.bottom)
   }
 
+  neighbor = layout.grid.neighbor(page, side)
+  (inner, outer) = if neighbor is none {
+    (Lane.inner, Lane.outer)
+  } else {
+    (Lane.inner_by_strip, Lane.outer_by_strip)
+  }
+
   middle = (first + last) / 2
   var found: List<Mark> = [
-    mark(:trim, frame, side, :outer, first, trim_reach),
-    mark(:trim, frame, side, :outer, last, trim_reach),
+    mark(:trim, frame, side, outer, first, trim_reach),
+    mark(:trim, frame, side, outer, last, trim_reach),
   ]
 
   if side == :top {
-    found.push(
-      mark(:own_number(page), frame, side, :outer, first + mm + number_reach, number_reach)
-    )
+    found.push(mark(:own_number(page), frame, side, outer, first + mm + number_reach, number_reach))
   }
 
-  if layout.grid.neighbor(page, side) is some(other) {
-    found.push(mark(:neighbor(other), frame, side, :outer, middle, number_reach))
+  if neighbor is some(other) {
+    found.push(mark(:neighbor(other), frame, side, outer, middle, number_reach))
   }
 
   if layout.grid.page_at(place) == page {
     (x, y) = layout.on_paper(page, place)
     at = if side.is_level() { x } else { y }
     aside = if at < middle { name_offset } else { -name_offset }
-    found.push(mark(:arrow, frame, side, :inner, at, arrow_reach))
-    found.push(mark(:end_name(end), frame, side, :inner, at + aside, name_reach))
+    found.push(mark(:arrow, frame, side, inner, at, arrow_reach))
+    found.push(mark(:end_name(end), frame, side, inner, at + aside, name_reach))
   }
 
   found
 }
 
 fn mark(sign: Sign, frame: Area, side: Side, lane: Lane, middle: Int, reach: Size) -> Mark {
-  (near, far, from, to) = (lane.start, lane.start + lane_depth, middle - reach, middle + reach)
+  (near, far, from, to) = (lane.start, lane.start + lane.depth, middle - reach, middle + reach)
   area = match side {
     :top => Area { left: from, top: frame.top - far, right: to, bottom: frame.top - near }
     :bottom => Area { left: from, top: frame.bottom + near, right: to, bottom: frame.bottom + far }
@@ -164,7 +170,7 @@ pub fn Mark.figure(self) -> Figure {
 }
 
 // An arrow points down until it's turned to the picture. Words run along their side, and are never
-// upside down.
+// upside down. Both shrink to fit a narrower lane.
 pub fn Mark.placing(self) -> Text {
   degrees = match @side {
     :top => 0
@@ -174,5 +180,8 @@ pub fn Mark.placing(self) -> Text {
   }
 
   (x, y) = ((@area.left + @area.right) / 2, (@area.top + @area.bottom) / 2)
-  "translate({decimal(x)} {decimal(y)}) rotate({degrees})"
+  depth = if @side.is_level() { @area.height() } else { @area.width() }
+  share = F64(depth) / F64(Lane.inner.depth)
+  shrunk = if depth < Lane.inner.depth { " scale({share.to_fixed(3)})" } else { "" }
+  "translate({decimal(x)} {decimal(y)}) rotate({degrees}){shrunk}"
 }

@@ -14,7 +14,7 @@ fn expect_clear(layout: Layout, mouth: Spot, exit: Spot) {
     for i, one in found {
       (right, bottom) = (layout.paper.width - one.area.right, layout.paper.height - one.area.bottom)
       expect [one.area.left, one.area.top, right, bottom].all(gap => gap > 50_000)
-      expect not overlap(one.area, layout.paper.frame())
+      expect not overlap(one.area, layout.picture(page))
       expect not found[..i].any(other => overlap(one.area, other.area))
     }
   }

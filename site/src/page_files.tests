@@ -207,15 +207,28 @@ test "a page's three files are the very same after a reload, and in a second tab
   expect [fourth_pages(tab) == before, fourth_pages(open_tab("/")) == before] == [true, true]
 }
 
+fn rounded(length: F64) -> F64 { (length * 100.0).round() / 100.0 }
+
 // Each arrow and each word in the margin, with where its middle is and how it's turned.
 fn signs_on(file: Str) -> List<Text> {
   file.lines()
     .filter(line => line.starts_with("<text ") or line.starts_with("<polygon "))
     .map(line => {
-      [x, y, degrees] = numbers_after(line, "transform=") else panic("it's moved and turned")
+      [x, y, degrees, ..] = numbers_after(line, "transform=") else panic("it's moved and turned")
       words = (line.cut('>').1 else "").cut('<').0
-      "{if words == "" { "arrow" } else { words }} at {x.to_fixed(1)} {y.to_fixed(1)} by {degrees}"
+      "{if words == "" { "arrow" } else { words }} at {rounded(x)} {rounded(y)} by {degrees}"
     })
+}
+
+// The middle of each trimming mark, in the top, left, bottom and right margins.
+fn trims_on(file: Str) -> Text {
+  middles = file.lines().filter(line => line.starts_with("<rect ")).map(line => {
+    x = numbers_after(line, " x=")[0] + numbers_after(line, " width=")[0] / 2.0
+    y = numbers_after(line, " y=")[0] + numbers_after(line, " height=")[0] / 2.0
+    "{rounded(x)} {rounded(y)}"
+  })
+
+  middles.join(", ")
 }
 
 test "the margins have trimming marks and numbers, and arrows on the pages with the ends" {
@@ -227,36 +240,32 @@ test "the margins have trimming marks and numbers, and arrows on the pages with 
     "Page 1 at 42.5 7.1 by 0",
     "arrow at 78.5 11.9 by 0",
     "Mouth at 85.7 11.9 by 0",
-    "arrow at 25.4 65.0 by -90",
+    "arrow at 25.4 65 by -90",
     "Mouth at 25.4 72.2 by -90",
-    "Joins page 3 at 148.5 202.9 by 0",
-    "Joins page 2 at 276.4 105.0 by 90",
+    "Joins page 3 at 148.5 203.25 by 0",
+    "Joins page 2 at 276.75 105 by 90",
   ]
 
   expect signs_on(files[1]) == [
     "Page 2 at 42.5 7.1 by 0",
-    "Joins page 1 at 20.6 105.0 by -90",
-    "Joins page 4 at 148.5 202.9 by 0",
-    "arrow at 218.5 198.1 by 180",
-    "Exit at 211.3 198.1 by 0",
-    "arrow at 271.6 65.0 by 90",
+    "Joins page 1 at 20.25 105 by -90",
+    "Joins page 4 at 148.5 203.25 by 0",
+    "arrow at 218.5 199.85 by 180",
+    "Exit at 211.3 199.85 by 0",
+    "arrow at 271.6 65 by 90",
     "Exit at 271.6 72.2 by 90",
   ]
 
   expect files[2..].map(file => signs_on(file).map(sign => Text(sign.cut_text(" at").0)).join(", "))
     == ["Page 3, Joins page 1, Joins page 4", "Page 4, Joins page 2, Joins page 3"]
 
-  // Each trimming mark is in line with a side of the picture.
-  for file in files {
-    trims = file.lines().filter(line => line.starts_with("<rect ")).map(line => {
-      x = numbers_after(line, " x=")[0] + numbers_after(line, " width=")[0] / 2.0
-      y = numbers_after(line, " y=")[0] + numbers_after(line, " height=")[0] / 2.0
-      "{x.to_fixed(1)} {y.to_fixed(1)}"
-    })
-
-    expect trims[..4] == ["28.5 7.1", "268.5 7.1", "20.6 15.0", "20.6 195.0"]
-    expect trims[4..] == ["28.5 202.9", "268.5 202.9", "276.4 15.0", "276.4 195.0"]
-  }
+  // Each trimming mark is in line with a side of the page's own part.
+  expect files.map(file => trims_on(file)) == [
+    "28.5 7.1, 268.5 7.1, 20.6 15, 20.6 195, 28.5 203.25, 268.5 203.25, 276.75 15, 276.75 195",
+    "28.5 7.1, 268.5 7.1, 20.25 15, 20.25 195, 28.5 203.25, 268.5 203.25, 276.4 15, 276.4 195",
+    "28.5 6.75, 268.5 6.75, 20.6 15, 20.6 195, 28.5 202.9, 268.5 202.9, 276.75 15, 276.75 195",
+    "28.5 6.75, 268.5 6.75, 20.25 15, 20.25 195, 28.5 202.9, 268.5 202.9, 276.4 15, 276.4 195",
+  ]
 }
 
 test "ends on a join have their arrows on the pages below it" {
@@ -271,7 +280,7 @@ test "ends on a join have their arrows on the pages below it" {
   expect arrows == [
     "",
     "",
-    "arrow at 78.5 11.9 by 0, arrow at 25.4 15.0 by -90",
-    "arrow at 218.5 198.1 by 180, arrow at 271.6 15.0 by 90",
+    "arrow at 78.5 10.15 by 0, arrow at 25.4 15 by -90",
+    "arrow at 218.5 198.1 by 180, arrow at 271.6 15 by 90",
   ]
 }

@@ -1,7 +1,7 @@
 // The paper that the picture goes on, and how large it comes out.
 import json { Json }
 import ./geometry { Area, Point }
-import ./grid { Grid, PagesAcross }
+import ./grid { Grid, PagesAcross, Side }
 import ./sheet
 
 // Lengths on paper are whole numbers, and this many make a millimeter.
@@ -10,6 +10,7 @@ pub const mm = 10_000
 pub fn in_mm(length: Int) -> F64 { F64(length) / F64(mm) }
 
 const least_margin = 15 * mm
+const strip_width = 3 * mm
 
 pub table Paper | label: Str | width: Size | height: Size {
   a4            | "A4"       | 2_970_000   | 2_100_000
@@ -46,6 +47,27 @@ pub fn Layout.on_paper(self, page: Int, place: Point) -> (Int, Int) {
     frame.top + (place.y - part.top) * frame.height() / part.height(),
   )
 }
+
+// How far a colorist's or a poster's picture runs on past one side of its frame, for gluing.
+fn Layout.strip(self, page: Int, side: Side) -> Size {
+  if @grid.neighbor(page, side) is none { 0 } else { strip_width }
+}
+
+// Where that picture goes on its page, which is the frame with its strips and their corners.
+pub fn Layout.picture(self, page: Int) -> Area {
+  require @grid.has_page(page)
+
+  frame = @paper.frame()
+  Area {
+    left: frame.left - @strip(page, :left),
+    top: frame.top - @strip(page, :top),
+    right: frame.right + @strip(page, :right),
+    bottom: frame.bottom + @strip(page, :bottom),
+  }
+}
+
+expect Layout { paper: :a4, grid: Grid { across: 2 } }.picture(2)
+  == Area { left: 255_000, top: 150_000, right: 2_685_000, bottom: 1_980_000 }
 
 // With no paper it's "Picture only", and `across` waits for the next paper that's chosen.
 pub data Choice { paper: Paper?, across: PagesAcross }

@@ -73,11 +73,13 @@ test "as Chromium draws them, no mark touches the picture or another, or nears t
   for label in ["Paper", "Poster", "Print"] { tab.click(label) }
   tab.set_printing(true)
   per_mm = 96.0 / 25.4
+
+  // This page has a strip on every side.
   picture = test_tabs.BoundingBox {
-    x: 15.76 * per_mm,
-    y: 10.0 * 816.0 + 15.0 * per_mm,
-    width: 247.87 * per_mm,
-    height: 185.9 * per_mm,
+    x: 12.76 * per_mm,
+    y: 10.0 * 816.0 + 12.0 * per_mm,
+    width: 253.87 * per_mm,
+    height: 191.9 * per_mm,
   }
 
   marks = tab.bounding_boxes(css("#page-11 .marks > *"))
