@@ -33,7 +33,7 @@ pub fn svg(print: Print, layout: Layout, page: Int, shown: Drawing) -> Text {
   // The others have the wall and the inside of every stretch that could be seen there.
   claim if print != :plotter {
     any strokes: List<Text> {
-      print.are_strokes_for(strokes, stretches_near(shown.tube.line, layout.grid.part(page)))
+      print.are_strokes_for(strokes, stretches_near(shown.tube.line, layout.in_view(page)))
         and result.contains(placed(layout, page, strokes))
     }
   }
@@ -59,13 +59,13 @@ fn plotted(layout: Layout, page: Int, shown: Drawing) -> Text {
   placed(layout, page, Print.plotter.strokes(pieces, shown.doodle.detail))
 }
 
-// The tube runs on past the joins and is clipped, which leaves it open there.
+// The tube runs on past the strips and is clipped, which leaves it open there.
 fn pictured(print: Print, layout: Layout, page: Int, shown: Drawing) -> Text {
   line = shown.tube.line
-  stretches = stretches_near(line, layout.grid.part(page))
+  stretches = stretches_near(line, layout.in_view(page))
   marks = margin.marks(layout, page, line[0], line[line.size - 1])
   """
-    <clipPath id="part">{rect(layout.paper.frame())}</clipPath>
+    <clipPath id="part">{rect(layout.picture(page))}</clipPath>
     <g clip-path="url(#part)">{if print == :poster { poster_paper } else { "" }}
     {placed(layout, page, print.strokes(stretches, shown.doodle.detail))}
     </g>
@@ -75,9 +75,9 @@ fn pictured(print: Print, layout: Layout, page: Int, shown: Drawing) -> Text {
     """
 }
 
-// The rest of the line can't be seen in this part, and would make each page as large as all of
+// The rest of the line can't be seen in this area, and would make each page as large as all of
 // them.
-pub fn stretches_near(line: [Point], part: Area) -> List<List<Point>> {
+pub fn stretches_near(line: [Point], area: Area) -> List<List<Point>> {
   require line.size >= 2
   claim every stretch in result {
     stretch.size >= 2
@@ -85,30 +85,30 @@ pub fn stretches_near(line: [Point], part: Area) -> List<List<Point>> {
   }
 
   claim every leg in 0..line.size - 1 {
-    is_out_of_sight(line[leg], line[leg + 1], part) or any stretch in result {
+    is_out_of_sight(line[leg], line[leg + 1], area) or any stretch in result {
       any i in 0..stretch.size - 1 { stretch[i] == line[leg] and stretch[i + 1] == line[leg + 1] }
     }
   }
 
-  runs_of(List.filled_by(line.size - 1, i => is_near(line[i], line[i + 1], part)))
+  runs_of(List.filled_by(line.size - 1, i => is_near(line[i], line[i + 1], area)))
     .filter(run => run.label)
     .map(run => run.points_in(line))
 }
 
-// Whether both ends of a leg are more than 5 pixels beyond the same side of a part.
-spec fn is_out_of_sight(a: Point, b: Point, part: Area) -> Bool {
+// Whether both ends of a leg are more than 5 pixels beyond the same side of an area.
+spec fn is_out_of_sight(a: Point, b: Point, area: Area) -> Bool {
   far = 5 * units_per_pixel
-  (part.left - a.x > far and part.left - b.x > far)
-    or (a.x - part.right > far and b.x - part.right > far)
-    or (part.top - a.y > far and part.top - b.y > far)
-    or (a.y - part.bottom > far and b.y - part.bottom > far)
+  (area.left - a.x > far and area.left - b.x > far)
+    or (a.x - area.right > far and b.x - area.right > far)
+    or (area.top - a.y > far and area.top - b.y > far)
+    or (a.y - area.bottom > far and b.y - area.bottom > far)
 }
 
-fn is_near(a: Point, b: Point, part: Area) -> Bool {
-  max(a.x, b.x) >= part.left - reach
-    and min(a.x, b.x) <= part.right + reach
-    and max(a.y, b.y) >= part.top - reach
-    and min(a.y, b.y) <= part.bottom + reach
+fn is_near(a: Point, b: Point, area: Area) -> Bool {
+  max(a.x, b.x) >= area.left - reach
+    and min(a.x, b.x) <= area.right + reach
+    and max(a.y, b.y) >= area.top - reach
+    and min(a.y, b.y) <= area.bottom + reach
 }
 
 fn placed(layout: Layout, page: Int, strokes: [Text]) -> Text {

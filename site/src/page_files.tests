@@ -138,29 +138,103 @@ test "so are a colorist's page and a poster's that have no neighbor" {
   set_time_limit(120s)
   tab = open_tab("/")
   choose_paper(tab, "A3", 1)
-  expect hash_of(save_pages(tab, :coloring, 1) + save_pages(tab, :poster, 1))
-    == "83a6f2b1463e4d9b2af3147bd951f01418a27ca2438f2a878ca0fe67e0c60f05"
+  files = save_pages(tab, :coloring, 1) + save_pages(tab, :poster, 1)
+  expect picture_on(files[1]) == "(32, 15) to (388, 282)"
+  expect hash_of(files) == "83a6f2b1463e4d9b2af3147bd951f01418a27ca2438f2a878ca0fe67e0c60f05"
 }
 
-const clipped_to_a4 = """
-  <clipPath id="part"><rect x="28.5000" y="15.0000" width="240.0000" height="180.0000"/></clipPath>
-  <g clip-path="url(#part)">
-  """
+// The left, top, right and bottom of the rectangle that a page's picture is clipped to.
+fn clip_of(file: Str) -> [F64; 4] {
+  clip = file.cut_text(`<clipPath id="part"><rect`).1 else panic("the picture is clipped")
+  expect clip.contains("/></clipPath>\n<g clip-path=\"url(#part)\">")
+  (left, top) = (numbers_after(clip, " x=")[0], numbers_after(clip, " y=")[0])
+  [left, top, left + numbers_after(clip, " width=")[0], top + numbers_after(clip, " height=")[0]]
+}
 
-test "a tube that's cut at a join runs on under the margin, so that it has no cap there" {
+fn picture_on(file: Str) -> Text {
+  [left, top, right, bottom] = clip_of(file)
+  "({rounded(left)}, {rounded(top)}) to ({rounded(right)}, {rounded(bottom)})"
+}
+
+const four_a4_pictures: List<Text> = [
+  "(28.5, 15) to (271.5, 198)",
+  "(25.5, 15) to (268.5, 198)",
+  "(28.5, 12) to (271.5, 195)",
+  "(25.5, 12) to (268.5, 195)",
+]
+
+test "a tube that's cut at a strip's edge runs on under the margin, so that it has no cap there" {
   set_time_limit(120s)
   (print, widths) = each((Print.coloring, "2.00 1.16"), (Print.poster, "2.00 0.90"))
   tab = open_with_ends((100, 100), (860, 100))
   choose_paper(tab, "A4", 2)
   files = save_pages(tab, print, 4)
-  for file in files {
-    expect file.contains(clipped_to_a4) and file.contains("#fffdf7") == (print == :poster)
+  expect files.map(file => picture_on(file)) == four_a4_pictures
+  expect files.all(file => file.contains("#fffdf7") == (print == :poster))
+  expect widths_on_paper(files[0]).join(" ") == widths
+  expect paths_on_paper(files[0]).all(path => path[path.size - 1].x > 271.5 + 1.0)
+  expect paths_on_paper(files[1]).all(path => path[0].x < 25.5 - 1.0)
+  expect files.map(file => lines_in(file).size) == [2, 2, 0, 0]
+}
+
+// The places along the middle of the tube that aren't clipped away, a hundredth of a mm apart.
+fn seen_middle(file: Str) -> List<Vector> {
+  [left, top, right, bottom] = clip_of(file)
+  path = paths_on_paper(file).first() else return []
+  var seen = List<Vector>()
+  for i in 1..path.size {
+    steps = ((path[i] - path[i - 1]).length() * 100.0).ceil().to_int_clamped()
+    for step in 0..=steps {
+      place = path[i - 1].toward(path[i], F64(step) / F64(steps))
+      if left <= place.x <= right and top <= place.y <= bottom { seen.push(place) }
+    }
   }
 
-  expect widths_on_paper(files[0]).join(" ") == widths
-  expect paths_on_paper(files[0]).all(path => path[path.size - 1].x > 268.5 + 1.0)
-  expect paths_on_paper(files[1]).all(path => path[0].x < 28.5 - 1.0)
-  expect files.map(file => lines_in(file).size) == [2, 2, 0, 0]
+  seen
+}
+
+fn is_at(place: Vector, x: F64, y: F64) -> Bool { (place - Vector { x, y }).length() <= 0.05 }
+
+test "a slanting tube runs on through each strip that it comes to" {
+  set_time_limit(120s)
+  tab = open_with_ends((100, 100), (860, 480))
+  choose_paper(tab, "A4", 2)
+  files = save_pages(tab, :coloring, 4)
+  [first, second, third, fourth] = files.map(file => seen_middle(file)) else panic("there are four")
+  expect files.map(file => lines_in(file).size) == [2, 2, 0, 2] and third.is_empty()
+  expect first.any(place => is_at(place, 268.5, 160.0))
+  expect is_at(first[first.size - 1], 271.5, 161.5)
+  expect is_at(second[0], 25.5, 158.5) and is_at(second[second.size - 1], 104.5, 198.0)
+  expect is_at(fourth[0], 92.5, 12.0) and is_at(fourth[fourth.size - 1], 218.5, 75.0)
+}
+
+// The tube's middle is 9 pixels above the join, and so 1.5 mm beyond the strip of the page below.
+test "a strip has the wall of a stretch that comes nowhere near the page's own part" {
+  set_time_limit(120s)
+  tab = open_with_ends((100, 351), (860, 351))
+  tab.click("Plump")
+  choose_paper(tab, "A4", 2)
+  for file in save_pages(tab, :coloring, 4)[2..] {
+    expect widths_on_paper(file) == ["4.00", "2.32"] and clip_of(file)[1] == 12.0
+    expect paths_on_paper(file).all(path => path.all(place => place.y.is_near(10.5, 0.001)))
+  }
+}
+
+test "a poster's background fills its strips, and its trimming marks keep to its own part" {
+  set_time_limit(120s)
+  tab = open_tab("/")
+  choose_paper(tab, "A4", 3)
+  files = save_pages(tab, :poster, 9)
+  expect files.all(
+    file => file.contains(`<g clip-path="url(#part)"><rect width="100%" height="100%"`)
+  )
+  expect [0, 4, 8].map(i => picture_on(files[i]))
+    == ["(28.5, 15) to (271.5, 198)", "(25.5, 12) to (271.5, 198)", "(25.5, 12) to (268.5, 195)"]
+  expect [0, 4, 8].map(i => trims_on(files[i])) == [
+    "28.5 7.1, 268.5 7.1, 20.6 15, 20.6 195, 28.5 203.25, 268.5 203.25, 276.75 15, 276.75 195",
+    "28.5 6.75, 268.5 6.75, 20.25 15, 20.25 195, 28.5 203.25, 268.5 203.25, 276.75 15, 276.75 195",
+    "28.5 6.75, 268.5 6.75, 20.25 15, 20.25 195, 28.5 202.9, 268.5 202.9, 276.4 15, 276.4 195",
+  ]
 }
 
 // The line is at 14.5, so its wall is seen from 14.5 + 2.32 / 2 down to 14.5 + 4 / 2.
@@ -169,8 +243,8 @@ test "a colorist's page has the wall of a stretch whose middle is on the next pa
   tab = open_with_ends((100, 359), (860, 359))
   tab.click("Plump")
   choose_paper(tab, "A4", 2)
-  for file in save_pages(tab, :coloring, 4)[2..] {
-    expect widths_on_paper(file) == ["4.00", "2.32"] and file.contains(clipped_to_a4)
+  for i, file in save_pages(tab, :coloring, 4)[2..] {
+    expect widths_on_paper(file) == ["4.00", "2.32"] and picture_on(file) == four_a4_pictures[2 + i]
     expect paths_on_paper(file).all(path => path.all(place => place.y.is_near(14.5, 0.001)))
   }
 }

@@ -69,6 +69,26 @@ pub fn Layout.picture(self, page: Int) -> Area {
 expect Layout { paper: :a4, grid: Grid { across: 2 } }.picture(2)
   == Area { left: 255_000, top: 150_000, right: 2_685_000, bottom: 1_980_000 }
 
+// The area of the sheet that's in that picture. A strip's width is rounded up.
+pub fn Layout.in_view(self, page: Int) -> Area {
+  require @grid.has_page(page)
+
+  part = @grid.part(page)
+  Area {
+    left: part.left - @on_sheet(@strip(page, :left)),
+    top: part.top - @on_sheet(@strip(page, :top)),
+    right: part.right + @on_sheet(@strip(page, :right)),
+    bottom: part.bottom + @on_sheet(@strip(page, :bottom)),
+  }
+}
+
+expect Layout { paper: :a4, grid: Grid { across: 2 } }.in_view(2)
+  == Area { left: 474 * 16_381, top: 0, right: 960 * 16_381, bottom: 366 * 16_381 }
+
+fn Layout.on_sheet(self, length: Size) -> Int {
+  (length * @grid.part_height()).ceil_div(@paper.frame().height())
+}
+
 // With no paper it's "Picture only", and `across` waits for the next paper that's chosen.
 pub data Choice { paper: Paper?, across: PagesAcross }
 pub Choice is Json

@@ -20,7 +20,7 @@ view PrintedPage(layout: Layout, page: Int) {
 
   (width, height) = (in_mm(layout.paper.width), in_mm(layout.paper.height))
   line = studio.current.tube.line
-  paths = stretches_near(line, layout.grid.part(page)).map(path_data.of_line_in_decimals)
+  paths = stretches_near(line, layout.in_view(page)).map(path_data.of_line_in_decimals)
 
   <svg
     id="page-{page}"
@@ -31,7 +31,7 @@ view PrintedPage(layout: Layout, page: Int) {
     stroke-linecap="round"
     stroke-linejoin="round"
   >
-    <clipPath id="part-{page}"><Rect area={layout.paper.frame()}/></clipPath>
+    <clipPath id="part-{page}"><Rect area={layout.picture(page)}/></clipPath>
     <g clip-path="url(#part-{page})">
       if print_shop.kind == :poster { <rect width="100%" height="100%" fill={poster_color}/> }
       <g transform={placing(layout, page)}>

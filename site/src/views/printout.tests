@@ -65,6 +65,22 @@ test "a printed page has the same shapes as its file, and the new line after an 
   }
 }
 
+test "each of nine printed pages has the same strips as its file" {
+  set_time_limit(120s)
+  tab = open_tab("/")
+  choose_paper(tab, "Letter", 3)
+  files = save_pages(tab, :coloring, 9)
+  for label in ["Paper", "Print"] { tab.click(label) }
+  expect tab.count(css(".printout svg")) == 9
+  for i, file in files {
+    expect_printed(tab, i + 1, file)
+    expect tab.count(css("#page-{i + 1} > g[clip-path='url(#part-{i + 1})']")) == 1
+  }
+
+  expect ["x", "y", "width", "height"].map(name => tab.attribute(css("#part-5 rect"), name) else "")
+    == ["12.7667", "12.0000", "253.8666", "191.9000"]
+}
+
 test "as Chromium draws them, no mark touches the picture or another, or nears the edge" {
   set_time_limit(120s)
   (mouth, exit) = each(((480, 360), (719, 360)), ((600, 450), (600, 460)))
