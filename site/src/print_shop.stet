@@ -20,6 +20,7 @@ pub var kind = Print.coloring
 var has_printed = false
 
 pub live can_print = @layout is not none and @kind != :plotter
+pub live has_strips = @can_print and @choice.across > 1
 pub live printout: Layout? = if @has_printed and @can_print { @layout } else { none }
 
 pub fn open() { @is_open = true }

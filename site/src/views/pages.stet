@@ -26,6 +26,11 @@ pub view PagesDialog() {
       </div>
       <div class="saving">
         <Kinds/>
+        if print_shop.has_strips {
+          <p class="gluing">
+            "Trim each page’s top and left, and glue it over its neighbors’ strips."
+          </p>
+        }
         if print_shop.can_print { <PrintButton/> }
         if print_shop.layout?.grid is some(parts) {
           <PageButtons count={parts.page_count()}/>

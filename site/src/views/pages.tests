@@ -37,6 +37,23 @@ test "the pages, the sizes and the tube's length are told at the finished size" 
   ]
 }
 
+test "I'm told how to glue just when there are several pages for a colorist or a poster" {
+  tab = open_tab("/")
+  for label in ["Paper", "Poster", "A3", "1 across"] { tab.click(label) }
+  expect not tab.has_text(css("dialog"), "glue")
+  tab.click("2 across")
+  expect tab.texts(css(".gluing"))
+    == ["Trim each page’s top and left, and glue it over its neighbors’ strips."]
+  expect tab.texts(css(".sizes strong")) == ["4 pages, 712 by 534 mm"]
+
+  told = ["Plotter", "Colorist", "Picture only", "A4"].map(label => {
+    tab.click(label)
+    tab.is_visible(css(".gluing"))
+  })
+
+  expect told == [false, true, false, true]
+}
+
 test "a thicker tube has a wider inside, and the same pen" {
   tab = open_tab("/")
   tab.click("Plump")
