@@ -126,6 +126,32 @@ pub fn lines_in(svg: Str) -> List<List<Point>> {
   })
 }
 
+// Each path of a page, in millimeters from its top left corner, as its transform places it.
+pub fn paths_on_paper(file: Str) -> List<List<Vector>> {
+  [left, top, scale, across, down] =
+    numbers_after(file, "<g transform=") else panic("the picture is moved, scaled and moved")
+  lines_in(file).map(line => line.map(point => Vector {
+    x: left + scale * (F64(point.x) / 10_000.0 + across),
+    y: top + scale * (F64(point.y) / 10_000.0 + down),
+  }))
+}
+
+// The width of each path, in millimeters.
+pub fn widths_on_paper(file: Str) -> List<Text> {
+  scale = numbers_after(file, "<g transform=")[2]
+  file.lines().filter(line => line.starts_with("<path ")).map(line => {
+    (numbers_after(line, "stroke-width=")[0] * scale).to_fixed(2)
+  })
+}
+
+// The left, top, right and bottom of the rectangle that a page's picture is clipped to.
+pub fn clip_of(file: Str) -> [F64; 4] {
+  clip = file.cut_text(`<clipPath id="part"><rect`).1 else panic("the picture is clipped")
+  expect clip.contains("/></clipPath>\n<g clip-path=\"url(#part)\">")
+  (left, top) = (numbers_after(clip, " x=")[0], numbers_after(clip, " y=")[0])
+  [left, top, left + numbers_after(clip, " width=")[0], top + numbers_after(clip, " height=")[0]]
+}
+
 // How near any other stretch comes to the start of a line, in widths of the tube. Its own stretch
 // is the first two widths of it. The colorist's insides run together at 0.58, and have a whole wall
 // between them from 0.79.

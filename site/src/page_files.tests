@@ -3,30 +3,13 @@ import sha256
 import test_tabs { BrowserTab, css, open_tab }
 import ./geometry { Point, turn }
 import ./helpers {
-  choose_paper, drag_through, drawn_line, lines_in, numbers_after, open_with_ends, save_pages,
+  choose_paper, clip_of, drag_through, drawn_line, lines_in, numbers_after, open_with_ends,
+  paths_on_paper, save_pages, widths_on_paper,
 }
 import ./printing { Print }
 import ./vector { Vector }
 
 with test_tabs
-
-// Each path of a page, in millimeters from its top left corner, as its transform places it.
-fn paths_on_paper(file: Str) -> List<List<Vector>> {
-  [left, top, scale, across, down] =
-    numbers_after(file, "<g transform=") else panic("the picture is moved, scaled and moved")
-  lines_in(file).map(line => line.map(point => Vector {
-    x: left + scale * (F64(point.x) / 10_000.0 + across),
-    y: top + scale * (F64(point.y) / 10_000.0 + down),
-  }))
-}
-
-// The width of each path, in millimeters.
-fn widths_on_paper(file: Str) -> List<Text> {
-  scale = numbers_after(file, "<g transform=")[2]
-  file.lines().filter(line => line.starts_with("<path ")).map(line => {
-    (numbers_after(line, "stroke-width=")[0] * scale).to_fixed(2)
-  })
-}
 
 fn spans(file: Str) -> List<Text> {
   paths_on_paper(file).map(path => {
@@ -141,14 +124,6 @@ test "so are a colorist's page and a poster's that have no neighbor" {
   files = save_pages(tab, :coloring, 1) + save_pages(tab, :poster, 1)
   expect picture_on(files[1]) == "(32, 15) to (388, 282)"
   expect hash_of(files) == "83a6f2b1463e4d9b2af3147bd951f01418a27ca2438f2a878ca0fe67e0c60f05"
-}
-
-// The left, top, right and bottom of the rectangle that a page's picture is clipped to.
-fn clip_of(file: Str) -> [F64; 4] {
-  clip = file.cut_text(`<clipPath id="part"><rect`).1 else panic("the picture is clipped")
-  expect clip.contains("/></clipPath>\n<g clip-path=\"url(#part)\">")
-  (left, top) = (numbers_after(clip, " x=")[0], numbers_after(clip, " y=")[0])
-  [left, top, left + numbers_after(clip, " width=")[0], top + numbers_after(clip, " height=")[0]]
 }
 
 fn picture_on(file: Str) -> Text {

@@ -1,0 +1,117 @@
+// Reads what the saved pages draw, and lays them over one another and over the whole picture.
+import test_tabs { open_tab }
+import ./doodle { Doodle }
+import ./drawing { Drawing }
+import ./examples { Example }
+import ./grid { Grid }
+import ./helpers {
+  choose_paper, clip_of, lines_in, numbers_after, paths_on_paper, save_pages, widths_on_paper,
+}
+import ./page_files
+import ./paper { Layout, Paper }
+import ./printing { Print }
+import ./vector { Vector }
+
+// One straight stroke of a pen, in millimeters.
+data Leg { color: Text, width: F64, from: Vector, to: Vector }
+
+fn legs_of(file: Str, paths: [List<Vector>], scale: F64) -> List<Leg> {
+  var legs = List<Leg>()
+  for i, tag in file.lines().filter(line => line.starts_with("<path ")) {
+    (color, width) = (tag.split('"').list()[1], numbers_after(tag, "stroke-width=")[0] * scale)
+    for end in 1..paths[i].size {
+      legs.push(Leg { color, width, from: paths[i][end - 1], to: paths[i][end] })
+    }
+  }
+
+  legs
+}
+
+fn legs_on_page(file: Str) -> List<Leg> {
+  legs_of(file, paths_on_paper(file), numbers_after(file, "<g transform=")[2])
+}
+
+// The "Picture only" file, enlarged to this height.
+fn legs_of_whole(file: Str, height: F64) -> List<Leg> {
+  scale = height / numbers_after(file, "viewBox=")[3]
+  paths = lines_in(file).map(line => {
+    line.map(point => Vector { x: F64(point.x), y: F64(point.y) } * (scale / 10_000.0))
+  })
+
+  legs_of(file, paths, scale)
+}
+
+// The legs whose ink could be in a window, in the order that they're drawn, and from its corner.
+fn seen_through(legs: [Leg], corner: Vector, size: Vector) -> List<Leg> {
+  legs.filter_map(leg => {
+    (from, to, half) = (leg.from - corner, leg.to - corner, leg.width / 2.0)
+    is_across = max(from.x, to.x) > -half and min(from.x, to.x) < size.x + half
+    is_down = max(from.y, to.y) > -half and min(from.y, to.y) < size.y + half
+    if is_across and is_down { Leg { ..leg, from, to } } else { none }
+  })
+}
+
+fn are_alike(first: [Leg], second: [Leg]) -> Bool {
+  if first.size != second.size { return false }
+  for i, leg in first {
+    other = second[i]
+    if leg.color != other.color or not leg.width.is_near(other.width, 0.001) { return false }
+    if max((leg.from - other.from).length(), (leg.to - other.to).length()) > 0.001 { return false }
+  }
+
+  true
+}
+
+// If each page shows what the whole picture has there, then pages agree wherever they overlap, and
+// are that picture when they're trimmed.
+test "every page, with its strips, is a window on the one whole picture" {
+  set_time_limit(120s)
+  shown = Drawing(Doodle { picture: Example.cat.picture(), detail: :coarse })
+  (size, print, left, height) = each(
+    (Paper.a4, Print.coloring, 28.5, 180.0),
+    (Paper.letter, Print.poster, 15.7667, 185.9),
+    (Paper.a3, Print.coloring, 32.0, 267.0),
+  )
+
+  for across in 1..=4 {
+    whole = legs_of_whole(print.svg(shown), F64(across) * height)
+    (layout, width) = (Layout { paper: size, grid: Grid { across } }, height * 4.0 / 3.0)
+    for i in 0..across * across {
+      (column, row) = (i % across, i / across)
+      before = Vector { x: F64(min(column, 1)), y: F64(min(row, 1)) } * 3.0
+      after = Vector { x: F64(min(across - 1 - column, 1)), y: F64(min(across - 1 - row, 1)) } * 3.0
+      window = before + Vector { x: width, y: height } + after
+      on_page = Vector { x: left, y: 15.0 } - before
+      on_whole = Vector { x: F64(column) * width, y: F64(row) * height } - before
+
+      file = page_files.svg(print, layout, i + 1, shown)
+      clip = clip_of(file)
+      expect (Vector { x: clip[0], y: clip[1] } - on_page).length() < 0.001
+      expect (Vector { x: clip[2], y: clip[3] } - on_page - window).length() < 0.001
+      expect are_alike(
+        seen_through(legs_on_page(file), on_page, window),
+        seen_through(whole, on_whole, window),
+      )
+    }
+  }
+}
+
+test "a page's strips are its neighbors' first 3 mm, and their corner is the next page's"
+    with test_tabs {
+  set_time_limit(120s)
+  tab = open_tab("/")
+  choose_paper(tab, "Letter", 4)
+  files = save_pages(tab, :coloring, 16)
+  expect clip_of(files[5]).map(edge => edge.to_fixed(2)) == ["12.77", "12.00", "266.63", "203.90"]
+
+  (start, end) = (Vector { x: 15.7667, y: 15.0 }, Vector { x: 263.6333, y: 200.9 })
+  for (page, corner, size) in [
+    (7, Vector { x: end.x, y: start.y }, Vector { x: 3.0, y: 185.9 }),
+    (10, Vector { x: start.x, y: end.y }, Vector { x: 247.8666, y: 3.0 }),
+    (11, end, Vector { x: 3.0, y: 3.0 }),
+  ] {
+    strip = seen_through(legs_on_page(files[5]), corner, size)
+    expect not strip.is_empty()
+    expect are_alike(strip, seen_through(legs_on_page(files[page - 1]), start, size))
+  }
+}
