@@ -28,7 +28,7 @@ pub view PagesDialog() {
         <Kinds/>
         if print_shop.has_strips {
           <p class="gluing">
-            "Trim each page’s top and left, and glue it over its neighbors’ strips."
+            "Trim each page’s top and left at the marks, and glue it over its neighbors’ strips."
           </p>
         }
         if print_shop.can_print { <PrintButton/> }

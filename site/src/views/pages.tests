@@ -43,7 +43,7 @@ test "I'm told how to glue just when there are several pages for a colorist or a
   expect not tab.has_text(css("dialog"), "glue")
   tab.click("2 across")
   expect tab.texts(css(".gluing"))
-    == ["Trim each page’s top and left, and glue it over its neighbors’ strips."]
+    == ["Trim each page’s top and left at the marks, and glue it over its neighbors’ strips."]
   expect tab.texts(css(".sizes strong")) == ["4 pages, 712 by 534 mm"]
 
   told = ["Plotter", "Colorist", "Picture only", "A4"].map(label => {
