@@ -39,6 +39,11 @@ pub fn marks(layout: Layout, page: Int, mouth: Point, exit: Point) -> List<Mark>
 
   claim are_all_apart(result)
 
+  // The trimming marks are in line with the edges of the page's own part, and not with its strips.
+  claim every one in result {
+    if one.sign == :trim { is_at_corner(one, layout.paper.frame()) }
+  }
+
   // A side has an arrow just when its end is on this page, and the arrow is in line with that end.
   claim every side: Side {
     place = if side is :top | :left { mouth } else { exit }
@@ -87,6 +92,10 @@ spec fn is_in_line(one: Mark, place: (Int, Int)) -> Bool {
   } else {
     one.area.top + one.area.bottom == 2 * place.1
   }
+}
+
+spec fn is_at_corner(one: Mark, frame: Area) -> Bool {
+  is_in_line(one, (frame.left, frame.top)) or is_in_line(one, (frame.right, frame.bottom))
 }
 
 fn marks_on(side: Side, layout: Layout, page: Int, end: End, place: Point) -> List<Mark> {

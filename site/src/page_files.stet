@@ -85,14 +85,38 @@ pub fn stretches_near(line: [Point], area: Area) -> List<List<Point>> {
   }
 
   claim every leg in 0..line.size - 1 {
-    is_out_of_sight(line[leg], line[leg + 1], area) or any stretch in result {
-      any i in 0..stretch.size - 1 { stretch[i] == line[leg] and stretch[i + 1] == line[leg + 1] }
-    }
+    is_out_of_sight(line[leg], line[leg + 1], area) or has_leg(result, line[leg], line[leg + 1])
   }
 
   runs_of(List.filled_by(line.size - 1, i => is_near(line[i], line[i + 1], area)))
     .filter(run => run.label)
     .map(run => run.points_in(line))
+}
+
+spec fn has_leg(stretches: [List<Point>], a: Point, b: Point) -> Bool {
+  any stretch in stretches {
+    any i in 0..stretch.size - 1 { stretch[i] == a and stretch[i + 1] == b }
+  }
+}
+
+// Wherever two pages overlap, a leg that could be seen there is on both of them.
+pub proof fn overlaps_agree(layout: Layout, page: Int, other: Int, line: [Point], overlap: Area) {
+  require layout.grid.has_page(page) and layout.grid.has_page(other) and line.size >= 2
+  require is_inside(overlap, layout.in_view(page)) and is_inside(overlap, layout.in_view(other))
+  claim every leg in 0..line.size - 1 {
+    (a, b) = (line[leg], line[leg + 1])
+    if not is_out_of_sight(a, b, overlap) {
+      has_leg(stretches_near(line, layout.in_view(page)), a, b)
+        and has_leg(stretches_near(line, layout.in_view(other)), a, b)
+    }
+  }
+}
+
+spec fn is_inside(inner: Area, outer: Area) -> Bool {
+  outer.left <= inner.left
+    and inner.right <= outer.right
+    and outer.top <= inner.top
+    and inner.bottom <= outer.bottom
 }
 
 // Whether both ends of a leg are more than 5 pixels beyond the same side of an area.

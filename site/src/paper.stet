@@ -56,6 +56,10 @@ fn Layout.strip(self, page: Int, side: Side) -> Size {
 // Where that picture goes on its page, which is the frame with its strips and their corners.
 pub fn Layout.picture(self, page: Int) -> Area {
   require @grid.has_page(page)
+  claim every side: Side {
+    overhang(result, @paper.frame(), side)
+      == (if @grid.neighbor(page, side) is none { 0 } else { 3 * mm })
+  }
 
   frame = @paper.frame()
   Area {
@@ -73,6 +77,17 @@ expect Layout { paper: :a4, grid: Grid { across: 2 } }.picture(2)
 pub fn Layout.in_view(self, page: Int) -> Area {
   require @grid.has_page(page)
 
+  // At the page's own scale it fills the picture, with less than a unit to spare on each side.
+  claim every side: Side {
+    drawn = overhang(result, @grid.part(page), side) * @paper.frame().height()
+    wanted = overhang(@picture(page), @paper.frame(), side) * @grid.part(page).height()
+    wanted <= drawn < wanted + @paper.frame().height()
+  }
+
+  // No strip runs off the sheet, where it would add to the picture.
+  claim result.left >= 0 and result.right <= sheet.width * sheet.units_per_pixel
+  claim result.top >= 0 and result.bottom <= sheet.height * sheet.units_per_pixel
+
   part = @grid.part(page)
   Area {
     left: part.left - @on_sheet(@strip(page, :left)),
@@ -87,6 +102,16 @@ expect Layout { paper: :a4, grid: Grid { across: 2 } }.in_view(2)
 
 fn Layout.on_sheet(self, length: Size) -> Int {
   (length * @grid.part_height()).ceil_div(@paper.frame().height())
+}
+
+// How far one area reaches past a side of another.
+spec fn overhang(outer: Area, inner: Area, side: Side) -> Int {
+  match side {
+    :top => inner.top - outer.top
+    :right => outer.right - inner.right
+    :bottom => outer.bottom - inner.bottom
+    :left => inner.left - outer.left
+  }
 }
 
 // With no paper it's "Picture only", and `across` waits for the next paper that's chosen.
