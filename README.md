@@ -16,7 +16,7 @@ It's a web page of HTML and SVG, written in Stet. Stet's pages are experimental,
 - **Swallow a sandwich,** and watch the bulge go down.
 - **Squint** to see the picture as if from across the room, or look at just the line, the points or the shading.
 - **Save** an SVG file for a pen plotter, a colorist or a poster. As "Picture only" it's 240 by 180 mm.
-- **Choose paper** to make it bigger: A4, Letter or A3, and from 1 to 4 pages across, with as many down. There you can save any page in any of the three kinds, or print all of a colorist's or a poster's, and the Save menu leads there too. Every length that the page gives is at the finished size.
+- **Choose paper** to make it bigger: A4, Letter or A3, and from 1 to 4 pages across, with as many down. There you can save any page in any of the three kinds, or print all of a colorist's or a poster's, and the Save menu leads there too. Every length that the page gives is at the finished size. A colorist's or a poster's pages overlap, so trim each one's top and left at the marks, and glue it over its neighbors' strips.
 
 Undo goes back 60 steps, and the keyboard button lists the keys. The browser keeps your doodle, even if you leave in the middle of a stroke. If that copy is cleared or damaged, a page that's open keeps what it has. After a reload, when the browser is opened again and in a second tab, it has the very same line, and so the same files. If the kept line is missing or damaged, or doesn't fit its doodle, a new one is wound through the doodle.
 
@@ -40,8 +40,8 @@ The page holds one `Drawing`, and what's proved of it holds after every edit, ev
 | What's drawn and saved is that line | The path's text reads back as exactly the line's points, on the page and in all three files. After its title a file has only that line, and a poster's paper. The plotter's has it once. | "Reads back" is by path_reading.stet, our own account of SVG's paths. That the page passes the tube's line, the scale, the widths and the dots are only tested. A program that opens a file may round its numbers. | path_data, printing |
 | A doodle that's kept comes back with the very same line | Its JSON reads back with the same shading, ends, thickness and line. Whatever order of points is kept, the doodle comes back, with a line that keeps all of the rules above. When what's kept changes, the sheet and Undo are only given up for a doodle that could be read. | When it's saved and loaded, a line or a doodle that can't be read, and that a line which doesn't fit is wound afresh, are only tested. A crash of the browser has only been tried by hand. | keeping, drawing, route, studio |
 | A plotter's pages have every bit of the line exactly once | The line with its cuts goes along each leg of the sheet's line in turn, and never back. A cut is within a 16,381st of a pixel of it each way, and the pages on both sides share that point. Each bit is in just one piece, which is inside its page's part and not along its bottom or its right side. The pen lifts only to change page. After its title, a page's file has only its own pieces, in order. | That cutting finishes is only tested. So are the transform that puts a part on its paper, the pen's width, and that a button saves the page that it names. | cutting, grid, runs, page_files |
-| A colorist's or a poster's page shows its part | Its file has a wall and an inside for every leg that comes within 5 pixels of the part, and its stretches are all from the sheet's line. | The clipping, and so that a cut tube stays open, the transform, the widths, and that nothing else is drawn over the picture are only tested. | page_files, printing |
-| A part is as large as fits, and the marks keep clear | The parts are equal and numbered row by row. Each has a centered frame of the sheet's shape, whose narrower margin is 15 mm. The room that's given to a mark touches neither the frame nor another's, and is more than 5 mm from the edge. A side has an arrow just when its end is on that page, and names just the page that adjoins it. | That each mark is drawn inside its room, where an end comes on paper, the trimming marks, the page's own number and the words by an arrow are only tested. So are the sizes and lengths that you're told. | paper, grid, margin |
+| A colorist's or a poster's page shows its part and its strips | The room for its picture runs 3 mm past just the sides that have a neighbor. The area of the sheet that's taken for it fills that room at the page's scale, and never runs off the sheet. Its file has a wall and an inside for every leg that comes within 5 pixels of that area, and its stretches are all from the sheet's line. So where two pages overlap, both have every leg that could be seen there. | That they draw those legs in the same place is only tested, by laying every page of the cat over the whole picture, for each paper and number across. So are the clipping, and so that a cut tube stays open, the poster's background, the widths, and that nothing else is drawn over the picture. | paper, page_files, printing |
+| A part is as large as fits, and the marks keep clear | The parts are equal and numbered row by row. Each has a centered frame of the sheet's shape, whose narrower margin is 15 mm. The room that's given to a mark doesn't touch the frame, a strip or another's, and is more than 5 mm from the edge. Any trimming mark is in line with an edge of the frame. A side has an arrow just when its end is on that page, and names just the page that adjoins it. | That each mark is drawn inside its room, where an end comes on paper, that all eight trimming marks are there, the page's own number and the words by an arrow are only tested. So are the sizes and lengths that you're told, and the sentence on gluing. | paper, grid, margin |
 | Choosing paper never changes the doodle or its line | The code that chooses the paper and the pages across can't edit, restore or replace the drawing. | That the buttons do nothing else, that Undo and the sandwich are left alone, and keeping the choice are only tested. | print_shop |
 
 These are rules too:
@@ -86,7 +86,7 @@ The tube comes from the route and the thickness alone, so only the order of the 
 
 A press and its moves become edits in gesture.stet, and the sandwich's rules are in trip.stet. The page's state is in studio.stet, toolbox.stet, sandwich.stet and print_shop.stet, and its markup is in views/.
 
-On paper, grid.stet divides the sheet and paper.stet sizes each part. A plotter's line is really cut (cutting.stet), while a colorist's runs on past the join and is clipped (page_files.stet). Print draws the same shapes into the page (views/printout.stet), since showing an SVG file there would need one of Stet's opt-outs.
+On paper, grid.stet divides the sheet and paper.stet sizes each part and its strips. A plotter's line is really cut (cutting.stet), while a colorist's runs on past its strips and is clipped (page_files.stet). Print draws the same shapes into the page (views/printout.stet), since showing an SVG file there would need one of Stet's opt-outs.
 
 ## Stet's parts
 
