@@ -22,29 +22,36 @@ Undo goes back 60 steps, and the keyboard button lists the keys. The browser kee
 
 ## The rules, and what's proved
 
-The page holds one `Drawing`, and what's proved of it holds after every edit, even in the middle of a stroke. A proof is about calls that return. The shading is kept in cells that are 4 pixels wide.
+What's proved holds after every edit, even in the middle of a stroke. Here the *line* is the middle of the tube, a *leg* is one straight bit of it, and the *ends* are the mouth and the exit. *Beside an end* means within two tube widths of it. The shading is kept in cells that are 4 pixels wide.
+
+These gaps are shared by several rules, so the table doesn't repeat them:
+
+- **Photos and the examples are only tested.** The proofs start from the shading that's on the sheet. A photo's tones are stretched to make that, which can lose parts of the picture (see REVIEWS.md).
+- **The controls are only tested.** That covers passing on each move of each pointer, which tool is held and which marker was pressed, the keys, the timers, and what each button does.
+- **How the line is shown is only tested.** That covers its scale, its place on the paper, its widths and colors, the dots, and all of Print.
+- **That the work finishes is only tested,** for planning the route and for cutting it into pages. Untangling is proved to finish.
 
 | Rule | What's proved | Where the proof stops | Files |
 |-|-|-|-|
-| Every point is visited exactly once | The route has the mouth, each of the shading's points once, the exit, and nothing else. The one exception is that it leaves out the points that are beside an end, which is within two tube widths. The curved tube passes through all of the route's points. | That the planner finishes is only tested. It and the curves give advice, which can't break a rule. | drawing, route, tube |
-| It never crosses itself | A walk along the route, or along the tube's center line, is never in the same place twice. So neither crosses, touches or runs back over itself, or has a piece with no length. The arithmetic is exact. Untangling always ends, wherever the points are. | It says nothing about the tube's walls. Away from the ends, that there's a wall between two stretches is only tested, on the examples, even grays and some strokes, and it isn't always so (see Limits). | crossings, geometry, route |
-| A wall stands between each end and every other stretch | Take a circle round each end, as far out as the tube is wide. Once the line has left the mouth's it never comes back, and once it's in the exit's it never leaves. Ends that are beside each other may use each other's. This is checked at each edit, by code that's proved, and the line is steered round posts until it holds. | Steering gives up after 64 posts, and then an end could be open. That it never needs so many is only tested. In 110,000 awkward placings, the most was 9. That the circle is the width that's drawn is only tested too. | walls, steering, tube, drawing |
-| It stays on the paper | Every point of the line is at least 5 pixels from the edge, apart from the ends, which a gesture puts at least 10 from it. | That 5 pixels is more than half of each tube's width is only tested. | sheet, sites, tube, drawing |
-| Darker regions get more points | A sheet of one gray gets a black sheet's points times its darkness squared, rounded up, less those beside an end. Counting those, each darker gray gets strictly more, from 8 out of 255. At one thickness, a point only comes where the paper gets darker or an end leaves, and only goes where it gets lighter or an end arrives. | That the sites are evenly spread, so that each region gets its share, is only tested. | scatter, drawing |
-| Erased regions lose theirs | The eraser leaves blank paper and no points wherever its ring has been, including all of the straight way between two places of the pointer. | That the page gives the pointer's true place, and makes the edit for each move, is only tested. | sweep, shading, gesture, drawing |
-| An edit changes nothing else | A dab or a sweep changes only the cells that its ring reaches. Shade never lightens, Lighten never darkens, and each changes the paper at its tip unless that's already black or blank. Moving an end leaves the shading alone, and all the points but those beside it, and changing the thickness leaves the shading. | How soft a brush is, and that a soft stroke's dabs lie along the pointer's path, are only tested. | shading, doodle, drawing |
-| Rubbing shades, and a tremble doesn't | However long the pointer stays within 2 pixels of where it was pressed, or of where a quick move ended, it leaves no dab. The count of how far it has gone is never more than a tremble behind it, and no dab is owed for any of that way. | That the count is the true length of a rub, a circle or a straight stroke is only tested. A hand that creeps to a halt and then trembles can't be told from one that's creeping on, so those first few pixels may be counted, once. | brush |
-| The ends stay put | The tube starts in the mouth's pixel and ends in the exit's. A drag moves only the end whose tool is held, or else whose marker was pressed, and puts it where the pointer says, at least 10 pixels from the edge. A stroke that starts on the paper never moves either. No edit that's made outside a gesture can. | The browser says which marker was pressed. That, which tool the page says is held, the arrow keys, and keeping each pointer to its own gesture are only tested. So are Undo, Redo, Escape and another tab's drawing, which bring the ends along with the rest. | gesture, doodle, drawing, app |
-| From a distance the tube reproduces the shading | Wherever the paper is some gray, the tube goes through each point that a whole sheet of that gray would have there, unless that's beside an end, and the route has no others. | The ink between the points is only tested, on a ramp, the examples and some strokes. In 20 mm squares away from the edge, and on a scale where blank is 0 and black is 100, its tone is within 20 of the shading's, and within 4 on average. | drawing, scatter |
-| A sandwich travels the whole length | It starts at the mouth, and each frame moves it along the line by its pace. Through any edits, it has traveled all of the line that's behind it, and it comes out just when that's the whole line, at the exit. An edit sends it back no farther than the last point that the old and new lines begin with. | The timers that drive it, that it's told of each edit, and the bulge and the trail that are drawn are only tested. | trip, track |
-| What's drawn and saved is that line | The path's text reads back as exactly the line's points, on the page and in all three files. After its title a file has only that line, and a poster's paper. The plotter's has it once. | "Reads back" is by path_reading.stet, our own account of SVG's paths. That the page passes the tube's line, the scale, the widths and the dots are only tested. A program that opens a file may round its numbers. | path_data, printing |
-| A doodle that's kept comes back with the very same line | Its JSON reads back with the same shading, ends, thickness and line. Whatever order of points is kept, the doodle comes back, with a line that keeps all of the rules above. When what's kept changes, the sheet and Undo are only given up for a doodle that could be read. | When it's saved and loaded, a line or a doodle that can't be read, and that a line which doesn't fit is wound afresh, are only tested. A crash of the browser has only been tried by hand. | keeping, drawing, route, studio |
-| A plotter's pages have every bit of the line exactly once | The line with its cuts goes along each leg of the sheet's line in turn, and never back. A cut is within a 16,381st of a pixel of it each way, and the pages on both sides share that point. Each bit is in just one piece, which is inside its page's part and not along its bottom or its right side. The pen lifts only to change page. After its title, a page's file has only its own pieces, in order. | That cutting finishes is only tested. So are the transform that puts a part on its paper, the pen's width, and that a button saves the page that it names. | cutting, grid, runs, page_files |
-| A colorist's or a poster's page shows its part and its strips | The room for its picture runs 3 mm past just the sides that have a neighbor. The area of the sheet that's taken for it fills that room at the page's scale, and never runs off the sheet. Its file has a wall and an inside for every leg that comes within 5 pixels of that area, and its stretches are all from the sheet's line. So where two pages overlap, both have every leg that could be seen there. | That they draw those legs in the same place is only tested, by laying every page of the cat over the whole picture, for each paper and number across. So are the clipping, and so that a cut tube stays open, the poster's background, the widths, and that nothing else is drawn over the picture. | paper, page_files, printing |
-| A part is as large as fits, and the marks keep clear | The parts are equal and numbered row by row. Each has a centered frame of the sheet's shape, whose narrower margin is 15 mm. The room that's given to a mark doesn't touch the frame, a strip or another's, and is more than 5 mm from the edge. Any trimming mark is in line with an edge of the frame. A side has an arrow just when its end is on that page, and names just the page that adjoins it. | That each mark is drawn inside its room, where an end comes on paper, that all eight trimming marks are there, the page's own number and the words by an arrow are only tested. So are the sizes and lengths that you're told, and the sentence on gluing. | paper, grid, margin |
-| Choosing paper never changes the doodle or its line | The code that chooses the paper and the pages across can't edit, restore or replace the drawing. | That the buttons do nothing else, that Undo and the sandwich are left alone, and keeping the choice are only tested. | print_shop |
+| Every point is visited exactly once | The route goes from the mouth, through each of the shading's points once, to the exit, and the tube passes through them all. Points that are beside an end are left out. | That the route is short is only tested. | drawing, route, tube |
+| It never crosses itself | Neither the route nor the line ever crosses, touches or runs back over itself. The arithmetic is exact. | The tube has width, so two stretches can still run together (see Limits). That they usually don't is only tested. | crossings, geometry, route |
+| A wall stands between each end and every other stretch | No other stretch of the line comes within a tube's width of an end, though two ends that are beside each other may join. This is checked at each edit, and the line is given detours until it holds. | It gives up after 64 detours, and then an end could be open. That it never needs so many is only tested. In 110,000 awkward placings, the most was 9. | walls, steering, tube, drawing |
+| It stays on the paper | The line keeps 5 pixels from the edge, apart from the ends, which can't be put nearer than 10. | That 5 pixels is more than half of each tube's width is only tested. | sheet, sites, tube, drawing |
+| Darker regions get more points | A sheet of one gray gets a black sheet's points times its darkness squared, less those beside an end. At one thickness, a point only comes where the paper gets darker or an end leaves, and only goes where it gets lighter or an end arrives. | That the points are evenly spread, so that each region gets its share, is only tested. | scatter, drawing |
+| Erased regions lose theirs | The eraser leaves blank paper and no points wherever its ring has been, including the straight way between two places of the pointer. | Only at the shared gaps. | sweep, shading, gesture, drawing |
+| An edit changes no other shading | A dab of the brush or a sweep of the eraser changes only the cells that its ring reaches. Shade never lightens, Lighten never darkens, and each changes the paper at its tip if it can. Moving an end or changing the thickness leaves the shading alone. | An edit may rewind the line anywhere on the sheet. How soft a brush is, and that Shade's and Lighten's dabs follow the pointer, are only tested. | shading, doodle, drawing |
+| Rubbing shades, and a tremble doesn't | A pointer that stays within 2 pixels of where it was pressed, or of where a quick move ended, adds no more shading. | That a rub or a stroke does shade, and how much, is only tested. A hand that creeps to a halt and then trembles may be counted for those first few pixels, once. | brush |
+| The ends stay put | The tube starts in the mouth's pixel and ends in the exit's. A drag moves only the end whose tool is held, or else whose marker was pressed, and puts it where the pointer says. No brush stroke, new picture or change of thickness moves either. | The arrow keys are only tested. So are Undo, Redo, Escape and another tab's drawing, which bring the ends along with the rest. | gesture, doodle, drawing, app |
+| From a distance the tube reproduces the shading | Wherever the paper is some gray, it has just the points that a whole sheet of that gray would have there, and the tube goes through all but those beside an end. | How dark that looks is only tested, on a ramp, the examples and some strokes. If blank is 0 and black is 100, each 20 mm square away from the edge is within 20 of its shading, and within 4 on average. | drawing, scatter |
+| A sandwich travels the whole length | It starts at the mouth, moves along the line at its pace, and comes out only at the exit. It skips none of the line, whatever is edited. An edit sends it back no farther than where the old and new lines part. | That it's told of each edit, and its bulge and its trail, are only tested. | trip, track |
+| What's drawn and saved is that line | The path that's written for the screen, and for the three "Picture only" files, has exactly the line's points. A file draws only that line, and a poster's background. The plotter's has it once. | That the screen is given the current line is only tested. The proof uses our own account of how SVG is read, and a program that opens a file may round its numbers. | path_data, path_reading, printing |
+| A doodle that's kept comes back with the very same line | What's kept reads back with the same shading, ends, thickness and line. If the kept line doesn't fit, the doodle still comes back, with a line that keeps the rules above. An open page only gives up its sheet and its Undo for a kept doodle that could be read. | When it's saved and loaded, and a copy that can't be read, are only tested. A crash of the browser has only been tried by hand. | keeping, drawing, route, studio |
+| A plotter's pages have every bit of the line exactly once | Each bit is on just one page, inside that page's part of the sheet. The pages on both sides of a join share the very point of the cut. A page's file draws only its own pieces, in order, and the pen lifts only to change page. | A cut may be a 16,381st of a pixel off the line, each way. | cutting, grid, runs, page_files |
+| A colorist's or a poster's page shows its part and its strips | The space for its picture runs 3 mm past just the sides that have a neighbor, and never off the sheet. Its file has every leg that comes within 5 pixels of that space, and none that isn't the line's. So two pages that overlap both have every leg in the overlap. | That they look the same there is only tested, by laying every page of the cat over the whole picture, for each paper and number across. So is the rest of the drawing: that it stops at the strips' edges with the tube open, the poster's background, and that nothing else covers it. | paper, page_files, printing |
+| A part is as large as fits, and the marks keep clear | The parts are equal, numbered row by row and centered on their pages, with 15 mm as the narrower margin. The space for each mark is clear of the picture and the other marks, and over 5 mm from the paper's edge. Any trimming mark is in line with the part's edge. A page names just its real neighbors, and has arrows just for the ends that are on it. | That each mark is drawn inside its space, that all eight trimming marks are there, and that an arrow lines up with its end are only tested. So are the page's own number, the words by an arrow, and the sizes and lengths that you're told. | paper, grid, margin |
+| Choosing paper never changes the doodle or its line | The code that chooses the paper and the pages across can't edit, restore or replace the drawing. | That it leaves Undo and the sandwich alone, and that the choice is kept, are only tested. | print_shop |
 
-These are rules too:
+These are rules too. They're only proved as far as the table says.
 
 - An edit behind the sandwich sends it back to where the change begins, so that it misses none of the tube.
 - Tabs share one doodle, so drawing in one replaces the others' picture and clears their Undo.
@@ -61,7 +68,7 @@ And on paper:
 - The Paper dialog says how to trim and glue while a colorist's or a poster's pages are chosen, and there's more than one. It doesn't for a plotter's, which have no strips.
 - Choosing paper never changes the doodle or its line, isn't a step of Undo, and doesn't move the sandwich. The browser keeps the choice, and tabs share it. If it's missing or damaged, it's "Picture only".
 
-Photos, the examples, the route's shortness and Print are only tested. For Print, the tests compare each page's shapes with its file's, and read the pages and their sizes from Chromium's PDF. Only the ends' walls rest on a check at run time, though the tube's curves are searched for crossings at each edit, by code that's proved. The claims about the whole page, in app.stet, studio.stet and print_shop.stet, rely on Stet's experimental model of pages.
+For Print, the tests compare each page's shapes with its file's, and read the pages and their sizes from Chromium's PDF. The claims about the whole page, in app.stet, studio.stet and print_shop.stet, rely on Stet's experimental model of pages.
 
 ## Limits
 
@@ -77,7 +84,7 @@ The code is in site/src, and each file begins by saying what it's for.
 1. **Scatter.** There are 16,000 fixed sites, ranked so that any number of the first are evenly spread. The darker the paper, the further down the ranking its points go (sites.stet, scatter.stet).
 2. **Plan.** New points are woven into the last route, which is then shortened round the change (planner/).
 3. **Untangle.** Wherever two legs cross, the loop between them is reversed (route.stet). Each point is placed inside its pixel so that no three are ever in line (sheet.stet), and so a reversal always shortens the route (proofs/route.stet).
-4. **Steer.** A leg that passes over an end is led round a post, and the route is untangled again (steering.stet). A post isn't one of the picture's points, and isn't counted.
+4. **Steer.** A leg that passes over an end is given a detour round an extra point, called a post, and the route is untangled again (steering.stet). A post isn't one of the picture's points, and isn't counted.
 5. **Curve.** Each leg is bent into a curve, which tightens or sways aside to leave room for its neighbors. Any that would cross, or open into an end, is pulled straight again (bends.stet, tube.stet).
 
 All five run at each move of the brush. On the machine that it was built on, that took about 20 ms for the cat, and about 60 ms for a dark sheet with the fine tube.
