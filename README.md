@@ -4,14 +4,15 @@ Shade a picture with a soft brush, and one unbroken tube winds through it, from 
 
 It's a web page of HTML and SVG, written in Stet. Stet's pages are experimental, and this one has only been tried in Chromium.
 
-    stet run --watch    # serves it at http://127.0.0.1:8080, and needs Node 22.15 or later
-    stet test           # runs the tests, some of them in Chromium. --scripts also prints a PDF
-    stet prove          # proves the claims
-    stet release        # writes the site to site/dist
+    stet run --watch        # serves it at http://127.0.0.1:8080, and needs Node 22.15 or later
+    stet test               # runs the tests, some of them in Chromium. --scripts also drives the built site
+    stet prove              # proves the claims
+    stet release            # writes the site to site/dist
+    slow/slow_strokes.sh    # checks that slow strokes take the same points as the quick ones in test/
 
 ## Using it
 
-- **Shade, Lighten and Erase** by dragging on the sheet. Shade and Lighten work by how far the brush goes, so rubbing back and forth counts, and a quick stroke is as dark as a slow one. A hand that trembles within 2 pixels of one place adds nothing. Start from a blank sheet, an example or a photo, which you can choose or drop anywhere on the page. It stays in your browser.
+- **Shade, Lighten and Erase** by dragging on the sheet. The same movement leaves the same shading and points however quick it is, though the line through them may differ. Shade and Lighten work by how far the brush goes, so rubbing back and forth counts. A hand that trembles within 2 pixels of one place adds nothing. Start from a blank sheet, an example or a photo, which you can choose or drop anywhere on the page. It stays in your browser.
 - **Move the mouth and the exit** by dragging their markers, or by choosing their tool and clicking. A press on the paper beside a marker brushes. Where the markers overlap, the exit is on top. Each end has a wall between it and every other stretch of the tube. To make room, the points within two tube widths of it are left out, and aren't counted, until it leaves. Two ends that are that close to each other may join.
 - **Swallow a sandwich,** and watch the bulge go down.
 - **Squint** to see the picture as if from across the room, or look at just the line, the points or the shading.
@@ -39,7 +40,8 @@ These gaps are shared by several rules, so the table doesn't repeat them:
 | It stays on the paper | The line keeps 5 pixels from the edge, apart from the ends, which can't be put nearer than 10. | That 5 pixels is more than half of each tube's width is only tested. | sheet, sites, tube, drawing |
 | Darker regions get more points | A sheet of one gray gets a black sheet's points times its darkness squared, less those beside an end. At one thickness, a point only comes where the paper gets darker or an end leaves, and only goes where it gets lighter or an end arrives. | That the points are evenly spread, so that each region gets its share, is only tested. | scatter, drawing |
 | Erased regions lose theirs | The eraser leaves blank paper and no points wherever its ring has been, including the straight way between two places of the pointer. | Only at the shared gaps. | sweep, shading, gesture, drawing |
-| An edit changes no other shading | A dab of the brush or a sweep of the eraser changes only the cells that its ring reaches. Shade never lightens, Lighten never darkens, and each changes the paper at its tip if it can. Moving an end or changing the thickness leaves the shading alone. | An edit may rewind the line anywhere on the sheet. How soft a brush is, and that Shade's and Lighten's dabs follow the pointer, are only tested. | shading, doodle, drawing |
+| A brush acts along the whole way that the pointer went, and nowhere else, at any speed | However many moves come at once, the eraser sweeps from each place to the next and changes nothing else, and a soft brush is taken to each place in order. | That the browser hands over every place, where a soft brush's dabs fall on that way, and that a quick stroke leaves just what a slow one does are only tested. | gesture, doodle, studio |
+| An edit changes no other shading | A dab of the brush or a sweep of the eraser changes only the cells that its ring reaches. Shade never lightens, Lighten never darkens, and each changes the paper at its tip if it can. Moving an end or changing the thickness leaves the shading alone. | An edit may rewind the line anywhere on the sheet. A brush's softness is only tested. | shading, doodle, drawing |
 | Rubbing shades, and a tremble doesn't | A pointer that stays within 2 pixels of where it was pressed, or of where a quick move ended, adds no more shading. | That a rub or a stroke does shade, and how much, is only tested. A hand that creeps to a halt and then trembles may be counted for those first few pixels, once. | brush |
 | The ends stay put | The tube starts in the mouth's pixel and ends in the exit's. A drag moves only the end whose tool is held, or else whose marker was pressed, and puts it where the pointer says. No brush stroke, new picture or change of thickness moves either. | The arrow keys are only tested. So are Undo, Redo, Escape and another tab's drawing, which bring the ends along with the rest. | gesture, doodle, drawing, app |
 | From a distance the tube reproduces the shading | Wherever the paper is some gray, it has just the points that a whole sheet of that gray would have there, and the tube goes through all but those beside an end. | How dark that looks is only tested, on a ramp, the examples and some strokes. If blank is 0 and black is 100, each 20 mm square away from the edge is within 20 of its shading, and within 4 on average. | drawing, scatter |
@@ -74,6 +76,7 @@ For Print, the tests compare each page's shapes with its file's, and read the pa
 
 - The tube may cross blank paper on its way from one dark place to another.
 - Away from the ends, a leg that's hemmed in can come so close to another that their insides run together, and it looks like a junction. That's in about one random doodle in a hundred.
+- A quick stroke relies on the browser to list the moves that it merged while the page was busy. Chromium only does so on https or localhost. Without that list, the brush goes straight between the places that it hears of.
 - Print tells the browser the paper's size, with no margins. If the browser or the printer scales the pages anyway, set it to 100%. It hasn't been tried on a real printer or plotter.
 - The exit is a 16,381st of a pixel inside its pixel. So if it's on a join, and the tube arrives from above or from the left, the plotter's next page has a piece that's only a dot.
 
@@ -87,7 +90,7 @@ The code is in site/src, and each file begins by saying what it's for.
 4. **Steer.** A leg that passes over an end is given a detour round an extra point, called a post, and the route is untangled again (steering.stet). A post isn't one of the picture's points, and isn't counted.
 5. **Curve.** Each leg is bent into a curve, which tightens or sways aside to leave room for its neighbors. Any that would cross, or open into an end, is pulled straight again (bends.stet, tube.stet).
 
-All five run at each move of the brush. On the machine that it was built on, that took about 20 ms for the cat, and about 60 ms for a dark sheet with the fine tube.
+All five run each time that the browser reports the brush, once for all the moves since the last time. On the machine that it was built on, that took about 20 ms for the cat, and about 60 ms for a dark sheet with the fine tube.
 
 The tube comes from the route and the thickness alone, so only the order of the points is kept with the doodle. It's checked as it's read, and any order that keeps the rules is used. A change to steering or to the curves would change everyone's kept line a little.
 

@@ -19,7 +19,7 @@ pub data Doodle {
 
 pub type Edit =
   | dabs(with_brush: Brush, tips: List<Tip>)
-  | rub_out(Sweep)
+  | rub_out(List<Sweep>)
   | replace_picture(Shading)
   | set_detail(Detail)
   | move_end(End, Spot)
@@ -47,9 +47,7 @@ spec fn ends_obey(change: Edit, before: Doodle, after: Doodle) -> Bool {
 spec fn picture_obeys(change: Edit, before: Shading, after: Shading) -> Bool {
   match change {
     :dabs(with_brush, tips) => is_dabbed(with_brush, tips, before, after)
-    :rub_out(way) => every spot: Spot {
-      after.at(spot) == if is_rubbed(spot, way) { 0 } else { before.at(spot) }
-    }
+    :rub_out(ways) => is_rubbed_out(ways, before, after)
     :replace_picture(picture) => after == picture
     :set_detail(_) | :move_end(_, _) => after == before
   }
@@ -70,12 +68,21 @@ spec fn is_dabbed(with_brush: Brush, tips: [Tip], before: Shading, after: Shadin
   }
 }
 
+spec fn is_rubbed_out(ways: [Sweep], before: Shading, after: Shading) -> Bool {
+  every spot: Spot {
+    (after.at(spot) == if ways.any(way => is_rubbed(spot, way)) { 0 } else { before.at(spot) })
+      and every way in ways {
+        if way.passes_over(spot) { after.at(spot) == 0 }
+      }
+  }
+}
+
 pub fn Doodle.apply(edit self, change: Edit) {
   claim obeys(change, old self, self)
 
   match change {
     :dabs(with_brush, tips) => dab_each(edit @picture, with_brush, tips)
-    :rub_out(way) => @picture.rub_out(way)
+    :rub_out(ways) => rub_out_each(edit @picture, ways)
     :replace_picture(picture) => @picture = picture
     :set_detail(detail) => @detail = detail
     :move_end(:mouth, spot) => @mouth = spot
@@ -87,4 +94,10 @@ fn dab_each(edit picture: Shading, with_brush: Brush, tips: [Tip]) {
   claim is_dabbed(with_brush, tips, old picture, picture)
 
   for tip in tips { picture.dab(with_brush, tip) }
+}
+
+fn rub_out_each(edit picture: Shading, ways: [Sweep]) {
+  claim is_rubbed_out(ways, old picture, picture)
+
+  for way in ways { picture.rub_out(way) }
 }

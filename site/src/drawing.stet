@@ -75,7 +75,7 @@ pub fn Drawing.apply(edit self, change: Edit) {
   // The eraser leaves no point anywhere that its ring has been.
   claim every point in @points() {
     match change {
-      :rub_out(way) => not way.passes_over(spot_of(point))
+      :rub_out(ways) => every way in ways { not way.passes_over(spot_of(point)) }
       :dabs(with_brush, tips) if with_brush.effect == :erase => every tip in tips {
         not is_under(spot_of(point), tip, with_brush.radius)
       }

@@ -12,7 +12,7 @@ type Step = dab(Brush, Spot) | rub(Sweep) | move(End, Spot) | detail(Detail) | w
 fn edit_for(step: Step) -> Edit {
   match step {
     :dab(with_brush, spot) => :dabs(with_brush, [Tip { x: spot.x, y: spot.y }])
-    :rub(way) => :rub_out(way)
+    :rub(way) => :rub_out([way])
     :move(end, spot) => :move_end(end, spot)
     :detail(detail) => :set_detail(detail)
     :wipe => :replace_picture(Shading.blank())
@@ -64,7 +64,7 @@ test "a sweep through a blob takes the points on its way, and an end takes only 
   var drawing = blob()
   before = drawing.points().sorted_by(point => tag_of(point))
   way = Sweep { from: Tip { x: 0, y: 300 }, to: Tip { x: 900, y: 300 }, radius: 20 }
-  drawing.apply(:rub_out(way))
+  drawing.apply(:rub_out([way]))
   drawing.apply(:move_end(:mouth, Spot { x: 400, y: 250 }))
 
   // The eraser reaches row 320, and so takes the three below it, which share its cells.

@@ -83,28 +83,52 @@ pub fn begin(press: Press, sketch: Doodle) -> (Gesture, Edit?) {
   }
 }
 
-// Returns the edit that a move of the pointer makes.
-pub fn Gesture.follow(edit self, tip: Tip) -> Edit? {
+// Returns the edit that the pointer makes by moving to each of these places in turn. It's one edit,
+// so that the line is wound once, however many moves have piled up.
+pub fn Gesture.follow(edit self, tips: [Tip]) -> Edit? {
+  require tips.size > 0
+
   // However far it goes, a gesture moves no end but the one that it began with.
   claim @carried_end() == (old self).carried_end() and moved_end(result) == @carried_end()
+
+  spec latest = tips[tips.size - 1]
   claim match old self {
     :carrying(end, across, down) =>
-      self == old self and puts(result, end, tip.x + across, tip.y + down)
+      self == old self and puts(result, end, latest.x + across, latest.y + down)
 
     // Each sweep of the eraser starts where the last one ended, so there's no gap in its way.
-    :erasing(from, radius) =>
-      self == :erasing(tip, radius) and result == Edit.rub_out(Sweep { from, to: tip, radius })
+    :erasing(from, radius) => self == :erasing(latest, radius)
+      and result is some(:rub_out(ways))
+      and ways.size == tips.size
+      and every i in 0..tips.size {
+        ways[i] == Sweep { from: if i == 0 { from } else { tips[i - 1] }, to: tips[i], radius }
+      }
     :brushing(earlier) => self is :brushing(stroke)
       and stroke.brush == earlier.brush
       and (result is none or (result is some(:dabs(used, _)) and used == earlier.brush))
   }
 
+  // A soft brush is taken to every one of the places, in order.
+  claim if old self is :brushing(_) { Stroke.move_to.calls.size == tips.size }
+  claim before Stroke.move_to(_, tip) { tips.get(Stroke.move_to.calls.size) == tip }
+
   match edit self {
-    :carrying(end, across, down) => placing(end, tip.x + across, tip.y + down)
-    :erasing(from, radius) => Edit.rub_out(Sweep { from: replace(edit from, tip), to: tip, radius })
+    :carrying(end, across, down) => {
+      tip = tips[tips.size - 1]
+      placing(end, tip.x + across, tip.y + down)
+    }
+    :erasing(from, radius) => {
+      var ways = List<Sweep>()
+      for tip in tips {
+        ways.push(Sweep { from: replace(edit from, tip), to: tip, radius })
+      }
+
+      Edit.rub_out(ways)
+    }
     :brushing(stroke) => {
-      tips = stroke.move_to(tip)
-      if tips.is_empty() { none } else { Edit.dabs(stroke.brush, tips) }
+      var dabs = List<Tip>()
+      for tip in tips { dabs.extend(stroke.move_to(tip)) }
+      if dabs.is_empty() { none } else { Edit.dabs(stroke.brush, dabs) }
     }
   }
 }

@@ -7,12 +7,13 @@ type Path = List<Spot> where it.size <= 6
 
 fn tip_at(spot: Spot) -> Tip { Tip { x: spot.x, y: spot.y } }
 
-fn drag(edit sketch: Doodle, press: Press, path: [Spot]) {
+// The pointer's moves are heard so many at a time.
+fn drag(edit sketch: Doodle, press: Press, path: [Spot], at_once: Int = 1) {
   (started, first) = begin(press, sketch)
   var going = copy started
   if first is some(change) { sketch.apply(change) }
-  for spot in path {
-    if going.follow(tip_at(spot)) is some(change) { sketch.apply(change) }
+  for spots in path.chunks(at_once) {
+    if going.follow(spots.map(tip_at)) is some(change) { sketch.apply(change) }
   }
 }
 
@@ -55,6 +56,23 @@ test "a stroke changes the paper along its path, and none that's away from it" (
         expect if effect == :shade { darkness > 128 } else { darkness < 128 }
       }
     }
+  }
+}
+
+test "a gesture leaves the same doodle, however many of its moves are heard at once" (
+  start: Spot,
+  rest: Path,
+  in_hand: InHand,
+) {
+  set_time_limit(120s)
+  gray = Doodle { picture: Shading.painted_by(_ => 128) }
+  press = Press { tip: tip_at(start), marker: none, in_hand }
+  var slow = copy gray
+  drag(edit slow, press, rest)
+  for at_once in [2, 3, 6] {
+    var quick = copy gray
+    drag(edit quick, press, rest, at_once: at_once)
+    expect quick == slow
   }
 }
 

@@ -148,8 +148,24 @@ pub fn Shading.rub_out(edit self, way: Sweep) {
     @at(spot) == if is_rubbed(spot, way) { 0 } else { (old self).at(spot) }
   }
 
-  for cell in 0..cell_count {
-    if @cells[cell] > 0 and touches(way, Cell(cell)) { @cells[cell] = 0 }
+  // A quick stroke brings hundreds of sweeps at once, so each looks only at the cells near it.
+  (first, last) = way.corners()
+  for row in first.y / cell_size..=last.y / cell_size {
+    invariant every spot: Spot {
+      @at(spot)
+        == if spot.y / cell_size < row and is_rubbed(spot, way) { 0 } else { (old self).at(spot) }
+    }
+
+    for column in first.x / cell_size..=last.x / cell_size {
+      invariant every spot: Spot {
+        is_done =
+          spot.y / cell_size < row or (spot.y / cell_size == row and spot.x / cell_size < column)
+        @at(spot) == if is_done and is_rubbed(spot, way) { 0 } else { (old self).at(spot) }
+      }
+
+      cell = Cell(row * columns + column)
+      if @cells[cell] > 0 and touches(way, cell) { @cells[cell] = 0 }
+    }
   }
 }
 
@@ -159,7 +175,6 @@ fn touches(way: Sweep, cell: Cell) -> Bool {
   }
 
   corner = corner_of(cell)
-  if way.is_far_from(corner, cell_size) { return false }
   for y in corner.y..corner.y + cell_size {
     for x in corner.x..corner.x + cell_size {
       if way.covers(Spot { x, y }) { return true }

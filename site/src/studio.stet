@@ -88,14 +88,16 @@ fn begin(pointer: Int, tip: Tip, take work: Gesture) {
   @hold = Hold { pointer, tip, work, before: @current.snapshot() }
 }
 
-pub fn move(pointer: Int, tip: Tip) {
+// `tips` has every place that the pointer has been since it was last heard of.
+pub fn move(pointer: Int, tips: [Tip]) {
+  require tips.size > 0
   claim before Drawing.apply(_, change) {
-    any Gesture.follow(_, followed) returned made { followed == tip and made == change }
+    any Gesture.follow(_, followed) returned made { followed == tips and made == change }
   }
 
   if edit @hold is some(held) and held.pointer == pointer {
-    held.tip = tip
-    if held.work.follow(tip) is some(change) { @current.apply(change) }
+    held.tip = tips[tips.size - 1]
+    if held.work.follow(tips) is some(change) { @current.apply(change) }
   }
 }
 
@@ -135,7 +137,7 @@ pub fn nudge(end: End, across: Int, down: Int) {
   spot = @current.doodle.spot_of(end)
   tip = Tip.nearest(F64(spot.x + across), F64(spot.y + down))
   if @hold is none { begin(keyboard, tip, :carrying(end, 0, 0)) }
-  if @hold?.work == Gesture.carrying(end, 0, 0) { move(keyboard, tip) }
+  if @hold?.work == Gesture.carrying(end, 0, 0) { move(keyboard, [tip]) }
 }
 
 // A step that came to nothing, such as erasing blank paper, isn't worth undoing. It's kept if

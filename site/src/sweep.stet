@@ -32,12 +32,11 @@ pub fn Sweep.covers(self, spot: Spot) -> Bool {
   is_swept(spot.x - @from.x, spot.y - @from.y, @to.x - @from.x, @to.y - @from.y, @radius)
 }
 
-// A quick test that rules out most of the sheet: whether a square is outside the box round the
-// sweep.
-pub fn Sweep.is_far_from(self, corner: Spot, side: sheet.Across) -> Bool {
+// The top left and bottom right corners of a box on the sheet, which the sweep doesn't leave.
+pub fn Sweep.corners(self) -> (Spot, Spot) {
   claim every spot: Spot {
-    if result and 0 <= spot.x - corner.x < side and 0 <= spot.y - corner.y < side {
-      not @passes_over(spot)
+    if @passes_over(spot) {
+      result.0.x <= spot.x <= result.1.x and result.0.y <= spot.y <= result.1.y
     }
   }
 
@@ -47,10 +46,14 @@ pub fn Sweep.is_far_from(self, corner: Spot, side: sheet.Across) -> Bool {
     stays_in_box(self, spot)
   }
 
-  corner.y > max(@from.y, @to.y) + @radius
-    or corner.y + side <= min(@from.y, @to.y) - @radius
-    or corner.x > max(@from.x, @to.x) + @radius
-    or corner.x + side <= min(@from.x, @to.x) - @radius
+  (
+    on_sheet(min(@from.x, @to.x) - @radius, min(@from.y, @to.y) - @radius),
+    on_sheet(max(@from.x, @to.x) + @radius, max(@from.y, @to.y) + @radius),
+  )
+}
+
+fn on_sheet(x: Int, y: Int) -> Spot {
+  Spot { x: x.clamp(0, sheet.width - 1), y: y.clamp(0, sheet.height - 1) }
 }
 
 type Offset = Int where -8000 <= it <= 8000

@@ -1,4 +1,5 @@
 // The sheet, with everything that's drawn on it, and the pointer's handlers.
+import browser
 import ../brush { Tip }
 import ../doodle { End }
 import ../sandwich
@@ -12,9 +13,24 @@ import ./meal { Bulge, Outside, TrailLayer }
 const middle = Tip { x: sheet.width / 2, y: sheet.height / 2 }
 
 // The event gives pixels of the screen, and the sheet may be shown at any size.
-fn tip_of(event: PointerEvent) -> Tip {
+fn tip_at(event: PointerEvent, client_x: F64, client_y: F64) -> Tip {
+  (left, top) = (event.client_x - event.x, event.client_y - event.y)
   scale = F64(sheet.width) / event.width
-  Tip.nearest(event.x * scale, event.y * scale)
+  Tip.nearest((client_x - left) * scale, (client_y - top) * scale)
+}
+
+fn tip_of(event: PointerEvent) -> Tip { tip_at(event, event.client_x, event.client_y) }
+
+// While the page is busy, the browser merges a pointer's moves into one event. This has them all,
+// unless the browser can't list them.
+fn way_of(event: PointerEvent) -> List<Tip> {
+  moves = match browser.event_of(event.handle)?.as<browser.PointerEvent>() {
+    some(merged) if merged.supports("getCoalescedEvents") => merged.get_coalesced_events()
+    else => []
+  }
+
+  if moves.is_empty() { return [tip_of(event)] }
+  moves.map(move => tip_at(event, move.client_x, move.client_y))
 }
 
 pub view Easel() {
@@ -38,7 +54,7 @@ pub view Easel() {
       spot = sheet.Spot.nearest(F64(from.x + across), F64(from.y + down))
       tip = Tip { x: spot.x, y: spot.y }
       @hovered = tip
-      studio.move(keyboard, tip)
+      studio.move(keyboard, [tip])
     }
 
     @is_over_marker = false
@@ -78,7 +94,7 @@ pub view Easel() {
       on.pointermove={
         @hovered = tip_of(event)
         @is_over_marker = not event.target_is_self
-        studio.move(event.id, tip_of(event))
+        studio.move(event.id, way_of(event))
       }
       on.pointerup={studio.lift(event.id)}
       on.pointercancel={studio.lift(event.id)}
