@@ -1,0 +1,58 @@
+#!/usr/bin/env node
+// Opens PNG files in the built site, where Chromium decodes and shrinks them, and counts the points.
+import assert from "node:assert/strict";
+import { check, open_tab } from "./chromium.mjs";
+import { distance, open_photo, points } from "./doodling.mjs";
+
+function expect_about(found, wanted) {
+  const is_about = (count, i) => Math.abs(count - wanted[i]) <= (wanted[i] && Math.max(5, 0.03 * wanted[i]));
+  assert(found.every(is_about), `${found} isn't about ${wanted}`);
+}
+
+const count_near = (some, places, reach) =>
+  places.map(place => some.filter(point => distance(point, place) <= reach).length);
+
+// Each shape has its color first. Then a block has its left, top, width and height, a disc has its
+// middle and radius, and an arc also has its angles and its width. This runs in the page.
+function paint(pen, shapes) {
+  for (const [color, ...numbers] of shapes) {
+    pen.fillStyle = pen.strokeStyle = color;
+    pen.beginPath();
+    if (numbers.length === 4) {
+      pen.fillRect(...numbers);
+    } else if (numbers.length === 3) {
+      pen.arc(...numbers, 0, 2 * Math.PI);
+      pen.fill();
+    } else {
+      pen.lineWidth = numbers.pop();
+      pen.arc(...numbers);
+      pen.stroke();
+    }
+  }
+}
+
+const white = ["white", 0, 0, 960, 720];
+const smiley = [
+  ["#ffcc00", 480, 360, 300],
+  ["black", 370, 280, 50],
+  ["black", 590, 280, 50],
+  ["black", 480, 380, 170, 0.5, Math.PI - 0.5, 24],
+];
+
+const night = [["#606060", 0, 0, 960, 720], ["black", 0, 560, 960, 160], ["white", 720, 200, 70]];
+
+await check(async () => {
+  const tab = await open_tab();
+  async function points_of(shapes, width = 960, height = 720) {
+    await tab.press("Blank sheet");
+    await open_photo(tab, width, height, paint, shapes);
+    return points(tab);
+  }
+
+  const eye_and_cheek = async shapes => count_near(await points_of(shapes), [[370, 280], [480, 420]], 45);
+  expect_about(await eye_and_cheek([white, ...smiley]), [160, 6]);
+  expect_about(count_near(await points_of(night), [[720, 200], [240, 200], [480, 640]], 60), [0, 113, 278]);
+
+  const halves = await points_of([["#646464", 0, 0, 360, 720], ["#aaaaaa", 360, 0, 360, 720]], 720, 720);
+  expect_about([halves.length, halves.filter(([x]) => x < 120 || x >= 480).length], [6111, 0]);
+});
