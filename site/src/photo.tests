@@ -18,3 +18,46 @@ test "clear pixels are blank, and a single tone is left as it is" {
 test "blue counts as darker than red, and red as darker than green" {
   expect bands([[0, 255, 0, 255], [255, 0, 0, 255], [0, 0, 255, 255]]) == [0, 155, 255]
 }
+
+// A patch is a run of cells. One is often tiny, or hidden by a later one.
+data Patch { color: [u8; 3], start: shading.Cell, length: Length }
+type Length = Int where 1 <= it <= 5000
+type Patches = List<Patch> where it.size <= 5
+
+fn colors_of(ground: [u8; 3], patches: [Patch]) -> List<[u8; 3]> {
+  var colors = List.filled(cell_count, ground)
+  for patch in patches {
+    colors[patch.start..min(patch.start + patch.length, cell_count)].fill(patch.color)
+  }
+
+  colors
+}
+
+// From 0 for white to 255 for black.
+fn true_tone(color: [u8; 3]) -> F64 {
+  255.0 - (0.299 * F64(color[0]) + 0.587 * F64(color[1]) + 0.114 * F64(color[2]))
+}
+
+test "any photo's tones are stretched evenly, and no two come closer or change places" (
+  ground: [u8; 3],
+  patches: Patches,
+) {
+  set_time_limit(120s)
+  colors = colors_of(ground, patches)
+  cells = shading_of(colors.flat_map(color => [color[0], color[1], color[2], 255])).cells
+  var pairs = Set<([u8; 3], u8)>()
+  for cell, color in colors { pairs.add((color, cells[cell])) }
+
+  tones = pairs.keys().map(((color, darkness)) => (true_tone(color), F64(darkness))).sorted()
+  (lightest, darkest) = (tones[0].0, tones[tones.size - 1].0)
+  for i, (tone, darkness) in tones {
+    is_flat = darkest - lightest < 0.15 * 255.0
+    expect darkness.is_near(
+      if is_flat { tone } else { 255.0 * (tone - lightest) / (darkest - lightest) },
+      0.501,
+    )
+    for (lighter, its_darkness) in tones[..i] {
+      expect darkness - its_darkness >= max(0.0, tone - lighter - 1.0)
+    }
+  }
+}
