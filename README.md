@@ -27,7 +27,7 @@ What's proved holds after every edit, even in the middle of a stroke. Here the *
 
 These gaps are shared by several rules, so the table doesn't repeat them:
 
-- **Photos and the examples are only tested.** The proofs start from the shading that's on the sheet. A photo's tones are stretched to make that, which can lose parts of the picture (see REVIEWS.md).
+- **Photos and the examples are only tested.** The proofs start from the shading that's on the sheet.
 - **The controls are only tested.** That covers passing on each move of each pointer, which tool is held and which marker was pressed, the keys, the timers, and what each button does.
 - **How the line is shown is only tested.** That covers its scale, its place on the paper, its widths and colors, the dots, and all of Print.
 - **That the work finishes is only tested,** for planning the route and for cutting it into pages. Untangling is proved to finish.
@@ -55,6 +55,7 @@ These gaps are shared by several rules, so the table doesn't repeat them:
 
 These are rules too. They're only proved as far as the table says.
 
+- Once a photo has been fitted to the sheet's shading, its lightest tone becomes blank and its darkest becomes black, however little they cover, and the tones between are stretched evenly. A photo whose tones span less than 15% of the way from white to black is taken as it is.
 - An edit behind the sandwich sends it back to where the change begins, so that it misses none of the tube.
 - Tabs share one doodle, so drawing in one replaces the others' picture and clears their Undo.
 - Shading within 10 pixels of the edge gets no points.
@@ -76,6 +77,7 @@ For Print, the tests compare each page's shapes with its file's, and read the pa
 
 - The tube may cross blank paper on its way from one dark place to another.
 - Away from the ends, a leg that's hemmed in can come so close to another that their insides run together, and it looks like a junction. That's in about one random doodle in a hundred.
+- One glint, or one black speck, may keep a dull photo dull, since it counts as the lightest or darkest tone.
 - A quick stroke relies on the browser to list the moves that it merged while the page was busy. Chromium only does so on https or localhost. Without that list, the brush goes straight between the places that it hears of.
 - Print tells the browser the paper's size, with no margins. If the browser or the printer scales the pages anyway, set it to 100%. It hasn't been tried on a real printer or plotter.
 - The exit is a 16,381st of a pixel inside its pixel. So if it's on a join, and the tube arrives from above or from the left, the plotter's next page has a piece that's only a dot.

@@ -25,10 +25,9 @@ fn pixel_of(bytes: [u8]) -> Pixel {
   Pixel { darkness: 1.0 - brightness / 255.0, opacity: F64(bytes[3]) / 255.0 }
 }
 
-// A few of the very lightest and darkest pixels are left out, so that one glint doesn't decide.
+// Every pixel counts, since a detail may be as small as one.
 fn tone_range(pixels: [Pixel]) -> (F64, F64) {
-  tones = pixels.filter(pixel => pixel.opacity > 0.5).map(pixel => pixel.darkness).sorted()
-  if tones.is_empty() { return (0.0, 1.0) }
-  (lightest, darkest) = (tones[tones.size / 25], tones[tones.size - 1 - tones.size / 25])
+  tones = pixels.filter(pixel => pixel.opacity > 0.5).map(pixel => pixel.darkness)
+  (some(lightest), some(darkest)) = (tones.min(), tones.max()) else return (0.0, 1.0)
   if darkest - lightest < least_span { (0.0, 1.0) } else { (lightest, darkest) }
 }
