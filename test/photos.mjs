@@ -40,6 +40,7 @@ const smiley = [
 ];
 
 const night = [["#606060", 0, 0, 960, 720], ["black", 0, 560, 960, 160], ["white", 720, 200, 70]];
+const blocks = [["#c00000", 80, 160, 360, 400], ["black", 520, 160, 360, 400]];
 
 await check(async () => {
   const tab = await open_tab();
@@ -52,6 +53,11 @@ await check(async () => {
   const eye_and_cheek = async shapes => count_near(await points_of(shapes), [[370, 280], [480, 420]], 45);
   expect_about(await eye_and_cheek([white, ...smiley]), [160, 6]);
   expect_about(count_near(await points_of(night), [[720, 200], [240, 200], [480, 640]], 60), [0, 113, 278]);
+
+  const on_clear = await points_of(blocks);
+  expect_about([on_clear.filter(([x]) => x < 480).length, on_clear.filter(([x]) => x >= 480).length], [2091, 3474]);
+  assert.deepEqual(on_clear, await points_of([white, ...blocks]));
+  assert.deepEqual(await eye_and_cheek(smiley), await eye_and_cheek([white, ...smiley]));
 
   const halves = await points_of([["#646464", 0, 0, 360, 720], ["#aaaaaa", 360, 0, 360, 720]], 720, 720);
   expect_about([halves.length, halves.filter(([x]) => x < 120 || x >= 480).length], [6111, 0]);
