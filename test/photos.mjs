@@ -61,4 +61,22 @@ await check(async () => {
 
   const halves = await points_of([["#646464", 0, 0, 360, 720], ["#aaaaaa", 360, 0, 360, 720]], 720, 720);
   expect_about([halves.length, halves.filter(([x]) => x < 120 || x >= 480).length], [6111, 0]);
+
+  // Whatever its size and shape, a photo of two tones is black on the left, and nothing else has a
+  // point. Most of these have edges that fall inside a cell, and the small ones are enlarged.
+  const black = await points_of([["black", 0, 0, 960, 720]]), spoiled = [];
+  for (const [width, height] of [[722, 720], [334, 1000], [1920, 1080], [3002, 501], [962, 720], [100, 61], [8, 11]]) {
+    const scale = Math.min(960 / width, 720 / height), blur = 8 + scale;
+    const beyond_left_half = ([x, y]) =>
+      Math.max(480 - width * scale / 2 - x, x - 480 - blur, Math.abs(y - 360) - height * scale / 2);
+    const is_well_inside = point => beyond_left_half(point) < -4 && point[0] < 480 - blur;
+    for (const [left, right] of [["#646464", "#aaaaaa"], ["#00000080", "#00000040"]]) {
+      const found = await points_of([[left, 0, 0, width / 2, height], [right, width / 2, 0, width / 2, height]], width, height);
+      const astray = found.filter(point => beyond_left_half(point) > 0).length;
+      const missing = black.filter(is_well_inside).length - found.filter(is_well_inside).length;
+      if (astray || missing) spoiled.push(`${left} at ${width} by ${height}: ${astray} astray, ${missing} missing`);
+    }
+  }
+
+  assert.deepEqual(spoiled, []);
 });

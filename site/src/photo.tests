@@ -20,11 +20,11 @@ test "blue counts as darker than red, and red as darker than green" {
 }
 
 // A patch is a run of cells. One is often tiny, or hidden by a later one.
-data Patch { color: [u8; 3], start: shading.Cell, length: Length }
+data Patch { color: [u8; 4], start: shading.Cell, length: Length }
 type Length = Int where 1 <= it <= 5000
 type Patches = List<Patch> where it.size <= 5
 
-fn colors_of(ground: [u8; 3], patches: [Patch]) -> List<[u8; 3]> {
+fn colors_of(ground: [u8; 4], patches: [Patch]) -> List<[u8; 4]> {
   var colors = List.filled(cell_count, ground)
   for patch in patches {
     colors[patch.start..min(patch.start + patch.length, cell_count)].fill(patch.color)
@@ -33,19 +33,21 @@ fn colors_of(ground: [u8; 3], patches: [Patch]) -> List<[u8; 3]> {
   colors
 }
 
-// From 0 for white to 255 for black.
-fn true_tone(color: [u8; 3]) -> F64 {
-  255.0 - (0.299 * F64(color[0]) + 0.587 * F64(color[1]) + 0.114 * F64(color[2]))
+// How a color looks on white paper, from 0 for white to 255 for black.
+fn true_tone(color: [u8; 4]) -> F64 {
+  opacity = F64(color[3]) / 255.0
+  seen = [0, 1, 2].map(i => F64(color[i]) * opacity + 255.0 * (1.0 - opacity))
+  255.0 - (0.299 * seen[0] + 0.587 * seen[1] + 0.114 * seen[2])
 }
 
 test "any photo's tones are stretched evenly, and no two come closer or change places" (
-  ground: [u8; 3],
+  ground: [u8; 4],
   patches: Patches,
 ) {
   set_time_limit(120s)
   colors = colors_of(ground, patches)
-  cells = shading_of(colors.flat_map(color => [color[0], color[1], color[2], 255])).cells
-  var pairs = Set<([u8; 3], u8)>()
+  cells = shading_of(colors.flat_map(color => color)).cells
+  var pairs = Set<([u8; 4], u8)>()
   for cell, color in colors { pairs.add((color, cells[cell])) }
 
   tones = pairs.keys().map(((color, darkness)) => (true_tone(color), F64(darkness))).sorted()
