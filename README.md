@@ -27,7 +27,7 @@ What's proved holds after every edit, even in the middle of a stroke. Here the *
 
 These gaps are shared by several rules, so the table doesn't repeat them:
 
-- **Photos and the examples are only tested.** The proofs start from the shading that's on the sheet.
+- **The examples, and reading a photo, are only tested.** Apart from a photo's tones, the proofs start from the shading that's on the sheet.
 - **The controls are only tested.** That covers passing on each move of each pointer, which tool is held and which marker was pressed, the keys, the timers, and what each button does.
 - **How the line is shown is only tested.** That covers its scale, its place on the paper, its widths and colors, the dots, and all of Print.
 - **That the work finishes is only tested,** for planning the route and for cutting it into pages. Untangling is proved to finish.
@@ -42,6 +42,7 @@ These gaps are shared by several rules, so the table doesn't repeat them:
 | Erased regions lose theirs | The eraser leaves blank paper and no points wherever its ring has been, including the straight way between two places of the pointer. | Only at the shared gaps. | sweep, shading, gesture, drawing |
 | A brush acts along the whole way that the pointer went, and nowhere else, at any speed | However many moves come at once, the eraser sweeps from each place to the next and changes nothing else, and a soft brush is taken to each place in order. | That the browser hands over every place, where a soft brush's dabs fall on that way, and that a quick stroke leaves just what a slow one does are only tested. | gesture, doodle, studio |
 | An edit changes no other shading | A dab of the brush or a sweep of the eraser changes only the cells that its ring reaches. Shade never lightens, Lighten never darkens, and each changes the paper at its tip if it can. Moving an end or changing the thickness leaves the shading alone. | An edit may rewind the line anywhere on the sheet. A brush's softness is only tested. | shading, doodle, drawing |
+| Opening a photo never brings two of its tones closer together, or swaps them | Among the photo's cells, no two tones change places, or come closer by as much as one of the 255 steps of darkness. The lightest becomes blank, the darkest black and the rest are spread evenly, unless it's nearly all one tone. A clear pixel has the tone that it would have on white. | The browser scales the photo to the cells first, which blends details that are smaller than one. That, where the photo goes on the sheet, and its margins are only tested. | photo |
 | Rubbing shades, and a tremble doesn't | A pointer that stays within 2 pixels of where it was pressed, or of where a quick move ended, adds no more shading. | That a rub or a stroke does shade, and how much, is only tested. A hand that creeps to a halt and then trembles may be counted for those first few pixels, once. | brush |
 | The ends stay put | The tube starts in the mouth's pixel and ends in the exit's. A drag moves only the end whose tool is held, or else whose marker was pressed, and puts it where the pointer says. No brush stroke, new picture or change of thickness moves either. | The arrow keys are only tested. So are Undo, Redo, Escape and another tab's drawing, which bring the ends along with the rest. | gesture, doodle, drawing, app |
 | From a distance the tube reproduces the shading | Wherever the paper is some gray, it has just the points that a whole sheet of that gray would have there, and the tube goes through all but those beside an end. | How dark that looks is only tested, on a ramp, the examples and some strokes. If blank is 0 and black is 100, each 20 mm square away from the edge is within 20 of its shading, and within 4 on average. | drawing, scatter |
@@ -56,6 +57,7 @@ These gaps are shared by several rules, so the table doesn't repeat them:
 These are rules too. They're only proved as far as the table says.
 
 - Once a photo has been fitted to the sheet's shading, its lightest tone becomes blank and its darkest becomes black, however little they cover, and the tones between are stretched evenly. A photo whose tones span less than 15% of the way from white to black is taken as it is.
+- A picture with clear parts comes out as it would on white. The margins beside a photo that doesn't fill the sheet stay blank, and don't affect its tones. They're rounded up to whole cells, though even the thinnest photo gets one row or column.
 - An edit behind the sandwich sends it back to where the change begins, so that it misses none of the tube.
 - Tabs share one doodle, so drawing in one replaces the others' picture and clears their Undo.
 - Shading within 10 pixels of the edge gets no points.

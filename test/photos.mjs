@@ -65,7 +65,8 @@ await check(async () => {
   // Whatever its size and shape, a photo of two tones is black on the left, and nothing else has a
   // point. Most of these have edges that fall inside a cell, and the small ones are enlarged.
   const black = await points_of([["black", 0, 0, 960, 720]]), spoiled = [];
-  for (const [width, height] of [[722, 720], [334, 1000], [1920, 1080], [3002, 501], [962, 720], [100, 61], [8, 11]]) {
+  const sizes = [[722, 720], [334, 1000], [1920, 1080], [3002, 501], [962, 720], [270, 190], [240, 101], [100, 61], [8, 11]];
+  for (const [width, height] of sizes) {
     const scale = Math.min(960 / width, 720 / height), blur = 8 + scale;
     const beyond_left_half = ([x, y]) =>
       Math.max(480 - width * scale / 2 - x, x - 480 - blur, Math.abs(y - 360) - height * scale / 2);

@@ -1,8 +1,7 @@
 // Opens a photo that was chosen, dropped or pasted. It never leaves the browser.
 import browser
 import widgets/toasts
-import ./photo
-import ./shading { columns, rows }
+import ./photo { Frame }
 import ./studio
 
 // The window hears of a drop anywhere, even below the page or on one of Stet's notices. A drop that
@@ -24,8 +23,8 @@ pub action open_first(files: List<File>) {
   restart if running
 
   file = files.first() else return
-  if await read_pixels(file) is some(bytes) {
-    studio.make(:replace_picture(photo.shading_of(bytes)))
+  if await read_pixels(file) is some((bytes, frame)) {
+    studio.make(:replace_picture(photo.shading_of(bytes, frame)))
   } else {
     toasts.show(
       "{Files.name(file)} couldn’t be read as a photo. Try a JPEG or a PNG.",
@@ -34,15 +33,17 @@ pub action open_first(files: List<File>) {
   }
 }
 
-// Shrinks the photo to a pixel for each cell, with all of it in view and clear margins round it.
-fn read_pixels(file: File) -> List<u8>? {
+// Scales the whole photo to a pixel for each cell of its frame.
+fn read_pixels(file: File) -> (List<u8>, Frame)? {
   bytes = try await Files.read_bytes(file)
   bitmap = await window.create_image_bitmap(Blob([Uint8Array(bytes)])) catch _ { return none }
-  pen = try OffscreenCanvas(columns, rows).get_context("2d")
-  scale = min(F64(columns) / F64(bitmap.width), F64(rows) / F64(bitmap.height))
-  (across, down) = (F64(bitmap.width) * scale, F64(bitmap.height) * scale)
-  pen.image_smoothing_quality = :high
-  pen.draw_image(bitmap, (F64(columns) - across) / 2.0, (F64(rows) - down) / 2.0, across, down)
+  frame = Frame.fitting(bitmap.width, bitmap.height)
+  pen = try OffscreenCanvas(frame.across, frame.down).get_context("2d")
+
+  // The best way to enlarge overshoots at an edge, which makes tones that the photo doesn't have.
+  is_shrunk = frame.across < bitmap.width and frame.down < bitmap.height
+  pen.image_smoothing_quality = if is_shrunk { :high } else { :medium }
+  pen.draw_image(bitmap, 0, 0, frame.across, frame.down)
   bitmap.close()
-  pen.get_image_data(0, 0, columns, rows).data.list()
+  (pen.get_image_data(0, 0, frame.across, frame.down).data.list(), frame)
 }
