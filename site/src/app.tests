@@ -1,4 +1,4 @@
-import test_tabs { BrowserTab, css, open_tab }
+import test_tabs { BrowserTab, css, open_blank_tab, open_tab }
 import ./crossings { find_clashes }
 import ./helpers {
   drag_through, drawn_line, open_blank_sheet, point_at, point_count, shown_tones, tube_near,
@@ -151,6 +151,42 @@ test "the page fits a phone, and the brush lands where the finger does" {
   tab.finger_move(css("#sheet"), 800.0, 150.0)
   tab.finger_up()
   expect tube_near(tab, 750, 150, 20) > 40 and tube_near(tab, 300, 550, 100) == 0
+}
+
+// A thumb needs 44 pixels, and a browser gives the sheet any touch that's within 16 of it.
+const thumb_room = 60.0
+
+// The sheet may be scrolled to the very middle, so the room is beside it, or else above and below.
+test "on any touch screen the whole sheet fits, and leaves room for a thumb" {
+  set_time_limit(120s)
+  tab = open_blank_tab()
+  tab.add_touch_screen()
+  tab.visit("/")
+  tab.tap("Blank sheet")
+  var cramped = List<(Int, Int)>()
+  for width in [320, 390, 480, 568, 667, 740, 844, 895, 896, 932, 1024] {
+    for height in [260, 320, 390, 430, 480, 568, 667, 844] {
+      tab.resize(width, height)
+      box = tab.bounding_box(css("#sheet"))
+      beside = [box.x, F64(width) - box.x - box.width]
+      above = (F64(height) - box.height) / 2.0
+      fits = min(beside[0], beside[1]) >= 0.0 and above >= 0.0
+      has_room = max(max(beside[0], beside[1]), above) >= thumb_room
+      if not (fits and has_room) { cramped.push((width, height)) }
+    }
+  }
+
+  expect cramped == []
+}
+
+test "where there's room, the sheet is as wide as its column" {
+  (width, height, is_phone, sheet_width) =
+    each((390, 844, true, 366.0), (1400, 950, false, 1032.0), (800, 600, false, 776.0))
+  tab = open_blank_tab()
+  if is_phone { tab.add_touch_screen() }
+  tab.resize(width, height)
+  tab.visit("/")
+  expect tab.bounding_box(css("#sheet")).width == sheet_width
 }
 
 test "after any clicks and keys at all, the tube still doesn't cross itself" {
