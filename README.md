@@ -14,6 +14,7 @@ It's a web page of HTML and SVG, written in Stet. Stet's pages are experimental,
 
 - **Shade, Lighten and Erase** by dragging on the sheet. The same movement leaves the same shading and points however quick it is, though the line through them may differ. Shade and Lighten work by how far the brush goes, so rubbing back and forth counts. A hand that trembles within 2 pixels of one place adds nothing. Start from a blank sheet, an example or a photo, which you can choose or drop anywhere on the page. It stays in your browser.
 - **Move the mouth and the exit** by dragging their markers, or by choosing their tool and clicking. A press on the paper beside a marker brushes. Where the markers overlap, the exit is on top. Each end has a wall between it and every other stretch of the tube. To make room, the points within two tube widths of it are left out, and aren't counted, until it leaves. Two ends that are that close to each other may join.
+- **On a phone,** either way up, the whole sheet fits on the screen, and there's always room beside it, or above or below it, for a thumb to scroll without drawing.
 - **Swallow a sandwich,** and watch the bulge go down.
 - **Squint** to see the picture as if from across the room, or look at just the line, the points or the shading.
 - **Save** an SVG file for a pen plotter, a colorist or a poster. As "Picture only" it's 240 by 180 mm.
@@ -29,7 +30,7 @@ These gaps are shared by several rules, so the table doesn't repeat them:
 
 - **The examples, and reading a photo, are only tested.** Apart from a photo's tones, the proofs start from the shading that's on the sheet.
 - **The controls are only tested.** That covers passing on each move of each pointer, which tool is held and which marker was pressed, the keys, the timers, and what each button does.
-- **How the line is shown is only tested.** That covers its scale, its place on the paper, its widths and colors, the dots, and all of Print.
+- **How the line is shown is only tested.** That covers its scale, its fit on a phone, its place on the paper, its widths and colors, the dots, and all of Print.
 - **That the work finishes is only tested,** for planning the route and for cutting it into pages. Untangling is proved to finish.
 
 | Rule | What's proved | Where the proof stops | Files |

@@ -87,6 +87,18 @@
   box-shadow: 0 1px 2px #4a231a33, 0 8px 28px #4a231a22;
 }
 
+/* A finger on the sheet can't scroll. So on a phone the whole sheet fits the screen, with room for a
+   thumb on both sides or else above and below. Unlike dvh, svh stays the same as the page scrolls. */
+@media (any-pointer: coarse), (height < 30rem) {
+  .sheet {
+    --thumbs: 128px;
+    --with-room-beside: min(100vw - var(--thumbs), (100svh - 1rem) * 4 / 3);
+    --with-room-above: calc((100svh - var(--thumbs)) * 4 / 3);
+    max-width: max(var(--with-room-beside), var(--with-room-above));
+    margin-inline: auto;
+  }
+}
+
 .layer { position: absolute; inset: 0; width: 100%; height: 100%; will-change: transform }
 .surface { cursor: crosshair; touch-action: none; user-select: none; outline: none }
 .surface:focus-visible { outline: 3px solid var(--ring); outline-offset: -3px }
