@@ -1,6 +1,7 @@
 import test_tabs { BrowserTab, css, open_tab, role }
 import ./helpers {
-  drag_through, drawn_ends, drawn_line, open_blank_sheet, point_at, point_count, tube_near,
+  choose_paper, drag_through, drawn_ends, drawn_line, open_blank_sheet, point_at, point_count,
+  save_pages, tube_near,
 }
 
 with test_tabs
@@ -31,11 +32,26 @@ test "undoing a new picture leaves the ends alone, and undoing a move puts the e
 
 test "a step that changes nothing isn't kept" {
   tab = open_tab("/")
+  drag_through(tab, [(76, 72), (79, 74), (76, 72)])
   tab.click("Fine")
   tab.click("Cat")
   tab.click("Erase")
   drag_through(tab, [(60, 300)])
   expect tab.is_disabled("Undo")
+}
+
+test "dragging an end away and back is a step, and Undo brings back the very same pages" {
+  set_time_limit(240s)
+  tab = open_tab("/")
+  choose_paper(tab, "A4", 4)
+  (first, pages) = (drawn_line(tab), save_pages(tab, :coloring, 16))
+  drag_through(tab, List.filled_by(21, i => (476 - 40 * (i - 10).abs(), 372 - 30 * (i - 10).abs())))
+  second = drawn_line(tab)
+  expect second != first and drawn_ends(tab)[0] == (76, 72) and tab.is_enabled("Undo")
+  tab.click("Undo")
+  expect drawn_line(tab) == first and save_pages(tab, :coloring, 16) == pages
+  tab.click("Redo")
+  expect drawn_line(tab) == second
 }
 
 test "Escape or Undo in the middle of a stroke takes it back, and the rest of it draws nothing" {
