@@ -1,7 +1,8 @@
+import random
 import test_tabs { BrowserTab, css, open_tab, role }
 import ./helpers {
   choose_paper, drag_through, drawn_ends, drawn_line, open_blank_sheet, point_at, point_count,
-  save_pages, tube_near,
+  save_pages, shown_tones, tube_near,
 }
 
 with test_tabs
@@ -52,6 +53,69 @@ test "dragging an end away and back is a step, and Undo brings back the very sam
   expect drawn_line(tab) == first and save_pages(tab, :coloring, 16) == pages
   tab.click("Redo")
   expect drawn_line(tab) == second
+}
+
+// Most of these leave the doodle as it was. Whether they change its line depends on where they go.
+type Step =
+  | carry_back
+  | mark_back
+  | nudge_back
+  | erase_nothing
+  | same_picture
+  | same_thickness
+  | shade
+
+fn take_step(tab: BrowserTab, step: Step, place: (Int, Int)) {
+  match step {
+    :carry_back => drag_through(tab, [(76, 72), place, (76, 72)])
+    :mark_back => {
+      tab.click("Exit")
+      drag_through(tab, [place, (884, 656)])
+    }
+    :nudge_back => {
+      tab.focus(css(".marker-mouth"))
+      for key in ["shift", "right"] { tab.key_down(key) }
+      for _ in 0..5 { tab.key_repeat("right") }
+      tab.key_down("left")
+      for _ in 0..5 { tab.key_repeat("left") }
+      for key in ["left", "right", "shift"] { tab.key_up(key) }
+    }
+    :erase_nothing => {
+      tab.click("Erase")
+      drag_through(tab, [(40, 680)])
+    }
+    :same_picture => tab.click("Cat")
+    :same_thickness => tab.click("Plump")
+    :shade => {
+      tab.click("Shade")
+      drag_through(tab, [place])
+    }
+  }
+}
+
+test "Undo and Redo go through just the steps that changed anything, with the very same lines" {
+  set_time_limit(240s)
+  var rng = random.new(each(1, 2)), steps = Step.all.list() + Step.all.list()
+  rng.shuffle(edit steps)
+  tab = open_tab("/")
+  tab.click("Plump")
+  var seen = [(drawn_line(tab), shown_tones(tab))].list()
+  for step in steps {
+    take_step(tab, step, (200 + rng.below(560), 150 + rng.below(420)))
+    shown = (drawn_line(tab), shown_tones(tab))
+    if shown != seen[seen.size - 1] { seen.push(shown) }
+  }
+
+  expect any i in 1..seen.size { seen[i].1 == seen[i - 1].1 } and seen.size <= steps.size
+  for (button, wanted) in [("Undo", seen.reversed()), ("Redo", seen)] {
+    for shown in wanted[1..] {
+      tab.click(button)
+      is_back = (drawn_line(tab), shown_tones(tab)) == shown
+      expect is_back
+    }
+  }
+
+  expect tab.is_disabled("Redo")
 }
 
 test "Escape or Undo in the middle of a stroke takes it back, and the rest of it draws nothing" {
