@@ -50,6 +50,7 @@ These gaps are shared by several rules, so the table doesn't repeat them:
 | A sandwich travels the whole length | It starts at the mouth, moves along the line at its pace, and comes out only at the exit. It skips none of the line, whatever is edited. An edit sends it back no farther than where the old and new lines part. | That it's told of each edit, and its bulge and its trail, are only tested. | trip, track |
 | What's drawn and saved is that line | The path that's written for the screen, and for the three "Picture only" files, has exactly the line's points. A file draws only that line, and a poster's background. The plotter's has it once. | That the screen is given the current line is only tested. The proof uses our own account of how SVG is read, and a program that opens a file may round its numbers. | path_data, path_reading, printing |
 | A doodle that's kept comes back with the very same line | What's kept reads back with the same shading, ends, thickness and line. If the kept line doesn't fit, the doodle still comes back, with a line that keeps the rules above. An open page only gives up its sheet and its Undo for a kept doodle that could be read. | When it's saved and loaded, and a copy that can't be read, are only tested. A crash of the browser has only been tried by hand. | keeping, drawing, route, studio |
+| After any step that changed the line, Undo brings back the very same line | Going back to a noted drawing gives the same shading, ends, thickness and line. | That each such step is noted, and that Undo and Redo go back to the right one, are only tested. | drawing |
 | A plotter's pages have every bit of the line exactly once | Each bit is on just one page, inside that page's part of the sheet. The pages on both sides of a join share the very point of the cut. A page's file draws only its own pieces, in order, and the pen lifts only to change page. | A cut may be a 16,381st of a pixel off the line, each way. | cutting, grid, runs, page_files |
 | A colorist's or a poster's page shows its part and its strips | The space for its picture runs 3 mm past just the sides that have a neighbor, and never off the sheet. Its file has every leg that comes within 5 pixels of that space, and none that isn't the line's. So two pages that overlap both have every leg in the overlap. | That they look the same there is only tested, by laying every page of the cat over the whole picture, for each paper and number across. So is the rest of the drawing: that it stops at the strips' edges with the tube open, the poster's background, and that nothing else covers it. | paper, page_files, printing |
 | A part is as large as fits, and the marks keep clear | The parts are equal, numbered row by row and centered on their pages, with 15 mm as the narrower margin. The space for each mark is clear of the picture and the other marks, and over 5 mm from the paper's edge. Any trimming mark is in line with the part's edge. A page names just its real neighbors, and has arrows just for the ends that are on it. | That each mark is drawn inside its space, that all eight trimming marks are there, and that an arrow lines up with its end are only tested. So are the page's own number, the words by an arrow, and the sizes and lengths that you're told. | paper, grid, margin |
@@ -62,7 +63,7 @@ These are rules too. They're only proved as far as the table says.
 - An edit behind the sandwich sends it back to where the change begins, so that it misses none of the tube.
 - Tabs share one doodle, so drawing in one replaces the others' picture and clears their Undo.
 - Shading within 10 pixels of the edge gets no points.
-- A step that leaves the doodle as it was, such as dragging an end away and back, can't be undone. If it wound another line, that's the one that's kept.
+- A step that changes only the line, as dragging an end away and back may, is a step like any other for Undo and Redo. One that changes nothing at all isn't.
 
 And on paper:
 

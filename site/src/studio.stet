@@ -140,11 +140,11 @@ pub fn nudge(end: End, across: Int, down: Int) {
   if @hold?.work == Gesture.carrying(end, 0, 0) { move(keyboard, [tip]) }
 }
 
-// A step that came to nothing, such as erasing blank paper, isn't worth undoing. It's kept if
-// it changed the line, as dragging an end away and back may.
+// A step that came to nothing, such as erasing blank paper, isn't worth undoing. One that changed
+// only the line is, since pages may have been printed from the old one.
 fn record(take before: Snapshot) {
   if before == @current.snapshot() { return }
-  if before.doodle != @current.doodle { @history.record(before) }
+  @history.record(before)
   keep()
 }
 
