@@ -18,7 +18,7 @@ It's a web page of HTML and SVG, written in Stet. Stet's pages are experimental,
 - **Swallow a sandwich,** and watch the bulge go down.
 - **Squint** to see the picture as if from across the room, or look at just the line, the points or the shading.
 - **Save** an SVG file for a pen plotter, a colorist or a poster. As "Picture only" it's 240 by 180 mm.
-- **Choose paper** to make it bigger: A4, Letter or A3, and from 1 to 4 pages across, with as many down. There you can save any page in any of the three kinds, or print all of a colorist's or a poster's, and the Save menu leads there too. Every length that the page gives is at the finished size. A colorist's or a poster's pages overlap, so trim each one's top and left at the marks, and glue it over its neighbors' strips.
+- **Choose paper** to make it bigger: A4, Letter or A3, and from 1 to 4 pages across, with as many down. There you can save any page in any of the three kinds, or print all of a colorist's or a poster's, and the Save menu leads there too. Every length that the page gives is at the finished size. A colorist's or a poster's pages overlap, so trim each one's top and left at the marks, and glue it over its neighbors' strips. Rule both cuts and number the page's back before you trim it, since the first cut takes off a mark for the second, and the page's number goes too.
 
 Undo goes back 60 steps, and the keyboard button lists the keys. The browser keeps your doodle, even if you leave in the middle of a stroke. If that copy is cleared or damaged, a page that's open keeps what it has. After a reload, when the browser is opened again and in a second tab, it has the very same line, and so the same files. If the kept line is missing or damaged, or doesn't fit its doodle, a new one is wound through the doodle.
 
@@ -81,8 +81,14 @@ For Print, the tests compare each page's shapes with its file's, and read the pa
 
 - The tube may cross blank paper on its way from one dark place to another.
 - Away from the ends, a leg that's hemmed in can come so close to another that their insides run together, and it looks like a junction. That's in about one random doodle in a hundred.
+- A thin pen drawing makes a poor photo, since its lines are narrower than a cell and get few points.
+- A photo that's slow to open can replace a picture that you chose after it.
 - One glint, or one black speck, may keep a dull photo dull, since it counts as the lightest or darkest tone.
 - A quick stroke relies on the browser to list the moves that it merged while the page was busy. Chromium only does so on https or localhost. Without that list, the brush goes straight between the places that it hears of.
+- A trembling finger can shade on a phone. The 2 pixels that a tremble is allowed are the sheet's, which may be less than one of the screen's.
+- Undo doesn't outlast a reload.
+- A dark high-contrast theme makes the paper black.
+- The browser's own Print doesn't give the pages, so use the one in the Paper dialog.
 - Print tells the browser the paper's size, with no margins. If the browser or the printer scales the pages anyway, set it to 100%. It hasn't been tried on a real printer or plotter.
 - The exit is a 16,381st of a pixel inside its pixel. So if it's on a join, and the tube arrives from above or from the left, the plotter's next page has a piece that's only a dot.
 
