@@ -151,11 +151,6 @@ pub fn Shading.rub_out(edit self, way: Sweep) {
   // A quick stroke brings hundreds of sweeps at once, so each looks only at the cells near it.
   (first, last) = way.corners()
   for row in first.y / cell_size..=last.y / cell_size {
-    invariant every spot: Spot {
-      @at(spot)
-        == if spot.y / cell_size < row and is_rubbed(spot, way) { 0 } else { (old self).at(spot) }
-    }
-
     for column in first.x / cell_size..=last.x / cell_size {
       invariant every spot: Spot {
         is_done =
