@@ -41,9 +41,9 @@ These gaps are shared by several rules, so the table doesn't repeat them:
 | It stays on the paper | The line keeps 5 pixels from the edge, apart from the ends, which can't be put nearer than 10. | That 5 pixels is more than half of each tube's width is only tested. | sheet, sites, tube, drawing |
 | Darker regions get more points | A sheet of one gray gets a black sheet's points times its darkness squared, less those beside an end. At one thickness, a point only comes where the paper gets darker or an end leaves, and only goes where it gets lighter or an end arrives. | That the points are evenly spread, so that each region gets its share, is only tested. | scatter, drawing |
 | Erased regions lose theirs | The eraser leaves blank paper and no points wherever its ring has been, including the straight way between two places of the pointer. | Only at the shared gaps. | sweep, shading, gesture, drawing |
-| A brush acts along the whole way that the pointer went, and nowhere else, at any speed | However many moves come at once, the eraser sweeps from each place to the next and changes nothing else, and a soft brush is taken to each place in order. | That the browser hands over every place, where a soft brush's dabs fall on that way, and that a quick stroke leaves just what a slow one does are only tested. | gesture, doodle, studio |
+| A brush acts along the whole way that the pointer went, and nowhere else, at any speed | However many moves come at once, the eraser sweeps from each place to the next and changes nothing else, and a soft brush is taken to each place in order. They make at most one edit, so the line isn't wound for each. | That the browser hands over every place, where a soft brush's dabs fall on that way, and that a quick stroke leaves just what a slow one does are only tested. How soon the picture catches up has only been timed by hand. | gesture, doodle, studio |
 | An edit changes no other shading | A dab of the brush or a sweep of the eraser changes only the cells that its ring reaches. Shade never lightens, Lighten never darkens, and each changes the paper at its tip if it can. Moving an end or changing the thickness leaves the shading alone. | An edit may rewind the line anywhere on the sheet. A brush's softness is only tested. | shading, doodle, drawing |
-| Opening a photo never brings two of its tones closer together, or swaps them | Among the photo's cells, no two tones change places, or come closer by as much as one of the 255 steps of darkness. The lightest becomes blank, the darkest black and the rest are spread evenly, unless it's nearly all one tone. A clear pixel has the tone that it would have on white. | The browser scales the photo to the cells first, which blends details that are smaller than one. That, where the photo goes on the sheet, and its margins are only tested. | photo |
+| Opening a photo never brings two of its tones closer together, or swaps them | Among the photo's cells, no two tones change places, or come closer by as much as one of the 255 steps of darkness. The lightest becomes blank, the darkest black and the rest are spread evenly, unless it's nearly all one tone. A clear pixel has the tone that it would have on white. | The browser scales the photo to the cells first, which blends details that are smaller than one. That is only tested, and so are reading each cell's color, putting it in its place on the sheet, and the margins. | photo |
 | Rubbing shades, and a tremble doesn't | A pointer that stays within 2 pixels of where it was pressed, or of where a quick move ended, adds no more shading. | That a rub or a stroke does shade, and how much, is only tested. A hand that creeps to a halt and then trembles may be counted for those first few pixels, once. | brush |
 | The ends stay put | The tube starts in the mouth's pixel and ends in the exit's. A drag moves only the end whose tool is held, or else whose marker was pressed, and puts it where the pointer says. No brush stroke, new picture or change of thickness moves either. | The arrow keys are only tested. So are Undo, Redo, Escape and another tab's drawing, which bring the ends along with the rest. | gesture, doodle, drawing, app |
 | From a distance the tube reproduces the shading | Wherever the paper is some gray, it has just the points that a whole sheet of that gray would have there, and the tube goes through all but those beside an end. | How dark that looks is only tested, on a ramp, the examples and some strokes. If blank is 0 and black is 100, each 20 mm square away from the edge is within 20 of its shading, and within 4 on average. | drawing, scatter |

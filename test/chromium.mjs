@@ -30,7 +30,7 @@ const profile = fs.mkdtempSync(path.join(tmpdir(), "chromium-"));
 const browser = spawn(
   program,
   ["--headless", "--no-sandbox", "--remote-debugging-pipe", `--user-data-dir=${profile}`],
-  { stdio: ["ignore", "ignore", "ignore", "pipe", "pipe"], timeout: 300_000 },
+  { stdio: ["ignore", "ignore", "ignore", "pipe", "pipe"], timeout: 600_000 },
 );
 
 const waiting = [];

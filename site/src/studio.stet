@@ -95,6 +95,9 @@ pub fn move(pointer: Int, tips: [Tip]) {
     any Gesture.follow(_, followed) returned made { followed == tips and made == change }
   }
 
+  // Winding the line for each place would leave the picture ever farther behind the hand.
+  claim Drawing.apply.calls.size <= 1
+
   if edit @hold is some(held) and held.pointer == pointer {
     held.tip = tips[tips.size - 1]
     if held.work.follow(tips) is some(change) { @current.apply(change) }
