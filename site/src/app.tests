@@ -1,6 +1,6 @@
 import test_tabs { BrowserTab, css, open_blank_tab, open_tab }
 import ./crossings { find_clashes }
-import ./helpers {
+import ./helpers/driving {
   drag_through, drawn_line, open_blank_sheet, point_at, point_count, shown_tones, tube_near,
 }
 

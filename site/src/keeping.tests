@@ -1,6 +1,6 @@
 import test_tabs { BrowserTab, TabStorageArea, css, open_blank_tab, open_tab, wait }
 import ./examples { Example }
-import ./helpers {
+import ./helpers/driving {
   drag_through, drawn_ends, drawn_line, open_blank_sheet, point_at, point_count, save, shown_tones,
   tube_near,
 }

@@ -4,9 +4,8 @@ import ./doodle { Doodle }
 import ./drawing { Drawing }
 import ./examples { Example }
 import ./grid { Grid }
-import ./helpers {
-  choose_paper, clip_of, lines_in, numbers_after, paths_on_paper, save_pages, widths_on_paper,
-}
+import ./helpers/driving { choose_paper, save_pages }
+import ./helpers/svg_reading { clip_of, lines_in, numbers_after, paths_on_paper }
 import ./page_files
 import ./paper { Layout, Paper }
 import ./printing { Print }

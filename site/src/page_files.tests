@@ -2,10 +2,8 @@ import codec
 import sha256
 import test_tabs { BrowserTab, css, open_tab }
 import ./geometry { Point, turn }
-import ./helpers {
-  choose_paper, clip_of, drag_through, drawn_line, lines_in, numbers_after, open_with_ends,
-  paths_on_paper, save_pages, widths_on_paper,
-}
+import ./helpers/driving { choose_paper, drag_through, drawn_line, open_with_ends, save_pages }
+import ./helpers/svg_reading { clip_of, lines_in, numbers_after, paths_on_paper, widths_on_paper }
 import ./printing { Print }
 import ./vector { Vector }
 

@@ -1,6 +1,6 @@
 import codec
 import test_tabs { BrowserTab, becomes_true, css, open_tab, role }
-import ./helpers { drawn_ends, open_blank_sheet, point_count, shown_tones, tube_near }
+import ./helpers/driving { drawn_ends, open_blank_sheet, point_count, shown_tones, tube_near }
 
 with test_tabs
 

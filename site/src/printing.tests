@@ -1,7 +1,8 @@
 import codec
 import sha256
 import test_tabs { open_tab }
-import ./helpers { choose_paper, drag_through, drawn_line, lines_in, save }
+import ./helpers/driving { choose_paper, drag_through, drawn_line, save }
+import ./helpers/svg_reading { lines_in }
 
 with test_tabs
 

@@ -1,6 +1,7 @@
 import test_tabs { BrowserTab, becomes_true, css, open_tab, wait }
 import ./geometry
-import ./helpers { choose_paper, drag_through, drawn_line, open_blank_sheet, read_path }
+import ./helpers/driving { choose_paper, drag_through, drawn_line, open_blank_sheet }
+import ./helpers/svg_reading { read_path }
 
 with test_tabs
 

@@ -1,6 +1,6 @@
 import random
 import test_tabs { BrowserTab, css, open_tab, role }
-import ./helpers {
+import ./helpers/driving {
   choose_paper, drag_through, drawn_ends, drawn_line, open_blank_sheet, point_at, point_count,
   save_pages, shown_tones, tube_near,
 }

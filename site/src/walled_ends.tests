@@ -4,7 +4,7 @@ import random
 import ./doodle { Doodle, End }
 import ./drawing { Drawing }
 import ./examples { Example }
-import ./helpers { has_walled_ends }
+import ./helpers/measuring { has_walled_ends }
 import ./scatter { Detail }
 import ./shading { Shading }
 import ./sheet { Spot }

@@ -1,9 +1,11 @@
 import test_tabs { css, open_tab }
 import ../crossings { find_clashes }
-import ../helpers {
-  drag_through, drawn_ends, drawn_line, has_walled_ends, lines_in, open_blank_sheet, point_at,
-  point_count, save, shown_tones, tube_near,
+import ../helpers/driving {
+  drag_through, drawn_ends, drawn_line, open_blank_sheet, point_at, point_count, save, shown_tones,
+  tube_near,
 }
+import ../helpers/measuring { has_walled_ends }
+import ../helpers/svg_reading { lines_in }
 
 with test_tabs
 

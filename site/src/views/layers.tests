@@ -2,7 +2,8 @@ import test_tabs { css, open_tab }
 import ../doodle { Doodle }
 import ../drawing { Drawing }
 import ../examples { Example }
-import ../helpers { drag_through, drawn_line, open_blank_sheet, point_count, read_path }
+import ../helpers/driving { drag_through, drawn_line, open_blank_sheet, point_count }
+import ../helpers/svg_reading { read_path }
 
 with test_tabs
 

@@ -1,5 +1,5 @@
 import test_tabs { BrowserTab, css, open_blank_tab, open_tab, wait }
-import ../helpers { choose_paper, drag_through, drawn_line, point_count, save, shown_tones }
+import ../helpers/driving { choose_paper, drag_through, drawn_line, point_count, save, shown_tones }
 
 with test_tabs
 

@@ -1,5 +1,5 @@
 import test_tabs { BrowserTab, css, open_tab }
-import ../helpers { choose_paper, drag_through, open_with_ends, save_pages }
+import ../helpers/driving { choose_paper, drag_through, open_with_ends, save_pages }
 import ../printing { Print }
 
 with test_tabs
