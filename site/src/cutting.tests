@@ -1,4 +1,5 @@
 import ./grid { PagesAcross }
+import ./helpers/measuring { length_of }
 import ./sheet { Spot, spot_of, units_per_pixel }
 import ./vector { Vector }
 
@@ -56,10 +57,6 @@ fn Place.point(self) -> Point {
   }
 }
 
-fn length_of(line: [Point]) -> F64 {
-  List.filled_by(line.size - 1, i => (Vector.of(line[i + 1]) - Vector.of(line[i])).length()).sum()
-}
-
 test "the pieces are as long as the line, and each is inside its part" (
   across: PagesAcross,
   first: Place,
@@ -73,8 +70,8 @@ test "the pieces are as long as the line, and each is inside its part" (
     (part, points) = (plot.grid.part(piece.label), piece.points_in(plot.points))
     expect points.all(point => part.left <= point.x <= part.right)
     expect points.all(point => part.top <= point.y <= part.bottom)
-    length += length_of(points)
+    length += length_of(points.map(Vector.of))
   }
 
-  expect length.is_near(length_of(line), 0.001 * F64(line.size))
+  expect length.is_near(length_of(line.map(Vector.of)), 0.001 * F64(line.size))
 }

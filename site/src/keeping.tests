@@ -4,6 +4,7 @@ import ./helpers/driving {
   drag_through, drawn_ends, drawn_line, open_blank_sheet, point_at, point_count, save, shown_tones,
   tube_near,
 }
+import ./helpers/steps { Step, take_step }
 import ./printing { Print }
 
 with test_tabs
@@ -42,46 +43,24 @@ test "the three files are the very same after a reload, and in a second tab" {
 }
 
 // The last two leave the doodle as it was, and change only its line.
-type Step =
-  | stroke
-  | erase
-  | move_end
-  | thicken
-  | undo
-  | redo
-  | take_back
-  | go_and_return
-  | start_again
-
-fn take_step(tab: BrowserTab, step: Step) {
-  match step {
-    :stroke => drag_through(tab, [(300, 600), (700, 620)])
-    :erase => {
-      tab.click("Erase")
-      drag_through(tab, [(300, 500), (700, 300)])
-    }
-    :move_end => drag_through(tab, [(884, 656), (690, 310)])
-    :thicken => tab.click("Medium")
-    :undo => tab.click("Undo")
-    :redo => for label in ["Undo", "Redo"] { tab.click(label) }
-    :take_back => {
-      point_at(tab, 300, 600)
-      tab.pointer_down()
-      point_at(tab, 700, 620)
-      tab.press("escape")
-      tab.pointer_up()
-    }
-    :go_and_return => drag_through(tab, [(884, 656), (410, 180), (884, 656)])
-    :start_again => tab.click("Cat")
-  }
-}
+const sample_steps: List<Step> = [
+  :drag([(300, 600), (700, 620)]),
+  :drag_with("Erase", [(300, 500), (700, 300)]),
+  :drag([(884, 656), (690, 310)]),
+  :press(["Medium"]),
+  :press(["Undo"]),
+  :press(["Undo", "Redo"]),
+  :drag_and_escape((300, 600), (700, 620)),
+  :drag([(884, 656), (410, 180), (884, 656)]),
+  :press(["Cat"]),
+]
 
 test "after a step of any kind, a tab that's open and one that's new have the very same line" {
   set_time_limit(120s)
   (tab, watching) = (open_tab("/"), open_tab("/"))
   tab.click("Plump")
   for path in [[(76, 72), (480, 250)], [(480, 250), (100, 300)]] { drag_through(tab, path) }
-  take_step(tab, each(Step.all))
+  take_step(tab, each(sample_steps))
   wait(100ms)
   line = drawn_line(tab)
   expect [drawn_line(watching) == line, drawn_line(open_tab("/")) == line] == [true, true]

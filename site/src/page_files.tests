@@ -1,9 +1,12 @@
-import codec
-import sha256
-import test_tabs { BrowserTab, css, open_tab }
+import test_tabs { BrowserTab, open_tab }
 import ./geometry { Point, turn }
-import ./helpers/driving { choose_paper, drag_through, drawn_line, open_with_ends, save_pages }
-import ./helpers/svg_reading { clip_of, lines_in, numbers_after, paths_on_paper, widths_on_paper }
+import ./helpers/driving {
+  choose_paper, drag_through, drawn_line, gauge, open_with_ends, save_pages,
+}
+import ./helpers/measuring { length_of }
+import ./helpers/svg_reading {
+  clip_of, hash_of, lines_in, numbers_after, paths_on_paper, widths_on_paper,
+}
 import ./printing { Print }
 import ./vector { Vector }
 
@@ -17,11 +20,7 @@ fn spans(file: Str) -> List<Text> {
   })
 }
 
-fn length_on(file: Str) -> F64 {
-  paths_on_paper(file).sum(path => {
-    List.filled_by(path.size - 1, i => (path[i + 1] - path[i]).length()).sum()
-  })
-}
+fn length_on(file: Str) -> F64 { paths_on_paper(file).sum(path => length_of(path)) }
 
 fn is_within(file: Str, left: F64, top: F64, right: F64, bottom: F64) -> Bool {
   paths_on_paper(file).all(path => path.all(place => {
@@ -50,7 +49,7 @@ test "a plotter's page has its piece and nothing else, and an empty one can be s
   set_time_limit(120s)
   tab = open_with_ends((100, 100), (860, 100))
   choose_paper(tab, "A4", 2)
-  expect tab.texts(css("#length")) == ["0.38 m of tube"]
+  expect gauge(tab) == "0.38 m of tube"
   files = save_pages(tab, :plotter, 4)
   expect files.map(file => spans(file))
     == [["(78.50, 65.00) to (268.50, 65.00)"], ["(28.50, 65.00) to (218.50, 65.00)"], [], []]
@@ -103,8 +102,6 @@ test "the plotter's sixteen pages join end to end into the sheet's line, with no
 
   expect passed == line.size < joined.size and left_over == 0
 }
-
-fn hash_of(files: [Text]) -> Text { codec.hex(sha256.sha256(files.join(""))) }
 
 // The hashes are of the files that were saved before pages had any overlap.
 test "the plotter's sixteen pages of the opening cat are byte for byte what they were" {

@@ -1,8 +1,6 @@
-import codec
-import sha256
 import test_tabs { open_tab }
 import ./helpers/driving { choose_paper, drag_through, drawn_line, save }
-import ./helpers/svg_reading { lines_in }
+import ./helpers/svg_reading { hash_of, lines_in }
 
 with test_tabs
 
@@ -33,7 +31,7 @@ test "the opening cat's three files are byte for byte what they have always been
     for label in ["Paper", "Picture only", "Close"] { tab.click(label) }
   }
 
-  expect Print.all.map(print => codec.hex(sha256.sha256(save(tab, print)))) == [
+  expect Print.all.map(print => hash_of([save(tab, print)])) == [
     "8dc21d66b8e173361040dd8018cce4d5635f5f48c95ca8a9cb7eec9d8d23375b",
     "aff0d2eee1ff9ba2fb32685f4017187c2669d82330f5fc61c30823418c6d400e",
     "f804b87b4c94856b84578309690551d1a7b6c2d8df81f9665b301f54e875a142",

@@ -1,23 +1,18 @@
+import ./helpers/routes { pinned, route_through }
 import ./sheet { Spot, pin, tag_of }
 
-fn pinned(spots: [Spot]) -> List<Point> {
-  List.filled_by(spots.size, i => pin(spots[i], sheet.Tag(i + 2)))
-}
-
 fn expect_sound_route(mouth: Spot, spots: [Spot], exit: Spot) {
-  (first, points, last) = (pin(mouth, 0), pinned(spots), pin(exit, 1))
-  stops = Route.through(first, points, last, point => tag_of(point)).stops
-  expect stops.first() == first and stops.last() == last
-  expect stops[1..stops.size - 1].sorted_by(point => tag_of(point)) == points
+  stops = route_through(mouth, spots, exit).stops
+  expect stops.first() == pin(mouth, 0) and stops.last() == pin(exit, 1)
+  expect stops[1..stops.size - 1].sorted_by(point => tag_of(point)) == pinned(spots)
   for later in 0..stops.size - 1 {
     for earlier in 0..=later { expect not legs_clash(stops, earlier, later) }
   }
 }
 
 test "a bow tie is untied" {
-  points = pinned([Spot { x: 90, y: 90 }, Spot { x: 90, y: 10 }])
-  (mouth, exit) = (pin(Spot { x: 10, y: 10 }, 0), pin(Spot { x: 10, y: 90 }, 1))
-  route = Route.through(mouth, points, exit, point => tag_of(point))
+  spots = [Spot { x: 90, y: 90 }, Spot { x: 90, y: 10 }]
+  route = route_through(Spot { x: 10, y: 10 }, spots, Spot { x: 10, y: 90 })
   expect route.stops.map(point => tag_of(point)) == [0, 3, 2, 1]
 }
 

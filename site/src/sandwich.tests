@@ -1,6 +1,6 @@
 import test_tabs { BrowserTab, becomes_true, css, open_tab, wait }
 import ./geometry
-import ./helpers/driving { choose_paper, drag_through, drawn_line, open_blank_sheet }
+import ./helpers/driving { choose_paper, drag_through, drawn_line, gauge, open_blank_sheet }
 import ./helpers/svg_reading { read_path }
 
 with test_tabs
@@ -26,8 +26,6 @@ fn bulge_place(tab: BrowserTab) -> Vector {
 fn number(tab: BrowserTab, target: Str, name: Str) -> F64 {
   tab.attribute(target, name)?.to_float() else panic("the attribute isn't a number")
 }
-
-fn gauge(tab: BrowserTab) -> Text { tab.texts(css("#length"))[0] }
 
 // The tube on a blank sheet goes 808 pixels across and 584 down, so it's 997 long, or 249 mm.
 test "the sandwich goes from the mouth to the exit at its pace" {

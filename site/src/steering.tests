@@ -1,9 +1,6 @@
-const width = 4 * sheet.units_per_pixel
+import ./helpers/routes { route_through }
 
-fn route_through(mouth: Spot, spots: [Spot], exit: Spot) -> Route {
-  points = List.filled_by(spots.size, i => pin(spots[i], Tag(i + 2)))
-  Route.through(pin(mouth, 0), points, pin(exit, 1), point => tag_of(point))
-}
+const width = 4 * sheet.units_per_pixel
 
 fn in_row(x: sheet.Across) -> Spot { Spot { x, y: 300 } }
 

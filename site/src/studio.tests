@@ -4,6 +4,7 @@ import ./helpers/driving {
   choose_paper, drag_through, drawn_ends, drawn_line, open_blank_sheet, point_at, point_count,
   save_pages, shown_tones, tube_near,
 }
+import ./helpers/steps { Step, take_step }
 
 with test_tabs
 
@@ -55,58 +56,33 @@ test "dragging an end away and back is a step, and Undo brings back the very sam
   expect drawn_line(tab) == second
 }
 
-// Most of these leave the doodle as it was. Whether they change its line depends on where they go.
-type Step =
-  | carry_back
-  | mark_back
-  | nudge_back
-  | erase_nothing
-  | same_picture
-  | same_thickness
-  | shade
-
-fn take_step(tab: BrowserTab, step: Step, place: (Int, Int)) {
-  match step {
-    :carry_back => drag_through(tab, [(76, 72), place, (76, 72)])
-    :mark_back => {
-      tab.click("Exit")
-      drag_through(tab, [place, (884, 656)])
-    }
-    :nudge_back => {
-      tab.focus(css(".marker-mouth"))
-      for key in ["shift", "right"] { tab.key_down(key) }
-      for _ in 0..5 { tab.key_repeat("right") }
-      tab.key_down("left")
-      for _ in 0..5 { tab.key_repeat("left") }
-      for key in ["left", "right", "shift"] { tab.key_up(key) }
-    }
-    :erase_nothing => {
-      tab.click("Erase")
-      drag_through(tab, [(40, 680)])
-    }
-    :same_picture => tab.click("Cat")
-    :same_thickness => tab.click("Plump")
-    :shade => {
-      tab.click("Shade")
-      drag_through(tab, [place])
-    }
-  }
+// Most of these leave the doodle as it was. Whether they change its line depends on the place.
+fn steps_by(place: (Int, Int)) -> [Step; 7] {
+  [
+    :drag([(76, 72), place, (76, 72)]),
+    :drag_with("Exit", [place, (884, 656)]),
+    :nudge_mouth_and_back,
+    :drag_with("Erase", [(40, 680)]),
+    :press(["Cat"]),
+    :press(["Plump"]),
+    :drag_with("Shade", [place]),
+  ]
 }
 
 test "Undo and Redo go through just the steps that changed anything, with the very same lines" {
   set_time_limit(240s)
-  var rng = random.new(each(1, 2)), steps = Step.all.list() + Step.all.list()
-  rng.shuffle(edit steps)
+  var rng = random.new(each(1, 2)), turns = List.filled_by(2 * 7, i => i % 7)
+  rng.shuffle(edit turns)
   tab = open_tab("/")
   tab.click("Plump")
   var seen = [(drawn_line(tab), shown_tones(tab))].list()
-  for step in steps {
-    take_step(tab, step, (200 + rng.below(560), 150 + rng.below(420)))
+  for turn in turns {
+    take_step(tab, steps_by((200 + rng.below(560), 150 + rng.below(420)))[turn])
     shown = (drawn_line(tab), shown_tones(tab))
     if shown != seen[seen.size - 1] { seen.push(shown) }
   }
 
-  expect any i in 1..seen.size { seen[i].1 == seen[i - 1].1 } and seen.size <= steps.size
+  expect any i in 1..seen.size { seen[i].1 == seen[i - 1].1 } and seen.size <= turns.size
   for (button, wanted) in [("Undo", seen.reversed()), ("Redo", seen)] {
     for shown in wanted[1..] {
       tab.click(button)

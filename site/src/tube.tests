@@ -1,24 +1,21 @@
 import ./bends { suggest_bends }
 import ./crossings { legs_clash }
-import ./sheet { Spot, pin, spot_of, tag_of }
-
-fn route_through(spots: [Spot]) -> Route {
-  points = List.filled_by(spots.size, i => pin(spots[i], sheet.Tag(i + 2)))
-  (mouth, exit) = (pin(Spot { x: 100, y: 100 }, 0), pin(Spot { x: 100, y: 200 }, 1))
-  Route.through(mouth, points, exit, point => tag_of(point))
-}
+import ./helpers/routes { route_through }
+import ./sheet { Spot, pin, spot_of }
 
 const width = 4 * sheet.units_per_pixel
+const mouth = Spot { x: 100, y: 100 }
+const exit = Spot { x: 100, y: 200 }
 const horseshoe = [Spot { x: 200, y: 100 }, Spot { x: 200, y: 200 }]
 
 test "the far side of a horseshoe bows outward" {
-  way = route_through(horseshoe)
+  way = route_through(mouth, horseshoe, exit)
   tube = Tube.along(way, suggest_bends(way.stops, 4.0), width)
   expect tube.line.map(point => spot_of(point).x).max() == 219
 }
 
 test "only the bends that would cross are pulled straight" {
-  way = route_through(horseshoe)
+  way = route_through(mouth, horseshoe, exit)
   (across_the_last_leg, harmless) =
     (pin(Spot { x: 150, y: 250 }, 9), pin(Spot { x: 250, y: 150 }, 9))
   tube = Tube.along(way, [[across_the_last_leg], [harmless], []], width)
@@ -26,7 +23,7 @@ test "only the bends that would cross are pulled straight" {
 }
 
 test "a bend that would open into an end is pulled straight" {
-  way = route_through(horseshoe)
+  way = route_through(mouth, horseshoe, exit)
   by_an_end = pin(Spot { x: 103, y: each(102, 198) }, 9)
   expect Tube.along(way, [[], [by_an_end], []], width).line == way.stops
   expect Tube.along(way, [[], [by_an_end], []], width / 2).line.has(by_an_end)
@@ -37,7 +34,7 @@ test "whatever bends are suggested, the tube passes each stop once and doesn't c
   wild_bends: List<List<Point>>,
   is_wild: Bool,
 ) {
-  way = route_through(spots.first_items(12))
+  way = route_through(mouth, spots.first_items(12), exit)
   line =
     Tube.along(way, if is_wild { wild_bends } else { suggest_bends(way.stops, 4.0) }, width).line
   expect line.filter(point => way.stops.has(point)) == way.stops

@@ -38,6 +38,8 @@ pub fn tube_near(tab: BrowserTab, x: Int, y: Int, reach: Int) -> Int {
   drawn_spots(tab).count(spot => (spot.x - x).abs() <= reach and (spot.y - y).abs() <= reach)
 }
 
+pub fn gauge(tab: BrowserTab) -> Text { tab.texts(css("#length"))[0] }
+
 pub fn point_count(tab: BrowserTab) -> Int {
   (number, _) = tab.texts(css("#point-count"))[0].cut(' ')
   number.replace(",", "").to_int() else panic("the count starts with a number")

@@ -4,6 +4,12 @@ import ../sheet
 import ../track { Track }
 import ../vector { Vector }
 
+pub fn length_of(line: [Vector]) -> F64 {
+  var total = 0.0
+  for i in 1..line.size { total += (line[i] - line[i - 1]).length() }
+  total
+}
+
 // How near any other stretch comes to the start of a line, in widths of the tube. Its own stretch
 // is the first two widths of it. The colorist's insides run together at 0.58, and have a whole wall
 // between them from 0.79.

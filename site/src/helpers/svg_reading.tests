@@ -1,4 +1,6 @@
 // Reads the SVG that the page draws and saves. It shares no code with what writes that.
+import codec
+import sha256
 import ../geometry { Coordinate, Point }
 import ../vector { Vector }
 
@@ -64,3 +66,6 @@ pub fn clip_of(file: Str) -> [F64; 4] {
   (left, top) = (numbers_after(clip, " x=")[0], numbers_after(clip, " y=")[0])
   [left, top, left + numbers_after(clip, " width=")[0], top + numbers_after(clip, " height=")[0]]
 }
+
+// The SHA-256 of the files, joined in order.
+pub fn hash_of(files: [Text]) -> Text { codec.hex(sha256.sha256(files.join(""))) }

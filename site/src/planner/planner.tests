@@ -1,7 +1,9 @@
+import ../helpers/measuring { length_of }
 import ../scatter { scatter }
 import ../shading { Shading }
 import ../sheet { Spot, pin, spot_of }
 import ../sites { Sites }
+import ../vector { Vector }
 
 const mouth = pin(Spot { x: 40, y: 40 }, 0)
 const exit = pin(Spot { x: 900, y: 680 }, 1)
@@ -11,16 +13,10 @@ fn planned(earlier: [Point], points: [Point]) -> List<Point> {
   [mouth] + points.sorted_by(point => plan.place_of(point)) + [exit]
 }
 
-fn length(line: [Point]) -> F64 {
-  var total = 0.0
-  for i in 1..line.size { total += distance(Stop.of(line[i - 1]), Stop.of(line[i])) }
-  total
-}
-
 test "a black sheet's route is hardly longer than a square grid's of as many points" {
   points = scatter(Shading.painted_by(_ => 255), :fine, Sites())
   grid_spacing = (940.0 * 700.0 / 16_000.0).sqrt()
-  expect length(planned([], points)) < 16_000.0 * grid_spacing
+  expect length_of(planned([], points).map(Vector.of)) < 16_000.0 * grid_spacing
 }
 
 test "planning again with the same points changes nothing" {

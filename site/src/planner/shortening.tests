@@ -1,3 +1,6 @@
+import ../helpers/measuring { length_of }
+import ../vector { Vector }
+
 fn shortened(places: [(u8, u8)]) -> (List<Stop>, List<Stop>) {
   route = List.filled_by(places.size, i => {
     Stop { tag: Tag(i), x: F64(places[i].0), y: F64(places[i].1) }
@@ -6,11 +9,7 @@ fn shortened(places: [(u8, u8)]) -> (List<Stop>, List<Stop>) {
   (route, shorten(route, route, StopIndex.of(route)))
 }
 
-fn length(route: [Stop]) -> F64 {
-  var total = 0.0
-  for i in 1..route.size { total += distance(route[i - 1], route[i]) }
-  total
-}
+fn place_of(stop: Stop) -> Vector { Vector { x: stop.x, y: stop.y } }
 
 test "shuffled stops along a row are put in order" {
   (_, short) = shortened([(0, 0), (40, 0), (10, 0), (50, 0), (30, 0), (20, 0), (60, 0)])
@@ -26,5 +25,5 @@ test "no stop is lost, the ends stay, and the route never gets longer" (places: 
   (route, short) = shortened(places)
   expect short.sorted_by(stop => stop.tag) == route
   expect short.first() == route.first() and short.last() == route.last()
-  expect length(short) <= length(route)
+  expect length_of(short.map(place_of)) <= length_of(route.map(place_of))
 }

@@ -1,9 +1,9 @@
 import test_tabs { BrowserTab, css, open_blank_tab, open_tab, wait }
-import ../helpers/driving { choose_paper, drag_through, drawn_line, point_count, save, shown_tones }
+import ../helpers/driving {
+  choose_paper, drag_through, drawn_line, gauge, point_count, save, shown_tones,
+}
 
 with test_tabs
-
-fn gauge(tab: BrowserTab) -> Text { tab.texts(css("#length"))[0] }
 
 // The buttons that are pressed in the dialog, for the paper and the pages across.
 fn shown_choice(tab: BrowserTab) -> List<Text> {
