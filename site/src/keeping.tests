@@ -1,8 +1,8 @@
 import test_tabs { BrowserTab, TabStorageArea, css, open_blank_tab, open_tab, wait }
 import ./examples { Example }
 import ./helpers/driving {
-  drag_through, drawn_ends, drawn_line, open_blank_sheet, point_at, point_count, save, shown_tones,
-  tube_near,
+  choose_paper, drag_through, drawn_ends, drawn_line, open_blank_sheet, point_at, point_count, save,
+  shown_tones, tube_near,
 }
 import ./helpers/steps { Step, take_step }
 import ./printing { Print }
@@ -40,6 +40,26 @@ test "the three files are the very same after a reload, and in a second tab" {
 
   tab.reload()
   expect [all_files(tab) == before, all_files(open_tab("/")) == before] == [true, true]
+}
+
+fn fourth_pages(tab: BrowserTab) -> List<Text> {
+  tab.click("Paper")
+  ["Plotter", "Colorist", "Poster"].map(kind => {
+    tab.click(kind)
+    tab.click("Save page 4")
+    tab.downloads().last()?.text() else panic("nothing was downloaded")
+  })
+}
+
+test "a page's three files are the very same after a reload, and in a second tab" {
+  set_time_limit(120s)
+  tab = open_tab("/")
+  choose_paper(tab, "A3", 2)
+  drag_through(tab, [(300, 600), (700, 620)])
+  before = fourth_pages(tab)
+  expect Set.of(before).size == 3 and before.all(file => file.contains(`width="420mm"`))
+  tab.reload()
+  expect [fourth_pages(tab) == before, fourth_pages(open_tab("/")) == before] == [true, true]
 }
 
 // The last two leave the doodle as it was, and change only its line.

@@ -1,11 +1,14 @@
-// Reads what the saved pages draw, and lays them over one another and over the whole picture.
+// The strips by which pages overlap. These tests read what the saved pages draw, and lay them over
+// one another and over the whole picture.
 import test_tabs { open_tab }
 import ./doodle { Doodle }
 import ./drawing { Drawing }
 import ./examples { Example }
 import ./grid { Grid }
-import ./helpers/driving { choose_paper, save_pages }
-import ./helpers/svg_reading { clip_of, lines_in, numbers_after, paths_on_paper }
+import ./helpers/driving { choose_paper, open_with_ends, save_pages }
+import ./helpers/svg_reading {
+  clip_of, lines_in, numbers_after, paths_on_paper, picture_on, widths_on_paper,
+}
 import ./page_files
 import ./paper { Layout, Paper }
 import ./printing { Print }
@@ -61,6 +64,31 @@ fn are_alike(first: [Leg], second: [Leg]) -> Bool {
   true
 }
 
+// The places along the middle of the tube that aren't clipped away, a hundredth of a mm apart.
+fn seen_middle(file: Str) -> List<Vector> {
+  [left, top, right, bottom] = clip_of(file)
+  path = paths_on_paper(file).first() else return []
+  var seen = List<Vector>()
+  for i in 1..path.size {
+    steps = ((path[i] - path[i - 1]).length() * 100.0).ceil().to_int_clamped()
+    for step in 0..=steps {
+      place = path[i - 1].toward(path[i], F64(step) / F64(steps))
+      if left <= place.x <= right and top <= place.y <= bottom { seen.push(place) }
+    }
+  }
+
+  seen
+}
+
+fn is_at(place: Vector, x: F64, y: F64) -> Bool { (place - Vector { x, y }).length() <= 0.05 }
+
+const four_a4_pictures: List<Text> = [
+  "(28.5, 15) to (271.5, 198)",
+  "(25.5, 15) to (268.5, 198)",
+  "(28.5, 12) to (271.5, 195)",
+  "(25.5, 12) to (268.5, 195)",
+]
+
 // If each page shows what the whole picture has there, then pages agree wherever they overlap, and
 // are that picture when they're trimmed.
 test "every page, with its strips, is a window on the one whole picture" {
@@ -113,4 +141,69 @@ test "a page's strips are its neighbors' first 3 mm, and their corner is the nex
     expect not strip.is_empty()
     expect are_alike(strip, seen_through(legs_on_page(files[page - 1]), start, size))
   }
+}
+
+test "a tube that's cut at a strip's edge runs on under the margin, so that it has no cap there"
+    with test_tabs {
+  set_time_limit(120s)
+  (print, widths) = each((Print.coloring, "2.00 1.16"), (Print.poster, "2.00 0.90"))
+  tab = open_with_ends((100, 100), (860, 100))
+  choose_paper(tab, "A4", 2)
+  files = save_pages(tab, print, 4)
+  expect files.map(file => picture_on(file)) == four_a4_pictures
+  expect files.all(file => file.contains("#fffdf7") == (print == :poster))
+  expect widths_on_paper(files[0]).join(" ") == widths
+  expect paths_on_paper(files[0]).all(path => path[path.size - 1].x > 271.5 + 1.0)
+  expect paths_on_paper(files[1]).all(path => path[0].x < 25.5 - 1.0)
+  expect files.map(file => lines_in(file).size) == [2, 2, 0, 0]
+}
+
+test "a slanting tube runs on through each strip that it comes to" with test_tabs {
+  set_time_limit(120s)
+  tab = open_with_ends((100, 100), (860, 480))
+  choose_paper(tab, "A4", 2)
+  files = save_pages(tab, :coloring, 4)
+  [first, second, third, fourth] = files.map(file => seen_middle(file)) else panic("there are four")
+  expect files.map(file => lines_in(file).size) == [2, 2, 0, 2] and third.is_empty()
+  expect first.any(place => is_at(place, 268.5, 160.0))
+  expect is_at(first[first.size - 1], 271.5, 161.5)
+  expect is_at(second[0], 25.5, 158.5) and is_at(second[second.size - 1], 104.5, 198.0)
+  expect is_at(fourth[0], 92.5, 12.0) and is_at(fourth[fourth.size - 1], 218.5, 75.0)
+}
+
+// The tube's middle is 9 pixels above the join, and so 1.5 mm beyond the strip of the page below.
+test "a strip has the wall of a stretch that comes nowhere near the page's own part"
+    with test_tabs {
+  set_time_limit(120s)
+  tab = open_with_ends((100, 351), (860, 351))
+  tab.click("Plump")
+  choose_paper(tab, "A4", 2)
+  for file in save_pages(tab, :coloring, 4)[2..] {
+    expect widths_on_paper(file) == ["4.00", "2.32"] and clip_of(file)[1] == 12.0
+    expect paths_on_paper(file).all(path => path.all(place => place.y.is_near(10.5, 0.001)))
+  }
+}
+
+// The line is at 14.5, so its wall is seen from 14.5 + 2.32 / 2 down to 14.5 + 4 / 2.
+test "a colorist's page has the wall of a stretch whose middle is on the next page" with test_tabs {
+  set_time_limit(120s)
+  tab = open_with_ends((100, 359), (860, 359))
+  tab.click("Plump")
+  choose_paper(tab, "A4", 2)
+  for i, file in save_pages(tab, :coloring, 4)[2..] {
+    expect widths_on_paper(file) == ["4.00", "2.32"] and picture_on(file) == four_a4_pictures[2 + i]
+    expect paths_on_paper(file).all(path => path.all(place => place.y.is_near(14.5, 0.001)))
+  }
+}
+
+test "a poster's background fills its strips" with test_tabs {
+  set_time_limit(120s)
+  tab = open_tab("/")
+  choose_paper(tab, "A4", 3)
+  files = save_pages(tab, :poster, 9)
+  expect files.all(
+    file => file.contains(`<g clip-path="url(#part)"><rect width="100%" height="100%"`)
+  )
+  expect [0, 4, 8].map(i => picture_on(files[i]))
+    == ["(28.5, 15) to (271.5, 198)", "(25.5, 12) to (271.5, 198)", "(25.5, 12) to (268.5, 195)"]
 }

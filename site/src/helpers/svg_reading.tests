@@ -67,5 +67,12 @@ pub fn clip_of(file: Str) -> [F64; 4] {
   [left, top, left + numbers_after(clip, " width=")[0], top + numbers_after(clip, " height=")[0]]
 }
 
+pub fn rounded(length: F64) -> F64 { (length * 100.0).round() / 100.0 }
+
+pub fn picture_on(file: Str) -> Text {
+  [left, top, right, bottom] = clip_of(file)
+  "({rounded(left)}, {rounded(top)}) to ({rounded(right)}, {rounded(bottom)})"
+}
+
 // The SHA-256 of the files, joined in order.
 pub fn hash_of(files: [Text]) -> Text { codec.hex(sha256.sha256(files.join(""))) }
