@@ -50,7 +50,7 @@ test "a rub leaves dabs for all the way that it has gone" (
   expect_dabs_for(20.0 * F64(across).hypot(F64(down)), radius, path)
 }
 
-test "so does going round in small circles" (radius: Radius) {
+test "going round in small circles leaves dabs for all the way" (radius: Radius) {
   (size, reports) = (each(8, 15, 40), each(12, 50, 300))
   path = List.filled_by(10 * reports + 1, i => toward(2.0 * pi * F64(i) / F64(reports), size))
   expect_dabs_for(10.0 * 2.0 * pi * F64(size), radius, path)

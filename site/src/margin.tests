@@ -57,7 +57,7 @@ test "no mark covers anything or nears the edge" (
   expect_clear(Layout { paper: size, grid: Grid { across } }, mouth, exit)
 }
 
-test "nor does it with both ends at a corner of a page, or in its middle" {
+test "no mark covers anything or nears the edge, with both ends at a page's corner or middle" {
   spot = Spot { x: each(479, 480, 600), y: each(359, 360, 450) }
   expect_clear(Layout { paper: each(Paper.all), grid: Grid { across: 4 } }, spot, spot)
 }

@@ -13,7 +13,7 @@ test "the plotter's sixteen pages of the opening cat are byte for byte what they
     == "277811b92b09c6e4b8be2a9c94f8ba967dc0c54875cfa4bc363ef818e583a9e1"
 }
 
-test "so are a colorist's page and a poster's that have no neighbor" {
+test "a colorist's page and a poster's that have no neighbor are byte for byte what they were" {
   set_time_limit(120s)
   tab = open_tab("/")
   choose_paper(tab, "A3", 1)

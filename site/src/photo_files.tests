@@ -101,7 +101,7 @@ test "a photo that's dropped on any part of the page is taken as it is on the sh
 }
 
 // Stet draws this notice outside all of the page's own elements.
-test "so is one that's dropped on the notice that nothing can be kept" {
+test "a photo that's dropped on the notice that nothing can be kept is used" {
   tab = open_blank_sheet()
   tab.set_storage_full(true)
   tab.click("Plump")
