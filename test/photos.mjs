@@ -42,6 +42,16 @@ const smiley = [
 const night = [["#606060", 0, 0, 960, 720], ["black", 0, 560, 960, 160], ["white", 720, 200, 70]];
 const blocks = [["#c00000", 80, 160, 360, 400], ["black", 520, 160, 360, 400]];
 
+// Pastes a PNG of the shapes while the sheet has the focus. This runs in the page.
+async function paste(paint, shapes) {
+  const canvas = new OffscreenCanvas(960, 720), clipboardData = new DataTransfer();
+  paint(canvas.getContext("2d"), shapes);
+  clipboardData.items.add(new File([await canvas.convertToBlob()], "image.png", { type: "image/png" }));
+  document.querySelector("#sheet").focus();
+  document.activeElement.dispatchEvent(new ClipboardEvent("paste", { clipboardData, bubbles: true, cancelable: true }));
+  for (let frames = 0; frames < 1000 && document.querySelector(".hint"); frames++) await new Promise(requestAnimationFrame);
+}
+
 await check(async () => {
   const tab = await open_tab();
   async function points_of(shapes, width = 960, height = 720) {
@@ -58,6 +68,12 @@ await check(async () => {
   expect_about([on_clear.filter(([x]) => x < 480).length, on_clear.filter(([x]) => x >= 480).length], [2091, 3474]);
   assert.deepEqual(on_clear, await points_of([white, ...blocks]));
   assert.deepEqual(await eye_and_cheek(smiley), await eye_and_cheek([white, ...smiley]));
+
+  await tab.press("Blank sheet");
+  await tab.run(`shapes => (${paste})(${paint}, shapes)`, [white, blocks[1]]);
+  assert.equal((await points(tab)).length, 3474);
+  await tab.press("Undo");
+  assert.deepEqual(await points(tab), []);
 
   const halves = await points_of([["#646464", 0, 0, 360, 720], ["#aaaaaa", 360, 0, 360, 720]], 720, 720);
   expect_about([halves.length, halves.filter(([x]) => x < 120 || x >= 480).length], [6111, 0]);

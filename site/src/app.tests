@@ -1,8 +1,10 @@
-import test_tabs { BrowserTab, css, open_blank_tab, open_tab }
+import codec
+import test_tabs { BrowserTab, becomes_true, css, open_blank_tab, open_tab }
 import ./crossings { find_clashes }
 import ./helpers/driving {
-  drag_through, drawn_line, open_blank_sheet, point_at, point_count, shown_tones, tube_near,
+  drag_through, drawn_line, open_blank_sheet, point_at, point_count, save, shown_tones, tube_near,
 }
+import ./helpers/svg_reading { hash_of }
 
 with test_tabs
 
@@ -104,6 +106,25 @@ test "the eraser reaches the pointer after even the smallest move, and follows i
   // These are the runs of dark cells in two rows, as far as the eraser's gap and on from it.
   shown = tab.attribute(css(".shading-layer path:first-child"), "d") else ""
   expect shown.contains("100.5H98M109 100.5H") and shown.contains("96.5H98M103 96.5H")
+}
+
+// This is 960 by 720.
+const black_png = "iVBORw0KGgoAAAANSUhEUgAAA8AAAALQAQAAAAB3DCQZAAAAa0lEQVR42u3BAQ0AAADCoPdPbQ43oAAAAAAAAAAAAAAAAAAAAAAAAAAAAAAAAAAAAAAAAAAAAAAAAAAAAAAAAAAAAAAAAAAAAAAAAAAAAAAAAAAAAAAAAAAAAAAAAAAAAAAAAAAAAAAAAHgyVF8AAZzfEVQAAAAASUVORK5CYII="
+
+test "a click of the eraser takes just the points in its ring, whatever the strength" {
+  set_time_limit(120s)
+  tab = open_tab("/")
+  tab.add_file("black.png", "image/png", codec.from_base64(black_png) else panic("it's base 64"))
+  tab.type(css("input[type=file]"), "black.png")
+  expect becomes_true(30s, () => point_count(tab) == 15_991)
+  tab.type("Strength", each("10", "100"))
+  tab.click("Erase")
+  for (size, taken, hash) in [("36", 101, "d58c6151"), ("8", 7, "37d86a16")] {
+    tab.type("Size", size)
+    drag_through(tab, [(480, 360)])
+    expect point_count(tab) == 15_991 - taken and hash_of([save(tab, :plotter)]).starts_with(hash)
+    tab.click("Undo")
+  }
 }
 
 test "a finer tube has more points" {

@@ -165,6 +165,18 @@ fn kept_text(sketch: Doodle, more: Str) -> Text {
   "\{\"cells\":{cells},{ends},\"detail\":\"{sketch.detail.name}\"{more}}"
 }
 
+test "a doodle is kept in the very words that earlier versions wrote and read" {
+  (label, word) = each(("Plump", "coarse"), ("Medium", "medium"), ("Fine", "fine"))
+  tab = open_blank_sheet()
+  tab.click(label)
+  cells = json.quote(codec.base64(List.filled(240 * 180, u8(0))))
+  ends = `"mouth":{"x":76,"y":72},"exit":{"x":884,"y":656}`
+  written = "\{\"cells\":{cells},{ends},\"detail\":\"{word}\",\"order\":[]}"
+  expect tab.stored(:unsent, "doodle") == written
+  tab.reload()
+  expect point_count(tab) == 0 and tab.attribute(label, "aria-pressed") == "true"
+}
+
 type Damage = missing | crossed | short | repeated | jumbled | anothers | out_of_range | garbled
 
 fn damaged_line(sketch: Doodle, damage: Damage) -> Text {

@@ -1,6 +1,7 @@
 import test_tabs { open_tab }
 import ./helpers/driving { choose_paper, save_pages }
 import ./helpers/svg_reading { hash_of, lines_in, picture_on, widths_on_paper }
+import ./printing { Print }
 
 with test_tabs
 
@@ -20,6 +21,17 @@ test "a colorist's page and a poster's that have no neighbor are byte for byte w
   files = save_pages(tab, :coloring, 1) + save_pages(tab, :poster, 1)
   expect picture_on(files[1]) == "(32, 15) to (388, 282)"
   expect hash_of(files) == "83a6f2b1463e4d9b2af3147bd951f01418a27ca2438f2a878ca0fe67e0c60f05"
+}
+
+test "the opening cat's pages of every kind, with their strips, are byte for byte what they were" {
+  set_time_limit(120s)
+  (paper, across, hashes) =
+    each(("Letter", 3, "d5751292 0d503211 e879d37c"), ("A3", 2, "0cc745df 1ff1fab4 1cdce5e7"))
+
+  tab = open_tab("/")
+  choose_paper(tab, paper, across)
+  found = Print.all.map(print => hash_of(save_pages(tab, print, across * across)))
+  expect found.map(hash => hash.first_bytes(8)).join(" ") == hashes
 }
 
 test "every wall on a page is drawn before any inside, as on the whole picture" {

@@ -1,5 +1,5 @@
-import test_tabs { open_tab }
-import ./helpers/driving { choose_paper, drag_through, drawn_line, save }
+import test_tabs { css, open_tab }
+import ./helpers/driving { choose_paper, drag_through, drawn_line, save, summary }
 import ./helpers/svg_reading { hash_of, lines_in }
 
 with test_tabs
@@ -36,4 +36,32 @@ test "the opening cat's three files are byte for byte what they have always been
     "aff0d2eee1ff9ba2fb32685f4017187c2669d82330f5fc61c30823418c6d400e",
     "f804b87b4c94856b84578309690551d1a7b6c2d8df81f9665b301f54e875a142",
   ]
+}
+
+test "an example at each thickness has the very line that it has always had" {
+  set_time_limit(120s)
+  (thickness, example, points, meters, hash) = each(
+    ("Plump", "Whale", 1318, "4.74", "84ab431e"),
+    ("Medium", "Planet", 2257, "5.94", "50208080"),
+    ("Fine", "Whale", 5360, "9.20", "fe509f61"),
+  )
+
+  tab = open_tab("/")
+  for label in [thickness, example] { tab.click(label) }
+  expect summary(tab) == (points, "{meters} m of tube", hash)
+}
+
+test "a stroke and a moved end give the very line that they always have, after a reload too" {
+  set_time_limit(120s)
+  tab = open_tab("/")
+  tab.focus(css("#sheet"))
+  tab.key_down("space")
+  for _ in 0..10 { tab.press("left") }
+  tab.key_up("space")
+  expect summary(tab) == (4576, "8.43 m of tube", "baf2ec41")
+  tab.click("Mouth")
+  drag_through(tab, [(690, 310)])
+  expect summary(tab) == (4572, "8.39 m of tube", "2d3bcfb2")
+  tab.reload()
+  expect summary(tab) == (4572, "8.39 m of tube", "2d3bcfb2")
 }

@@ -1,7 +1,7 @@
 import test_tabs { BrowserTab, becomes_true, css, open_tab, wait }
 import ./geometry
-import ./helpers/driving { choose_paper, drag_through, drawn_line, gauge, open_blank_sheet }
-import ./helpers/svg_reading { read_path }
+import ./helpers/driving { choose_paper, drag_through, drawn_line, gauge, number, open_blank_sheet }
+import ./helpers/svg_reading { read_path, rounded }
 
 with test_tabs
 
@@ -21,10 +21,6 @@ fn bulge_place(tab: BrowserTab) -> Vector {
     < 0.1
   expect number(tab, widest, "r") > 12.0
   middle
-}
-
-fn number(tab: BrowserTab, target: Str, name: Str) -> F64 {
-  tab.attribute(target, name)?.to_float() else panic("the attribute isn't a number")
 }
 
 // The tube on a blank sheet goes 808 pixels across and 584 down, so it's 997 long, or 249 mm.
@@ -72,6 +68,16 @@ fn trail(tab: BrowserTab) -> List<geometry.Point> {
     .flatten()
   points.dedup()
   points
+}
+
+// The 33 discs of the skin come first, and then the 39 of the filling.
+test "the bulge's filling swells from the tube's inside" {
+  (thickness, at_tips, in_middle) = each(("Fine", 0.9, 12.7), ("Plump", 1.8, 16.4))
+  tab = open_blank_sheet()
+  for label in [thickness, "Swallow a sandwich"] { tab.click(label) }
+  wait(1s)
+  radii = [34, 53, 72].map(i => rounded(number(tab, css(".filling:nth-child({i})"), "r")))
+  expect radii == [at_tips, in_middle, at_tips]
 }
 
 test "pressing twice gives one sandwich, which can be paused and taken away" {

@@ -94,6 +94,24 @@ test "Undo and Redo go through just the steps that changed anything, with the ve
   expect tab.is_disabled("Redo")
 }
 
+test "Undo goes back just 60 steps, and a new step turns Redo off" {
+  set_time_limit(120s)
+  tab = open_blank_sheet()
+  tab.focus(css(".marker-mouth"))
+  for _ in 0..65 { tab.press("right") }
+  expect drawn_ends(tab)[0] == (596, 72)
+  for _ in 0..60 {
+    expect tab.is_enabled("Undo")
+    tab.press("ctrl+z")
+  }
+
+  expect tab.is_disabled("Undo") and point_count(tab) == 0 and drawn_ends(tab)[0] == (116, 72)
+  tab.press("ctrl+shift+z")
+  expect drawn_ends(tab)[0] == (124, 72) and tab.is_enabled("Redo")
+  tab.press_in(css(".marker-mouth"), "down")
+  expect drawn_ends(tab)[0] == (124, 80) and tab.is_disabled("Redo")
+}
+
 test "Escape or Undo in the middle of a stroke takes it back, and the rest of it draws nothing" {
   tab = open_blank_sheet()
   point_at(tab, 200, 550)

@@ -3,7 +3,7 @@ import test_tabs { BrowserTab, css, open_tab, wait }
 import ../geometry { Point }
 import ../printing { Print }
 import ../sheet { Spot, spot_of }
-import ./svg_reading { read_path }
+import ./svg_reading { hash_of, read_path }
 
 pub fn open_blank_sheet() -> BrowserTab {
   tab = open_tab("/")
@@ -36,6 +36,10 @@ pub fn drawn_spots(tab: BrowserTab) -> List<Spot> { drawn_line(tab).map(spot_of)
 // How many of the drawn line's points are in a square. The tube has one every few pixels.
 pub fn tube_near(tab: BrowserTab, x: Int, y: Int, reach: Int) -> Int {
   drawn_spots(tab).count(spot => (spot.x - x).abs() <= reach and (spot.y - y).abs() <= reach)
+}
+
+pub fn number(tab: BrowserTab, target: Str, name: Str) -> F64 {
+  tab.attribute(target, name)?.to_float() else panic("the attribute isn't a number")
 }
 
 pub fn gauge(tab: BrowserTab) -> Text { tab.texts(css("#length"))[0] }
@@ -72,6 +76,11 @@ pub fn save(tab: BrowserTab, print: Print) -> Text {
   file = tab.downloads().last() else panic("nothing was downloaded")
   expect file.name == print.file_name
   file.text()
+}
+
+// The count of points, the length of the tube, and how the plotter's file's hash begins.
+pub fn summary(tab: BrowserTab) -> (Int, Text, Text) {
+  (point_count(tab), gauge(tab), hash_of([save(tab, :plotter)]).first_bytes(8))
 }
 
 // A browser only begins ten downloads a second or so.

@@ -1,9 +1,9 @@
-import test_tabs { css, open_tab }
+import test_tabs { BrowserTab, css, open_tab, wait }
 import ../doodle { Doodle }
 import ../drawing { Drawing }
 import ../examples { Example }
-import ../helpers/driving { drag_through, drawn_line, open_blank_sheet, point_count }
-import ../helpers/svg_reading { read_path }
+import ../helpers/driving { drag_through, drawn_line, number, open_blank_sheet, point_count }
+import ../helpers/svg_reading { read_path, rounded }
 
 with test_tabs
 
@@ -57,4 +57,26 @@ test "the tube is drawn as wide as the thickness that's chosen" {
   expect tab.attribute(css("use.wall"), "stroke-width") == "{4 * 16_381}"
   tab.click("Plump")
   expect tab.attribute(css("use.wall"), "stroke-width") == "{8 * 16_381}"
+}
+
+fn pixels_wide(tab: BrowserTab, target: Str) -> F64 {
+  rounded(number(tab, css(target), "stroke-width") / 16_381.0)
+}
+
+test "the tube, its line, its dots and a sandwich's trail are all in step with the thickness" {
+  (thickness, times) = each(("Fine", 1.0), ("Plump", 2.0))
+  tab = open_blank_sheet()
+  for label in [thickness, "Paper"] { tab.click(label) }
+  for place in [".tube-layer", ".preview"] {
+    expect pixels_wide(tab, "{place} .wall") == 4.0 * times
+    expect pixels_wide(tab, "{place} .inside") == 1.8 * times
+  }
+
+  for label in ["Close", "Line"] { tab.click(label) }
+  expect pixels_wide(tab, ".pen") == 1.6 * times
+  tab.click("Points")
+  expect pixels_wide(tab, "#dots") == 3.6 * times
+  tab.click("Swallow a sandwich")
+  wait(1s)
+  expect pixels_wide(tab, ".trail .line") == 2.48 * times
 }
