@@ -1,4 +1,4 @@
-// The brush: what one dab does to a patch of paper, and where a stroke leaves its dabs.
+// The soft brushes: what one dab does to a patch of paper, and where a stroke leaves its dabs.
 
 pub const black = 255
 
@@ -13,7 +13,6 @@ pub type Percent = Int where 0 <= it <= 100
 pub table Effect | limit: Darkness {
   shade          | black
   lighten        | 0
-  erase          | 0
 }
 
 pub data Brush { effect: Effect, radius: Radius, strength: Percent }
@@ -31,7 +30,6 @@ pub fn Brush.applied(self, darkness: Darkness, squared_distance: Size) -> Darkne
   spec is_under_brush = squared_distance <= @radius * @radius
   claim if not is_under_brush { result == darkness }
   claim if @effect == :shade { result >= darkness } else { result <= darkness }
-  claim if @effect == :erase and is_under_brush { result == 0 }
   claim if squared_distance == 0 and @strength > 0 { result != darkness or result == @effect.limit }
 
   squared_radius = @radius * @radius
@@ -43,7 +41,6 @@ pub fn Brush.applied(self, darkness: Darkness, squared_distance: Size) -> Darkne
   match @effect {
     :shade => Darkness(min(Int(darkness) + change, black))
     :lighten => Darkness(max(Int(darkness) - change, 0))
-    :erase => 0
   }
 }
 

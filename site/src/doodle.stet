@@ -60,20 +60,16 @@ spec fn is_dabbed(with_brush: Brush, tips: [Tip], before: Shading, after: Shadin
     (if with_brush.effect == :shade { now >= was } else { now <= was })
       and (now == was or any tip in tips { is_in_reach(spot, tip, with_brush.radius) })
       and every tip in tips {
-        (if with_brush.effect == :erase and is_under(spot, tip, with_brush.radius) { now == 0 })
-          and if with_brush.strength > 0 and is_under(spot, tip, 0) {
-            now != was or now == with_brush.effect.limit
-          }
+        if with_brush.strength > 0 and is_under(spot, tip, 0) {
+          now != was or now == with_brush.effect.limit
+        }
       }
   }
 }
 
 spec fn is_rubbed_out(ways: [Sweep], before: Shading, after: Shading) -> Bool {
   every spot: Spot {
-    (after.at(spot) == if ways.any(way => is_rubbed(spot, way)) { 0 } else { before.at(spot) })
-      and every way in ways {
-        if way.passes_over(spot) { after.at(spot) == 0 }
-      }
+    after.at(spot) == if ways.any(way => is_rubbed(spot, way)) { 0 } else { before.at(spot) }
   }
 }
 

@@ -9,7 +9,6 @@ import ./route { Route, joins }
 import ./scatter {
   Detail, Rank, darker_has_more, first_tag, points_for, rank_of, scatter, site_point,
 }
-import ./shading { is_under }
 import ./sheet { is_clear_of_edge, pin, spot_of }
 import ./sites { Sites }
 import ./steering { is_course_for, is_out_of_posts, steered }
@@ -73,13 +72,9 @@ pub fn Drawing.apply(edit self, change: Edit) {
   claim obeys(change, old @doodle, @doodle) and @places == old @places
 
   // The eraser leaves no point anywhere that its ring has been.
-  claim every point in @points() {
-    match change {
-      :rub_out(ways) => every way in ways { not way.passes_over(spot_of(point)) }
-      :dabs(with_brush, tips) if with_brush.effect == :erase => every tip in tips {
-        not is_under(spot_of(point), tip, with_brush.radius)
-      }
-      else => true
+  claim if change is :rub_out(ways) {
+    every point in @points() {
+      every way in ways { not way.passes_over(spot_of(point)) }
     }
   }
 

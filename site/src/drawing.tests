@@ -1,4 +1,4 @@
-import ./brush { Brush, Tip }
+import ./brush { Brush, Radius, Tip }
 import ./crossings { legs_clash }
 import ./doodle { End }
 import ./scatter { Detail }
@@ -7,11 +7,21 @@ import ./sheet { Spot, tag_of }
 import ./sweep { Sweep }
 import ./vector { Vector }
 
-type Step = dab(Brush, Spot) | rub(Sweep) | move(End, Spot) | detail(Detail) | wipe
+type Step =
+  | dab(Brush, Spot)
+  | press_eraser(Radius, Spot)
+  | rub(Sweep)
+  | move(End, Spot)
+  | detail(Detail)
+  | wipe
 
 fn edit_for(step: Step) -> Edit {
   match step {
     :dab(with_brush, spot) => :dabs(with_brush, [Tip { x: spot.x, y: spot.y }])
+    :press_eraser(radius, spot) => {
+      tip = Tip { x: spot.x, y: spot.y }
+      :rub_out([Sweep { from: tip, to: tip, radius }])
+    }
     :rub(way) => :rub_out([way])
     :move(end, spot) => :move_end(end, spot)
     :detail(detail) => :set_detail(detail)
@@ -54,9 +64,8 @@ test "a faint sheet's wide curves don't swing off the paper" {
 test "erasing a blob takes its points away" {
   var drawing = blob()
   expect drawing.point_count() > 150
-  drawing.apply(
-    edit_for(:dab(Brush { effect: :erase, radius: 76, strength: 0 }, Spot { x: 400, y: 300 }))
-  )
+  middle = Tip { x: 400, y: 300 }
+  drawing.apply(:rub_out([Sweep { from: middle, to: middle, radius: 76 }]))
   expect drawing.point_count() == 0
 }
 

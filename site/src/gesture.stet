@@ -7,8 +7,8 @@ import ./sweep { Sweep }
 // An end can't be put nearer than this to the edge of the sheet.
 const end_margin = 10
 
-// A tool either brushes, or marks where one of the ends goes.
-pub type InHand = brushes(Brush) | marks(End)
+// A tool brushes, erases, or marks where one of the ends goes.
+pub type InHand = brushes(Brush) | erases(Radius) | marks(End)
 
 // `marker` is the end whose marker was pressed, if the press wasn't on the paper.
 pub data Press { tip: Tip, marker: End?, in_hand: InHand }
@@ -56,30 +56,28 @@ pub fn begin(press: Press, sketch: Doodle) -> (Gesture, Edit?) {
       and used == held
       and tips.size > 0
       and tips.all(tip => tip == press.tip)
-      and if held.effect == :erase {
-        started == :erasing(press.tip, held.radius)
-      } else {
-        started is :brushing(stroke) and stroke.brush == held
-      }
+      and started is :brushing(stroke)
+      and stroke.brush == held
+  }
+
+  // The eraser's press is a sweep that stays where it is.
+  claim if press.in_hand is :erases(radius) and press.marker is none {
+    started == :erasing(press.tip, radius)
+      and change == Edit.rub_out([Sweep { from: press.tip, to: press.tip, radius }])
   }
 
   tip = press.tip
   match (press.in_hand, press.marker) {
     (:marks(end), _) => (:carrying(end, 0, 0), placing(end, tip.x, tip.y))
-    (:brushes(_), some(end)) => {
+    (_, some(end)) => {
       spot = sketch.spot_of(end)
       (:carrying(end, spot.x - tip.x, spot.y - tip.y), none)
     }
-    (:brushes(held), none) => {
-      stroke: Gesture = if held.effect == :erase {
-        :erasing(tip, held.radius)
-      } else {
-        :brushing(Stroke(held, tip))
-      }
+    (:erases(radius), none) =>
+      (:erasing(tip, radius), Edit.rub_out([Sweep { from: tip, to: tip, radius }]))
 
-      // A stroke's dabs overlap, so it takes two for a click to look as dark.
-      (stroke, Edit.dabs(held, [tip, tip]))
-    }
+    // A stroke's dabs overlap, so it takes two for a click to look as dark.
+    (:brushes(held), none) => (:brushing(Stroke(held, tip)), Edit.dabs(held, [tip, tip]))
   }
 }
 

@@ -30,24 +30,27 @@ fn distance_from(path: [Spot], spot: Spot) -> F64 {
   least
 }
 
+// With no effect, the tool is the eraser.
+//
 // Where a soft brush leaves its dabs isn't proved. They trail the pointer by up to 0.35 of the
 // radius, or 2 pixels, and by a last move that's only a tremble. A cell is under 5 pixels across.
 test "a stroke changes the paper along its path, and none that's away from it" (
   start: Spot,
   rest: Path,
-  effect: Effect,
+  effect: Effect?,
   radius: Radius,
 ) {
   set_time_limit(120s)
   var sketch = Doodle { picture: Shading.painted_by(_ => 128) }
-  in_hand = InHand.brushes(Brush { effect, radius, strength: 100 })
+  in_hand = effect.map(it => InHand.brushes(Brush { effect: it, radius, strength: 100 }))
+    else InHand.erases(radius)
   drag(edit sketch, Press { tip: tip_at(start), marker: none, in_hand }, rest)
 
   path = [start] + rest
-  lag = if effect == :erase { 0.0 } else { max(F64(radius) * 0.35, 2.0) + 1.0 }
+  lag = if effect is none { 0.0 } else { max(F64(radius) * 0.35, 2.0) + 1.0 }
   may_tremble = path.any(spot => path.any(other => 0 < spot.squared_distance(other) <= 32))
   tremble = if may_tremble { F64(32).sqrt() } else { 0.0 }
-  middle = if effect == :erase { F64(radius) } else { F64(radius) * 0.9 - lag - tremble }
+  middle = if effect is none { F64(radius) } else { F64(radius) * 0.9 - lag - tremble }
   for y in 0..sheet.height by 7 {
     for x in 0..sheet.width by 7 {
       (darkness, distance) = (sketch.picture.at(Spot { x, y }), distance_from(path, Spot { x, y }))

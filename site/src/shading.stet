@@ -80,14 +80,14 @@ pub fn Shading.dab(edit self, with_brush: Brush, tip: Tip) {
     if not is_in_reach(spot, tip, with_brush.radius) { @at(spot) == (old self).at(spot) }
   }
 
-  // The soft brushes change the paper at their tip, unless it's already black or blank.
+  // The paper at the tip changes, unless it's already black or blank.
   claim every spot: Spot {
     if is_under(spot, tip, 0) and with_brush.strength > 0 {
       @at(spot) != (old self).at(spot) or @at(spot) == with_brush.effect.limit
     }
   }
 
-  // Shading never lightens anything, and the other brushes never darken anything.
+  // Shade never lightens anything, and Lighten never darkens anything.
   claim every spot: Spot {
     if with_brush.effect == :shade {
       @at(spot) >= (old self).at(spot)
@@ -96,24 +96,10 @@ pub fn Shading.dab(edit self, with_brush: Brush, tip: Tip) {
     }
   }
 
-  // The eraser leaves nothing inside its ring.
-  claim every spot: Spot {
-    if with_brush.effect == :erase and is_under(spot, tip, with_brush.radius) { @at(spot) == 0 }
-  }
-
   first = ((tip.y - with_brush.radius) / cell_size).clamp(0, rows) * columns
   end = ((tip.y + with_brush.radius) / cell_size + 1).clamp(0, rows) * columns
   for cell in first..end {
     @cells[cell] = with_brush.applied(@cells[cell], squared_distance(tip, Cell(cell)))
-  }
-
-  prove every spot: Spot {
-    if is_under(spot, tip, with_brush.radius) {
-      first <= cell_of(spot) < end
-        and squared_distance(tip, cell_of(spot)) <= with_brush.radius * with_brush.radius
-    }
-  } by {
-    cell_is_no_further(spot, tip, with_brush.radius)
   }
 
   prove every spot: Spot {
@@ -139,11 +125,7 @@ pub spec fn is_rubbed(spot: Spot, way: Sweep) -> Bool {
 }
 
 pub fn Shading.rub_out(edit self, way: Sweep) {
-  // The eraser clears the whole of its way, and leaves every other cell alone.
-  claim every spot: Spot {
-    if way.passes_over(spot) { @at(spot) == 0 }
-  }
-
+  // The eraser clears every cell that it passes over, and leaves the others alone.
   claim every spot: Spot {
     @at(spot) == if is_rubbed(spot, way) { 0 } else { (old self).at(spot) }
   }

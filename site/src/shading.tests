@@ -31,7 +31,8 @@ test "dabs build up to black, and lightening takes one back" {
 
 test "the eraser clears its ring, and nothing more than a cell beyond it" {
   var shading = Shading.painted_by(_ => 200)
-  shading.dab(Brush { ..soft, effect: :erase }, Tip { x: 100, y: 100 })
+  tip = Tip { x: 100, y: 100 }
+  shading.rub_out(Sweep { from: tip, to: tip, radius: 40 })
   expect shading.at(Spot { x: 140, y: 100 }) == 0 and shading.at(Spot { x: 100, y: 60 }) == 0
   expect shading.at(Spot { x: 144, y: 100 }) == 200 and shading.at(Spot { x: 100, y: 59 }) == 200
 }
@@ -71,10 +72,18 @@ test "a slanting sweep from far off the sheet clears its own width" {
   expect shading.at(Spot { x: 412, y: 283 }) == 200 and shading.at(Spot { x: 412, y: 284 }) == 0
 }
 
-test "an eraser that stands still clears the same as a dab" (spot: Spot, radius: brush.Radius) {
+test "an eraser that stands still clears just the cells that have a pixel in its ring" (
+  spot: Spot,
+  radius: brush.Radius,
+) {
   tip = Tip { x: spot.x, y: spot.y }
-  var swept = Shading.painted_by(_ => 200), dabbed = Shading.painted_by(_ => 200)
+  var swept = Shading.painted_by(_ => 200)
   swept.rub_out(Sweep { from: tip, to: tip, radius })
-  dabbed.dab(Brush { effect: :erase, radius, strength: 0 }, tip)
-  expect swept == dabbed
+
+  // A cell runs from two pixels before its middle to one after.
+  expect swept == Shading.painted_by(middle => {
+    across = tip.x - tip.x.clamp(middle.x - 2, middle.x + 1)
+    down = tip.y - tip.y.clamp(middle.y - 2, middle.y + 1)
+    if across * across + down * down <= radius * radius { 0 } else { 200 }
+  })
 }

@@ -3,13 +3,13 @@ import ./brush { Brush, Effect, Percent, Radius }
 import ./doodle { End }
 import ./gesture { InHand }
 
-// A tool is either a brush with an effect, or a way to mark one of the ends.
-pub type Job = brushing(Effect) | marking(End)
+// A tool is a brush with an effect, the eraser, or a way to mark one of the ends.
+pub type Job = brushing(Effect) | erasing | marking(End)
 
 pub table Tool | label: Str | key: Str | hint: Str              | job: Job {
   shade        | "Shade"    | "s"      | "Pack the tube in"     | :brushing(:shade)
   lighten      | "Lighten"  | "l"      | "Loosen the tube"      | :brushing(:lighten)
-  erase        | "Erase"    | "e"      | "Rub out the points"   | :brushing(:erase)
+  erase        | "Erase"    | "e"      | "Rub out the points"   | :erasing
   mouth        | "Mouth"    | "m"      | "Mark where it starts" | :marking(:mouth)
   exit         | "Exit"     | "x"      | "Mark where it ends"   | :marking(:exit)
 }
@@ -29,6 +29,7 @@ pub var strength: Percent = 70
 
 pub live in_hand: InHand = match @tool.job {
   :brushing(effect) => :brushes(Brush { effect, radius: @radius, strength: @strength })
+  :erasing => :erases(@radius)
   :marking(end) => :marks(end)
 }
 

@@ -113,8 +113,8 @@ pub view Easel() {
 }
 
 view BrushRing(tip: Tip) {
-  would_brush = toolbox.in_hand is :brushes(_) and not studio.is_carrying
-  radius = studio.stroke_radius else (if would_brush { toolbox.radius } else { return })
+  has_ring = toolbox.in_hand is not :marks(_) and not studio.is_carrying
+  radius = studio.stroke_radius else (if has_ring { toolbox.radius } else { return })
 
   <g class="ring" transform="translate({tip.x} {tip.y})">
     <circle class="halo" r={radius}/>

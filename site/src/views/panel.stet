@@ -48,7 +48,7 @@ view Tools() {
         type="range"
         min="10"
         max="100"
-        disabled={toolbox.tool is not :shade | :lighten}
+        disabled={toolbox.in_hand is not :brushes(_)}
         value={Int(toolbox.strength)}
         on.input={toolbox.set_strength(value)}
       />
