@@ -105,13 +105,13 @@ pub fn Stroke.move_to(edit self, tip: Tip) -> List<Tip> {
     return if is_creeping_on { @dabs_toward(tip) } else { [] }
   }
 
-  var dabs: List<Tip> = if has_turned { @count_way_to(copy @farthest) } else { [] }
-  dabs.extend(@count_way_to(tip))
+  var dabs: List<Tip> = if has_turned { @count_to(copy @farthest) } else { [] }
+  dabs.extend(@count_to(tip))
   if not is_small { @crept_from = tip }
   dabs
 }
 
-fn Stroke.count_way_to(edit self, tip: Tip) -> List<Tip> {
+fn Stroke.count_to(edit self, tip: Tip) -> List<Tip> {
   dabs = @dabs_toward(tip)
   @gone += distance(@counted, tip)
   (@crept_from, @counted, @farthest) = (@counted, tip, tip)

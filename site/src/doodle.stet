@@ -1,7 +1,7 @@
 // All that the doodler has decided, and the edits that they can make to it.
 import ./brush { Brush, Tip }
 import ./scatter { Detail }
-import ./shading { Shading, is_in_reach, is_rubbed, is_under }
+import ./shading { Shading, is_in_reach, is_in_sweep, is_under }
 import ./sheet { Spot }
 import ./sweep { Sweep }
 
@@ -19,7 +19,7 @@ pub data Doodle {
 
 pub type Edit =
   | dabs(with_brush: Brush, tips: List<Tip>)
-  | rub_out(List<Sweep>)
+  | erase(List<Sweep>)
   | replace_picture(Shading)
   | set_detail(Detail)
   | move_end(End, Spot)
@@ -47,7 +47,7 @@ spec fn ends_obey(change: Edit, before: Doodle, after: Doodle) -> Bool {
 spec fn picture_obeys(change: Edit, before: Shading, after: Shading) -> Bool {
   match change {
     :dabs(with_brush, tips) => is_dabbed(with_brush, tips, before, after)
-    :rub_out(ways) => is_rubbed_out(ways, before, after)
+    :erase(sweeps) => is_erased(sweeps, before, after)
     :replace_picture(picture) => after == picture
     :set_detail(_) | :move_end(_, _) => after == before
   }
@@ -67,9 +67,10 @@ spec fn is_dabbed(with_brush: Brush, tips: [Tip], before: Shading, after: Shadin
   }
 }
 
-spec fn is_rubbed_out(ways: [Sweep], before: Shading, after: Shading) -> Bool {
+spec fn is_erased(sweeps: [Sweep], before: Shading, after: Shading) -> Bool {
   every spot: Spot {
-    after.at(spot) == if ways.any(way => is_rubbed(spot, way)) { 0 } else { before.at(spot) }
+    after.at(spot)
+      == if sweeps.any(sweep => is_in_sweep(spot, sweep)) { 0 } else { before.at(spot) }
   }
 }
 
@@ -78,7 +79,7 @@ pub fn Doodle.apply(edit self, change: Edit) {
 
   match change {
     :dabs(with_brush, tips) => dab_each(edit @picture, with_brush, tips)
-    :rub_out(ways) => rub_out_each(edit @picture, ways)
+    :erase(sweeps) => erase_each(edit @picture, sweeps)
     :replace_picture(picture) => @picture = picture
     :set_detail(detail) => @detail = detail
     :move_end(:mouth, spot) => @mouth = spot
@@ -92,8 +93,8 @@ fn dab_each(edit picture: Shading, with_brush: Brush, tips: [Tip]) {
   for tip in tips { picture.dab(with_brush, tip) }
 }
 
-fn rub_out_each(edit picture: Shading, ways: [Sweep]) {
-  claim is_rubbed_out(ways, old picture, picture)
+fn erase_each(edit picture: Shading, sweeps: [Sweep]) {
+  claim is_erased(sweeps, old picture, picture)
 
-  for way in ways { picture.rub_out(way) }
+  for sweep in sweeps { picture.erase(sweep) }
 }

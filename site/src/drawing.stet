@@ -46,9 +46,9 @@ pub type Drawing {
 
 // The route goes from the mouth to the exit, and visits each of the shading's points once, apart
 // from those that are beside an end.
-spec fn is_route_for(way: Route, sketch: Doodle, places: Sites) -> Bool {
+spec fn is_route_for(route: Route, sketch: Doodle, places: Sites) -> Bool {
   joins(
-    way.stops,
+    route.stops,
     pin(sketch.mouth, mouth_tag),
     points_of(sketch, places),
     pin(sketch.exit, exit_tag),
@@ -72,9 +72,9 @@ pub fn Drawing.apply(edit self, change: Edit) {
   claim obeys(change, old @doodle, @doodle) and @places == old @places
 
   // The eraser leaves no point anywhere that its ring has been.
-  claim if change is :rub_out(ways) {
+  claim if change is :erase(sweeps) {
     every point in @points() {
-      every way in ways { not way.passes_over(spot_of(point)) }
+      every sweep in sweeps { not sweep.passes_over(spot_of(point)) }
     }
   }
 
@@ -235,21 +235,21 @@ fn wind_again(take sketch: Doodle, places: Frozen<Sites>, order: [Rank]) -> Draw
 
   (mouth, exit) = (pin(sketch.mouth, mouth_tag), pin(sketch.exit, exit_tag))
   stops = stops_for(sketch, places.value, order)
-  way = Route.of(stops, mouth, points_of(sketch, places.value), exit)
+  route = Route.of(stops, mouth, points_of(sketch, places.value), exit)
     else return wind(sketch, places, [])
-  along(way, sketch, places)
+  along(route, sketch, places)
 }
 
-fn along(take way: Route, take sketch: Doodle, places: Frozen<Sites>) -> Drawing {
-  proved require places.value == Sites() and is_route_for(way, sketch, places.value)
-  claim result.doodle == sketch and result.places == places and result.route == way
+fn along(take route: Route, take sketch: Doodle, places: Frozen<Sites>) -> Drawing {
+  proved require places.value == Sites() and is_route_for(route, sketch, places.value)
+  claim result.doodle == sketch and result.places == places and result.route == route
 
   spec (mouth, exit) = (pin(sketch.mouth, mouth_tag), pin(sketch.exit, exit_tag))
-  course = steered(way, sketch.detail.width_in_units())
+  course = steered(route, sketch.detail.width_in_units())
   curved = curve(course, sketch.detail)
-  prove every stop in way.stops { is_clear_of_edge(stop) or stop == mouth or stop == exit }
+  prove every stop in route.stops { is_clear_of_edge(stop) or stop == mouth or stop == exit }
   prove every stop in course.stops { is_clear_of_edge(stop) or stop == mouth or stop == exit }
-  Drawing { places, doodle: sketch, route: way, course, tube: curved }
+  Drawing { places, doodle: sketch, route: route, course, tube: curved }
 }
 
 fn curve(course: Route, detail: Detail) -> Tube {

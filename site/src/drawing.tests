@@ -10,7 +10,7 @@ import ./vector { Vector }
 type Step =
   | dab(Brush, Spot)
   | press_eraser(Radius, Spot)
-  | rub(Sweep)
+  | erase(Sweep)
   | move(End, Spot)
   | detail(Detail)
   | wipe
@@ -20,9 +20,9 @@ fn edit_for(step: Step) -> Edit {
     :dab(with_brush, spot) => :dabs(with_brush, [Tip { x: spot.x, y: spot.y }])
     :press_eraser(radius, spot) => {
       tip = Tip { x: spot.x, y: spot.y }
-      :rub_out([Sweep { from: tip, to: tip, radius }])
+      :erase([Sweep { from: tip, to: tip, radius }])
     }
-    :rub(way) => :rub_out([way])
+    :erase(sweep) => :erase([sweep])
     :move(end, spot) => :move_end(end, spot)
     :detail(detail) => :set_detail(detail)
     :wipe => :replace_picture(Shading.blank())
@@ -65,15 +65,15 @@ test "erasing a blob takes its points away" {
   var drawing = blob()
   expect drawing.point_count() > 150
   middle = Tip { x: 400, y: 300 }
-  drawing.apply(:rub_out([Sweep { from: middle, to: middle, radius: 76 }]))
+  drawing.apply(:erase([Sweep { from: middle, to: middle, radius: 76 }]))
   expect drawing.point_count() == 0
 }
 
 test "a sweep through a blob takes the points on its way, and an end takes only those beside it" {
   var drawing = blob()
   before = drawing.points().sorted_by(point => tag_of(point))
-  way = Sweep { from: Tip { x: 0, y: 300 }, to: Tip { x: 900, y: 300 }, radius: 20 }
-  drawing.apply(:rub_out([way]))
+  sweep = Sweep { from: Tip { x: 0, y: 300 }, to: Tip { x: 900, y: 300 }, radius: 20 }
+  drawing.apply(:erase([sweep]))
   drawing.apply(:move_end(:mouth, Spot { x: 400, y: 250 }))
 
   // The eraser reaches row 320, and so takes the three below it, which share its cells.

@@ -63,7 +63,7 @@ pub fn begin(press: Press, sketch: Doodle) -> (Gesture, Edit?) {
   // The eraser's press is a sweep that stays where it is.
   claim if press.in_hand is :erases(radius) and press.marker is none {
     started == :erasing(press.tip, radius)
-      and change == Edit.rub_out([Sweep { from: press.tip, to: press.tip, radius }])
+      and change == Edit.erase([Sweep { from: press.tip, to: press.tip, radius }])
   }
 
   tip = press.tip
@@ -74,7 +74,7 @@ pub fn begin(press: Press, sketch: Doodle) -> (Gesture, Edit?) {
       (:carrying(end, spot.x - tip.x, spot.y - tip.y), none)
     }
     (:erases(radius), none) =>
-      (:erasing(tip, radius), Edit.rub_out([Sweep { from: tip, to: tip, radius }]))
+      (:erasing(tip, radius), Edit.erase([Sweep { from: tip, to: tip, radius }]))
 
     // A stroke's dabs overlap, so it takes two for a click to look as dark.
     (:brushes(held), none) => (:brushing(Stroke(held, tip)), Edit.dabs(held, [tip, tip]))
@@ -96,10 +96,10 @@ pub fn Gesture.follow(edit self, tips: [Tip]) -> Edit? {
 
     // Each sweep of the eraser starts where the last one ended, so there's no gap in its way.
     :erasing(from, radius) => self == :erasing(latest, radius)
-      and result is some(:rub_out(ways))
-      and ways.size == tips.size
+      and result is some(:erase(sweeps))
+      and sweeps.size == tips.size
       and every i in 0..tips.size {
-        ways[i] == Sweep { from: if i == 0 { from } else { tips[i - 1] }, to: tips[i], radius }
+        sweeps[i] == Sweep { from: if i == 0 { from } else { tips[i - 1] }, to: tips[i], radius }
       }
     :brushing(earlier) => self is :brushing(stroke)
       and stroke.brush == earlier.brush
@@ -116,12 +116,12 @@ pub fn Gesture.follow(edit self, tips: [Tip]) -> Edit? {
       placing(end, tip.x + across, tip.y + down)
     }
     :erasing(from, radius) => {
-      var ways = List<Sweep>()
+      var sweeps = List<Sweep>()
       for tip in tips {
-        ways.push(Sweep { from: replace(edit from, tip), to: tip, radius })
+        sweeps.push(Sweep { from: replace(edit from, tip), to: tip, radius })
       }
 
-      Edit.rub_out(ways)
+      Edit.erase(sweeps)
     }
     :brushing(stroke) => {
       var dabs = List<Tip>()

@@ -19,10 +19,10 @@ const tightest_loop = 4.0
 
 // Walks the line a pixel at a time, and looks in the squares round each place for an earlier one.
 fn junctions(shown: Drawing) -> List<Spot> {
-  (way, width) = (Track(shown.tube.line), shown.doodle.detail.tube_width)
+  (track, width) = (Track(shown.tube.line), shown.doodle.detail.tube_width)
   var walked = Map<(Int, Int), List<(Int, Vector)>>(), found = List<Spot>()
-  for step in 0..way.length() / units_per_pixel {
-    place = Vector.of(way.place_at(step * units_per_pixel))
+  for step in 0..track.length() / units_per_pixel {
+    place = Vector.of(track.place_at(step * units_per_pixel))
     spot = Spot.nearest(place.x, place.y)
     for square in 0..9 {
       others = walked.get((spot.x / 6 + square % 3 - 1, spot.y / 6 + square / 3 - 1)) else continue

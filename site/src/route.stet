@@ -46,7 +46,7 @@ pub fn Route.through(
 pub fn Route.of(take stops: List<Point>, mouth: Point, points: [Point], exit: Point) -> Route? {
   proved require are_pinned_apart([mouth] + points + [exit])
   claim (result is not none) == (joins(old stops, mouth, points, exit) and is_simple(old stops))
-  claim if result is some(way) { way.stops == old stops }
+  claim if result is some(route) { route.stops == old stops }
 
   if stops.size < 2 or stops[0] != mouth or stops[stops.size - 1] != exit { return none }
   if not has_same_points(stops, [mouth] + points + [exit]) { return none }

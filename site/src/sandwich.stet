@@ -7,9 +7,9 @@ import ./vector { Vector }
 // The style sheet's animation of the bite takes this long too.
 const bite_time = 900ms
 
-pub live way = Track(studio.current.tube.line)
+pub live track = Track(studio.current.tube.line)
 
-var progress = Trip(@way)
+var progress = Trip(@track)
 pub var pace = Pace.trot
 
 pub live stage = @progress.stage
@@ -19,7 +19,7 @@ pub live place = Vector.of(@progress.place())
 
 pub fn swallow_or_pause() { @progress.swallow_or_pause() }
 
-pub fn take_away() { @progress = Trip(@way) }
+pub fn take_away() { @progress = Trip(@track) }
 
 pub fn set_pace(chosen: Pace) { @pace = chosen }
 
@@ -42,7 +42,7 @@ task travel {
 }
 
 task follow_edits {
-  restart on @way
+  restart on @track
 
-  @progress.follow_edit(@way)
+  @progress.follow_edit(@track)
 }

@@ -120,41 +120,41 @@ pub fn Shading.dab(edit self, with_brush: Brush, tip: Tip) {
 }
 
 // Whether the eraser passes over any pixel of the cell that a spot is in.
-pub spec fn is_rubbed(spot: Spot, way: Sweep) -> Bool {
-  any other: Spot { share_a_cell(other, spot) and way.passes_over(other) }
+pub spec fn is_in_sweep(spot: Spot, sweep: Sweep) -> Bool {
+  any other: Spot { share_a_cell(other, spot) and sweep.passes_over(other) }
 }
 
-pub fn Shading.rub_out(edit self, way: Sweep) {
+pub fn Shading.erase(edit self, sweep: Sweep) {
   // The eraser clears every cell that it passes over, and leaves the others alone.
   claim every spot: Spot {
-    @at(spot) == if is_rubbed(spot, way) { 0 } else { (old self).at(spot) }
+    @at(spot) == if is_in_sweep(spot, sweep) { 0 } else { (old self).at(spot) }
   }
 
   // A quick stroke brings hundreds of sweeps at once, so each looks only at the cells near it.
-  (first, last) = way.corners()
+  (first, last) = sweep.corners()
   for row in first.y / cell_size..=last.y / cell_size {
     for column in first.x / cell_size..=last.x / cell_size {
       invariant every spot: Spot {
         is_done =
           spot.y / cell_size < row or (spot.y / cell_size == row and spot.x / cell_size < column)
-        @at(spot) == if is_done and is_rubbed(spot, way) { 0 } else { (old self).at(spot) }
+        @at(spot) == if is_done and is_in_sweep(spot, sweep) { 0 } else { (old self).at(spot) }
       }
 
       cell = Cell(row * columns + column)
-      if @cells[cell] > 0 and touches(way, cell) { @cells[cell] = 0 }
+      if @cells[cell] > 0 and touches(sweep, cell) { @cells[cell] = 0 }
     }
   }
 }
 
-fn touches(way: Sweep, cell: Cell) -> Bool {
+fn touches(sweep: Sweep, cell: Cell) -> Bool {
   claim every spot: Spot {
-    if cell_of(spot) == cell { result == is_rubbed(spot, way) }
+    if cell_of(spot) == cell { result == is_in_sweep(spot, sweep) }
   }
 
   corner = corner_of(cell)
   for y in corner.y..corner.y + cell_size {
     for x in corner.x..corner.x + cell_size {
-      if way.covers(Spot { x, y }) { return true }
+      if sweep.covers(Spot { x, y }) { return true }
     }
   }
 

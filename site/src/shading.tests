@@ -32,7 +32,7 @@ test "dabs build up to black, and lightening takes one back" {
 test "the eraser clears its ring, and nothing more than a cell beyond it" {
   var shading = Shading.painted_by(_ => 200)
   tip = Tip { x: 100, y: 100 }
-  shading.rub_out(Sweep { from: tip, to: tip, radius: 40 })
+  shading.erase(Sweep { from: tip, to: tip, radius: 40 })
   expect shading.at(Spot { x: 140, y: 100 }) == 0 and shading.at(Spot { x: 100, y: 60 }) == 0
   expect shading.at(Spot { x: 144, y: 100 }) == 200 and shading.at(Spot { x: 100, y: 59 }) == 200
 }
@@ -54,7 +54,7 @@ test "a quick stroke shades the same as a slow one" {
 
 test "the eraser leaves no scraps along the edges of a quick stroke" {
   var shading = Shading.painted_by(_ => 200)
-  shading.rub_out(Sweep { from: Tip { x: 100, y: 300 }, to: Tip { x: 800, y: 300 }, radius: 120 })
+  shading.erase(Sweep { from: Tip { x: 100, y: 300 }, to: Tip { x: 800, y: 300 }, radius: 120 })
   for x in 100..=800 {
     darknesses = [179, 180, 420, 424].map(y => shading.at(Spot { x, y }))
     expect darknesses == [200, 0, 0, 200]
@@ -66,7 +66,7 @@ test "the eraser leaves no scraps along the edges of a quick stroke" {
 test "a slanting sweep from far off the sheet clears its own width" {
   var shading = Shading.painted_by(_ => 200)
   (from, to) = (Tip { x: -4000, y: -3000 }, Tip { x: 4000, y: 3000 })
-  shading.rub_out(Sweep { from, to, radius: 20 })
+  shading.erase(Sweep { from, to, radius: 20 })
 
   // The second is just 20 pixels from the line, and the first is in the cell above.
   expect shading.at(Spot { x: 412, y: 283 }) == 200 and shading.at(Spot { x: 412, y: 284 }) == 0
@@ -78,7 +78,7 @@ test "an eraser that stands still clears just the cells that have a pixel in its
 ) {
   tip = Tip { x: spot.x, y: spot.y }
   var swept = Shading.painted_by(_ => 200)
-  swept.rub_out(Sweep { from: tip, to: tip, radius })
+  swept.erase(Sweep { from: tip, to: tip, radius })
 
   // A cell runs from two pixels before its middle to one after.
   expect swept == Shading.painted_by(middle => {

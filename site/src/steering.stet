@@ -26,14 +26,14 @@ pub spec fn is_out_of_posts(course: [Point], route: [Point]) -> Bool {
   course.size == route.size + most_posts
 }
 
-pub fn steered(way: Route, width: Width) -> Route {
-  proved require every stop in way.stops { tag_of(stop) < first_post_tag }
-  claim is_course_for(result.stops, way.stops)
-  claim is_walled(result.stops, width) or is_out_of_posts(result.stops, way.stops)
+pub fn steered(route: Route, width: Width) -> Route {
+  proved require every stop in route.stops { tag_of(stop) < first_post_tag }
+  claim is_course_for(result.stops, route.stops)
+  claim is_walled(result.stops, width) or is_out_of_posts(result.stops, route.stops)
 
-  var course = way
+  var course = route
   for posts in 0..most_posts {
-    invariant course.stops.size == way.stops.size + posts
+    invariant course.stops.size == route.stops.size + posts
     invariant every stop in course.stops { tag_of(stop) < first_post_tag + posts }
 
     leg = find_breaches(course.stops, width).first() else break

@@ -28,14 +28,14 @@ spec fn is_threaded(line: [Point], positions: [Size], stops: [Point]) -> Bool {
 }
 
 // `bends` has some points to pass through on each leg. They're only advice.
-pub fn Tube.along(way: Route, take bends: List<List<Point>>, width: Width) -> Tube {
-  claim result.follows(way.stops)
-  claim every point in result.line { way.stops.has(point) or is_clear_of_edge(point) }
-  claim if is_walled(way.stops, width) { is_walled(result.line, width) }
+pub fn Tube.along(route: Route, take bends: List<List<Point>>, width: Width) -> Tube {
+  claim result.follows(route.stops)
+  claim every point in result.line { route.stops.has(point) or is_clear_of_edge(point) }
+  claim if is_walled(route.stops, width) { is_walled(result.line, width) }
   claim terminates
 
   for _ in 0..most_rounds {
-    (line, stop_positions) = thread(way.stops, bends)
+    (line, stop_positions) = thread(route.stops, bends)
     (clashes, breaches) = (find_clashes(line), find_breaches(line, width))
     if clashes.is_empty() and breaches.is_empty() { return Tube { line, stop_positions } }
     for piece in breaches { straighten(edit bends, stop_positions, piece) }
@@ -46,7 +46,7 @@ pub fn Tube.along(way: Route, take bends: List<List<Point>>, width: Width) -> Tu
   }
 
   // With no bends at all it's the route itself, which is known not to cross.
-  Tube { line: way.stops, stop_positions: List.filled_by(way.stops.size, i => Size(i)) }
+  Tube { line: route.stops, stop_positions: List.filled_by(route.stops.size, i => Size(i)) }
 }
 
 fn thread(stops: [Point], bends: [List<Point>]) -> (List<Point>, List<Size>) {

@@ -32,11 +32,11 @@ fn picture_of(layout: Layout, edit rng: random.Rng) -> Shading {
 }
 
 fn awkward_spot(shown: Drawing, end: End, edit rng: random.Rng) -> Spot {
-  way = Track(shown.tube.line)
+  track = Track(shown.tube.line)
   place = if rng.below(3) == 0 {
-    Vector.of(way.place_at(if end == :mouth { way.length() } else { 0 }))
+    Vector.of(track.place_at(if end == :mouth { track.length() } else { 0 }))
   } else {
-    Vector.of(way.place_at(rng.below(way.length() + 1)))
+    Vector.of(track.place_at(rng.below(track.length() + 1)))
   }
 
   reach = [0.0, 1.0, 3.0][rng.below(3)] * shown.doodle.detail.tube_width

@@ -14,18 +14,18 @@ pub fn length_of(line: [Vector]) -> F64 {
 // is the first two widths of it. The colorist's insides run together at 0.58, and have a whole wall
 // between them from 0.79.
 fn room_at_start(line: [Point], width: F64) -> F64 {
-  (way, start, end) = (Track(line), Vector.of(line[0]), Vector.of(line[line.size - 1]))
+  (track, start, end) = (Track(line), Vector.of(line[0]), Vector.of(line[line.size - 1]))
   (step, units_per_width) = (sheet.units_per_pixel / 4, width * F64(sheet.units_per_pixel))
 
   // Ends that are close may join, so the other end's way out past this one doesn't count.
   spared = if (end - start).length() <= 2.0 * width { 3.0 * units_per_width } else { 0.0 }
   var room = 1000.0
   for i in 1..line.size {
-    (from, to) = (way.distances[i - 1], way.distances[i])
+    (from, to) = (track.distances[i - 1], track.distances[i])
     if (Vector.of(line[i]) - start).length() > sheet.in_pixels(to - from) + 3.0 * width { continue }
     for distance in from..=to by step {
-      if 2.0 * units_per_width < F64(distance) <= F64(way.length()) - spared {
-        room = min(room, (Vector.of(way.place_at(distance)) - start).length() / width)
+      if 2.0 * units_per_width < F64(distance) <= F64(track.length()) - spared {
+        room = min(room, (Vector.of(track.place_at(distance)) - start).length() / width)
       }
     }
   }

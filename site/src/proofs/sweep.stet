@@ -16,51 +16,51 @@ spec fn is_near(
   squared(x * whole - across * part, y * whole - down * part) <= radius * radius * (whole * whole)
 }
 
-proof fn is_swept_is_exact(way: Sweep, spot: Spot) {
-  spec (x, y) = (spot.x - way.from.x, spot.y - way.from.y)
-  spec (across, down) = (way.to.x - way.from.x, way.to.y - way.from.y)
-  claim is_swept(x, y, across, down, way.radius) == way.passes_over(spot)
+proof fn is_swept_is_exact(sweep: Sweep, spot: Spot) {
+  spec (x, y) = (spot.x - sweep.from.x, spot.y - sweep.from.y)
+  spec (across, down) = (sweep.to.x - sweep.from.x, sweep.to.y - sweep.from.y)
+  claim is_swept(x, y, across, down, sweep.radius) == sweep.passes_over(spot)
 
   prove every whole: Int {
     every part: Int {
-      if way.is_over(spot, part, whole) { is_swept(x, y, across, down, way.radius) }
+      if sweep.is_over(spot, part, whole) { is_swept(x, y, across, down, sweep.radius) }
     }
   } by {
-    nothing_is_missed(x, y, across, down, way.radius, part, whole)
+    nothing_is_missed(x, y, across, down, sweep.radius, part, whole)
   }
 
-  if is_swept(x, y, across, down, way.radius) {
+  if is_swept(x, y, across, down, sweep.radius) {
     (along, length) = (x * across + y * down, squared(across, down))
     if along <= 0 {
-      is_witness(way, spot, 0, 1)
+      is_witness(sweep, spot, 0, 1)
     } else if along >= length {
-      is_witness(way, spot, 1, 1)
+      is_witness(sweep, spot, 1, 1)
     } else {
-      passing_by_is_near(x, y, across, down, way.radius)
-      is_witness(way, spot, along, length)
+      passing_by_is_near(x, y, across, down, sweep.radius)
+      is_witness(sweep, spot, along, length)
     }
   }
 }
 
-proof fn measured_from_start(way: Sweep, spot: Spot, part: Int, whole: Int) {
+proof fn measured_from_start(sweep: Sweep, spot: Spot, part: Int, whole: Int) {
   require whole > 0 and 0 <= part <= whole
 
-  spec (x, y) = (spot.x - way.from.x, spot.y - way.from.y)
-  spec (across, down) = (way.to.x - way.from.x, way.to.y - way.from.y)
-  claim way.is_over(spot, part, whole) == is_near(x, y, across, down, way.radius, part, whole)
+  spec (x, y) = (spot.x - sweep.from.x, spot.y - sweep.from.y)
+  spec (across, down) = (sweep.to.x - sweep.from.x, sweep.to.y - sweep.from.y)
+  claim sweep.is_over(spot, part, whole) == is_near(x, y, across, down, sweep.radius, part, whole)
 }
 
-proof fn is_witness(way: Sweep, spot: Spot, part: Int, whole: Int) {
+proof fn is_witness(sweep: Sweep, spot: Spot, part: Int, whole: Int) {
   require 0 < whole <= Int.max_value() and 0 <= part <= whole
 
-  spec (x, y) = (spot.x - way.from.x, spot.y - way.from.y)
-  spec (across, down) = (way.to.x - way.from.x, way.to.y - way.from.y)
+  spec (x, y) = (spot.x - sweep.from.x, spot.y - sweep.from.y)
+  spec (across, down) = (sweep.to.x - sweep.from.x, sweep.to.y - sweep.from.y)
 
-  require is_near(x, y, across, down, way.radius, part, whole)
+  require is_near(x, y, across, down, sweep.radius, part, whole)
 
-  claim way.passes_over(spot)
+  claim sweep.passes_over(spot)
 
-  measured_from_start(way, spot, part, whole)
+  measured_from_start(sweep, spot, part, whole)
 }
 
 proof fn passing_by_is_near(x: Int, y: Int, across: Int, down: Int, radius: Int) {
@@ -138,26 +138,26 @@ pub proof fn line_is_nearer(
 
 proof fn is_not_negative(x: Int, y: Int) { claim squared(x, y) >= 0 }
 
-spec fn is_in_box(way: Sweep, spot: Spot) -> Bool {
-  is_within(spot.x, way.from.x, way.to.x, way.radius)
-    and is_within(spot.y, way.from.y, way.to.y, way.radius)
+spec fn is_in_box(sweep: Sweep, spot: Spot) -> Bool {
+  is_within(spot.x, sweep.from.x, sweep.to.x, sweep.radius)
+    and is_within(spot.y, sweep.from.y, sweep.to.y, sweep.radius)
 }
 
 spec fn is_within(position: Int, from: Int, to: Int, radius: Int) -> Bool {
   min(from, to) - radius <= position <= max(from, to) + radius
 }
 
-proof fn stays_in_box(way: Sweep, spot: Spot) {
-  require way.passes_over(spot)
-  claim is_in_box(way, spot)
+proof fn stays_in_box(sweep: Sweep, spot: Spot) {
+  require sweep.passes_over(spot)
+  claim is_in_box(sweep, spot)
 
   prove every whole: Int {
     every part: Int {
-      if way.is_over(spot, part, whole) { is_in_box(way, spot) }
+      if sweep.is_over(spot, part, whole) { is_in_box(sweep, spot) }
     }
   } by {
-    stays_within(spot.x, way.from.x, way.to.x, way.radius, part, whole)
-    stays_within(spot.y, way.from.y, way.to.y, way.radius, part, whole)
+    stays_within(spot.x, sweep.from.x, sweep.to.x, sweep.radius, part, whole)
+    stays_within(spot.y, sweep.from.y, sweep.to.y, sweep.radius, part, whole)
   }
 }
 

@@ -23,7 +23,7 @@ fn tip_of(event: PointerEvent) -> Tip { tip_at(event, event.client_x, event.clie
 
 // While the page is busy, the browser merges a pointer's moves into one event. This has them all,
 // unless the browser can't list them.
-fn way_of(event: PointerEvent) -> List<Tip> {
+fn tips_of(event: PointerEvent) -> List<Tip> {
   moves = match browser.event_of(event.handle)?.as<browser.PointerEvent>() {
     some(merged) if merged.supports("getCoalescedEvents") => merged.get_coalesced_events()
     else => []
@@ -94,7 +94,7 @@ pub view Easel() {
       on.pointermove={
         @hovered = tip_of(event)
         @is_over_marker = not event.target_is_self
-        studio.move(event.id, way_of(event))
+        studio.move(event.id, tips_of(event))
       }
       on.pointerup={studio.lift(event.id)}
       on.pointercancel={studio.lift(event.id)}

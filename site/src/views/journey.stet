@@ -20,7 +20,7 @@ table button_label(stage: Stage) -> Str {
 }
 
 pub view Journey() {
-  live length = in_meters(sandwich.way.length())
+  live length = in_meters(sandwich.track.length())
 
   <section class="journey" aria-label="The sandwich">
     <button class="primary swallow" on.click={sandwich.swallow_or_pause()}>
@@ -42,7 +42,7 @@ pub view Journey() {
       </p>
       <progress
         aria-label="How far down"
-        max={sandwich.way.length()}
+        max={sandwich.track.length()}
         value={sandwich.distance}
       ></progress>
     </div>

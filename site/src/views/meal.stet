@@ -16,7 +16,7 @@ live tube_width = studio.current.doodle.detail.tube_width
 
 // The trail is drawn in stretches, so that only the last of them changes from frame to frame.
 pub view TrailLayer() {
-  live passed = sandwich.way.points_passed(sandwich.distance)
+  live passed = sandwich.track.points_passed(sandwich.distance)
 
   <svg
     class="layer trail"
@@ -66,7 +66,7 @@ pub view Bulge() {
 
 view Disc(disc: Int, tube_share: F64, ...circle) {
   place = Vector.of(
-    sandwich.way.place_at(sandwich.distance + disc * disc_spacing * sheet.units_per_pixel)
+    sandwich.track.place_at(sandwich.distance + disc * disc_spacing * sheet.units_per_pixel)
   )
 
   <circle cx={place.x} cy={place.y} r={@tube_width * tube_share + swelling(disc)} .../>
