@@ -1,9 +1,9 @@
 // All that the doodler has decided, and the edits that they can make to it.
 import ./brush { Brush, Tip }
-import ./scatter { Detail }
 import ./shading { Shading, is_in_reach, is_in_sweep, is_under }
 import ./sheet { Spot }
 import ./sweep { Sweep }
+import ./thickness { Thickness }
 
 pub table End | label: Str {
   mouth       | "Mouth"
@@ -14,14 +14,14 @@ pub data Doodle {
   picture: Shading,
   mouth: Spot = Spot { x: 76, y: 72 },
   exit: Spot = Spot { x: 884, y: 656 },
-  detail: Detail = :fine,
+  thickness: Thickness = :fine,
 }
 
 pub type Edit =
   | dabs(with_brush: Brush, tips: List<Tip>)
   | erase(List<Sweep>)
   | replace_picture(Shading)
-  | set_detail(Detail)
+  | set_thickness(Thickness)
   | move_end(End, Spot)
 
 pub fn Doodle.spot_of(self, end: End) -> Spot {
@@ -34,7 +34,8 @@ pub fn Doodle.spot_of(self, end: End) -> Spot {
 // An edit does what it says, and changes nothing else.
 pub spec fn obeys(change: Edit, before: Doodle, after: Doodle) -> Bool {
   ends_obey(change, before, after)
-    and after.detail == (if change is :set_detail(detail) { detail } else { before.detail })
+    and after.thickness
+      == (if change is :set_thickness(thickness) { thickness } else { before.thickness })
     and picture_obeys(change, before.picture, after.picture)
 }
 
@@ -49,7 +50,7 @@ spec fn picture_obeys(change: Edit, before: Shading, after: Shading) -> Bool {
     :dabs(with_brush, tips) => is_dabbed(with_brush, tips, before, after)
     :erase(sweeps) => is_erased(sweeps, before, after)
     :replace_picture(picture) => after == picture
-    :set_detail(_) | :move_end(_, _) => after == before
+    :set_thickness(_) | :move_end(_, _) => after == before
   }
 }
 
@@ -81,7 +82,7 @@ pub fn Doodle.apply(edit self, change: Edit) {
     :dabs(with_brush, tips) => dab_each(edit @picture, with_brush, tips)
     :erase(sweeps) => erase_each(edit @picture, sweeps)
     :replace_picture(picture) => @picture = picture
-    :set_detail(detail) => @detail = detail
+    :set_thickness(thickness) => @thickness = thickness
     :move_end(:mouth, spot) => @mouth = spot
     :move_end(:exit, spot) => @exit = spot
   }

@@ -6,12 +6,11 @@ import ./doodle { Doodle, Edit, obeys }
 import ./geometry { Point }
 import ./planner/planner { Plan }
 import ./route { Route, joins }
-import ./scatter {
-  Detail, Rank, darker_has_more, first_tag, points_for, rank_of, scatter, site_point,
-}
+import ./scatter { Rank, darker_has_more, first_tag, points_for, rank_of, scatter, site_point }
 import ./sheet { is_clear_of_edge, pin, spot_of }
 import ./sites { Sites }
 import ./steering { is_course_for, is_out_of_posts, steered }
+import ./thickness { Thickness }
 import ./tube { Tube }
 import ./walls { is_beside, is_walled }
 
@@ -28,14 +27,14 @@ pub type Drawing {
 }
   claim @places.value == Sites() and is_route_for(@route, @doodle, @places.value)
   // The tube comes from the route and the thickness alone, so those are enough to make it again.
-  claim @course == steered(@route, @doodle.detail.width_in_units())
-    and @tube == curve(@course, @doodle.detail)
+  claim @course == steered(@route, @doodle.thickness.width_in_units())
+    and @tube == curve(@course, @doodle.thickness)
   // The tube goes through the route's stops, and so its ends are at the mouth and the exit.
   claim is_course_for(@course.stops, @route.stops) and @tube.follows(@course.stops)
   claim spot_of(@tube.line[0]) == @doodle.mouth
   claim spot_of(@tube.line[@tube.line.size - 1]) == @doodle.exit
   // No other stretch comes within the tube's width of an end, unless steering has given up.
-  claim is_walled(@tube.line, @doodle.detail.width_in_units())
+  claim is_walled(@tube.line, @doodle.thickness.width_in_units())
     or is_out_of_posts(@course.stops, @route.stops)
   // It stays on the paper. The ends are left out, since a gesture keeps those from the edge.
   claim every point in @tube.line {
@@ -80,7 +79,7 @@ pub fn Drawing.apply(edit self, change: Edit) {
 
   // At one thickness, a point only goes where the paper gets lighter, and only comes where it gets
   // darker, unless an end arrives beside it or leaves. So shading takes none away.
-  claim if change is not :set_detail(_) {
+  claim if change is not :set_thickness(_) {
     keeps_points(old self, self) and keeps_points(self, old self)
   }
 
@@ -107,18 +106,18 @@ spec fn keeps_points(first: Drawing, second: Drawing) -> Bool {
 }
 
 proof fn darker_keeps_points(first: Drawing, second: Drawing) {
-  claim if first.doodle.detail == second.doodle.detail and first.places == second.places {
+  claim if first.doodle.thickness == second.doodle.thickness and first.places == second.places {
     keeps_points(first, second)
   }
 
-  (light, dark, detail) = (first.doodle.picture, second.doodle.picture, first.doodle.detail)
-  if detail == second.doodle.detail and first.places == second.places {
+  (light, dark, thickness) = (first.doodle.picture, second.doodle.picture, first.doodle.thickness)
+  if thickness == second.doodle.thickness and first.places == second.places {
     prove every point in first.points() {
       if dark.at(spot_of(point)) >= light.at(spot_of(point)) {
         second.points().has(point) or is_beside_an_end(point, second.doodle)
       }
     } by {
-      darker_has_more(light, dark, detail, first.places.value, point)
+      darker_has_more(light, dark, thickness, first.places.value, point)
     }
   }
 }
@@ -161,10 +160,10 @@ fn stops_for(sketch: Doodle, places: Sites, order: [Rank]) -> List<Point> {
 }
 
 pub fn Drawing.point_count(self) -> Size {
-  spec scattered = scatter(@doodle.picture, @doodle.detail, @places.value)
+  spec scattered = scatter(@doodle.picture, @doodle.thickness, @places.value)
   spec left_out = scattered.count(point => is_beside_an_end(point, @doodle))
   claim every gray: Darkness {
-    if @doodle.picture.is_all(gray) { result == points_for(gray, @doodle.detail) - left_out }
+    if @doodle.picture.is_all(gray) { result == points_for(gray, @doodle.thickness) - left_out }
   }
 
   @points().size
@@ -185,7 +184,7 @@ pub proof fn shows_the_shading(shown: Drawing, rank: Size) {
 
   spec site = shown.places.ranked[rank]
 
-  require rank < points_for(shown.doodle.picture.at(site), shown.doodle.detail)
+  require rank < points_for(shown.doodle.picture.at(site), shown.doodle.thickness)
 
   spec point = pin(site, sheet.Tag(rank + first_tag))
 
@@ -199,12 +198,12 @@ pub proof fn shows_the_shading(shown: Drawing, rank: Size) {
 
 // The points beside an end are left out while it's there, so that it has room for a wall.
 fn points_of(sketch: Doodle, places: Sites) -> List<Point> {
-  scatter(sketch.picture, sketch.detail, places)
+  scatter(sketch.picture, sketch.thickness, places)
     .filter(point => not is_beside_an_end(point, sketch))
 }
 
 fn is_beside_an_end(point: Point, sketch: Doodle) -> Bool {
-  width = sketch.detail.width_in_units()
+  width = sketch.thickness.width_in_units()
   is_beside(point, pin(sketch.mouth, mouth_tag), width)
     or is_beside(point, pin(sketch.exit, exit_tag), width)
 }
@@ -245,13 +244,13 @@ fn along(take route: Route, take sketch: Doodle, places: Frozen<Sites>) -> Drawi
   claim result.doodle == sketch and result.places == places and result.route == route
 
   spec (mouth, exit) = (pin(sketch.mouth, mouth_tag), pin(sketch.exit, exit_tag))
-  course = steered(route, sketch.detail.width_in_units())
-  curved = curve(course, sketch.detail)
+  course = steered(route, sketch.thickness.width_in_units())
+  curved = curve(course, sketch.thickness)
   prove every stop in route.stops { is_clear_of_edge(stop) or stop == mouth or stop == exit }
   prove every stop in course.stops { is_clear_of_edge(stop) or stop == mouth or stop == exit }
   Drawing { places, doodle: sketch, route: route, course, tube: curved }
 }
 
-fn curve(course: Route, detail: Detail) -> Tube {
-  Tube.along(course, suggest_bends(course.stops, detail.tube_width), detail.width_in_units())
+fn curve(course: Route, thickness: Thickness) -> Tube {
+  Tube.along(course, suggest_bends(course.stops, thickness.tube_width), thickness.width_in_units())
 }

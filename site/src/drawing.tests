@@ -1,7 +1,6 @@
 import ./brush { Brush, Radius, Tip }
 import ./crossings { legs_clash }
 import ./doodle { End }
-import ./scatter { Detail }
 import ./shading { Shading }
 import ./sheet { Spot, tag_of }
 import ./sweep { Sweep }
@@ -12,7 +11,7 @@ type Step =
   | press_eraser(Radius, Spot)
   | erase(Sweep)
   | move(End, Spot)
-  | detail(Detail)
+  | thickness(Thickness)
   | wipe
 
 fn edit_for(step: Step) -> Edit {
@@ -24,7 +23,7 @@ fn edit_for(step: Step) -> Edit {
     }
     :erase(sweep) => :erase([sweep])
     :move(end, spot) => :move_end(end, spot)
-    :detail(detail) => :set_detail(detail)
+    :thickness(thickness) => :set_thickness(thickness)
     :wipe => :replace_picture(Shading.blank())
   }
 }
@@ -52,11 +51,11 @@ test "with both ends in one pixel, the line has no point twice" {
 }
 
 test "a faint sheet's wide curves don't swing off the paper" {
-  detail = each(Detail.all)
-  drawing = Drawing(Doodle { picture: Shading.painted_by(_ => 30), detail })
+  thickness = each(Thickness.all)
+  drawing = Drawing(Doodle { picture: Shading.painted_by(_ => 30), thickness })
   for place in drawing.tube.line.map(Vector.of) {
     expect [place.x, place.y, 960.0 - place.x, 720.0 - place.y].all(
-      room => room > detail.tube_width / 2.0
+      room => room > thickness.tube_width / 2.0
     )
   }
 }
@@ -88,7 +87,7 @@ test "a snapshot brings back the very same tube" {
   var drawing = blob()
   (before, earlier) = (drawing.tube.line.list(), drawing.snapshot())
   drawing.apply(:move_end(:exit, Spot { x: 400, y: 300 }))
-  drawing.apply(:set_detail(:coarse))
+  drawing.apply(:set_thickness(:plump))
   drawing.restore(earlier)
   expect drawing.tube.line == before
 }
@@ -106,9 +105,9 @@ test "the rules hold through any edits" (steps: [Step; session_length]) {
 
   (line, stops) = (drawing.tube.line, drawing.route.stops)
   expect line.first().map(spot_of) == mouth and line.last().map(spot_of) == exit
-  detail = drawing.doodle.detail
-  points = scatter(drawing.doodle.picture, detail, drawing.places.value).filter(point => {
-    min(pixels_between(point, mouth), pixels_between(point, exit)) > 2.0 * detail.tube_width
+  thickness = drawing.doodle.thickness
+  points = scatter(drawing.doodle.picture, thickness, drawing.places.value).filter(point => {
+    min(pixels_between(point, mouth), pixels_between(point, exit)) > 2.0 * thickness.tube_width
   })
 
   expect stops[1..stops.size - 1].sorted_by(point => tag_of(point)) == points

@@ -5,9 +5,9 @@ import ./brush { Brush, Stroke, Tip }
 import ./doodle { Doodle }
 import ./drawing { Drawing }
 import ./examples { Example }
-import ./scatter { Detail }
 import ./shading { Shading }
 import ./sheet { Spot, units_per_pixel }
+import ./thickness { Thickness }
 import ./track { Track }
 import ./vector { Vector }
 
@@ -19,7 +19,7 @@ const tightest_loop = 4.0
 
 // Walks the line a pixel at a time, and looks in the squares round each place for an earlier one.
 fn junctions(shown: Drawing) -> List<Spot> {
-  (track, width) = (Track(shown.tube.line), shown.doodle.detail.tube_width)
+  (track, width) = (Track(shown.tube.line), shown.doodle.thickness.tube_width)
   var walked = Map<(Int, Int), List<(Int, Vector)>>(), found = List<Spot>()
   for step in 0..track.length() / units_per_pixel {
     place = Vector.of(track.place_at(step * units_per_pixel))
@@ -43,26 +43,31 @@ test "the cat that the page opens with has no crossroads in its forehead" {
 }
 
 test "no example has a junction, at any thickness" {
-  shown = Drawing(Doodle { picture: each(Example.all).picture(), detail: each(Detail.all) })
+  shown = Drawing(Doodle { picture: each(Example.all).picture(), thickness: each(Thickness.all) })
   expect junctions(shown) == []
 }
 
 // An end can be put right on top of a point, so these are out of the way, in two corners.
-fn with_ends_aside(take picture: Shading, detail: Detail) -> Drawing {
-  Drawing(Doodle { picture, detail, mouth: Spot { x: 10, y: 10 }, exit: Spot { x: 949, y: 709 } })
+fn with_ends_aside(take picture: Shading, thickness: Thickness) -> Drawing {
+  Drawing(Doodle {
+    picture,
+    thickness,
+    mouth: Spot { x: 10, y: 10 },
+    exit: Spot { x: 949, y: 709 },
+  })
 }
 
 test "no even gray has a junction" {
   gray = u8(each(100, 200, 255))
   picture = Shading.painted_by(spot => if 40 <= spot.x < 920 { gray } else { 0 })
-  expect junctions(with_ends_aside(picture, each(Detail.all))) == []
+  expect junctions(with_ends_aside(picture, each(Thickness.all))) == []
 }
 
 // The seeds are fixed, since a leg that's hemmed in on both sides still makes a rare junction.
 test "strokes of thin and wide brushes leave no junction" {
   set_time_limit(120s)
   var rng = random.new(each(0..8))
-  var shown = with_ends_aside(Shading.blank(), each(Detail.all))
+  var shown = with_ends_aside(Shading.blank(), each(Thickness.all))
   for radius in [8, 36, 8, 60, 8, 20] {
     held = Brush { effect: :shade, radius, strength: 70 }
     tips = List.filled_by(3, _ => Tip { x: 100 + rng.below(760), y: 100 + rng.below(520) })

@@ -162,7 +162,8 @@ test "the doodle is kept in the area that outlasts a crash" {
 fn kept_text(sketch: Doodle, more: Str) -> Text {
   cells = json.quote(codec.base64(sketch.picture.cells))
   ends = "\"mouth\":{json.encode(sketch.mouth)},\"exit\":{json.encode(sketch.exit)}"
-  "\{\"cells\":{cells},{ends},\"detail\":\"{sketch.detail.name}\"{more}}"
+  word = if sketch.thickness == :plump { "coarse" } else { sketch.thickness.name }
+  "\{\"cells\":{cells},{ends},\"detail\":\"{word}\"{more}}"
 }
 
 test "a doodle is kept in the very words that earlier versions wrote and read" {
@@ -200,7 +201,7 @@ test "whatever is wrong with the kept line, its doodle opens with a new one" {
   sketch = Doodle {
     picture: Example.cat.picture(),
     mouth: Spot { x: 690, y: 310 },
-    detail: :medium,
+    thickness: :medium,
   }
 
   tab = open_tab("/")
@@ -218,6 +219,14 @@ test "whatever is wrong with the kept line, its doodle opens with a new one" {
   expect shown_tones(tab) == tones
 }
 
+test "a plump doodle whose line can't be read is still plump" {
+  tab = open_tab("/")
+  sketch = Doodle { picture: Shading.blank(), thickness: :plump }
+  tab.store(:unsent, "doodle", kept_text(sketch, damaged_line(sketch, :garbled)), is_heard: false)
+  tab.reload()
+  expect point_count(tab) == 0 and tab.attribute("Plump", "aria-pressed") == "true"
+}
+
 test "a doodle that an earlier version kept comes back, until it's drawn on" {
   tab = open_blank_tab()
   sketch = Doodle { picture: Shading.blank(), mouth: Spot { x: 300, y: 100 } }
@@ -232,7 +241,7 @@ test "a doodle that an earlier version kept comes back, until it's drawn on" {
 
 test "a doodle that was kept before there was paper opens with its very line, as Picture only" {
   set_time_limit(120s)
-  var drawn = Drawing(Doodle { picture: Example.cat.picture(), detail: :coarse })
+  var drawn = Drawing(Doodle { picture: Example.cat.picture(), thickness: :plump })
   drawn.apply(:move_end(:exit, Spot { x: 410, y: 180 }))
   order = ",\"order\":{json.encode(drawn.order())}"
   tab = open_tab("/")

@@ -93,7 +93,7 @@ const four_a4_pictures: List<Text> = [
 // are that picture when they're trimmed.
 test "every page, with its strips, is a window on the one whole picture" {
   set_time_limit(120s)
-  shown = Drawing(Doodle { picture: Example.cat.picture(), detail: :coarse })
+  shown = Drawing(Doodle { picture: Example.cat.picture(), thickness: :plump })
   (size, print, left, height) = each(
     (Paper.a4, Print.coloring, 28.5, 180.0),
     (Paper.letter, Print.poster, 15.7667, 185.9),

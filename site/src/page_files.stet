@@ -56,7 +56,7 @@ pub fn svg(print: Print, layout: Layout, page: Int, shown: Drawing) -> Text {
 
 fn plotted(layout: Layout, page: Int, shown: Drawing) -> Text {
   pieces = Plot(shown.tube.line, layout.grid).pieces_on(page)
-  placed(layout, page, Print.plotter.strokes(pieces, shown.doodle.detail))
+  placed(layout, page, Print.plotter.strokes(pieces, shown.doodle.thickness))
 }
 
 // The tube runs on past the strips and is clipped, which leaves it open there.
@@ -67,7 +67,7 @@ fn pictured(print: Print, layout: Layout, page: Int, shown: Drawing) -> Text {
   """
     <clipPath id="part">{rect(layout.picture(page))}</clipPath>
     <g clip-path="url(#part)">{if print == :poster { poster_paper } else { "" }}
-    {placed(layout, page, print.strokes(stretches, shown.doodle.detail))}
+    {placed(layout, page, print.strokes(stretches, shown.doodle.thickness))}
     </g>
     <g fill="black" font-family="{margin.font}" font-size="{margin.font_size}" text-anchor="middle">
     {marks.map(mark => drawn(mark)).join("\n")}

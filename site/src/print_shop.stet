@@ -2,8 +2,8 @@
 import storage
 import ./drawing { Drawing }
 import ./grid { PagesAcross }
-import ./paper { Choice, Layout, Paper, picture_only }
 import ./page_files
+import ./paper { Choice, Layout, Paper, picture_only }
 import ./printing { Print }
 import ./studio
 

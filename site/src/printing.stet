@@ -3,8 +3,8 @@ import ./drawing { Drawing }
 import ./geometry { Point }
 import ./path_data { decimal, in_units }
 import ./path_reading { runs_through }
-import ./scatter { Detail }
 import ./sheet { pixels_per_mm, units_per_pixel }
+import ./thickness { Thickness }
 
 // This is in pixels, and suits a 0.4 mm pen as "Picture only".
 pub const pen_width = 1.6
@@ -15,7 +15,7 @@ pub const coloring_inside = 0.58
 pub const poster_color: Literal = "#fffdf7"
 pub const poster_paper = "<rect width=\"100%\" height=\"100%\" fill=\"{poster_color}\"/>"
 
-pub table Print | label: Str               | detail: Str                           | file_name: Str {
+pub table Print | label: Str               | caption: Str                          | file_name: Str {
   plotter       | "For a pen plotter"      | "One line, with the pen never lifted" | "long-way-down-plotter.svg"
   coloring      | "For a patient colorist" | "The tube in outline"                 | "long-way-down-coloring.svg"
   poster        | "As a poster"            | "The tube in full color"              | "long-way-down-poster.svg"
@@ -60,7 +60,7 @@ spec fn draws(shape: Str, line: [Point]) -> Bool {
 fn Print.shapes(self, shown: Drawing) -> List<Text> {
   claim @are_shapes_for(result, shown.tube.line)
 
-  strokes = @strokes([shown.tube.line], shown.doodle.detail)
+  strokes = @strokes([shown.tube.line], shown.doodle.thickness)
   if self == :poster { [poster_paper] + strokes } else { strokes }
 }
 
@@ -72,11 +72,11 @@ pub spec fn Print.are_strokes_for(self, strokes: [Text], lines: [List<Point>]) -
     }
 }
 
-pub fn Print.strokes(self, lines: [List<Point>], detail: Detail) -> List<Text> {
+pub fn Print.strokes(self, lines: [List<Point>], thickness: Thickness) -> List<Text> {
   claim @are_strokes_for(result, lines)
 
   paths = lines.map(path_data.of_line_in_decimals)
-  @pens(detail).flat_map(pen => paths.map(path => stroke(path, pen)))
+  @pens(thickness).flat_map(pen => paths.map(path => stroke(path, pen)))
 }
 
 pub data Pen { color: Literal, pixels: F64 }
@@ -84,8 +84,8 @@ pub data Pen { color: Literal, pixels: F64 }
 pub fn Pen.width(self) -> Text { decimal(in_units(@pixels).to_int_clamped()) }
 
 // A tube is a wide stroke for its wall, with a narrower one over it.
-pub fn Print.pens(self, detail: Detail) -> List<Pen> {
-  width = detail.tube_width
+pub fn Print.pens(self, thickness: Thickness) -> List<Pen> {
+  width = thickness.tube_width
   match self {
     :plotter => [Pen { color: "black", pixels: pen_width }]
     :coloring => [

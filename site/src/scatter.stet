@@ -1,52 +1,33 @@
 // Scatters points according to the darkness. Each site has a darkness at which its point appears,
 // so the points depend only on the shading, and a stroke never disturbs those outside it.
-import json { Json }
 import ./brush { Darkness, black }
 import ./geometry { Point }
 import ./shading { Shading }
 import ./sheet { Spot, is_pinned, pin, spot_of, tag_of }
 import ./sites { Sites }
-import ./walls { Width }
+import ./thickness { Thickness }
 
 // The mouth and the exit have the tags before this one.
 pub const first_tag = 2
 
 pub type Rank = Int where 0 <= it < sites.count
 
-type SiteCount = Int where 0 < it <= sites.count
-
-// How many points a black sheet gets, and how wide a tube fits between them, in pixels.
-pub table Detail | label: Str | most_points: SiteCount | tube_width: F64 {
-  coarse         | "Plump"    | 4_000                  | 8.0
-  medium         | "Medium"   | 9_000                  | 5.3
-  fine           | "Fine"     | 16_000                 | 4.0
-}
-
-pub Detail is Json
-
-expect Detail.all.all(detail => detail.tube_width / 2.0 < F64(sheet.border))
-
-pub fn Detail.width_in_units(self) -> Width {
-  (@tube_width * F64(sheet.units_per_pixel)).to_int_clamped(1, walls.widest)
-}
-
-expect Detail.all.map(detail => detail.width_in_units()) == [131_048, 86_819, 65_524]
-
 // How many points a sheet gets if it's all one gray. A line that joins four times as many points is
 // only twice as long, and so twice as dark. That's why the darkness is squared.
-pub spec fn points_for(darkness: Darkness, detail: Detail) -> Int {
-  claim 0 <= result <= detail.most_points
+pub spec fn points_for(darkness: Darkness, thickness: Thickness) -> Int {
+  claim 0 <= result <= thickness.most_points
   claim (result == 0) == (darkness == 0)
-  claim if darkness == black { result == detail.most_points }
+  claim if darkness == black { result == thickness.most_points }
 
-  (detail.most_points * darkness * darkness).ceil_div(black * black)
+  (thickness.most_points * darkness * darkness).ceil_div(black * black)
 }
 
-fn has_point(rank: Size, darkness: Darkness, detail: Detail) -> Bool {
-  claim result == (rank < points_for(darkness, detail))
-  claim if darkness == black { result == (rank < detail.most_points) }
+fn has_point(rank: Size, darkness: Darkness, thickness: Thickness) -> Bool {
+  claim result == (rank < points_for(darkness, thickness))
+  claim if darkness == black { result == (rank < thickness.most_points) }
 
-  rank < detail.most_points and rank * black * black < detail.most_points * darkness * darkness
+  rank < thickness.most_points
+    and rank * black * black < thickness.most_points * darkness * darkness
 }
 
 pub fn site_point(places: Sites, rank: Rank) -> Point {
@@ -55,7 +36,7 @@ pub fn site_point(places: Sites, rank: Rank) -> Point {
 
 pub fn rank_of(point: Point) -> Rank { Rank(tag_of(point) - first_tag) }
 
-pub fn scatter(picture: Shading, detail: Detail, places: Sites) -> List<Point> {
+pub fn scatter(picture: Shading, thickness: Thickness, places: Sites) -> List<Point> {
   claim result.all_distinct(tag_of)
   claim every point in result { is_pinned(point) and tag_of(point) >= first_tag }
   claim every point in result { sheet.is_clear_of_edge(point) }
@@ -64,31 +45,31 @@ pub fn scatter(picture: Shading, detail: Detail, places: Sites) -> List<Point> {
   claim every point in result { picture.at(spot_of(point)) > 0 }
 
   // The points are those of the sites that are dark enough, and no others.
-  claim every rank in 0..detail.most_points {
-    if has_point(rank, picture.at(places.ranked[rank]), detail) {
+  claim every rank in 0..thickness.most_points {
+    if has_point(rank, picture.at(places.ranked[rank]), thickness) {
       result.has(site_point(places, rank))
     }
   }
 
   claim every point in result {
     rank = tag_of(point) - first_tag
-    point == site_point(places, rank) and has_point(rank, picture.at(spot_of(point)), detail)
+    point == site_point(places, rank) and has_point(rank, picture.at(spot_of(point)), thickness)
   }
 
   // An even gray gets just its share.
   claim every gray: Darkness {
-    if picture.is_all(gray) { result.size == points_for(gray, detail) }
+    if picture.is_all(gray) { result.size == points_for(gray, thickness) }
   }
 
   var points = List<Point>()
-  for rank in 0..detail.most_points {
+  for rank in 0..thickness.most_points {
     invariant every gray: Darkness {
-      if picture.is_all(gray) { points.size == min(rank, points_for(gray, detail)) }
+      if picture.is_all(gray) { points.size == min(rank, points_for(gray, thickness)) }
     }
 
     invariant every point in points { tag_of(point) < first_tag + rank }
 
-    if has_point(rank, picture.at(places.ranked[rank]), detail) {
+    if has_point(rank, picture.at(places.ranked[rank]), thickness) {
       points.push(site_point(places, rank))
     }
   }
@@ -100,20 +81,20 @@ pub fn scatter(picture: Shading, detail: Detail, places: Sites) -> List<Point> {
 pub proof fn darker_has_more(
   light: Shading,
   dark: Shading,
-  detail: Detail,
+  thickness: Thickness,
   places: Sites,
   point: Point,
 ) {
-  require scatter(light, detail, places).has(point)
+  require scatter(light, thickness, places).has(point)
   require dark.at(spot_of(point)) >= light.at(spot_of(point))
-  claim scatter(dark, detail, places).has(point)
+  claim scatter(dark, thickness, places).has(point)
 }
 
 // Below this, two grays can round to the same handful of points.
 const faintest_distinct = 8
 
-pub proof fn darker_gray_has_more(light: Darkness, dark: Darkness, detail: Detail) {
+pub proof fn darker_gray_has_more(light: Darkness, dark: Darkness, thickness: Thickness) {
   require light < dark
-  claim points_for(light, detail) <= points_for(dark, detail)
-  claim if light >= faintest_distinct { points_for(light, detail) < points_for(dark, detail) }
+  claim points_for(light, thickness) <= points_for(dark, thickness)
+  claim if light >= faintest_distinct { points_for(light, thickness) < points_for(dark, thickness) }
 }

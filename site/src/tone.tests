@@ -4,9 +4,9 @@ import ./brush { Brush, Darkness, Stroke, Tip }
 import ./doodle { Doodle }
 import ./drawing { Drawing }
 import ./examples { Example }
-import ./scatter { Detail }
 import ./shading { Shading }
 import ./sheet { Spot }
+import ./thickness { Thickness }
 import ./vector { Vector }
 
 const side = 80
@@ -33,7 +33,7 @@ fn tone_errors(shown: Drawing) -> List<F64> {
   for i in 1..line.size {
     length = (line[i] - line[i - 1]).length()
     steps = length.ceil().to_int_clamped(1, 2000)
-    ink = length / F64(steps) * shown.doodle.detail.tube_width
+    ink = length / F64(steps) * shown.doodle.thickness.tube_width
     for step in 0..steps {
       place = line[i - 1].toward(line[i], F64(step) / F64(steps))
       errors[square_of(Spot.nearest(place.x, place.y))] += ink / cover_of_black
@@ -55,19 +55,19 @@ fn expect_same_tones(shown: Drawing) {
 
 test "the tube's ink follows a ramp from blank to black" {
   picture = Shading.painted_by(spot => Darkness(((spot.x - 120) * 255 / 680).clamp(0, 255)))
-  expect_same_tones(Drawing(Doodle { picture, detail: each(Detail.all) }))
+  expect_same_tones(Drawing(Doodle { picture, thickness: each(Thickness.all) }))
 }
 
 test "the tube's ink follows each example" {
   expect_same_tones(Drawing(Doodle {
     picture: each(Example.all).picture(),
-    detail: each(Detail.all),
+    thickness: each(Thickness.all),
   }))
 }
 
 test "the tube's ink follows shading that's built up a stroke at a time" {
   set_time_limit(120s)
-  var shown = Drawing(Doodle { picture: Shading.blank(), detail: :medium })
+  var shown = Drawing(Doodle { picture: Shading.blank(), thickness: :medium })
   wide = Brush { effect: :shade, radius: 100, strength: 30 }
   var stroke = Stroke(wide, Tip { x: 150, y: 200 })
   for (x, y) in [

@@ -5,9 +5,9 @@ import ./doodle { Doodle, End }
 import ./drawing { Drawing }
 import ./examples { Example }
 import ./helpers/measuring { has_walled_ends }
-import ./scatter { Detail }
 import ./shading { Shading }
 import ./sheet { Spot }
+import ./thickness { Thickness }
 import ./track { Track }
 import ./vector { Vector }
 
@@ -39,24 +39,24 @@ fn awkward_spot(shown: Drawing, end: End, edit rng: random.Rng) -> Spot {
     Vector.of(track.place_at(rng.below(track.length() + 1)))
   }
 
-  reach = [0.0, 1.0, 3.0][rng.below(3)] * shown.doodle.detail.tube_width
+  reach = [0.0, 1.0, 3.0][rng.below(3)] * shown.doodle.thickness.tube_width
   (across, down) = (reach * (2.0 * rng.float() - 1.0), reach * (2.0 * rng.float() - 1.0))
   Spot.nearest(place.x + across, place.y + down, margin: 10)
 }
 
 test "wherever the ends are put, each has a wall between it and every other stretch" (
   seed: u32,
-  detail: Detail,
+  thickness: Thickness,
 ) {
   set_time_limit(120s)
   var rng = random.new(seed)
-  var shown = Drawing(Doodle { picture: Shading.blank(), detail })
+  var shown = Drawing(Doodle { picture: Shading.blank(), thickness })
   for layout in Layout.all {
     shown.apply(:replace_picture(picture_of(layout, edit rng)))
     for _ in 0..if layout == :example { 1 } else { 6 } {
       end = End.all[rng.below(2)]
       shown.apply(:move_end(end, awkward_spot(shown, end, edit rng)))
-      expect has_walled_ends(shown.tube.line, detail.tube_width)
+      expect has_walled_ends(shown.tube.line, thickness.tube_width)
     }
   }
 }

@@ -72,7 +72,7 @@ pub fn choose_paper(tab: BrowserTab, paper: Str, across: Int) {
 
 pub fn save(tab: BrowserTab, print: Print) -> Text {
   tab.click("Save")
-  tab.click("{print.label} {print.detail}")
+  tab.click("{print.label} {print.caption}")
   file = tab.downloads().last() else panic("nothing was downloaded")
   expect file.name == print.file_name
   file.text()

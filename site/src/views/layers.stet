@@ -10,7 +10,7 @@ const tone_count = 16
 
 pub view TubeLayer() {
   live line = path_data.of_line(studio.current.tube.line)
-  live width = studio.current.doodle.detail.tube_width
+  live width = studio.current.doodle.thickness.tube_width
 
   <svg class="layer tube-layer" viewBox="0 0 {sheet.width} {sheet.height}" aria-hidden="true">
     <defs><path id="tube" d={@line}/></defs>

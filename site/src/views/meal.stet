@@ -12,7 +12,7 @@ const points_per_stretch = 200
 const discs_each_way = 16
 const disc_spacing = 2
 
-live tube_width = studio.current.doodle.detail.tube_width
+live tube_width = studio.current.doodle.thickness.tube_width
 
 // The trail is drawn in stretches, so that only the last of them changes from frame to frame.
 pub view TrailLayer() {

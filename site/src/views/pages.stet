@@ -47,7 +47,7 @@ pub view PagesDialog() {
 
 // The tube's path is the one that's on the sheet.
 view Preview() {
-  live width = studio.current.doodle.detail.tube_width
+  live width = studio.current.doodle.thickness.tube_width
 
   <svg
     class="preview"
@@ -128,7 +128,7 @@ fn finished_mm(pixels: F64, places: Int) -> Text {
 
 view Sizes() {
   live pages = print_shop.layout?.grid.page_count() else 1
-  live inside = studio.current.doodle.detail.tube_width * coloring_inside
+  live inside = studio.current.doodle.thickness.tube_width * coloring_inside
 
   <div class="sizes" role="status">
     <p>

@@ -3,15 +3,15 @@ import icons { Icon }
 import uploads
 import ../examples { Example }
 import ../photo_files
-import ../scatter { Detail }
 import ../shading { Shading }
 import ../studio
+import ../thickness { Thickness }
 import ../toolbox { Tool }
 
 pub view Panel() {
   <div class="panel">
     <Tools/>
-    <Thickness/>
+    <Thicknesses/>
     <Pictures/>
   </div>
 }
@@ -66,16 +66,16 @@ view ToolIcon(tool: Tool) {
   }
 }
 
-view Thickness() {
+view Thicknesses() {
   <section>
     <h2>"Thickness"</h2>
     <div class="segmented">
-      for detail in Detail.all {
+      for thickness in Thickness.all {
         <button
-          aria-pressed={studio.current.doodle.detail == detail}
-          on.click={studio.make(:set_detail(detail))}
+          aria-pressed={studio.current.doodle.thickness == thickness}
+          on.click={studio.make(:set_thickness(thickness))}
         >
-          {detail.label}
+          {thickness.label}
         </button>
       }
     </div>

@@ -35,7 +35,7 @@ view PrintedPage(layout: Layout, page: Int) {
     <g clip-path="url(#part-{page})">
       if print_shop.kind == :poster { <rect width="100%" height="100%" fill={poster_color}/> }
       <g transform={placing(layout, page)}>
-        for layer, pen in print_shop.kind.pens(studio.current.doodle.detail) key layer {
+        for layer, pen in print_shop.kind.pens(studio.current.doodle.thickness) key layer {
           for i, path in paths key i {
             <path stroke={pen.color} stroke-width={pen.width()} d={path}/>
           }

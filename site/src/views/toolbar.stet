@@ -67,9 +67,9 @@ view SaveMenu() {
       "Save"
     }
     for print in Print.all {
-      detail = if print_shop.layout is none { print.detail } else { "Pick a page…" }
+      caption = if print_shop.layout is none { print.caption } else { "Pick a page…" }
       <menus.MenuItem on.click={print_shop.save(print)}>
-        <span class="print">"{print.label} " <small class="muted">{detail}</small></span>
+        <span class="print">"{print.label} " <small class="muted">{caption}</small></span>
       </menus.MenuItem>
     }
   </menus.Menu>
