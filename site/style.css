@@ -50,7 +50,7 @@
   .toolbar > button:not(.icon) > svg { display: none }
 }
 
-.print { display: grid; padding-block: 0.2rem; text-align: start }
+.kind { display: grid; padding-block: 0.2rem; text-align: start }
 .help { display: grid; gap: 0.75rem; max-width: 30rem }
 
 /* The panel. */

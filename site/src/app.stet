@@ -6,7 +6,7 @@ import widgets/tooltips
 import ./commands
 import ./drawing { Drawing }
 import ./photo_files
-import ./print_shop
+import ./save_and_print
 import ./studio
 import ./views/easel { Easel }
 import ./views/journey { Journey }
@@ -45,5 +45,5 @@ view Page() {
     <tooltips.Tooltips/>
     <toasts.ToastList/>
   </main>
-  if print_shop.printout is some(layout) { <Printout layout={layout}/> }
+  if save_and_print.printout is some(layout) { <Printout layout={layout}/> }
 }

@@ -5,7 +5,7 @@ import ./helpers/driving {
   shown_tones, tube_near,
 }
 import ./helpers/steps { Step, take_step }
-import ./printing { Print }
+import ./kinds { Kind }
 
 with test_tabs
 
@@ -26,7 +26,7 @@ test "a reload brings back the same points and ends" {
   expect drawn_ends(tab) == [(300, 100), (700, 500)]
 }
 
-fn all_files(tab: BrowserTab) -> List<Text> { Print.all.map(print => save(tab, print)) }
+fn all_files(tab: BrowserTab) -> List<Text> { Kind.all.map(kind => save(tab, kind)) }
 
 test "the three files are the very same after a reload, and in a second tab" {
   set_time_limit(120s)
@@ -44,8 +44,8 @@ test "the three files are the very same after a reload, and in a second tab" {
 
 fn fourth_pages(tab: BrowserTab) -> List<Text> {
   tab.click("Paper")
-  ["Plotter", "Colorist", "Poster"].map(kind => {
-    tab.click(kind)
+  ["Plotter", "Colorist", "Poster"].map(label => {
+    tab.click(label)
     tab.click("Save page 4")
     tab.downloads().last()?.text() else panic("nothing was downloaded")
   })

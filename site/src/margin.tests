@@ -2,8 +2,8 @@ import test_tabs { open_tab }
 import ./grid { Grid, PagesAcross }
 import ./helpers/driving { choose_paper, open_with_ends, save_pages }
 import ./helpers/svg_reading { numbers_after, rounded }
+import ./kinds { Kind }
 import ./paper { Paper }
-import ./printing { Print }
 import ./sheet { Spot, pin }
 
 fn overlap(a: Area, b: Area) -> Bool {
@@ -89,7 +89,7 @@ test "the margins have trimming marks and numbers, and arrows on the pages with 
   set_time_limit(120s)
   tab = open_with_ends((100, 100), (860, 100))
   choose_paper(tab, "A4", 2)
-  files = save_pages(tab, each(Print.coloring, Print.poster), 4)
+  files = save_pages(tab, each(Kind.colorist, Kind.poster), 4)
   expect signs_on(files[0]) == [
     "Page 1 at 42.5 7.1 by 0",
     "arrow at 78.5 11.9 by 0",
@@ -139,7 +139,7 @@ test "ends on a join have their arrows on the pages below it" with test_tabs {
   tab = open_with_ends((100, 360), (860, 360))
   tab.click("Plump")
   choose_paper(tab, "A4", 2)
-  arrows = save_pages(tab, :coloring, 4).map(file => {
+  arrows = save_pages(tab, :colorist, 4).map(file => {
     signs_on(file).filter(sign => sign.starts_with("arrow")).join(", ")
   })
 

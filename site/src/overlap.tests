@@ -9,9 +9,10 @@ import ./helpers/driving { choose_paper, open_with_ends, save_pages }
 import ./helpers/svg_reading {
   clip_of, lines_in, numbers_after, paths_on_paper, picture_on, widths_on_paper,
 }
-import ./page_files
+import ./kinds { Kind }
+import ./page_file
 import ./paper { Layout, Paper }
-import ./printing { Print }
+import ./picture_file
 import ./vector { Vector }
 
 // One straight stroke of a pen, in millimeters.
@@ -94,14 +95,14 @@ const four_a4_pictures: List<Text> = [
 test "every page, with its strips, is a window on the one whole picture" {
   set_time_limit(120s)
   shown = Drawing(Doodle { picture: Example.cat.picture(), thickness: :plump })
-  (size, print, left, height) = each(
-    (Paper.a4, Print.coloring, 28.5, 180.0),
-    (Paper.letter, Print.poster, 15.7667, 185.9),
-    (Paper.a3, Print.coloring, 32.0, 267.0),
+  (size, kind, left, height) = each(
+    (Paper.a4, Kind.colorist, 28.5, 180.0),
+    (Paper.letter, Kind.poster, 15.7667, 185.9),
+    (Paper.a3, Kind.colorist, 32.0, 267.0),
   )
 
   for across in 1..=4 {
-    whole = legs_of_whole(print.svg(shown), F64(across) * height)
+    whole = legs_of_whole(picture_file.svg(kind, shown), F64(across) * height)
     (layout, width) = (Layout { paper: size, grid: Grid { across } }, height * 4.0 / 3.0)
     for i in 0..across * across {
       (column, row) = (i % across, i / across)
@@ -111,7 +112,7 @@ test "every page, with its strips, is a window on the one whole picture" {
       on_page = Vector { x: left, y: 15.0 } - before
       on_whole = Vector { x: F64(column) * width, y: F64(row) * height } - before
 
-      file = page_files.svg(print, layout, i + 1, shown)
+      file = page_file.svg(kind, layout, i + 1, shown)
       clip = clip_of(file)
       expect (Vector { x: clip[0], y: clip[1] } - on_page).length() < 0.001
       expect (Vector { x: clip[2], y: clip[3] } - on_page - window).length() < 0.001
@@ -128,7 +129,7 @@ test "a page's strips are its neighbors' first 3 mm, and their corner is the nex
   set_time_limit(120s)
   tab = open_tab("/")
   choose_paper(tab, "Letter", 4)
-  files = save_pages(tab, :coloring, 16)
+  files = save_pages(tab, :colorist, 16)
   expect clip_of(files[5]).map(edge => edge.to_fixed(2)) == ["12.77", "12.00", "266.63", "203.90"]
 
   (start, end) = (Vector { x: 15.7667, y: 15.0 }, Vector { x: 263.6333, y: 200.9 })
@@ -146,12 +147,12 @@ test "a page's strips are its neighbors' first 3 mm, and their corner is the nex
 test "a tube that's cut at a strip's edge runs on under the margin, so that it has no cap there"
     with test_tabs {
   set_time_limit(120s)
-  (print, widths) = each((Print.coloring, "2.00 1.16"), (Print.poster, "2.00 0.90"))
+  (kind, widths) = each((Kind.colorist, "2.00 1.16"), (Kind.poster, "2.00 0.90"))
   tab = open_with_ends((100, 100), (860, 100))
   choose_paper(tab, "A4", 2)
-  files = save_pages(tab, print, 4)
+  files = save_pages(tab, kind, 4)
   expect files.map(file => picture_on(file)) == four_a4_pictures
-  expect files.all(file => file.contains("#fffdf7") == (print == :poster))
+  expect files.all(file => file.contains("#fffdf7") == (kind == :poster))
   expect widths_on_paper(files[0]).join(" ") == widths
   expect paths_on_paper(files[0]).all(path => path[path.size - 1].x > 271.5 + 1.0)
   expect paths_on_paper(files[1]).all(path => path[0].x < 25.5 - 1.0)
@@ -162,7 +163,7 @@ test "a slanting tube runs on through each strip that it comes to" with test_tab
   set_time_limit(120s)
   tab = open_with_ends((100, 100), (860, 480))
   choose_paper(tab, "A4", 2)
-  files = save_pages(tab, :coloring, 4)
+  files = save_pages(tab, :colorist, 4)
   [first, second, third, fourth] = files.map(file => seen_middle(file)) else panic("there are four")
   expect files.map(file => lines_in(file).size) == [2, 2, 0, 2] and third.is_empty()
   expect first.any(place => is_at(place, 268.5, 160.0))
@@ -178,7 +179,7 @@ test "a strip has the wall of a stretch that comes nowhere near the page's own p
   tab = open_with_ends((100, 351), (860, 351))
   tab.click("Plump")
   choose_paper(tab, "A4", 2)
-  for file in save_pages(tab, :coloring, 4)[2..] {
+  for file in save_pages(tab, :colorist, 4)[2..] {
     expect widths_on_paper(file) == ["4.00", "2.32"] and clip_of(file)[1] == 12.0
     expect paths_on_paper(file).all(path => path.all(place => place.y.is_near(10.5, 0.001)))
   }
@@ -190,7 +191,7 @@ test "a colorist's page has the wall of a stretch whose middle is on the next pa
   tab = open_with_ends((100, 359), (860, 359))
   tab.click("Plump")
   choose_paper(tab, "A4", 2)
-  for i, file in save_pages(tab, :coloring, 4)[2..] {
+  for i, file in save_pages(tab, :colorist, 4)[2..] {
     expect widths_on_paper(file) == ["4.00", "2.32"] and picture_on(file) == four_a4_pictures[2 + i]
     expect paths_on_paper(file).all(path => path.all(place => place.y.is_near(14.5, 0.001)))
   }

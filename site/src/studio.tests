@@ -46,12 +46,12 @@ test "dragging an end away and back is a step, and Undo brings back the very sam
   set_time_limit(240s)
   tab = open_tab("/")
   choose_paper(tab, "A4", 4)
-  (first, pages) = (drawn_line(tab), save_pages(tab, :coloring, 16))
+  (first, pages) = (drawn_line(tab), save_pages(tab, :colorist, 16))
   drag_through(tab, List.filled_by(21, i => (476 - 40 * (i - 10).abs(), 372 - 30 * (i - 10).abs())))
   second = drawn_line(tab)
   expect second != first and drawn_ends(tab)[0] == (76, 72) and tab.is_enabled("Undo")
   tab.click("Undo")
-  expect drawn_line(tab) == first and save_pages(tab, :coloring, 16) == pages
+  expect drawn_line(tab) == first and save_pages(tab, :colorist, 16) == pages
   tab.click("Redo")
   expect drawn_line(tab) == second
 }

@@ -1,7 +1,7 @@
 // Ways for the page tests to work the page, and to read back what it shows.
 import test_tabs { BrowserTab, css, open_tab, wait }
 import ../geometry { Point }
-import ../printing { Print }
+import ../kinds { Kind }
 import ../sheet { Spot, spot_of }
 import ./svg_reading { hash_of, read_path }
 
@@ -70,11 +70,11 @@ pub fn choose_paper(tab: BrowserTab, paper: Str, across: Int) {
   for label in ["Paper", paper, "{across} across", "Close"] { tab.click(label) }
 }
 
-pub fn save(tab: BrowserTab, print: Print) -> Text {
+pub fn save(tab: BrowserTab, kind: Kind) -> Text {
   tab.click("Save")
-  tab.click("{print.label} {print.caption}")
+  tab.click("{kind.label} {kind.caption}")
   file = tab.downloads().last() else panic("nothing was downloaded")
-  expect file.name == print.file_name
+  expect file.name == kind.file_name
   file.text()
 }
 
@@ -84,17 +84,17 @@ pub fn summary(tab: BrowserTab) -> (Int, Text, Text) {
 }
 
 // A browser only begins ten downloads a second or so.
-pub fn save_pages(tab: BrowserTab, print: Print, count: Int) -> List<Text> {
+pub fn save_pages(tab: BrowserTab, kind: Kind, count: Int) -> List<Text> {
   tab.click("Save")
-  tab.click("{print.label} Pick a page…")
+  tab.click("{kind.label} Pick a page…")
   expect tab.count(css(".page-buttons button")) == count
   for page in 1..=count { tab.click("Save page {page}") }
   wait(3s)
   tab.click("Close")
-  files = tab.downloads()
+  (files, name) = (tab.downloads(), if kind == :colorist { "coloring" } else { kind.name })
   List.filled_by(count, i => {
     file = files[files.size - count + i]
-    expect file.name == "long-way-down-{print.name}-page-{i + 1}.svg"
+    expect file.name == "long-way-down-{name}-page-{i + 1}.svg"
     file.text()
   })
 }

@@ -173,7 +173,7 @@ test "an end that's put in the cat's fur has a wall round it, in the colorist's 
   for end, tool in ["Mouth", "Exit"] {
     tab.click(tool)
     drag_through(tab, [(x, y)])
-    line = lines_in(save(tab, :coloring))[0]
+    line = lines_in(save(tab, :colorist))[0]
     expect drawn_ends(tab)[end] == (x, y) and line == drawn_line(tab)
     expect has_walled_ends(line, width)
     tab.click("Undo")

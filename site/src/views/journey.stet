@@ -1,6 +1,6 @@
 // The bar under the sheet, which sends the sandwich down and says how far it has got.
 import icons { Icon }
-import ../print_shop
+import ../paper_choice
 import ../sandwich
 import ../sheet
 import ../studio
@@ -8,7 +8,7 @@ import ../trip { Pace, Stage }
 import ./meal { Sandwich }
 
 fn in_meters(units: Int) -> Text {
-  "{(print_shop.choice.finished_length(sheet.in_pixels(units)) / 1000.0).to_fixed(2)} m"
+  "{(paper_choice.choice.finished_length(sheet.in_pixels(units)) / 1000.0).to_fixed(2)} m"
 }
 
 table button_label(stage: Stage) -> Str {

@@ -1,12 +1,12 @@
 // The pages that Print has sent. They're only seen on paper, where they take the page's place.
 // Stet won't show an SVG file as a picture, so each is drawn here from the same parts as its file.
 import ../geometry { Area }
+import ../kinds { poster_color }
 import ../margin { Mark }
-import ../page_files { placing, stretches_near }
+import ../page_file { placing, stretches_near }
 import ../paper { Layout, in_mm }
 import ../path_data { decimal }
-import ../print_shop
-import ../printing { poster_color }
+import ../save_and_print
 import ../studio
 
 pub view Printout(layout: Layout) {
@@ -33,9 +33,9 @@ view PrintedPage(layout: Layout, page: Int) {
   >
     <clipPath id="part-{page}"><Rect area={layout.picture(page)}/></clipPath>
     <g clip-path="url(#part-{page})">
-      if print_shop.kind == :poster { <rect width="100%" height="100%" fill={poster_color}/> }
+      if save_and_print.kind == :poster { <rect width="100%" height="100%" fill={poster_color}/> }
       <g transform={placing(layout, page)}>
-        for layer, pen in print_shop.kind.pens(studio.current.doodle.thickness) key layer {
+        for layer, pen in save_and_print.kind.pens(studio.current.doodle.thickness) key layer {
           for i, path in paths key i {
             <path stroke={pen.color} stroke-width={pen.width()} d={path}/>
           }

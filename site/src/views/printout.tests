@@ -1,6 +1,6 @@
 import test_tabs { BrowserTab, css, open_tab }
 import ../helpers/driving { choose_paper, drag_through, open_with_ends, save_pages }
-import ../printing { Print }
+import ../kinds { Kind }
 
 with test_tabs
 
@@ -52,7 +52,7 @@ test "a printed page has the same shapes as its file, and the new line after an 
   set_time_limit(120s)
   tab = open_with_ends((100, 100), (860, 100))
   choose_paper(tab, "A3", 2)
-  kind = each(Print.coloring, Print.poster)
+  kind = each(Kind.colorist, Kind.poster)
   var last = List<Text>()
   for path in [[(400, 300), (560, 420)], [(400, 500), (560, 500)]] {
     drag_through(tab, path)
@@ -69,7 +69,7 @@ test "each of nine printed pages has the same strips as its file" {
   set_time_limit(120s)
   tab = open_tab("/")
   choose_paper(tab, "Letter", 3)
-  files = save_pages(tab, :coloring, 9)
+  files = save_pages(tab, :colorist, 9)
   for label in ["Paper", "Print"] { tab.click(label) }
   expect tab.count(css(".printout svg")) == 9
   for i, file in files {

@@ -4,11 +4,12 @@ import widgets/dialog
 import widgets/menus
 import widgets/shortcuts
 import ../commands
-import ../print_shop
-import ../printing { Print }
+import ../kinds { Kind }
+import ../paper_choice
+import ../save_and_print
 import ../studio
 import ../toolbox { Look }
-import ./pages { PagesDialog }
+import ./paper_dialog { PaperDialog }
 
 pub view Toolbar() {
   <div class="toolbar">
@@ -32,12 +33,12 @@ pub view Toolbar() {
       <Icon name={icons.redo_2}/>
     </button>
     <KeyboardHelp/>
-    <button aria-haspopup="dialog" on.click={print_shop.open()}>
+    <button aria-haspopup="dialog" on.click={save_and_print.open_dialog()}>
       <Icon name={icons.grid_2x2}/>
       "Paper"
     </button>
     <SaveMenu/>
-    if print_shop.is_open { <PagesDialog/> }
+    if save_and_print.is_dialog_open { <PaperDialog/> }
   </div>
 }
 
@@ -66,10 +67,10 @@ view SaveMenu() {
       <Icon name={icons.download}/>
       "Save"
     }
-    for print in Print.all {
-      caption = if print_shop.layout is none { print.caption } else { "Pick a page…" }
-      <menus.MenuItem on.click={print_shop.save(print)}>
-        <span class="print">"{print.label} " <small class="muted">{caption}</small></span>
+    for kind in Kind.all {
+      caption = if paper_choice.layout is none { kind.caption } else { "Pick a page…" }
+      <menus.MenuItem on.click={save_and_print.save(kind)}>
+        <span class="kind">"{kind.label} " <small class="muted">{caption}</small></span>
       </menus.MenuItem>
     }
   </menus.Menu>

@@ -2,19 +2,24 @@
 import icons { Icon }
 import widgets/dialog
 import ../grid { Grid, PagesAcross, most_across }
+import ../kinds { Kind, colorist_inside, pen_width }
 import ../paper { Paper }
+import ../paper_choice
 import ../path_data { in_units }
-import ../print_shop
-import ../printing { Print, coloring_inside, pen_width }
+import ../save_and_print
 import ../sheet { in_pixels }
 import ../studio
 
-pub view PagesDialog() {
-  <dialog.Dialog class="pages-dialog" aria-label="Paper and pages" on.close={print_shop.close()}>
+pub view PaperDialog() {
+  <dialog.Dialog
+    class="pages-dialog"
+    aria-label="Paper and pages"
+    on.close={save_and_print.close_dialog()}
+  >
     <div class="pages">
       <header>
         <h2>"Paper and pages"</h2>
-        <button class="ghost icon" aria-label="Close" on.click={print_shop.close()}>
+        <button class="ghost icon" aria-label="Close" on.click={save_and_print.close_dialog()}>
           <Icon name={icons.x}/>
         </button>
       </header>
@@ -26,16 +31,16 @@ pub view PagesDialog() {
       </div>
       <div class="saving">
         <Kinds/>
-        if print_shop.has_strips {
+        if save_and_print.has_strips {
           <p class="gluing">
             "Trim each page’s top and left at the marks, and glue it over its neighbors’ strips."
           </p>
         }
-        if print_shop.can_print { <PrintButton/> }
-        if print_shop.layout?.grid is some(parts) {
+        if save_and_print.can_print { <PrintButton/> }
+        if paper_choice.layout?.grid is some(parts) {
           <PageButtons count={parts.page_count()}/>
         } else {
-          <button on.click={print_shop.save(print_shop.kind)}>
+          <button on.click={save_and_print.save(save_and_print.kind)}>
             <Icon name={icons.download}/>
             "Save the picture"
           </button>
@@ -59,7 +64,7 @@ view Preview() {
       <use href="#tube" class="wall" stroke-width={in_units(@width)}/>
       <use href="#tube" class="inside" stroke-width={in_units(@width * 0.45)}/>
     </g>
-    if print_shop.layout?.grid is some(parts) {
+    if paper_choice.layout?.grid is some(parts) {
       <Joins parts={parts}/>
       for page in 1..=parts.page_count() { <PageNumber parts={parts} page={page}/> }
     }
@@ -93,12 +98,12 @@ view Papers() {
 }
 
 view PaperButton(paper: Paper?) {
-  live is_chosen = print_shop.choice.paper == paper
+  live is_chosen = paper_choice.choice.paper == paper
 
   <button
     aria-pressed={@is_chosen}
     autofocus={@is_chosen}
-    on.click={print_shop.choose_paper(paper)}
+    on.click={paper_choice.choose_paper(paper)}
   >
     {paper?.label else "Picture only"}
   </button>
@@ -111,9 +116,9 @@ view Across() {
       for across in 1..=most_across {
         <button
           aria-label="{across} across"
-          aria-pressed={print_shop.layout?.grid.across == across}
-          disabled={print_shop.layout is none}
-          on.click={print_shop.choose_across(PagesAcross(across))}
+          aria-pressed={paper_choice.layout?.grid.across == across}
+          disabled={paper_choice.layout is none}
+          on.click={paper_choice.choose_across(PagesAcross(across))}
         >
           "{across}"
         </button>
@@ -123,12 +128,12 @@ view Across() {
 }
 
 fn finished_mm(pixels: F64, places: Int) -> Text {
-  print_shop.choice.finished_length(pixels).to_fixed(places)
+  paper_choice.choice.finished_length(pixels).to_fixed(places)
 }
 
 view Sizes() {
-  live pages = print_shop.layout?.grid.page_count() else 1
-  live inside = studio.current.doodle.thickness.tube_width * coloring_inside
+  live pages = paper_choice.layout?.grid.page_count() else 1
+  live inside = studio.current.doodle.thickness.tube_width * colorist_inside
 
   <div class="sizes" role="status">
     <p>
@@ -142,24 +147,27 @@ view Sizes() {
   </div>
 }
 
-table kind_label(print: Print) -> Str {
+table kind_label(kind: Kind) -> Str {
   :plotter  => "Plotter"
-  :coloring => "Colorist"
+  :colorist => "Colorist"
   :poster   => "Poster"
 }
 
 view Kinds() {
   <div class="segmented" role="group" aria-label="Kind">
-    for print in Print.all {
-      <button aria-pressed={print_shop.kind == print} on.click={print_shop.choose_kind(print)}>
-        {kind_label(print)}
+    for kind in Kind.all {
+      <button
+        aria-pressed={save_and_print.kind == kind}
+        on.click={save_and_print.choose_kind(kind)}
+      >
+        {kind_label(kind)}
       </button>
     }
   </div>
 }
 
 view PrintButton() {
-  <button class="primary" on.click={print_shop.print_all()}>
+  <button class="primary" on.click={save_and_print.print_all()}>
     <Icon name={icons.printer}/>
     "Print"
   </button>
@@ -170,7 +178,7 @@ view PageButtons(count: Int) {
   <p>"Save a page as an SVG file:"</p>
   <div class="page-buttons">
     for page in 1..=count {
-      <button aria-label="Save page {page}" on.click={print_shop.save_page(page)}>
+      <button aria-label="Save page {page}" on.click={save_and_print.save_page(page)}>
         <Icon name={icons.download}/>
         "{page}"
       </button>

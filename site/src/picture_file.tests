@@ -16,10 +16,10 @@ test "the plotter's file has just the line that's on the sheet, at 240 by 180 mm
 test "the colorist's file and the poster have that line as a wall and an inside" {
   tab = open_tab("/")
   tab.click("Plump")
-  (coloring, poster, line) = (save(tab, :coloring), save(tab, :poster), drawn_line(tab))
-  expect lines_in(coloring) == [line, line] and lines_in(poster) == [line, line]
-  expect coloring.contains(`"black" stroke-width="13.1048"`)
-  expect coloring.contains(`"white" stroke-width="7.6008"`) and poster.contains("#f0708a")
+  (colorist, poster, line) = (save(tab, :colorist), save(tab, :poster), drawn_line(tab))
+  expect lines_in(colorist) == [line, line] and lines_in(poster) == [line, line]
+  expect colorist.contains(`"black" stroke-width="13.1048"`)
+  expect colorist.contains(`"white" stroke-width="7.6008"`) and poster.contains("#f0708a")
 }
 
 // The hashes are of the files that were saved before there was any choice of paper.
@@ -31,7 +31,7 @@ test "the opening cat's three files are byte for byte what they have always been
     for label in ["Paper", "Picture only", "Close"] { tab.click(label) }
   }
 
-  expect Print.all.map(print => hash_of([save(tab, print)])) == [
+  expect Kind.all.map(kind => hash_of([save(tab, kind)])) == [
     "8dc21d66b8e173361040dd8018cce4d5635f5f48c95ca8a9cb7eec9d8d23375b",
     "aff0d2eee1ff9ba2fb32685f4017187c2669d82330f5fc61c30823418c6d400e",
     "f804b87b4c94856b84578309690551d1a7b6c2d8df81f9665b301f54e875a142",

@@ -1,7 +1,7 @@
 import test_tabs { open_tab }
 import ./helpers/driving { choose_paper, save_pages }
 import ./helpers/svg_reading { hash_of, lines_in, picture_on, widths_on_paper }
-import ./printing { Print }
+import ./kinds { Kind }
 
 with test_tabs
 
@@ -18,7 +18,7 @@ test "a colorist's page and a poster's that have no neighbor are byte for byte w
   set_time_limit(120s)
   tab = open_tab("/")
   choose_paper(tab, "A3", 1)
-  files = save_pages(tab, :coloring, 1) + save_pages(tab, :poster, 1)
+  files = save_pages(tab, :colorist, 1) + save_pages(tab, :poster, 1)
   expect picture_on(files[1]) == "(32, 15) to (388, 282)"
   expect hash_of(files) == "83a6f2b1463e4d9b2af3147bd951f01418a27ca2438f2a878ca0fe67e0c60f05"
 }
@@ -30,7 +30,7 @@ test "the opening cat's pages of every kind, with their strips, are byte for byt
 
   tab = open_tab("/")
   choose_paper(tab, paper, across)
-  found = Print.all.map(print => hash_of(save_pages(tab, print, across * across)))
+  found = Kind.all.map(kind => hash_of(save_pages(tab, kind, across * across)))
   expect found.map(hash => hash.first_bytes(8)).join(" ") == hashes
 }
 
@@ -38,7 +38,7 @@ test "every wall on a page is drawn before any inside, as on the whole picture" 
   set_time_limit(120s)
   tab = open_tab("/")
   choose_paper(tab, "Letter", 2)
-  for file in save_pages(tab, :coloring, 4) {
+  for file in save_pages(tab, :colorist, 4) {
     (lines, widths) = (lines_in(file), widths_on_paper(file))
     half = lines.size / 2
     expect half > 1 and lines[..half] == lines[half..]

@@ -3,45 +3,45 @@
 import ./cutting { Plot }
 import ./drawing { Drawing }
 import ./geometry { Area, Point }
+import ./kinds { Kind, poster_paper }
 import ./margin { Mark }
 import ./paper { Layout, in_mm }
 import ./path_data { decimal }
-import ./printing { Print, poster_paper }
 import ./runs { runs_of }
 import ./sheet { units_per_pixel }
 
 // No wall is this far from the middle of its tube.
 const reach = sheet.border * units_per_pixel
 
-pub fn file_name(print: Print, page: Int) -> Text {
-  print.file_name.replace(".svg", "-page-{page}.svg")
+pub fn file_name(kind: Kind, page: Int) -> Text {
+  kind.file_name.replace(".svg", "-page-{page}.svg")
 }
 
-expect file_name(:coloring, 12) == "long-way-down-coloring-page-12.svg"
+expect file_name(:colorist, 12) == "long-way-down-coloring-page-12.svg"
 
-pub fn svg(print: Print, layout: Layout, page: Int, shown: Drawing) -> Text {
+pub fn svg(kind: Kind, layout: Layout, page: Int, shown: Drawing) -> Text {
   require layout.grid.has_page(page)
 
   // After its title, a plotter's file has only its own pieces of the line, each once and in order.
-  claim if print == :plotter {
+  claim if kind == :plotter {
     any strokes: List<Text> {
-      print.are_strokes_for(strokes, Plot(shown.tube.line, layout.grid).pieces_on(page))
+      kind.are_strokes_for(strokes, Plot(shown.tube.line, layout.grid).pieces_on(page))
         and result.ends_with("</title>\n" + placed(layout, page, strokes) + "\n</svg>\n")
     }
   }
 
   // The others have the wall and the inside of every stretch that could be seen there.
-  claim if print != :plotter {
+  claim if kind != :plotter {
     any strokes: List<Text> {
-      print.are_strokes_for(strokes, stretches_near(shown.tube.line, layout.in_view(page)))
+      kind.are_strokes_for(strokes, stretches_near(shown.tube.line, layout.in_view(page)))
         and result.contains(placed(layout, page, strokes))
     }
   }
 
-  body = if print == :plotter {
+  body = if kind == :plotter {
     plotted(layout, page, shown)
   } else {
-    pictured(print, layout, page, shown)
+    pictured(kind, layout, page, shown)
   }
 
   (width, height) = (in_mm(layout.paper.width), in_mm(layout.paper.height))
@@ -56,18 +56,18 @@ pub fn svg(print: Print, layout: Layout, page: Int, shown: Drawing) -> Text {
 
 fn plotted(layout: Layout, page: Int, shown: Drawing) -> Text {
   pieces = Plot(shown.tube.line, layout.grid).pieces_on(page)
-  placed(layout, page, Print.plotter.strokes(pieces, shown.doodle.thickness))
+  placed(layout, page, Kind.plotter.strokes(pieces, shown.doodle.thickness))
 }
 
 // The tube runs on past the strips and is clipped, which leaves it open there.
-fn pictured(print: Print, layout: Layout, page: Int, shown: Drawing) -> Text {
+fn pictured(kind: Kind, layout: Layout, page: Int, shown: Drawing) -> Text {
   line = shown.tube.line
   stretches = stretches_near(line, layout.in_view(page))
   marks = margin.marks(layout, page, line[0], line[line.size - 1])
   """
     <clipPath id="part">{rect(layout.picture(page))}</clipPath>
-    <g clip-path="url(#part)">{if print == :poster { poster_paper } else { "" }}
-    {placed(layout, page, print.strokes(stretches, shown.doodle.thickness))}
+    <g clip-path="url(#part)">{if kind == :poster { poster_paper } else { "" }}
+    {placed(layout, page, kind.strokes(stretches, shown.doodle.thickness))}
     </g>
     <g fill="black" font-family="{margin.font}" font-size="{margin.font_size}" text-anchor="middle">
     {marks.map(mark => drawn(mark)).join("\n")}
