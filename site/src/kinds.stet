@@ -55,7 +55,7 @@ pub fn Kind.pens(self, thickness: Thickness) -> List<Pen> {
     ]
     :poster => [
       Pen { color: "#5c1130", pixels: width },
-      Pen { color: "#f0708a", pixels: width * 0.45 },
+      Pen { color: "#f0708a", pixels: thickness.inside_width() },
     ]
   }
 }

@@ -18,6 +18,10 @@ pub Thickness is Json { plump as "coarse" }
 
 expect Thickness.all.all(thickness => thickness.tube_width / 2.0 < F64(sheet.border))
 
+// The tube is its wall, with the inside drawn over the middle of that. This is how it looks on the
+// sheet and on a poster.
+pub fn Thickness.inside_width(self) -> F64 { @tube_width * 0.45 }
+
 pub fn Thickness.width_in_units(self) -> Width {
   (@tube_width * F64(sheet.units_per_pixel)).to_int_clamped(1, walls.widest)
 }

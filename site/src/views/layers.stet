@@ -16,14 +16,21 @@ pub view TubeLayer() {
     <defs><path id="tube" d={@line}/></defs>
     <g class="line" transform="scale({path_data.scale})">
       if toolbox.look == :tube {
-        <use href="#tube" class="wall" stroke-width={in_units(@width)}/>
-        <use href="#tube" class="inside" stroke-width={in_units(@width * 0.45)}/>
+        <WallAndInside/>
       } else {
         <use href="#tube" class="pen" stroke-width={in_units(@width * 0.4)}/>
       }
       if toolbox.look == :points { <Dots width={@width * 0.9}/> }
     </g>
   </svg>
+}
+
+// This draws TubeLayer's path, so it goes in a group that's scaled to that path's units.
+pub view WallAndInside() {
+  live thickness = studio.current.doodle.thickness
+
+  <use href="#tube" class="wall" stroke-width={in_units(@thickness.tube_width)}/>
+  <use href="#tube" class="inside" stroke-width={in_units(@thickness.inside_width())}/>
 }
 
 view Dots(width: F64) {

@@ -13,6 +13,7 @@ const discs_each_way = 16
 const disc_spacing = 2
 
 live tube_width = studio.current.doodle.thickness.tube_width
+live inside_width = studio.current.doodle.thickness.inside_width()
 
 // The trail is drawn in stretches, so that only the last of them changes from frame to frame.
 pub view TrailLayer() {
@@ -49,11 +50,11 @@ fn swelling(disc: Int) -> F64 {
 pub view Bulge() {
   <g class="bulge">
     for disc in -discs_each_way..=discs_each_way {
-      <Disc class="skin" disc={disc} tube_share={0.5}/>
+      <Disc class="skin" disc={disc} width={@tube_width}/>
     }
     // The filling runs on past the wall, to cover the wall's round ends.
     for disc in -discs_each_way - 3..=discs_each_way + 3 {
-      <Disc class="filling" disc={disc} tube_share={0.225}/>
+      <Disc class="filling" disc={disc} width={@inside_width}/>
     }
     <g
       id="swallowed"
@@ -64,12 +65,13 @@ pub view Bulge() {
   </g>
 }
 
-view Disc(disc: Int, tube_share: F64, ...circle) {
+// `width` is how wide it would be with no swelling.
+view Disc(disc: Int, width: F64, ...circle) {
   place = Vector.of(
     sandwich.track.place_at(sandwich.distance + disc * disc_spacing * sheet.units_per_pixel)
   )
 
-  <circle cx={place.x} cy={place.y} r={@tube_width * tube_share + swelling(disc)} .../>
+  <circle cx={place.x} cy={place.y} r={width / 2.0 + swelling(disc)} .../>
 }
 
 // The sandwich flying into the mouth, or what's left of it leaving by the exit.

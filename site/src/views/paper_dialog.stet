@@ -5,10 +5,11 @@ import ../grid { Grid, PagesAcross, most_across }
 import ../kinds { Kind, colorist_inside, pen_width }
 import ../paper { Paper }
 import ../paper_choice
-import ../path_data { in_units }
+import ../path_data
 import ../save_and_print
 import ../sheet { in_pixels }
 import ../studio
+import ./layers { WallAndInside }
 
 pub view PaperDialog() {
   <dialog.Dialog
@@ -50,20 +51,14 @@ pub view PaperDialog() {
   </dialog.Dialog>
 }
 
-// The tube's path is the one that's on the sheet.
 view Preview() {
-  live width = studio.current.doodle.thickness.tube_width
-
   <svg
     class="preview"
     viewBox="0 0 {sheet.width} {sheet.height}"
     role="img"
     aria-label="Your doodle, with its pages numbered row by row from the top left"
   >
-    <g class="line" transform="scale({path_data.scale})">
-      <use href="#tube" class="wall" stroke-width={in_units(@width)}/>
-      <use href="#tube" class="inside" stroke-width={in_units(@width * 0.45)}/>
-    </g>
+    <g class="line" transform="scale({path_data.scale})"><WallAndInside/></g>
     if paper_choice.layout?.grid is some(parts) {
       <Joins parts={parts}/>
       for page in 1..=parts.page_count() { <PageNumber parts={parts} page={page}/> }
