@@ -11,7 +11,6 @@ pub const pen_width = 1.6
 pub const colorist_inside = 0.58
 
 pub const poster_color: Literal = "#fffdf7"
-pub const poster_paper = "<rect width=\"100%\" height=\"100%\" fill=\"{poster_color}\"/>"
 
 pub table Kind | label: Str               | caption: Str                          | file_name: Str {
   plotter      | "For a pen plotter"      | "One line, with the pen never lifted" | "long-way-down-plotter.svg"
@@ -19,25 +18,12 @@ pub table Kind | label: Str               | caption: Str                        
   poster       | "As a poster"            | "The tube in full color"              | "long-way-down-poster.svg"
 }
 
-pub spec fn draws(shape: Str, line: [Point]) -> Bool {
-  any data: Text {
-    runs_through(data, line) and shape.starts_with("<path ") and shape.ends_with(" d=\"{data}\"/>")
-  }
+pub fn Kind.background(self) -> Literal? {
+  if self == :poster { poster_color } else { none }
 }
 
-// A plotter draws each of the lines once, in order, and the others go over them all twice.
-pub spec fn Kind.are_strokes_for(self, strokes: [Text], lines: [List<Point>]) -> Bool {
-  strokes.size == (if self == :plotter { lines.size } else { 2 * lines.size })
-    and every i in 0..lines.size {
-      draws(strokes[i], lines[i]) and (self == :plotter or draws(strokes[lines.size + i], lines[i]))
-    }
-}
-
-pub fn Kind.strokes(self, lines: [List<Point>], thickness: Thickness) -> List<Text> {
-  claim @are_strokes_for(result, lines)
-
-  paths = lines.map(path_data.of_line_in_decimals)
-  @pens(thickness).flat_map(pen => paths.map(path => stroke(path, pen)))
+pub fn backdrop(color: Literal) -> Text {
+  "<rect width=\"100%\" height=\"100%\" fill=\"{color}\"/>"
 }
 
 pub data Pen { color: Literal, pixels: F64 }
@@ -45,7 +31,7 @@ pub data Pen { color: Literal, pixels: F64 }
 pub fn Pen.width(self) -> Text { decimal(in_units(@pixels).to_int_clamped()) }
 
 // A tube is a wide stroke for its wall, with a narrower one over it.
-pub fn Kind.pens(self, thickness: Thickness) -> List<Pen> {
+fn Kind.pens(self, thickness: Thickness) -> List<Pen> {
   width = thickness.tube_width
   match self {
     :plotter => [Pen { color: "black", pixels: pen_width }]
@@ -58,6 +44,50 @@ pub fn Kind.pens(self, thickness: Thickness) -> List<Pen> {
       Pen { color: "#f0708a", pixels: thickness.inside_width() },
     ]
   }
+}
+
+// One pass of a pen along a path, which is given as SVG's `d` attribute.
+pub data Pass { pen: Pen, path: Text }
+
+// Each pen in turn goes over all of the lines, so that no wall covers an inside.
+pub fn Kind.passes(self, lines: [List<Point>], thickness: Thickness) -> List<Pass> {
+  claim @are_passes_for(result, lines)
+
+  paths = lines.map(path_data.of_line_in_decimals)
+  @pens(thickness).flat_map(pen => paths.map(path => Pass { pen, path }))
+}
+
+// A plotter draws each of the lines once, in order, and the others go over them all twice.
+pub spec fn Kind.are_passes_for(self, passes: [Pass], lines: [List<Point>]) -> Bool {
+  passes.size == (if self == :plotter { lines.size } else { 2 * lines.size })
+    and every i in 0..lines.size {
+      runs_through(passes[i].path, lines[i])
+        and (self == :plotter or runs_through(passes[lines.size + i].path, lines[i]))
+    }
+}
+
+// This says the same of a file's text.
+pub spec fn Kind.are_strokes_for(self, strokes: [Text], lines: [List<Point>]) -> Bool {
+  strokes.size == (if self == :plotter { lines.size } else { 2 * lines.size })
+    and every i in 0..lines.size {
+      draws(strokes[i], lines[i]) and (self == :plotter or draws(strokes[lines.size + i], lines[i]))
+    }
+}
+
+pub spec fn draws(shape: Str, line: [Point]) -> Bool {
+  any data: Text {
+    runs_through(data, line) and shape.starts_with("<path ") and shape.ends_with(" d=\"{data}\"/>")
+  }
+}
+
+// The passes as they're written in a file.
+pub fn strokes_of(passes: [Pass]) -> List<Text> {
+  claim result.size == passes.size
+  claim every i, pass in passes {
+    result[i].starts_with("<path ") and result[i].ends_with(" d=\"{pass.path}\"/>")
+  }
+
+  passes.map(pass => stroke(pass.path, pass.pen))
 }
 
 fn stroke(line: Str, pen: Pen) -> Text {

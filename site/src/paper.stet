@@ -2,6 +2,7 @@
 import json { Json }
 import ./geometry { Area, Point }
 import ./grid { Grid, PagesAcross, Side }
+import ./path_data { decimal }
 import ./sheet
 
 // Lengths on paper are whole numbers, and this many make a millimeter.
@@ -46,6 +47,14 @@ pub fn Layout.on_paper(self, page: Int, place: Point) -> (Int, Int) {
     frame.left + (place.x - part.left) * frame.width() / part.width(),
     frame.top + (place.y - part.top) * frame.height() / part.height(),
   )
+}
+
+// The transform that puts a page's part of the sheet in its frame.
+pub fn Layout.placing(self, page: Int) -> Text {
+  (frame, part) = (@paper.frame(), @grid.part(page))
+  scale = F64(frame.height()) / F64(part.height())
+  to_frame = "translate({decimal(frame.left)} {decimal(frame.top)}) scale({scale.to_fixed(9)})"
+  "{to_frame} translate(-{decimal(part.left)} -{decimal(part.top)})"
 }
 
 // How far a colorist's or a poster's picture runs on past one side of its frame, for gluing.

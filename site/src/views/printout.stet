@@ -1,9 +1,8 @@
 // The pages that Print has sent. They're only seen on paper, where they take the page's place.
-// Stet won't show an SVG file as a picture, so each is drawn here from the same parts as its file.
+// Stet won't show an SVG file as a picture, so each is drawn here from the same PagePicture.
 import ../geometry { Area }
-import ../kinds { poster_color }
 import ../margin { Mark }
-import ../page_file { placing, stretches_near }
+import ../page_picture { PagePicture }
 import ../paper { Layout, in_mm }
 import ../path_data { decimal }
 import ../save_and_print
@@ -19,8 +18,7 @@ view PrintedPage(layout: Layout, page: Int) {
   if not layout.grid.has_page(page) { return }
 
   (width, height) = (in_mm(layout.paper.width), in_mm(layout.paper.height))
-  line = studio.current.tube.line
-  paths = stretches_near(line, layout.in_view(page)).map(path_data.of_line_in_decimals)
+  picture = PagePicture.of(save_and_print.kind, layout, page, studio.current)
 
   <svg
     id="page-{page}"
@@ -31,14 +29,12 @@ view PrintedPage(layout: Layout, page: Int) {
     stroke-linecap="round"
     stroke-linejoin="round"
   >
-    <clipPath id="part-{page}"><Rect area={layout.picture(page)}/></clipPath>
+    <clipPath id="part-{page}"><Rect area={picture.clip}/></clipPath>
     <g clip-path="url(#part-{page})">
-      if save_and_print.kind == :poster { <rect width="100%" height="100%" fill={poster_color}/> }
-      <g transform={placing(layout, page)}>
-        for layer, pen in save_and_print.kind.pens(studio.current.doodle.thickness) key layer {
-          for i, path in paths key i {
-            <path stroke={pen.color} stroke-width={pen.width()} d={path}/>
-          }
+      if picture.background is some(color) { <rect width="100%" height="100%" fill={color}/> }
+      <g transform={picture.placing}>
+        for i, pass in picture.passes key i {
+          <path stroke={pass.pen.color} stroke-width={pass.pen.width()} d={pass.path}/>
         }
       </g>
     </g>
@@ -49,7 +45,7 @@ view PrintedPage(layout: Layout, page: Int) {
       font-size={margin.font_size}
       text-anchor="middle"
     >
-      for i, mark in margin.marks(layout, page, line[0], line[line.size - 1]) key i {
+      for i, mark in picture.marks key i {
         <PrintedMark mark={mark}/>
       }
     </g>
