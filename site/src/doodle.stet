@@ -1,8 +1,10 @@
 // All that the doodler has decided, and the edits that they can make to it.
 import ./brush { Brush, Tip }
+import ./geometry { Point }
 import ./shading { Shading, is_in_reach, is_in_sweep, is_under }
-import ./sheet { Spot }
+import ./sheet { Spot, pin }
 import ./sweep { Sweep }
+import ./tags
 import ./thickness { Thickness }
 
 pub table End | label: Str {
@@ -28,6 +30,14 @@ pub fn Doodle.spot_of(self, end: End) -> Spot {
   match end {
     :mouth => @mouth
     :exit => @exit
+  }
+}
+
+// The point where the route starts or finishes, in that end's pixel.
+pub fn Doodle.point_of(self, end: End) -> Point {
+  match end {
+    :mouth => pin(@mouth, tags.mouth)
+    :exit => pin(@exit, tags.exit)
   }
 }
 

@@ -6,16 +6,14 @@ import ./doodle { Doodle, Edit, obeys }
 import ./geometry { Point }
 import ./planner/planner { Plan }
 import ./route { Route, joins }
-import ./scatter { Rank, darker_has_more, first_tag, points_for, rank_of, scatter, site_point }
+import ./scatter { Rank, darker_has_more, points_for, rank_of, scatter, site_point }
 import ./sheet { is_clear_of_edge, pin, spot_of }
 import ./sites { Sites }
 import ./steering { is_course_for, is_out_of_posts, steered }
+import ./tags
 import ./thickness { Thickness }
 import ./tube { Tube }
 import ./walls { is_beside, is_walled }
-
-const mouth_tag = 0
-const exit_tag = 1
 
 // The course is the route, steered round its ends.
 pub type Drawing {
@@ -46,12 +44,7 @@ pub type Drawing {
 // The route goes from the mouth to the exit, and visits each of the shading's points once, apart
 // from those that are beside an end.
 spec fn is_route_for(route: Route, sketch: Doodle, places: Sites) -> Bool {
-  joins(
-    route.stops,
-    pin(sketch.mouth, mouth_tag),
-    points_of(sketch, places),
-    pin(sketch.exit, exit_tag),
-  )
+  joins(route.stops, sketch.point_of(:mouth), points_of(sketch, places), sketch.point_of(:exit))
 }
 
 // A drawing as it once was, with just enough to make it again.
@@ -154,9 +147,7 @@ pub fn Drawing.order(self) -> List<Rank> {
 }
 
 fn stops_for(sketch: Doodle, places: Sites, order: [Rank]) -> List<Point> {
-  [pin(sketch.mouth, mouth_tag)]
-    + order.map(rank => site_point(places, rank))
-    + [pin(sketch.exit, exit_tag)]
+  [sketch.point_of(:mouth)] + order.map(rank => site_point(places, rank)) + [sketch.point_of(:exit)]
 }
 
 pub fn Drawing.point_count(self) -> Size {
@@ -186,7 +177,7 @@ pub proof fn shows_the_shading(shown: Drawing, rank: Size) {
 
   require rank < points_for(shown.doodle.picture.at(site), shown.doodle.thickness)
 
-  spec point = pin(site, sheet.Tag(rank + first_tag))
+  spec point = pin(site, sheet.Tag(rank + tags.first_site))
 
   require not is_beside_an_end(point, shown.doodle)
 
@@ -204,8 +195,8 @@ fn points_of(sketch: Doodle, places: Sites) -> List<Point> {
 
 fn is_beside_an_end(point: Point, sketch: Doodle) -> Bool {
   width = sketch.thickness.width_in_units()
-  is_beside(point, pin(sketch.mouth, mouth_tag), width)
-    or is_beside(point, pin(sketch.exit, exit_tag), width)
+  is_beside(point, sketch.point_of(:mouth), width)
+    or is_beside(point, sketch.point_of(:exit), width)
 }
 
 fn between_ends(stops: [Point]) -> [Point] {
@@ -218,7 +209,7 @@ fn wind(take sketch: Doodle, places: Frozen<Sites>, earlier: [Point]) -> Drawing
   proved require places.value == Sites()
   claim result.doodle == sketch and result.places == places
 
-  (mouth, exit) = (pin(sketch.mouth, mouth_tag), pin(sketch.exit, exit_tag))
+  (mouth, exit) = (sketch.point_of(:mouth), sketch.point_of(:exit))
   points = points_of(sketch, places.value)
   plan = Plan(earlier, mouth, points, exit)
   along(Route.through(mouth, points, exit, point => plan.place_of(point)), sketch, places)
@@ -232,7 +223,7 @@ fn wind_again(take sketch: Doodle, places: Frozen<Sites>, order: [Rank]) -> Draw
     if earlier.doodle == sketch and earlier.order() == order { result.tube == earlier.tube }
   }
 
-  (mouth, exit) = (pin(sketch.mouth, mouth_tag), pin(sketch.exit, exit_tag))
+  (mouth, exit) = (sketch.point_of(:mouth), sketch.point_of(:exit))
   stops = stops_for(sketch, places.value, order)
   route = Route.of(stops, mouth, points_of(sketch, places.value), exit)
     else return wind(sketch, places, [])
@@ -243,7 +234,7 @@ fn along(take route: Route, take sketch: Doodle, places: Frozen<Sites>) -> Drawi
   proved require places.value == Sites() and is_route_for(route, sketch, places.value)
   claim result.doodle == sketch and result.places == places and result.route == route
 
-  spec (mouth, exit) = (pin(sketch.mouth, mouth_tag), pin(sketch.exit, exit_tag))
+  spec (mouth, exit) = (sketch.point_of(:mouth), sketch.point_of(:exit))
   course = steered(route, sketch.thickness.width_in_units())
   curved = curve(course, sketch.thickness)
   prove every stop in route.stops { is_clear_of_edge(stop) or stop == mouth or stop == exit }

@@ -5,10 +5,8 @@ import ./geometry { Point }
 import ./shading { Shading }
 import ./sheet { Spot, is_pinned, pin, spot_of, tag_of }
 import ./sites { Sites }
+import ./tags
 import ./thickness { Thickness }
-
-// The mouth and the exit have the tags before this one.
-pub const first_tag = 2
 
 pub type Rank = Int where 0 <= it < sites.count
 
@@ -31,14 +29,14 @@ fn has_point(rank: Size, darkness: Darkness, thickness: Thickness) -> Bool {
 }
 
 pub fn site_point(places: Sites, rank: Rank) -> Point {
-  pin(places.ranked[rank], sheet.Tag(first_tag + rank))
+  pin(places.ranked[rank], sheet.Tag(tags.first_site + rank))
 }
 
-pub fn rank_of(point: Point) -> Rank { Rank(tag_of(point) - first_tag) }
+pub fn rank_of(point: Point) -> Rank { Rank(tag_of(point) - tags.first_site) }
 
 pub fn scatter(picture: Shading, thickness: Thickness, places: Sites) -> List<Point> {
   claim result.all_distinct(tag_of)
-  claim every point in result { is_pinned(point) and tag_of(point) >= first_tag }
+  claim every point in result { is_pinned(point) and tag_of(point) >= tags.first_site }
   claim every point in result { sheet.is_clear_of_edge(point) }
 
   // Where the paper is blank or has been erased, there are no points.
@@ -52,7 +50,7 @@ pub fn scatter(picture: Shading, thickness: Thickness, places: Sites) -> List<Po
   }
 
   claim every point in result {
-    rank = tag_of(point) - first_tag
+    rank = tag_of(point) - tags.first_site
     point == site_point(places, rank) and has_point(rank, picture.at(spot_of(point)), thickness)
   }
 
@@ -67,7 +65,7 @@ pub fn scatter(picture: Shading, thickness: Thickness, places: Sites) -> List<Po
       if picture.is_all(gray) { points.size == min(rank, points_for(gray, thickness)) }
     }
 
-    invariant every point in points { tag_of(point) < first_tag + rank }
+    invariant every point in points { tag_of(point) < tags.first_site + rank }
 
     if has_point(rank, picture.at(places.ranked[rank]), thickness) {
       points.push(site_point(places, rank))

@@ -4,6 +4,7 @@
 // So each point has a tag of its own, which picks its place inside its pixel: the point with tag t
 // is t units across and t² units down, wrapping round at the pixel's edge. A pixel is a prime
 // number of units wide, and then, as Paul Erdős noticed, no three such points are ever in line.
+// tags.stet says who gets which.
 import json { Json }
 import ./geometry { Point, turn }
 

@@ -5,11 +5,8 @@ import ./geometry { Point }
 import ./planner/stops { Stop, detour, distance }
 import ./route { Route }
 import ./sheet { Spot, Tag, border, in_pixels, is_clear_of_edge, is_pinned, pin, spot_of, tag_of }
+import ./tags { most_posts }
 import ./walls { Width, breached_end, find_breaches, is_walled, passes_near }
-
-// Posts have the last of the tags.
-const most_posts = 64
-const first_post_tag = sheet.units_per_pixel - most_posts
 
 // This many widths of the tube is all the room that a post could want.
 const ample_room = 1.25
@@ -27,17 +24,17 @@ pub spec fn is_out_of_posts(course: [Point], route: [Point]) -> Bool {
 }
 
 pub fn steered(route: Route, width: Width) -> Route {
-  proved require every stop in route.stops { tag_of(stop) < first_post_tag }
+  proved require every stop in route.stops { tag_of(stop) < tags.first_post }
   claim is_course_for(result.stops, route.stops)
   claim is_walled(result.stops, width) or is_out_of_posts(result.stops, route.stops)
 
   var course = route
   for posts in 0..most_posts {
     invariant course.stops.size == route.stops.size + posts
-    invariant every stop in course.stops { tag_of(stop) < first_post_tag + posts }
+    invariant every stop in course.stops { tag_of(stop) < tags.first_post + posts }
 
     leg = find_breaches(course.stops, width).first() else break
-    course.add_stop(leg, best_post(course.stops, leg, Tag(first_post_tag + posts), width))
+    course.add_stop(leg, best_post(course.stops, leg, Tag(tags.first_post + posts), width))
   }
 
   course

@@ -2,6 +2,7 @@
 // here is proved, since route.stet keeps the rules whatever is suggested.
 import ../geometry { Point }
 import ../sheet { Tag, tag_of }
+import ../tags
 import ./shortening { shorten }
 import ./stops { Stop, StopIndex, distance }
 import ./weaving { weave_in }
@@ -20,7 +21,7 @@ pub fn Plan.new(earlier: [Point], mouth: Point, points: [Point], exit: Point) ->
   var index = StopIndex.of(remains)
   woven = weave_in(remains, newcomers, edit index)
 
-  var places = List.filled(sheet.units_per_pixel, 0)
+  var places = List.filled(tags.count, 0)
   for place, stop in shorten(woven, disturbed(woven, earlier, newcomers), index) {
     places[stop.tag] = place
   }
@@ -30,7 +31,7 @@ pub fn Plan.new(earlier: [Point], mouth: Point, points: [Point], exit: Point) ->
 
 // Splits the points into those of the earlier route, in its order, and those that are new.
 fn sort_out(earlier: [Point], points: [Point]) -> (List<Stop>, List<Stop>) {
-  var waiting: List<Point?> = List.filled(sheet.units_per_pixel, none)
+  var waiting: List<Point?> = List.filled(tags.count, none)
   for point in points { waiting[tag_of(point)] = point }
   var kept = List<Stop>()
   for stop in earlier {
@@ -43,7 +44,7 @@ fn sort_out(earlier: [Point], points: [Point]) -> (List<Stop>, List<Stop>) {
 // The stops at which the route may now be worth changing: those that start a new leg, or a long one
 // that has new points near it. Leaving the rest alone keeps the picture still away from the brush.
 fn disturbed(route: [Stop], earlier: [Point], newcomers: [Stop]) -> List<Stop> {
-  var earlier_legs: List<(Stop, Stop)?> = List.filled(sheet.units_per_pixel, none)
+  var earlier_legs: List<(Stop, Stop)?> = List.filled(tags.count, none)
   for i in 1..earlier.size {
     earlier_legs[tag_of(earlier[i - 1])] = (Stop.of(earlier[i - 1]), Stop.of(earlier[i]))
   }

@@ -1,6 +1,7 @@
 // Shortens a route by small changes, until none is left to make. A short route is what makes the
 // tube pack neatly, without spikes or near misses.
 import ../sheet { Tag }
+import ../tags
 import ./stops { Stop, StopIndex, distance }
 
 // Smaller savings are ignored, so that rounding can't send the search round in circles.
@@ -33,9 +34,9 @@ pub fn shorten(take route: List<Stop>, unsettled: [Stop], index: StopIndex) -> L
 }
 
 fn Tour.of(take route: List<Stop>) -> Tour {
-  var positions = List.filled(sheet.units_per_pixel, 0)
+  var positions = List.filled(tags.count, 0)
   for position, stop in route { positions[stop.tag] = position }
-  Tour { stops: route, positions, unsettled: [], is_unsettled: List.filled(positions.size, false) }
+  Tour { stops: route, positions, unsettled: [], is_unsettled: List.filled(tags.count, false) }
 }
 
 fn Tour.unsettle(edit self, position: Int) {

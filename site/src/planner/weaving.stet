@@ -1,5 +1,5 @@
 // Weaves new stops into a route, each one where it makes the smallest detour.
-import ../sheet
+import ../tags
 import ./stops { Stop, StopIndex, detour }
 
 // A route that's linked both ways, so that a stop can be put in anywhere. The lists go by tag.
@@ -24,7 +24,7 @@ fn in_creeping_order(newcomers: [Stop]) -> List<Stop> {
   index = StopIndex.of(newcomers)
   var order = List<Stop>()
   var frontier = Heap<Stop>()
-  var is_reached = List.filled(sheet.units_per_pixel, false)
+  var is_reached = List.filled(tags.count, false)
   for seed in newcomers {
     if not replace(edit is_reached[seed.tag], true) { frontier.push(seed, comes_first) }
     while frontier.pop(comes_first) is some(stop) {
@@ -41,7 +41,7 @@ fn in_creeping_order(newcomers: [Stop]) -> List<Stop> {
 fn comes_first(a: Stop, b: Stop) -> Bool { a.tag < b.tag }
 
 fn Chain.of(route: [Stop]) -> Chain {
-  unlinked: List<Stop?> = List.filled(sheet.units_per_pixel, none)
+  unlinked: List<Stop?> = List.filled(tags.count, none)
   var chain = Chain { before: unlinked, after: unlinked }
   for i in 1..route.size { chain.link(route[i - 1], route[i]) }
   chain

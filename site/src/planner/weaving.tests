@@ -1,3 +1,5 @@
+import ../sheet
+
 fn stop(tag: sheet.Tag, x: F64, y: F64) -> Stop { Stop { tag, x, y } }
 
 test "each new stop goes into the leg that passes nearest" {
