@@ -2,6 +2,9 @@
 // a row of dabs would leave scraps between them.
 import ./brush { Radius, Tip }
 import ./geometry { part_way }
+import ./proofs/nearness {
+  is_in_span, is_near, line_is_nearer, squared, start_is_nearest, stays_within,
+}
 import ./sheet { Spot }
 
 part proofs/sweep

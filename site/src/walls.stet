@@ -2,7 +2,7 @@
 // into its side, even though their center lines never meet. So each end has a circle round it, as
 // far out as the tube is wide, which only its own stretch may be in.
 import ./geometry { Coordinate, Point, part_way }
-import ./sweep
+import ./proofs/nearness { line_is_nearer, start_is_nearest, stays_within }
 
 part proofs/walls
 

@@ -52,12 +52,15 @@ fn disturbed(route: [Stop], earlier: [Point], newcomers: [Stop]) -> List<Stop> {
   var found = List<Stop>()
   for i in 1..route.size {
     (from, to) = (route[i - 1], route[i])
-    if earlier_legs[from.tag] != (from, to) or passes_near(from, to, newcomers) { found.push(from) }
+    if earlier_legs[from.tag] != (from, to) or could_take_in(from, to, newcomers) {
+      found.push(from)
+    }
   }
 
   found
 }
 
-fn passes_near(from: Stop, to: Stop, newcomers: [Stop]) -> Bool {
+// Whether a leg is long, and could take in one of the new stops with only a short detour.
+fn could_take_in(from: Stop, to: Stop, newcomers: [Stop]) -> Bool {
   distance(from, to) > long_leg and newcomers.any(stop => stops.detour(from, stop, to) < long_leg)
 }

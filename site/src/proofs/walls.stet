@@ -1,4 +1,4 @@
-// Why `passes_near` misses no place along a leg. It's the same geometry as the eraser's.
+// Why `passes_near` misses no place along a leg.
 part of walls
 
 proof fn nothing_is_missed(a: Point, b: Point, part: Int, whole: Int, end: Point, width: Width) {
@@ -6,14 +6,14 @@ proof fn nothing_is_missed(a: Point, b: Point, part: Int, whole: Int, end: Point
   claim passes_near(a, b, end, width)
 
   (x, y, across, down) = (end.x - a.x, end.y - a.y, b.x - a.x, b.y - a.y)
-  sweep.stays_within(end.x, a.x, b.x, width, part, whole)
-  sweep.stays_within(end.y, a.y, b.y, width, part, whole)
+  stays_within(end.x, a.x, b.x, width, part, whole)
+  stays_within(end.y, a.y, b.y, width, part, whole)
   along = x * across + y * down
   if along <= 0 {
-    sweep.start_is_nearest(x, y, across, down, width, part, whole)
+    start_is_nearest(x, y, across, down, width, part, whole)
   } else if along >= across * across + down * down {
-    sweep.start_is_nearest(x - across, y - down, -across, -down, width, whole - part, whole)
+    start_is_nearest(x - across, y - down, -across, -down, width, whole - part, whole)
   } else {
-    sweep.line_is_nearer(x, y, across, down, width, part, whole)
+    line_is_nearer(x, y, across, down, width, part, whole)
   }
 }
