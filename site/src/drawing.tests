@@ -1,6 +1,7 @@
 import ./brush { Brush, Radius, Tip }
 import ./crossings { legs_clash }
 import ./doodle { End }
+import ./helpers/measuring { squared_distance }
 import ./shading { Shading }
 import ./sheet { Spot, tag_of }
 import ./sweep { Sweep }
@@ -30,7 +31,7 @@ fn edit_for(step: Step) -> Edit {
 
 fn blob() -> Drawing {
   middle = Spot { x: 400, y: 300 }
-  picture = Shading.painted_by(spot => if spot.squared_distance(middle) < 4900 { 255 } else { 0 })
+  picture = Shading.painted_by(spot => if squared_distance(spot, middle) < 4900 { 255 } else { 0 })
   Drawing(Doodle { picture })
 }
 

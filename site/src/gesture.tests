@@ -1,4 +1,5 @@
 import ./brush { Effect }
+import ./helpers/measuring { squared_distance }
 import ./scatter { scatter }
 import ./shading { Shading }
 import ./sites { Sites }
@@ -19,7 +20,7 @@ fn drag(edit sketch: Doodle, press: Press, path: [Spot], at_once: Int = 1) {
 
 // How far a spot is from the nearest part of a path, in pixels.
 fn distance_from(path: [Spot], spot: Spot) -> F64 {
-  var least = F64(spot.squared_distance(path[0])).sqrt()
+  var least = F64(squared_distance(spot, path[0])).sqrt()
   for i in 1..path.size {
     (x, y) = (F64(spot.x - path[i - 1].x), F64(spot.y - path[i - 1].y))
     (across, down) = (F64(path[i].x - path[i - 1].x), F64(path[i].y - path[i - 1].y))
@@ -48,7 +49,7 @@ test "a stroke changes the paper along its path, and none that's away from it" (
 
   path = [start] + rest
   lag = if effect is none { 0.0 } else { max(F64(radius) * 0.35, 2.0) + 1.0 }
-  may_tremble = path.any(spot => path.any(other => 0 < spot.squared_distance(other) <= 32))
+  may_tremble = path.any(spot => path.any(other => 0 < squared_distance(spot, other) <= 32))
   tremble = if may_tremble { F64(32).sqrt() } else { 0.0 }
   middle = if effect is none { F64(radius) } else { F64(radius) * 0.9 - lag - tremble }
   for y in 0..sheet.height by 7 {

@@ -6,6 +6,7 @@ import ./drawing { Drawing }
 import ./examples { Example }
 import ./grid { Grid }
 import ./helpers/driving { choose_paper, open_with_ends, save_pages }
+import ./helpers/measuring { place_between }
 import ./helpers/svg_reading {
   clip_of, lines_in, numbers_after, paths_on_paper, picture_on, widths_on_paper,
 }
@@ -73,7 +74,7 @@ fn seen_middle(file: Str) -> List<Vector> {
   for i in 1..path.size {
     steps = ((path[i] - path[i - 1]).length() * 100.0).ceil().to_int_clamped()
     for step in 0..=steps {
-      place = path[i - 1].toward(path[i], F64(step) / F64(steps))
+      place = place_between(path[i - 1], path[i], F64(step) / F64(steps))
       if left <= place.x <= right and top <= place.y <= bottom { seen.push(place) }
     }
   }

@@ -1,3 +1,5 @@
+import ./helpers/measuring { squared_distance }
+
 fn gray(darkness: Darkness) -> Shading { Shading.painted_by(_ => darkness) }
 
 test "blank paper has no points, black has them all, and a gray has its darkness squared" {
@@ -21,7 +23,7 @@ test "even black leaves room for the tube between any two points" {
   for at, spot in spots {
     for other in spots[at + 1..] {
       if other.x - spot.x > 10 { break }
-      expect F64(spot.squared_distance(other)).sqrt() > thickness.tube_width
+      expect F64(squared_distance(spot, other)).sqrt() > thickness.tube_width
     }
   }
 }

@@ -32,8 +32,6 @@ pub fn Shading.painted_by(darkness_at: fn(Spot) -> Darkness) -> Shading {
 
 pub fn Shading.at(self, spot: Spot) -> Darkness { @cells[cell_of(spot)] }
 
-pub fn Shading.is_blank(self) -> Bool { @cells.all(darkness => darkness == 0) }
-
 pub spec fn Shading.is_all(self, gray: Darkness) -> Bool {
   every spot: Spot { @at(spot) == gray }
 }

@@ -41,7 +41,7 @@ test "a dab over one edge doesn't wrap round to the other, and one far off does 
   var shading = Shading.blank()
   shading.dab(soft, Tip { x: -4000, y: 4000 })
   shading.dab(soft, Tip { x: 300, y: -4000 })
-  expect shading.is_blank()
+  expect shading == Shading.blank()
   shading.dab(soft, Tip { x: -5, y: 100 })
   expect shading.at(Spot { x: 0, y: 100 }) > 0 and shading.at(Spot { x: 959, y: 100 }) == 0
 }

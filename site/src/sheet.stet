@@ -29,19 +29,9 @@ pub type Tag = Int where 0 <= it < units_per_pixel
 pub data Spot { x: Across, y: Down }
 pub Spot is Json
 
-// The pixel nearest to a position, which may be off the sheet, that's `margin` from every edge.
-pub fn Spot.nearest(x: F64, y: F64, margin: Down = 0) -> Spot {
-  require margin < height / 2
-
-  Spot {
-    x: x.round().to_int_clamped(margin, width - 1 - margin),
-    y: y.round().to_int_clamped(margin, height - 1 - margin),
-  }
-}
-
-pub fn Spot.squared_distance(self, other: Spot) -> Size {
-  (across, down) = ((@x - other.x).abs(), (@y - other.y).abs())
-  across * across + down * down
+// The pixel that's nearest to a position, which may be off the sheet.
+pub fn Spot.nearest(x: F64, y: F64) -> Spot {
+  Spot { x: x.round().to_int_clamped(0, width - 1), y: y.round().to_int_clamped(0, height - 1) }
 }
 
 pub fn pin(spot: Spot, tag: Tag) -> Point {

@@ -5,8 +5,7 @@ test "points on one row of pixels aren't in line, even if they share a pixel" {
   }
 }
 
-test "a position off the sheet is brought back inside the margin" {
+test "a position off the sheet is brought back to its edge" {
   expect Spot.nearest(-40.0, 9000.0) == Spot { x: 0, y: 719 }
-  expect Spot.nearest(-40.0, 9000.0, margin: 20) == Spot { x: 20, y: 699 }
   expect Spot.nearest(100.4, 99.6) == Spot { x: 100, y: 100 }
 }

@@ -1,3 +1,4 @@
+import ./helpers/measuring { squared_distance }
 import ./helpers/routes { route_through }
 
 const width = 4 * sheet.units_per_pixel
@@ -19,7 +20,7 @@ test "a leg that runs back over an end is led round one post, close by" {
 
   course = steered(route, width).stops
   posts = course.filter(stop => not route.stops.has(stop))
-  expect posts.size == 1 and spot_of(posts[0]).squared_distance(near) <= 64
+  expect posts.size == 1 and squared_distance(spot_of(posts[0]), near) <= 64
   expect find_breaches(course, width).is_empty()
 }
 

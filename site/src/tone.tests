@@ -4,6 +4,7 @@ import ./brush { Brush, Darkness, Stroke, Tip }
 import ./doodle { Doodle }
 import ./drawing { Drawing }
 import ./examples { Example }
+import ./helpers/measuring { place_between }
 import ./shading { Shading }
 import ./sheet { Spot }
 import ./thickness { Thickness }
@@ -35,7 +36,7 @@ fn tone_errors(shown: Drawing) -> List<F64> {
     steps = length.ceil().to_int_clamped(1, 2000)
     ink = length / F64(steps) * shown.doodle.thickness.tube_width
     for step in 0..steps {
-      place = line[i - 1].toward(line[i], F64(step) / F64(steps))
+      place = place_between(line[i - 1], line[i], F64(step) / F64(steps))
       errors[square_of(Spot.nearest(place.x, place.y))] += ink / cover_of_black
     }
   }

@@ -23,5 +23,3 @@ pub fn Vector.length(self) -> F64 { @dot(self).sqrt() }
 pub fn Vector.unit(self) -> Vector {
   if @length() > 0.0 { self / @length() } else { self }
 }
-
-pub fn Vector.toward(self, other: Vector, share: F64) -> Vector { self + (other - self) * share }

@@ -1,8 +1,15 @@
-// The tests' own ways to measure a line.
+// The tests' own ways to measure the sheet and a line on it.
 import ../geometry { Point }
-import ../sheet
+import ../sheet { Spot }
 import ../track { Track }
 import ../vector { Vector }
+
+pub fn squared_distance(a: Spot, b: Spot) -> Int {
+  (a.x - b.x) * (a.x - b.x) + (a.y - b.y) * (a.y - b.y)
+}
+
+// The place that's a share of the way from one to another.
+pub fn place_between(from: Vector, to: Vector, share: F64) -> Vector { from + (to - from) * share }
 
 pub fn length_of(line: [Vector]) -> F64 {
   var total = 0.0
