@@ -21,6 +21,12 @@ pub table Look | label: Str {
   shading      | "Shading"
 }
 
+// How far a slider runs.
+pub data Limits { least: Int, most: Int }
+
+pub const radius_limits = Limits { least: 8, most: 120 }
+pub const strength_limits = Limits { least: 10, most: 100 }
+
 pub var look = Look.tube
 pub var is_squinting = false
 pub var tool = Tool.shade
@@ -35,9 +41,13 @@ pub live in_hand: InHand = match @tool.job {
 
 pub fn choose(chosen: Tool) { @tool = chosen }
 
-pub fn set_radius(pixels: Int) { @radius = pixels.clamp(8, 120) }
+pub fn set_radius(pixels: Int) {
+  @radius = pixels.clamp(radius_limits.least, radius_limits.most)
+}
 
-pub fn set_strength(percent: Int) { @strength = percent.clamp(10, 100) }
+pub fn set_strength(percent: Int) {
+  @strength = percent.clamp(strength_limits.least, strength_limits.most)
+}
 
 pub fn set_look(chosen: Look) { @look = chosen }
 

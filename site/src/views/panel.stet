@@ -6,7 +6,7 @@ import ../photo_files
 import ../shading { Shading }
 import ../studio
 import ../thickness { Thickness }
-import ../toolbox { Tool }
+import ../toolbox { Tool, radius_limits, strength_limits }
 
 pub view Panel() {
   <div class="panel">
@@ -35,8 +35,8 @@ view Tools() {
       "Size"
       <input
         type="range"
-        min="8"
-        max="120"
+        min={radius_limits.least}
+        max={radius_limits.most}
         disabled={toolbox.in_hand is :marks(_)}
         value={Int(toolbox.radius)}
         on.input={toolbox.set_radius(value)}
@@ -46,8 +46,8 @@ view Tools() {
       "Strength"
       <input
         type="range"
-        min="10"
-        max="100"
+        min={strength_limits.least}
+        max={strength_limits.most}
         disabled={toolbox.in_hand is not :brushes(_)}
         value={Int(toolbox.strength)}
         on.input={toolbox.set_strength(value)}
