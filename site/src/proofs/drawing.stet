@@ -7,6 +7,10 @@ proof fn stops_are_sites_or_ends(route: Route, sketch: Doodle, places: Sites) {
   claim every stop in route.stops {
     is_clear_of_edge(stop) or stop == sketch.point_of(:mouth) or stop == sketch.point_of(:exit)
   }
+
+  claim every point in between_ends(route.stops) { sketch.picture.at(spot_of(point)) > 0 }
+
+  prove is_permutation(between_ends(route.stops), points_of(sketch, places))
 }
 
 proof fn darker_keeps_points(first: Drawing, second: Drawing) {
